@@ -1,0 +1,47 @@
+// The planner works in whole days, counted from 1 January 1970.
+import time { Date }
+
+// A day that someone can enter. The range catches a year that's mistyped, such as 0027.
+pub type EnteredDay = Int where 10_957 <= it <= 47_481, "must be in the years 2000 to 2099"
+
+// This is later than any day in a plan. Cargo that has no way onward waits until then.
+pub const forever = 2_000_000
+
+pub type Day = Int where 0 <= it <= forever
+
+const months: List<Text> = [
+  "Jan", "Feb", "Mar", "Apr", "May", "Jun", "Jul", "Aug", "Sep", "Oct", "Nov", "Dec",
+]
+
+pub fn from_date(date: Date) -> EnteredDay? { EnteredDay.of(date.day_number()) }
+
+pub fn to_date(day: Day) -> Date { Date.from_day_number(day) }
+
+pub fn short(day: Day) -> Text {
+  date = to_date(day)
+  "{date.day} {months[date.month - 1]}"
+}
+
+pub fn long(day: Day) -> Text { "{short(day)} {to_date(day).year}" }
+
+pub fn count(days: Int) -> Text { days.with_noun("day", "days") }
+
+// A run of days. It includes `from`, and stops just before `until`.
+pub data Span { from: Day, until: Day }
+
+pub fn Span.covers(self, day: Int) -> Bool { @from <= day < @until }
+
+pub fn Span.length(self) -> Int { @until - @from }
+
+// Names the first and the last day that the span covers.
+pub fn Span.dates(self) -> Text {
+  require @from < @until
+
+  if @until == forever { return "{short(@from)} onward" }
+  last = @until - 1
+  (start, end) = (to_date(@from), to_date(last))
+  if start.year != end.year { return "{long(@from)} – {long(last)}" }
+  if start.month != end.month { return "{short(@from)} – {short(last)}" }
+  if start.day != end.day { return "{start.day}–{short(last)}" }
+  short(last)
+}
