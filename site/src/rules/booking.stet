@@ -1,0 +1,73 @@
+// A shipment on its route, and where its value sits on each day.
+import ./days { Day, Span, forever }
+import ./money { Amount }
+import ./route { Id, Route }
+
+pub type Place = vessel(Id) | port(Id)
+
+// A shipment's time in one place. It's pinned if a pinned sailing puts the cargo there.
+pub data Stay { shipment: Id, value: Amount, place: Place, span: Span, is_pinned: Bool }
+
+// The first `pinned` of the route's sailings were fixed by the underwriter. The route may stop
+// short of the destination, or be empty, if no sailing can take the cargo further.
+pub data Booking { shipment: Id, value: Amount, destination: Id, route: Route, pinned: Size }
+
+pub fn Booking.delivery(self) -> Day? {
+  last = try @route.sailings.last()
+  if last.to != @destination { return none }
+  last.arrives + last.clearance_days
+}
+
+// Cargo is at risk from the day that it sails to the day that it's delivered, if it ever is.
+pub spec fn is_at_risk(booking: Booking, day: Int) -> Bool {
+  first = booking.route.sailings.first() else return false
+  first.departs <= day <= (booking.delivery() else (forever - 1))
+}
+
+// Cargo counts on a ship from the day that it sails, and in a port from the day that it lands.
+pub fn Booking.stays(self) -> List<Stay> {
+  // On each day that it's at risk, the full value is in exactly one place, and otherwise in none.
+  claim every day: Int {
+    result.count(stay => stay.span.covers(day)) == if is_at_risk(self, day) { 1 } else { 0 }
+  }
+
+  claim every stay in result { stay.shipment == @shipment and stay.value == @value }
+
+  first = @route.sailings.first() else return []
+  var stays = List<Stay>()
+  for i in 0..@route.sailings.size {
+    invariant i == 0 or first.departs < @ashore(i - 1).span.until
+    invariant every day: Int {
+      is_covered = i > 0 and first.departs <= day < @ashore(i - 1).span.until
+      stays.count(stay => stay.span.covers(day)) == if is_covered { 1 } else { 0 }
+    }
+
+    stays.push(@aboard(i))
+    stays.push(@ashore(i))
+  }
+
+  stays
+}
+
+pub fn Booking.aboard(self, index: Size) -> Stay {
+  sailing = @route.sailings[index]
+  @stay(index, :vessel(sailing.vessel), Span { from: sailing.departs, until: sailing.arrives })
+}
+
+// The wait after a sailing, which lasts until the next one or until delivery.
+pub fn Booking.ashore(self, index: Size) -> Stay {
+  sailing = @route.sailings[index]
+  until = if @route.sailings.get(index + 1) is some(next) {
+    next.departs
+  } else if @delivery() is some(day) {
+    day + 1
+  } else {
+    forever
+  }
+
+  @stay(index, :port(sailing.to), Span { from: sailing.arrives, until })
+}
+
+fn Booking.stay(self, index: Size, place: Place, span: Span) -> Stay {
+  Stay { shipment: @shipment, value: @value, place, span, is_pinned: index < @pinned }
+}

@@ -1,0 +1,41 @@
+import ./route { Leg, Sailing }
+
+// Every port here needs three days for a connection, and two for delivery.
+fn sailing(vessel: Id, from: Id, to: Id, departs: Day, arrives: Day) -> Sailing {
+  leg = Leg { load: 0, discharge: 0 }
+  Sailing { leg, vessel, from, to, departs, arrives, connection_days: 3, clearance_days: 2 }
+}
+
+const feeder = sailing(10, 1, 2, 100, 105)
+
+fn booked(sailings: [Sailing]) -> Booking? {
+  var route = Route.empty()
+  for next in sailings { route = try route.followed_by(next) }
+  Booking { shipment: 7, value: 500, destination: 3, route, pinned: 1 }
+}
+
+fn whereabouts(sailings: [Sailing]) -> List<(Place, Int, Int, Bool)> {
+  booking = booked(sailings) else panic("these sailings connect")
+  booking.stays()
+    .map(stay => (stay.place, Int(stay.span.from), Int(stay.span.until), stay.is_pinned))
+}
+
+test "a connection needs the port's days, and the same port" {
+  expect booked([feeder, sailing(11, 2, 3, 108, 120)]) is not none
+  expect booked([feeder, sailing(11, 2, 3, 107, 120)]) is none
+  expect booked([feeder, sailing(11, 4, 3, 110, 120)]) is none
+}
+
+test "value moves from ship to quay to ship, and stays through the day of delivery" {
+  expect whereabouts([feeder, sailing(11, 2, 3, 109, 120)]) == [
+    (:vessel(10), 100, 105, true),
+    (:port(2), 105, 109, true),
+    (:vessel(11), 109, 120, false),
+    (:port(3), 120, 123, false),
+  ]
+}
+
+test "cargo with no way onward stays where it landed" {
+  expect whereabouts([feeder]) == [(:vessel(10), 100, 105, true), (:port(2), 105, forever, true)]
+  expect whereabouts([]).is_empty()
+}

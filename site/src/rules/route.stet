@@ -1,0 +1,53 @@
+// Sailings, and the routes that can be made of them. A route with a connection that's too short
+// can't be built, so nothing can propose one.
+import ./days { Day }
+
+// Ports, vessels, calls, delays and shipments all take their ids from one counter.
+pub type Id = Int where 0 <= it <= 1_000_000_000
+
+pub type ConnectionDays = Int where 1 <= it <= 90, "Enter from 1 to 90 days."
+pub type ClearanceDays = Int where 0 <= it <= 90, "Enter from 0 to 90 days."
+
+// A stretch of one vessel's voyage, named by the calls at which cargo is loaded and discharged.
+pub data Leg { load: Id, discharge: Id }
+
+// A leg with its ports, and its dates after any delays.
+pub data Sailing {
+  leg: Leg,
+  vessel: Id,
+  from: Id,
+  to: Id,
+  departs: Day,
+  arrives: Day,
+  // The time that cargo needs at `to`, either to change ships or to be delivered.
+  connection_days: ConnectionDays,
+  clearance_days: ClearanceDays,
+} where departs < arrives and arrives + clearance_days + 1 < days.forever
+
+pub type Route { pub readonly sailings: List<Sailing> }
+  // Each ship leaves from the port that the one before reached, and allows the time needed there.
+  claim every i in 1..@sailings.size {
+    @sailings[i].from == @sailings[i - 1].to
+      and @sailings[i].departs - @sailings[i - 1].arrives >= @sailings[i - 1].connection_days
+  }
+
+pub fn Route.empty() -> Route { Route { sailings: [] } }
+
+// Returns this route followed by `next`, or none if cargo couldn't make the connection.
+pub fn Route.followed_by(self, next: Sailing) -> Route? {
+  claim if result is some(longer) { longer.sailings == @sailings + [next] }
+
+  // No connection that's long enough is refused.
+  claim if result is none {
+    @sailings.last() is some(last)
+      and (last.to != next.from or next.departs - last.arrives < last.connection_days)
+  }
+
+  if @sailings.last() is some(last) {
+    if last.to != next.from or last.arrives + last.connection_days > next.departs { return none }
+  }
+
+  Route { sailings: @sailings + [next] }
+}
+
+pub fn Route.legs(self) -> List<Leg> { @sailings.map(sailing => sailing.leg) }
