@@ -1,0 +1,160 @@
+// How value builds up in one place, and when that breaks the place's limit.
+import ./booking { Place, Stay }
+import ./days { Day, Span, forever }
+import ./money { Amount }
+
+pub data Limit { place: Place, name: Text, amount: Amount }
+
+// A run of days on which a place holds the same cargo.
+pub data Period { span: Span, cargo: List<Stay>, value: Int, pinned_value: Int }
+
+// A period over the limit. If `is_pinned`, the pinned cargo alone is over it.
+pub data Breach { period: Period, is_pinned: Bool }
+
+pub data Exposure { limit: Limit, periods: List<Period>, breaches: List<Breach>, peak: Int }
+
+pub spec fn cargo_at(stays: [Stay], place: Place, day: Int) -> [Stay] {
+  stays.filter(stay => stay.place == place).filter(stay => stay.span.from <= day < stay.span.until)
+}
+
+pub spec fn value_at(stays: [Stay], place: Place, day: Int) -> Int {
+  cargo_at(stays, place, day).sum(stay => stay.value)
+}
+
+pub spec fn pinned_value_at(stays: [Stay], place: Place, day: Int) -> Int {
+  cargo_at(stays, place, day).sum(stay => if stay.is_pinned { stay.value } else { 0 })
+}
+
+pub fn measure(limit: Limit, stays: [Stay]) -> Exposure {
+  claim result.limit == limit
+
+  // A day on which pinned cargo breaks the limit is always in a breach that's marked as pinned.
+  claim every day in 0..forever {
+    if pinned_value_at(stays, limit.place, day) > limit.amount {
+      any breach in result.breaches { breach.is_pinned and breach.period.span.covers(day) }
+    }
+  }
+
+  // Any other day over the limit is in a breach too.
+  claim every day in 0..forever {
+    if value_at(stays, limit.place, day) > limit.amount {
+      any breach in result.breaches { breach.period.span.covers(day) }
+    }
+  }
+
+  // Each day of a breach is over the limit, and the breach names just the cargo that's there.
+  claim every breach in result.breaches {
+    every day in breach.period.span.from..breach.period.span.until {
+      breach.period.cargo == cargo_at(stays, limit.place, day)
+        and value_at(stays, limit.place, day) > limit.amount
+        and breach.is_pinned == (pinned_value_at(stays, limit.place, day) > limit.amount)
+    }
+  }
+
+  // The peak is the lowest limit that would do.
+  claim every day in 0..forever { value_at(stays, limit.place, day) <= result.peak }
+  claim result.peak == 0
+    or any day in 0..forever { value_at(stays, limit.place, day) == result.peak }
+
+  periods = split_into_periods(stays.filter(stay => stay.place == limit.place))
+  breaches = find_breaches(periods, limit.amount)
+  peak = peak_of(periods)
+
+  // What's true of a period is true of each of its days.
+  prove every period in periods {
+    every day in period.span.from..period.span.until {
+      period.cargo == cargo_at(stays, limit.place, day)
+        and period.value == value_at(stays, limit.place, day)
+        and period.pinned_value == pinned_value_at(stays, limit.place, day)
+    }
+  }
+
+  prove every period in periods { period.pinned_value <= period.value }
+  prove every period in periods {
+    period.span.from < forever and period.value == value_at(stays, limit.place, period.span.from)
+  }
+
+  Exposure { limit, periods, breaches, peak }
+}
+
+// How much the limit has to rise, which is 0 if it holds.
+pub fn Exposure.raise(self) -> Int { max(0, @peak - @limit.amount) }
+
+pub fn Exposure.is_broken_by_pins(self) -> Bool { @breaches.any(breach => breach.is_pinned) }
+
+pub fn Exposure.on(self, day: Day) -> read Period {
+  @periods.first_where(period => period.span.covers(day)) else panic("periods cover every day")
+}
+
+// Cuts all of time wherever cargo comes or goes.
+fn split_into_periods(stays: [Stay]) -> List<Period> {
+  claim every day in 0..forever {
+    any period in result { period.span.covers(day) }
+  }
+
+  claim every period in result { is_true_to(period, stays) }
+
+  var periods = List<Period>(), from: Day = 0
+  while from < forever {
+    invariant every day in 0..from {
+      any period in periods { period.span.covers(day) }
+    }
+
+    invariant every period in periods { is_true_to(period, stays) }
+
+    period = period_from(from, stays)
+    from = period.span.until
+    periods.push(period)
+  }
+
+  periods
+}
+
+spec fn is_true_to(period: Period, stays: [Stay]) -> Bool {
+  period.span.from < period.span.until
+    and period.value == period.cargo.sum(stay => stay.value)
+    and period.pinned_value == period.cargo.sum(stay => if stay.is_pinned { stay.value } else { 0 })
+    and every day in period.span.from..period.span.until {
+      period.cargo == stays.filter(stay => stay.span.from <= day < stay.span.until)
+    }
+}
+
+fn period_from(from: Day, stays: [Stay]) -> Period {
+  require from < forever
+  claim result.span.from == from and is_true_to(result, stays)
+
+  var until: Day = forever
+  for stay in stays {
+    if from < stay.span.from < until { until = stay.span.from }
+    if from < stay.span.until < until { until = stay.span.until }
+  }
+
+  cargo = stays.filter(stay => stay.span.covers(from))
+  value = cargo.sum(stay => stay.value)
+  pinned_value = cargo.sum(stay => if stay.is_pinned { stay.value } else { 0 })
+  Period { span: Span { from, until }, cargo, value, pinned_value }
+}
+
+fn find_breaches(periods: [Period], limit: Amount) -> List<Breach> {
+  claim every period in periods {
+    if period.value > limit {
+      any breach in result { breach.period == period }
+    }
+  }
+
+  claim every breach in result {
+    periods.has(breach.period)
+      and breach.period.value > limit
+      and breach.is_pinned == (breach.period.pinned_value > limit)
+  }
+
+  over = periods.filter(period => period.value > limit)
+  over.map(period => Breach { period, is_pinned: period.pinned_value > limit })
+}
+
+fn peak_of(periods: [Period]) -> Int {
+  claim every period in periods { period.value <= result }
+  claim result == 0 or any period in periods { period.value == result }
+
+  periods.map(period => period.value).max() else 0
+}
