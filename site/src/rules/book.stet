@@ -1,0 +1,149 @@
+// All that the underwriter has entered for one client. The plan is worked out from this alone.
+import json { Json }
+import ./days { EnteredDay }
+import ./money { Amount, Currency }
+import ./route { ClearanceDays, ConnectionDays, Id, Leg }
+
+// An entry has this id until it's put in a book.
+pub const new_id = 0
+
+pub const max_delay = 365
+
+pub type DelayDays = Int where 1 <= it <= max_delay, "Enter from 1 to 365 days."
+
+pub data Port {
+  key id: Id = new_id,
+  name: Text,
+  limit: Amount,
+  connection_days: ConnectionDays,
+  clearance_days: ClearanceDays,
+}
+
+// A vessel's visit to a port, as it's timetabled.
+pub data Call { key id: Id = new_id, port: Id, arrives: EnteredDay, departs: EnteredDay }
+
+pub data Vessel { key id: Id = new_id, name: Text, limit: Amount, calls: List<Call> }
+
+pub type Stage = arrival | departure
+
+// A delay to a call's arrival or departure moves every later date of that voyage too.
+pub data Delay { key id: Id = new_id, call: Id, stage: Stage, days: DelayDays }
+
+// `pins` are the first legs of the shipment's route, which the planner may not change.
+pub data Shipment {
+  key id: Id = new_id,
+  name: Text,
+  value: Amount,
+  origin: Id,
+  destination: Id,
+  ready: EnteredDay,
+  due: EnteredDay,
+  pins: List<Leg> = [],
+}
+
+// What the planner keeps to when it can't have both.
+pub table Priority | label: Str {
+  due_dates        | "Keep to due dates"
+  limits           | "Keep to limits"
+}
+
+pub data Book {
+  client: Text,
+  currency: Currency = :gbp,
+  // The planning date. No new booking is made on a ship that left before it.
+  today: EnteredDay,
+  priority: Priority = :due_dates,
+  ports: List<Port> = [],
+  vessels: List<Vessel> = [],
+  shipments: List<Shipment> = [],
+  delays: List<Delay> = [],
+  last_id: Id = new_id,
+}
+
+pub Book is Json
+
+pub fn Book.port(self, id: Id) -> read Port? { @ports.first_where(port => port.id == id) }
+
+pub fn Book.vessel(self, id: Id) -> read Vessel? { @vessels.first_where(it => it.id == id) }
+
+pub fn Book.shipment(self, id: Id) -> read Shipment? { @shipments.first_where(it => it.id == id) }
+
+pub fn Book.port_name(self, id: Id) -> Text { @port(id)?.name else "an unknown port" }
+
+pub fn Book.vessel_name(self, id: Id) -> Text { @vessel(id)?.name else "an unknown vessel" }
+
+pub fn Vessel.position_of(self, call: Id) -> Size? { @calls.find_where(it => it.id == call) }
+
+pub fn Book.vessel_making(self, call: Id) -> read Vessel? {
+  @vessels.first_where(vessel => vessel.position_of(call) is not none)
+}
+
+fn Book.id_for(edit self, id: Id) -> Id {
+  if id != new_id { return id }
+  @last_id += 1
+  @last_id
+}
+
+// Replaces the entry that has the same id, or else adds this one.
+fn put<T>(edit entries: List<T>, take entry: T, id_of: fn(T) -> Id) -> Id {
+  id = id_of(entry)
+  match entries.find_where(other => id_of(other) == id) {
+    some(position) => entries[position] = entry
+    none => entries.push(entry)
+  }
+
+  id
+}
+
+pub fn Book.put_port(edit self, take port: Port) -> ignorable Id {
+  port.id = @id_for(port.id)
+  put(edit @ports, port, it => it.id)
+}
+
+pub fn Book.put_vessel(edit self, take vessel: Vessel) -> ignorable Id {
+  vessel.id = @id_for(vessel.id)
+  for edit call in vessel.calls { call.id = @id_for(call.id) }
+  id = put(edit @vessels, vessel, it => it.id)
+  @drop_orphaned_delays()
+  id
+}
+
+pub fn Book.put_shipment(edit self, take shipment: Shipment) -> ignorable Id {
+  shipment.id = @id_for(shipment.id)
+  put(edit @shipments, shipment, it => it.id)
+}
+
+pub fn Book.put_delay(edit self, take delay: Delay) -> ignorable Id {
+  delay.id = @id_for(delay.id)
+  put(edit @delays, delay, it => it.id)
+}
+
+// Removes whichever port, vessel, shipment or delay has this id.
+pub fn Book.remove(edit self, id: Id) {
+  @ports.retain(it => it.id != id)
+  @vessels.retain(it => it.id != id)
+  @shipments.retain(it => it.id != id)
+  @delays.retain(it => it.id != id)
+  @drop_orphaned_delays()
+}
+
+fn Book.drop_orphaned_delays(edit self) {
+  @delays = @delays.filter(delay => @vessel_making(delay.call) is not none)
+}
+
+// Sets the limit of the port or the vessel that has this id.
+pub fn Book.set_limit(edit self, id: Id, limit: Amount) {
+  for edit port in @ports {
+    if port.id == id { port.limit = limit }
+  }
+
+  for edit vessel in @vessels {
+    if vessel.id == id { vessel.limit = limit }
+  }
+}
+
+pub fn Book.set_pins(edit self, id: Id, pins: [Leg]) {
+  for edit shipment in @shipments {
+    if shipment.id == id { shipment.pins = pins }
+  }
+}

@@ -1,0 +1,28 @@
+import ./fixtures { book_with, early, feeder, feeder_late_by, march }
+
+fn dates_of_early(book: Book) -> List<(Int, Int)> {
+  hers = sailings(book).filter(it => it.vessel == early)
+  hers.map(it => (it.departs - march(0), it.arrives - march(0)))
+}
+
+const colombo_call = 10
+
+test "there's a sailing from each call to each later one" {
+  expect dates_of_early(book_with([])) == [(9, 13), (9, 20), (14, 20)]
+}
+
+test "delays add up along a voyage, and leave its earlier dates alone" {
+  var book = book_with([])
+  book.put_delay(Delay { call: colombo_call, stage: :departure, days: 3 })
+  expect dates_of_early(book) == [(9, 13), (9, 23), (17, 23)]
+  book.put_delay(Delay { call: colombo_call, stage: :arrival, days: 2 })
+  expect dates_of_early(book) == [(9, 15), (9, 25), (19, 25)]
+}
+
+test "a delay belongs to its own vessel, and goes when that does" {
+  var book = book_with([])
+  book.put_delay(feeder_late_by(5))
+  expect dates_of_early(book) == [(9, 13), (9, 20), (14, 20)]
+  book.remove(feeder)
+  expect book.delays.is_empty()
+}
