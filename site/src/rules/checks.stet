@@ -1,0 +1,102 @@
+// What has to be true of a book before it's planned. Every edit and every file is checked here, and
+// a refusal is a sentence for the underwriter.
+import json
+import unicode
+import ./book { Book, Shipment, Vessel, max_delay, new_id }
+import ./route { Id, Leg }
+
+pub data Refusal { reason: Text }
+
+fn insist(holds: Bool, reason: Str) {
+  if not holds { fail Refusal { reason } }
+}
+
+pub fn check(book: Book) {
+  insist(not book.client.is_blank(), "The client needs a name.")
+  check_ids(book)
+  check_names("port", book.ports.map(it => it.name))
+  check_names("vessel", book.vessels.map(it => it.name))
+  check_names("shipment", book.shipments.map(it => it.name))
+  for vessel in book.vessels { check_vessel(book, vessel) }
+  for shipment in book.shipments { check_shipment(book, shipment) }
+  for delay in book.delays {
+    insist(book.vessel_making(delay.call) is not none, "That call is no longer in the timetable.")
+  }
+}
+
+// Reads a book from the browser's storage or a file, either of which may have been edited by hand.
+pub fn read_book(text: Str) -> Book? {
+  book = try json.try_decode<Book>(text)
+  check(book) catch _ { return none }
+  book
+}
+
+pub fn is_same_name(a: Str, b: Str) -> Bool { unicode.name_key(a) == unicode.name_key(b) }
+
+fn check_ids(book: Book) {
+  ids = book.ports.map(it => it.id)
+    + book.vessels.flat_map(vessel => [vessel.id] + vessel.calls.map(it => it.id))
+    + book.shipments.map(it => it.id)
+    + book.delays.map(it => it.id)
+  are_issued = ids.all(id => new_id < id <= book.last_id)
+  insist(are_issued and Set.of(ids).size == ids.size, "The book is damaged.")
+}
+
+// Breaches are reported by name, so each name has to mean one thing.
+fn check_names(kind: Str, names: [Text]) {
+  var seen = Set<Text>()
+  for name in names {
+    insist(not name.is_blank(), "A {kind} needs a name.")
+    insist(seen.add(unicode.name_key(name)), "There's already a {kind} called {name}.")
+  }
+}
+
+fn check_vessel(book: Book, vessel: Vessel) {
+  name = vessel.name
+  insist(vessel.calls.size >= 2, "{name} needs at least two calls.")
+  for i, call in vessel.calls {
+    insist(book.port(call.port) is not none, "{name} calls at that port.")
+    port = book.port_name(call.port)
+    insist(call.arrives <= call.departs, "{name} can't leave {port} before arriving there.")
+    if i == 0 { continue }
+    before = vessel.calls[i - 1]
+    insist(before.port != call.port, "{name} calls at {port} twice in a row.")
+    insist(
+      before.departs < call.arrives,
+      "{name} has to reach {port} at least a day after leaving {book.port_name(before.port)}.",
+    )
+  }
+
+  delays = book.delays.filter(delay => vessel.position_of(delay.call) is not none)
+  insist(delays.sum(it => it.days) <= max_delay, "{name} can't be more than a year late in all.")
+}
+
+fn check_shipment(book: Book, shipment: Shipment) {
+  name = shipment.name
+  insist(book.port(shipment.origin) is not none, "{name} is shipped from that port.")
+  insist(book.port(shipment.destination) is not none, "{name} is shipped to that port.")
+  insist(shipment.origin != shipment.destination, "{name} has to go to a different port.")
+  insist(shipment.value > 0, "{name} needs an insured value.")
+  insist(shipment.ready <= shipment.due, "{name} can't be due before it's ready.")
+  insist(do_pins_join(book, shipment), "That would undo the pin on {name}. Unpin it first.")
+}
+
+// The pinned legs have to lead from the origin, port to port, and stop if they reach the
+// destination. Their dates aren't checked, since a delay is free to break a connection.
+fn do_pins_join(book: Book, shipment: Shipment) -> Bool {
+  var at = shipment.origin
+  for leg in shipment.pins {
+    (from, to) = ports_of(book, leg) else return false
+    if from != at or from == to or from == shipment.destination { return false }
+    at = to
+  }
+
+  true
+}
+
+fn ports_of(book: Book, leg: Leg) -> (Id, Id)? {
+  vessel = try book.vessel_making(leg.load)
+  (start, end) = (try vessel.position_of(leg.load), try vessel.position_of(leg.discharge))
+  if start >= end { return none }
+  (vessel.calls[start].port, vessel.calls[end].port)
+}

@@ -1,0 +1,42 @@
+import ./fixtures { book_with, cargo, colombo, feeder, feeder_late_by, march, on_feeder }
+
+fn sound_book() -> Book { book_with([cargo("Tea", 500, pins: [on_feeder])]) }
+
+fn refusal(spoil: fn(edit Book)) -> Text {
+  var book = sound_book()
+  spoil(edit book)
+  check(book) catch e { return e.reason }
+  "accepted"
+}
+
+test "names are needed, and differ by more than their case" {
+  expect refusal(it => it.ports[0].name = "Pusan") == "accepted"
+  expect refusal(it => it.ports[0].name = " ") == "A port needs a name."
+  expect refusal(it => it.ports[1].name = "BUSAN") == "There's already a port called BUSAN."
+}
+
+test "a voyage runs forward in time" {
+  expect refusal(it => it.vessels[0].calls[0].arrives = march(3))
+    == "Feeder can't leave Busan before arriving there."
+  expect refusal(it => it.vessels[0].calls[1].arrives = march(2))
+    == "Feeder has to reach Singapore at least a day after leaving Busan."
+  expect refusal(it => for _ in 0..2 { it.put_delay(feeder_late_by(183)) })
+    == "Feeder can't be more than a year late in all."
+}
+
+test "a port that's in use stays" {
+  expect refusal(it => it.remove(colombo)) == "Early calls at that port."
+}
+
+test "no edit makes pinned cargo vanish" {
+  unpin = "That would undo the pin on Tea. Unpin it first."
+  expect refusal(it => it.remove(feeder)) == unpin
+  expect refusal(it => it.shipments[0].origin = colombo) == unpin
+  expect refusal(it => it.vessels[0].calls[0].port = colombo) == unpin
+}
+
+test "a saved book reads back, and a damaged one doesn't" {
+  expect read_book(json.encode(sound_book())) == sound_book()
+  expect read_book(json.encode(Book { ..sound_book(), last_id: 3 })) is none
+  expect read_book("[]") is none
+}
