@@ -1,0 +1,118 @@
+// Finds the ways that one shipment could go, without regard to any limit.
+import ./book { Shipment }
+import ./booking { Booking }
+import ./days { Day }
+import ./route { Id, Route, Sailing }
+
+// A dense timetable has too many routes to list. For each number of ships, this many of the
+// earliest into each port are followed up.
+const routes_per_port = 24
+
+pub data Options {
+  // There's always one. If nothing reaches the destination, it ends where the pins do.
+  bookings: List<Booking>,
+  // The first pinned sailing that the cargo can no longer connect with.
+  missed: Sailing?,
+  // This is false if some routes were left out.
+  is_complete: Bool,
+}
+
+// `sailings` has to be in order of arrival.
+pub fn options(shipment: Shipment, sailings: [Sailing], today: Day) -> Options {
+  claim not result.bookings.is_empty()
+  claim every it in result.bookings { it.shipment == shipment.id and it.value == shipment.value }
+
+  (start, missed) = follow_pins(shipment, sailings)
+  (found, is_complete) = complete(start, shipment, sailings, today)
+  routes: List<Route> = if found.is_empty() { [start] } else { found }
+  bookings = routes.map(route => Booking {
+    shipment: shipment.id,
+    value: shipment.value,
+    destination: shipment.destination,
+    route,
+    pinned: start.sailings.size,
+  })
+
+  Options { bookings, missed, is_complete }
+}
+
+// Returns the pinned legs as far as their connections hold, and the first one that's missed.
+fn follow_pins(shipment: Shipment, sailings: [Sailing]) -> (Route, Sailing?) {
+  var route = Route.empty()
+  for leg in shipment.pins {
+    next = sailings.first_where(it => it.leg == leg) else panic("a checked book has every pin")
+    route = route.followed_by(next) else return (route, next)
+  }
+
+  (route, none)
+}
+
+// Adds one ship at a time to `start`, and collects the routes that reach the destination.
+fn complete(
+  start: Route,
+  shipment: Shipment,
+  sailings: [Sailing],
+  today: Day,
+) -> (List<Route>, Bool) {
+  first_day = if start.sailings.is_empty() { max(today, shipment.ready) } else { today }
+  start_port = end_of(start, shipment)
+  open = sailings.filter(it => it.departs >= first_day and it.to != start_port)
+
+  var found = List<Route>(), is_complete = true
+  var reached = Map<Id, List<Route>>()
+  reached[start_port] = [start]
+  while not reached.is_empty() {
+    found.append(reached.swap_remove(shipment.destination) else [])
+    reached = add_a_ship(reached, open, start.sailings.size, edit is_complete)
+  }
+
+  (found, is_complete)
+}
+
+// Takes the routes into each port, and returns those that are one ship longer.
+fn add_a_ship(
+  reached: Map<Id, List<Route>>,
+  sailings: [Sailing],
+  pinned: Size,
+  edit is_complete: Bool,
+) -> Map<Id, List<Route>> {
+  var further = Map<Id, List<Route>>()
+  for next in sailings {
+    routes = reached.get(next.from) else continue
+    for route in routes {
+      if is_same_visit(route, next) or route.sailings[pinned..].any(it => it.to == next.to) {
+        continue
+      }
+
+      longer = route.followed_by(next) else continue
+      edit kept = further.get_or_insert(next.to, [])
+      if kept.size == routes_per_port {
+        is_complete = false
+        break
+      }
+
+      kept.push(longer)
+    }
+  }
+
+  further
+}
+
+// Cargo isn't landed only to go back aboard the same ship. It takes the through sailing.
+fn is_same_visit(route: Route, next: Sailing) -> Bool {
+  route.sailings.last()?.leg.discharge == next.leg.load
+}
+
+pub fn end_of(route: Route, shipment: Shipment) -> Id {
+  route.sailings.last()?.to else shipment.origin
+}
+
+// The sailings that could be pinned next. Those that have left are among them, since the cargo may
+// be aboard one.
+pub fn pinnable(shipment: Shipment, sailings: [Sailing]) -> List<Sailing> {
+  (route, _) = follow_pins(shipment, sailings)
+  port = end_of(route, shipment)
+  if port == shipment.destination { return [] }
+  onward = sailings.filter(it => it.from == port and not is_same_visit(route, it))
+  onward.filter(it => route.followed_by(it) is not none).sorted_by(it => it.departs)
+}

@@ -1,0 +1,56 @@
+import ./book { Book }
+import ./fixtures { book_with, call, cargo, feeder_late_by, march, on_early, on_feeder, on_late }
+import ./route { Leg }
+import ./timetable
+
+fn options_in(book: Book) -> Options {
+  options(book.shipments[0], timetable.sailings(book), book.today)
+}
+
+fn routes_in(book: Book) -> List<List<Leg>> { options_in(book).bookings.map(it => it.route.legs()) }
+
+test "a connection is offered with exactly the days needed, and not with one less" {
+  var book = book_with([cargo("Tea", 5)])
+  book.put_delay(feeder_late_by(1))
+  expect routes_in(book) == [[on_feeder, on_early], [on_feeder, on_late]]
+  book.put_delay(feeder_late_by(1))
+  expect routes_in(book) == [[on_feeder, on_late]]
+}
+
+test "nothing is booked before the cargo is ready, or on a ship that has left" {
+  book = book_with([Shipment { ..cargo("Tea", 5), ready: march(2) }])
+  expect routes_in(Book { ..book, today: march(2) }).size == 2
+  expect routes_in(Book { ..book, today: march(3) }) == [[]]
+  expect routes_in(book_with([Shipment { ..cargo("Tea", 5), ready: march(3) }])) == [[]]
+}
+
+test "pinned cargo stays on a ship that has left, and is booked onward" {
+  book = Book { ..book_with([cargo("Tea", 5, pins: [on_feeder])]), today: march(10) }
+  expect routes_in(book) == [[on_feeder, on_late]]
+}
+
+test "a pinned connection that's missed is rebooked, or else the cargo is stranded" {
+  var book = book_with([cargo("Tea", 5, pins: [on_feeder, on_early])])
+  expect routes_in(book) == [[on_feeder, on_early]] and options_in(book).missed is none
+  book.put_delay(feeder_late_by(2))
+  expect routes_in(book) == [[on_feeder, on_late]] and options_in(book).missed?.leg == on_early
+  book.put_delay(feeder_late_by(7))
+  expect routes_in(book) == [[on_feeder]]
+}
+
+test "it's said when routes are left out" {
+  var book = book_with([cargo("Tea", 5)])
+  for i in 0..=routes_per_port {
+    expect options_in(book).is_complete
+    calls = [call(fixtures.busan, 2, 2), call(fixtures.felixstowe, 30, 30)]
+    book.put_vessel(fixtures.vessel("Direct {i}", calls))
+  }
+
+  expect not options_in(book).is_complete
+}
+
+test "only a sailing that connects can be pinned next" {
+  var book = book_with([cargo("Tea", 5, pins: [on_feeder])])
+  book.put_delay(feeder_late_by(2))
+  expect pinnable(book.shipments[0], timetable.sailings(book)).map(it => it.leg) == [on_late]
+}
