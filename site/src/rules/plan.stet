@@ -1,0 +1,134 @@
+// The plan for a book: a proposal for each shipment, and the exposure that results in each place.
+import ./book { Book, Priority, Shipment }
+import ./booking { Booking, Stay }
+import ./days { Day, EnteredDay }
+import ./exposure { Exposure, Limit, measure }
+import ./ledger { Cost }
+import ./route { Id, Sailing }
+import ./routing
+import ./search { Choice }
+import ./timetable
+
+// Changing ships has its own risks, so it's only worth it if it saves more than this many days.
+const days_per_change = 2
+
+// `missed` is a pinned sailing that the cargo can no longer connect with.
+pub data Proposal { shipment: Shipment, booking: Booking, missed: Sailing? }
+
+pub data Plan {
+  proposals: List<Proposal>,
+  exposures: List<Exposure>,
+  // This is true if every other plan was tried or ruled out.
+  is_best: Bool,
+}
+
+pub fn Plan.of(book: Book) -> Plan {
+  // Every shipment has one proposal, for its full value.
+  claim is_one_each(result.proposals, book.shipments)
+
+  // Every vessel and port is measured against its own limit, with all the proposed cargo.
+  claim result.exposures == limits_of(book).map(it => measure(it, stays_of(result.proposals)))
+
+  (proposals, is_best) = propose(book)
+  stays = stays_of(proposals)
+  Plan { exposures: limits_of(book).map(it => measure(it, stays)), proposals, is_best }
+}
+
+spec fn is_one_each(proposals: [Proposal], shipments: [Shipment]) -> Bool {
+  proposals.size == shipments.size and every i in 0..shipments.size {
+    proposals[i].booking.shipment == shipments[i].id
+      and proposals[i].booking.value == shipments[i].value
+  }
+}
+
+fn limits_of(book: Book) -> List<Limit> {
+  claim every it in book.vessels {
+    any limit in result { limit.place == :vessel(it.id) and limit.amount == it.limit }
+  }
+
+  claim every it in book.ports {
+    any limit in result { limit.place == :port(it.id) and limit.amount == it.limit }
+  }
+
+  book.vessels.map(it => Limit { place: :vessel(it.id), name: it.name, amount: it.limit })
+    + book.ports.map(it => Limit { place: :port(it.id), name: it.name, amount: it.limit })
+}
+
+fn stays_of(proposals: [Proposal]) -> List<Stay> { proposals.flat_map(it => it.booking.stays()) }
+
+fn propose(book: Book) -> (List<Proposal>, Bool) {
+  claim is_one_each(result.0, book.shipments)
+
+  sailings = timetable.sailings(book)
+  options = book.shipments.map(it => shortlist(it, sailings, book))
+  choices = List.filled_by(options.size, i => {
+    options[i].bookings.map(booking => as_choice(booking, book.shipments[i].due))
+  })
+
+  outcome = search.choose(choices, limits_of(book))
+  proposals = List.filled_by(options.size, i => Proposal {
+    shipment: book.shipments[i],
+    booking: options[i].bookings[outcome.picks[i]],
+    missed: options[i].missed,
+  })
+
+  (proposals, outcome.is_best and options.all(it => it.is_complete))
+}
+
+// When due dates come first, a shipment may be no later than it has to be.
+fn shortlist(shipment: Shipment, sailings: [Sailing], book: Book) -> routing.Options {
+  claim every it in result.bookings { it.shipment == shipment.id and it.value == shipment.value }
+
+  var options = routing.options(shipment, sailings, book.today)
+  if book.priority == :due_dates {
+    least = options.bookings.map(it => days_late(it, shipment.due)).min()
+    options.bookings.retain(it => days_late(it, shipment.due) == least)
+  }
+
+  options
+}
+
+fn as_choice(booking: Booking, due: Day) -> Choice {
+  slowness = (booking.delivery() else 0) + days_per_change * booking.route.sailings.size
+  Choice { stays: booking.stays(), own_cost: Cost { days_late: days_late(booking, due), slowness } }
+}
+
+fn days_late(booking: Booking, due: Day) -> Int { max(0, (booking.delivery() else due) - due) }
+
+// Stranded cargo is pinned to a ship, but no sailing can take it the rest of the way.
+pub type Outlook = on_time | late(days: Int) | stranded | unbooked
+
+pub fn Proposal.outlook(self) -> Outlook {
+  if @booking.route.sailings.is_empty() { return :unbooked }
+  if @booking.delivery() is none { return :stranded }
+  late = days_late(@booking, @shipment.due)
+  if late > 0 { :late(late) } else { :on_time }
+}
+
+pub fn Plan.proposal(self, shipment: Id) -> read Proposal? {
+  @proposals.first_where(it => it.shipment.id == shipment)
+}
+
+// The places whose limits are broken. Those that pinned cargo breaks come first, then the worst.
+pub fn Plan.broken(self) -> List<Exposure> {
+  claim every it in @exposures { it.breaches.is_empty() or result.has(it) }
+
+  over = @exposures.filter(it => not it.breaches.is_empty())
+  over.sorted_by(it => (not it.is_broken_by_pins(), -it.raise()))
+}
+
+fn Proposal.legs_sailed_before(self, day: Day) -> Size {
+  @booking.route.sailings.count(it => it.departs < day)
+}
+
+// The proposals that would have left on an unpinned sailing before `day`.
+pub fn Plan.sailing_before(self, day: Day) -> List<Proposal> {
+  @proposals.filter(it => it.legs_sailed_before(day) > it.booking.pinned)
+}
+
+// Records that the cargo has sailed as this plan proposed, up to `day`.
+pub fn Plan.pin_sailed(self, edit book: Book, day: EnteredDay) {
+  for it in @sailing_before(day) {
+    book.set_pins(it.shipment.id, it.booking.route.legs()[..it.legs_sailed_before(day)])
+  }
+}
