@@ -1,0 +1,17 @@
+import ./checks
+import ./fixtures { march }
+import ./plan { Plan }
+
+test "the example is within its limits until its delay" {
+  var book = example_book(march(1))
+  checks.check(book)
+  delayed = Plan.of(book)
+  expect delayed.is_best and delayed.proposals.all(it => it.outlook() == :on_time)
+
+  // Singapore holds 6.2 + 4.8 + 3.2 + 1.6 = 15.8 million, and the Tern 6.2 + 5.5 + 3.9 = 15.6.
+  expect delayed.broken().map(it => "{it.limit.name} {it.raise()}")
+    == ["Singapore 800000", "Northern Tern 600000"]
+
+  book.delays.clear()
+  expect Plan.of(book).broken().is_empty()
+}
