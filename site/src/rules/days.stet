@@ -1,8 +1,12 @@
 // The planner works in whole days, counted from 1 January 1970.
 import time { Date }
 
+pub const first_entered = 10_957  // 1 January 2000
+pub const last_entered = 47_481   // 31 December 2099
+
 // A day that someone can enter. The range catches a year that's mistyped, such as 0027.
-pub type EnteredDay = Int where 10_957 <= it <= 47_481, "must be in the years 2000 to 2099"
+pub type EnteredDay = Int
+  where first_entered <= it <= last_entered, "must be in the years 2000 to 2099"
 
 // This is later than any day in a plan. Cargo that has no way onward waits until then.
 pub const forever = 2_000_000

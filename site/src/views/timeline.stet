@@ -1,0 +1,121 @@
+// The value in each place, day by day, with a cursor that reads off one day.
+import ../desk
+import ../rules/chart { Axis }
+import ../rules/days { Day, Span }
+import ../rules/exposure { Exposure }
+import ./cargo
+
+// The cursor follows the planning date until it's moved.
+var chosen_day: Int? = none
+
+live axis = Axis.of(desk.plan, desk.book.today)
+live day = @axis.nearest(@chosen_day else desk.book.today)
+
+pub view Timeline() {
+  live used = desk.plan.exposures.filter(it => it.peak > 0)
+  live ports = @used.filter(it => it.limit.place is :port(_))
+  live vessels = @used.filter(it => it.limit.place is :vessel(_))
+
+  <section class="timeline" aria-label="Value day by day">
+    <Ruler afloat={total(@vessels, @day)} ashore={total(@ports, @day)}/>
+    <Places title="In port" exposures={@ports}/>
+    <Places title="Afloat" exposures={@vessels}/>
+  </section>
+}
+
+fn total(exposures: [Exposure], on_day: Day) -> Int { exposures.sum(it => it.on(on_day).value) }
+
+view Ruler(afloat: Int, ashore: Int) {
+  <div class="lane ruler">
+    <div class="name">
+      <strong class="cursor-date">{days.long(@day)}</strong>
+      <small class="cursor-totals">
+        <span>"{desk.brief(afloat)} afloat,"</span>
+        " "
+        <span>"{desk.brief(ashore)} in port"</span>
+      </small>
+    </div>
+    <div class="scale">
+      for tick in @axis.ticks() {
+        <span class="tick" style.left="{@axis.percent(tick)}%">{days.short(tick)}</span>
+      }
+      <input
+        type="range"
+        aria-label="Day to read"
+        aria-valuetext={days.long(@day)}
+        min="0"
+        max={@axis.span.length() - 1}
+        value={@day - @axis.span.from}
+        on.input={@chosen_day = @axis.span.from + value}
+      />
+    </div>
+    <small class="figure">"On this day"</small>
+  </div>
+}
+
+view Places(title: Str, exposures: [Exposure]) {
+  if exposures.is_empty() { return }
+  <h2>{title}</h2>
+  for exposure in exposures key exposure.limit.name { <PlaceLane exposure={exposure}/> }
+}
+
+view PlaceLane(exposure: Exposure) {
+  limit = exposure.limit
+  held = exposure.on(@day).value
+
+  <div class="lane place" role="group" aria-label={limit.name}>
+    <div class="name">
+      <strong>{limit.name}</strong>
+      <small class.danger={exposure.raise() > 0}>
+        "Peak {desk.brief(exposure.peak)} of {desk.brief(limit.amount)}"
+      </small>
+    </div>
+    <Track><Stack exposure={exposure}/></Track>
+    <div class="figure" class.danger={held > limit.amount}>
+      if held > 0 { {desk.exact(held)} } else { "–" }
+    </div>
+  </div>
+}
+
+view Stack(exposure: Exposure) {
+  limit_level = chart.level(exposure, exposure.limit.amount)
+
+  for breach in exposure.breaches key breach.period.span.from {
+    <Shade class="over" span={breach.period.span}/>
+  }
+  <svg
+    viewBox="0 0 {@axis.span.length()} {chart.height}"
+    preserveAspectRatio="none"
+    aria-hidden="true"
+  >
+    for i, band in chart.bands(exposure, @axis) key i {
+      stay = band.stay
+      <path
+        d={band.outline}
+        class={cargo.color(stay.shipment)}
+        data-tip="{desk.shipment_name(stay.shipment)}, {desk.exact(stay.value)}, {stay.span.dates()}"
+      />
+    }
+    <line class="limit" x1="0" x2={@axis.span.length()} y1={limit_level} y2={limit_level}/>
+  </svg>
+}
+
+// The part of a lane that's drawn against the axis. A click on it moves the cursor.
+view Track(children: view()) {
+  <div
+    class="track"
+    role="presentation"
+    on.click={@chosen_day = @axis.day_at(event.x / event.width)}
+  >
+    <Shade class="past" span={Span { from: @axis.span.from, until: desk.book.today }}/>
+    for tick in @axis.ticks() {
+      <span class="rule" style.left="{@axis.percent(tick)}%"></span>
+    }
+    children()
+    <Shade class="cursor" span={Span { from: @day, until: @day + 1 }}/>
+  </div>
+}
+
+view Shade(span: Span, ...div) {
+  <div style.left="{@axis.percent(span.from)}%" style.width="{@axis.width(span)}%" ...></div>
+}

@@ -1,0 +1,43 @@
+import test_tabs { css }
+import ../rules/fixtures { million }
+import ../helpers { chips_and_tea, in_lane, open_book }
+
+with test_tabs
+
+// The axis runs from 28 February to 29 March, so a day of March is that far along it, out of 30.
+
+test "each place that's used has its peak and its limit" {
+  tab = open_book(chips_and_tea())
+  expect tab.texts(css(".place strong")) == ["Singapore", "Felixstowe", "Feeder", "Early", "Late"]
+  expect tab.texts(css(".place small")) == [
+    "Peak £12m of £12m", "Peak £7m of £10m", "Peak £12m of £15m", "Peak £7m of £10m",
+    "Peak £5m of £10m",
+  ]
+}
+
+test "the cursor finds each value in one place, even on the days that it moves" {
+  tab = open_book(chips_and_tea())
+  tab.type("Day to read", "6")
+  expect tab.texts(css(".place .figure")) == ["£12,000,000", "–", "–", "–", "–"]
+  tab.type("Day to read", "9")
+  expect tab.texts(css(".place .figure")) == ["£5,000,000", "–", "–", "£7,000,000", "–"]
+  expect tab.texts(css(".cursor-date, .cursor-totals")) == ["9 Mar 2027", "£7m afloat, £5m in port"]
+  tab.type("Day to read", "28")
+  expect in_lane(tab, "Felixstowe", ".figure") == ["£5,000,000"]
+  tab.type("Day to read", "29")
+  expect in_lane(tab, "Felixstowe", ".figure") == ["–"]
+}
+
+test "a chart stacks the cargo to scale, and marks the days over the limit" {
+  var book = chips_and_tea()
+  book.set_limit(fixtures.singapore, 8 * million)
+  tab = open_book(book)
+  lane = "[aria-label=Singapore]"
+
+  // The peak of £12m is 900 units high, so £1m is 75.
+  expect tab.attribute(css("{lane} [data-tip='Tea, £5,000,000, 6–15 Mar']"), "d")
+    == "M6 1000V625H9V1000ZM9 1000V625H16V1000Z"
+  expect tab.attribute(css("{lane} [data-tip^=Chips]"), "d") == "M6 625V100H9V625Z"
+  expect tab.attribute(css("{lane} .limit"), "y1") == "400"
+  expect tab.attribute(css(".over"), "style") == "left: 20%; width: 10%;"
+}
