@@ -31,6 +31,24 @@ main { padding: 0 var(--margin) 3rem; }
 .masthead h1 { margin: 0; font-size: 1.35rem; line-height: 1.2; overflow-wrap: anywhere; }
 .masthead hgroup p { margin: 0; color: #e0bd6c; font-size: 0.7rem; letter-spacing: 0.12em; text-transform: uppercase; }
 
+h2 { margin: 0; font-family: var(--font-heading); }
+
+/* The plan */
+
+.plan { display: grid; grid-template-columns: 22rem minmax(0, 1fr); align-items: start; gap: 1rem; }
+.findings { display: grid; grid-template-columns: minmax(0, 1fr); gap: 1rem; }
+.findings .card { padding: 0.9rem 1rem; }
+.notes { display: grid; gap: 0.6rem; margin: 0.6rem 0 0; padding: 0; list-style: none; font-size: 0.9rem; }
+.notes p { margin: 0; color: var(--muted-foreground); font-size: 0.85rem; }
+
+@media (max-width: 66rem) {
+  .plan { grid-template-columns: minmax(0, 1fr); }
+}
+
+.cargo-name { display: inline-flex; align-items: center; gap: 0.35rem; text-align: start; overflow-wrap: anywhere; }
+.cargo-name::before { content: ""; flex: none; width: 0.65rem; height: 0.65rem; border-radius: 3px; background: var(--cargo); }
+.cargo-name svg { display: block; width: 0.8rem; height: 0.8rem; color: var(--muted-foreground); }
+
 /* Each shipment has one of these colors. None is red, which is kept for limits. */
 
 .cargo-0 { --cargo: #3f7fbf; }

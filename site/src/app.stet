@@ -1,7 +1,7 @@
 import icons { Icon }
 import widgets/tooltips
 import ./desk
-import ./views/timeline { Timeline }
+import ./views/plan_screen { PlanScreen }
 
 view Page() {
   <div class="page">
@@ -9,7 +9,7 @@ view Page() {
       <Icon name={icons.ship}/>
       <hgroup><p>"Cargo Exposure Planner"</p><h1>{desk.book.client}</h1></hgroup>
     </header>
-    <main><Timeline/></main>
+    <main><PlanScreen/></main>
     <tooltips.Tooltips/>
   </div>
 }

@@ -98,6 +98,15 @@ fn days_late(booking: Booking, due: Day) -> Int { max(0, (booking.delivery() els
 // Stranded cargo is pinned to a ship, but no sailing can take it the rest of the way.
 pub type Outlook = on_time | late(days: Int) | stranded | unbooked
 
+pub fn Outlook.label(self) -> Text {
+  match self {
+    :on_time => "On time"
+    :late(late) => "{days.count(late)} late"
+    :stranded => "Stranded"
+    :unbooked => "No route"
+  }
+}
+
 pub fn Proposal.outlook(self) -> Outlook {
   if @booking.route.sailings.is_empty() { return :unbooked }
   if @booking.delivery() is none { return :stranded }

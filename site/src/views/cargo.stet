@@ -1,6 +1,46 @@
-// How a shipment looks wherever it's mentioned.
+// How a shipment looks wherever it's mentioned. Pointing at its name picks it out in every chart.
+import icons { Icon }
+import ../desk
+import ../rules/plan { Outlook }
 import ../rules/route { Id }
 
 const colors = 12
 
-pub fn color(shipment: Id) -> HtmlName { "cargo-{shipment % colors}" }
+var spotlight: Id? = none
+
+pub fn color(shipment: Id) -> HtmlName {
+  position = desk.book.shipments.find_where(it => it.id == shipment) else 0
+  "cargo-{position % colors}"
+}
+
+pub fn is_dimmed(shipment: Id) -> Bool { @spotlight is some(lit) and lit != shipment }
+
+pub view CargoName(shipment: Id, is_pinned: Bool = false) {
+  <span
+    class="cargo-name {color(shipment)}"
+    on.pointerenter={@spotlight = shipment}
+    on.pointerleave={@spotlight = none}
+  >
+    {desk.shipment_name(shipment)}
+    if is_pinned {
+      <span role="img" aria-label="Pinned"><Icon name={icons.pin}/></span>
+    }
+  </span>
+}
+
+// A name that's removed from under the pointer never hears the pointer leave.
+task clear_spotlight {
+  restart on desk.book
+
+  @spotlight = none
+}
+
+pub view OutlookBadge(outlook: Outlook) {
+  tone: Literal = match outlook {
+    :on_time => "success"
+    :late(_) => "warning"
+    :stranded | :unbooked => "danger"
+  }
+
+  <span class="badge {tone}">{outlook.label()}</span>
+}

@@ -66,10 +66,41 @@ small:not(.danger) { color: var(--muted-foreground); }
 path { fill: var(--cargo); shape-rendering: crispEdges; }
 
 .limit {
-  stroke: var(--destructive);
+  stroke: var(--input);
   stroke-dasharray: 5 3;
   vector-effect: non-scaling-stroke;
   pointer-events: none;
+}
+
+.over ~ svg .limit { stroke: var(--destructive); stroke-width: 1.5; }
+
+.legend { display: flex; flex-wrap: wrap; gap: 0.1rem 0.9rem; max-height: 4.6rem; overflow-y: auto; padding: 0.6rem 1rem 0; font-size: 0.8rem; }
+h2 small { margin-inline-start: 0.7rem; font-family: var(--font-sans); font-weight: 400; letter-spacing: 0; }
+path, .stay { transition: opacity 120ms; }
+.dimmed { opacity: 0.18; }
+
+.journey { font-size: 0.9rem; break-inside: avoid; }
+.journey .track { min-height: 2.7rem; }
+
+.track > .stay {
+  top: 0.55rem;
+  bottom: 0.55rem;
+  container-type: inline-size;
+  display: flex;
+  align-items: center;
+  justify-content: center;
+  gap: 0.15rem;
+  overflow: hidden;
+  background: repeating-linear-gradient(135deg, color-mix(in srgb, var(--cargo) 32%, var(--card)) 0 3px, var(--card) 3px 6px);
+  font-size: 0.7rem;
+  white-space: nowrap;
+}
+
+.track > .aboard { border-radius: 4px; background: color-mix(in srgb, var(--cargo) 58%, var(--card)); box-shadow: inset 0 0 0 1px var(--cargo); }
+.stay span { overflow: hidden; text-overflow: ellipsis; }
+
+@container (max-width: 2.8rem) {
+  .stay span { opacity: 0; }
 }
 
 @media (max-width: 44rem) {

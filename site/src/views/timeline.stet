@@ -1,9 +1,12 @@
 // The value in each place, day by day, with a cursor that reads off one day.
+import icons { Icon }
 import ../desk
 import ../rules/chart { Axis }
 import ../rules/days { Day, Span }
 import ../rules/exposure { Exposure }
-import ./cargo
+import ../rules/plan { Proposal }
+import ../rules/wording
+import ./cargo { CargoName, OutlookBadge }
 
 // The cursor follows the planning date until it's moved.
 var chosen_day: Int? = none
@@ -18,8 +21,15 @@ pub view Timeline() {
 
   <section class="timeline" aria-label="Value day by day">
     <Ruler afloat={total(@vessels, @day)} ashore={total(@ports, @day)}/>
+    <div class="legend">
+      for shipment in desk.book.shipments { <CargoName shipment={shipment.id}/> }
+    </div>
     <Places title="In port" exposures={@ports}/>
     <Places title="Afloat" exposures={@vessels}/>
+    <h2>
+      "Proposed bookings" <small>"Solid bars are at sea, and hatched ones are in port."</small>
+    </h2>
+    for it in desk.plan.proposals key it.shipment.id { <JourneyLane proposal={it}/> }
   </section>
 }
 
@@ -55,7 +65,7 @@ view Ruler(afloat: Int, ashore: Int) {
 
 view Places(title: Str, exposures: [Exposure]) {
   if exposures.is_empty() { return }
-  <h2>{title}</h2>
+  <h2>{title} <small>"Each dashed line is a limit."</small></h2>
   for exposure in exposures key exposure.limit.name { <PlaceLane exposure={exposure}/> }
 }
 
@@ -93,11 +103,40 @@ view Stack(exposure: Exposure) {
       <path
         d={band.outline}
         class={cargo.color(stay.shipment)}
+        class.dimmed={cargo.is_dimmed(stay.shipment)}
         data-tip="{desk.shipment_name(stay.shipment)}, {desk.exact(stay.value)}, {stay.span.dates()}"
       />
     }
     <line class="limit" x1="0" x2={@axis.span.length()} y1={limit_level} y2={limit_level}/>
   </svg>
+}
+
+view JourneyLane(proposal: Proposal) {
+  shipment = proposal.shipment
+
+  <div class="lane journey {cargo.color(shipment.id)}" role="group" aria-label={shipment.name}>
+    <div class="name">
+      <CargoName shipment={shipment.id}/>
+      <small>"{desk.brief(shipment.value)}, {desk.book.port_name(shipment.origin)}"</small>
+    </div>
+    <Track>
+      for stay in proposal.booking.stays() key stay.span.from {
+        place = wording.place_name(desk.book, stay.place)
+        is_aboard = stay.place is :vessel(_)
+        <Shade
+          span={stay.span}
+          class="stay"
+          class.aboard={is_aboard}
+          class.dimmed={cargo.is_dimmed(shipment.id)}
+          data-tip="{place}, {stay.span.dates()}"
+        >
+          if is_aboard and stay.is_pinned { <Icon name={icons.pin}/> }
+          <span>{place}</span>
+        </Shade>
+      }
+    </Track>
+    <div class="figure"><OutlookBadge outlook={proposal.outlook()}/></div>
+  </div>
 }
 
 // The part of a lane that's drawn against the axis. A click on it moves the cursor.
@@ -116,6 +155,8 @@ view Track(children: view()) {
   </div>
 }
 
-view Shade(span: Span, ...div) {
-  <div style.left="{@axis.percent(span.from)}%" style.width="{@axis.width(span)}%" ...></div>
+view Shade(span: Span, children: view(), ...div) {
+  <div style.left="{@axis.percent(span.from)}%" style.width="{@axis.width(span)}%" ...>
+    children()
+  </div>
 }

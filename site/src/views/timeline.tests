@@ -41,3 +41,18 @@ test "a chart stacks the cargo to scale, and marks the days over the limit" {
   expect tab.attribute(css("{lane} .limit"), "y1") == "400"
   expect tab.attribute(css(".over"), "style") == "left: 20%; width: 10%;"
 }
+
+test "a booking shows each ship and each wait" {
+  tab = open_book(chips_and_tea())
+  expect in_lane(tab, "Tea", ".stay") == ["Feeder", "Singapore", "Late", "Felixstowe"]
+  wait_at_singapore = css("[aria-label=Chips] [data-tip='Singapore, 6–8 Mar']")
+  expect tab.attribute(wait_at_singapore, "style") == "left: 20%; width: 10%;"
+}
+
+test "pointing at a shipment dims the other one" {
+  tab = open_book(chips_and_tea())
+  tab.hover(css("[aria-label=Tea] .cargo-name"))
+  expect tab.count(css("path.dimmed")) == 4 and tab.count(css("path.dimmed[data-tip^=Chips]")) == 4
+  tab.hover(css("h1"))
+  expect tab.count(css("path.dimmed")) == 0
+}

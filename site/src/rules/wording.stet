@@ -1,0 +1,40 @@
+// Puts a plan into words.
+import ./book { Book }
+import ./booking { Place }
+import ./days
+import ./plan { Proposal }
+import ./routing
+
+pub fn place_name(book: Book, place: Place) -> Text {
+  match place {
+    :vessel(id) => book.vessel_name(id)
+    :port(id) => book.port_name(id)
+  }
+}
+
+// All that's wrong with a proposal apart from limits, which is nothing if this is empty.
+pub fn troubles(book: Book, proposal: Proposal) -> Text {
+  shipment = proposal.shipment
+  var sentences = List<Text>()
+  if proposal.missed is some(missed) {
+    (vessel, port) = (book.vessel_name(missed.vessel), book.port_name(missed.from))
+    sentences.push("Misses its pinned connection with {vessel} at {port}.")
+  }
+
+  if proposal.booking.route.sailings.first() is some(first)
+      and book.today <= first.departs < shipment.ready {
+    sentences.push("Pinned to a ship that leaves before it's ready.")
+  }
+
+  port = book.port_name(routing.end_of(proposal.booking.route, shipment))
+  no_way =
+    "No sailings that it can still catch lead from {port} to {book.port_name(shipment.destination)}"
+  match proposal.outlook() {
+    :on_time => {}
+    :late(late) => sentences.push("Due {days.short(shipment.due)}, and {days.count(late)} late.")
+    :stranded => sentences.push("{no_way}, so it goes on counting at {port}.")
+    :unbooked => sentences.push("{no_way}, so it isn't counted. If it has sailed, pin it.")
+  }
+
+  sentences.join(" ")
+}

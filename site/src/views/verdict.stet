@@ -1,0 +1,83 @@
+// Whether the limits hold, and for each one that doesn't, when, by how much and because of what.
+import icons { Icon }
+import ../desk
+import ../rules/exposure { Breach, Exposure }
+import ./cargo { CargoName }
+
+live broken = desk.plan.broken()
+
+pub view Verdict() {
+  live unbooked = desk.plan.proposals.count(it => it.outlook() == :unbooked)
+
+  <section class="card verdict" class.broken={not @broken.is_empty()}>
+    <div role="status">
+      <h2>
+        <Icon name={if @broken.is_empty() { icons.shield_check } else { icons.triangle_alert }}/>
+        {headline(@broken.size)}
+      </h2>
+      <p>{explanation()}</p>
+      if @unbooked > 0 {
+        <p class="danger">
+          "That leaves out {@unbooked.with_noun("shipment", "shipments")} with no route."
+        </p>
+      }
+    </div>
+    for exposure in @broken key exposure.limit.place.id() { <BrokenLimit exposure={exposure}/> }
+  </section>
+}
+
+pub fn headline(broken_limits: Int) -> Text {
+  if broken_limits == 0 { return "Every limit holds" }
+  "{broken_limits.with_noun("limit needs", "limits need")} raising"
+}
+
+fn explanation() -> Text {
+  if @broken.is_empty() {
+    used = desk.plan.exposures.filter(it => it.peak > 0)
+    tightest = used.min_by(it => it.limit.amount - it.peak) else return "Nothing is booked yet."
+    spare = desk.exact(tightest.limit.amount - tightest.peak)
+    return "The tightest is {tightest.limit.name}, with {spare} to spare."
+  }
+
+  total = "By {desk.exact(@broken.sum(it => it.raise()))} in all."
+  if not desk.plan.is_best {
+    return "{total} That's the least found, but not every plan was tried."
+  }
+
+  match desk.book.priority {
+    :due_dates => "{total} No plan needs less without more late days."
+    :limits => "{total} No plan needs less."
+  }
+}
+
+view BrokenLimit(exposure: Exposure) {
+  limit = exposure.limit
+
+  <article aria-label="{limit.name} limit">
+    <header>
+      <h3>{limit.name}</h3>
+      <strong class="raise danger">"+{desk.exact(exposure.raise())}"</strong>
+    </header>
+    <p>"The limit is {desk.exact(limit.amount)}."</p>
+    for breach in exposure.breaches key breach.period.span.from { <BreachDays breach={breach}/> }
+  </article>
+}
+
+view BreachDays(breach: Breach) {
+  period = breach.period
+
+  <div class="breach">
+    <dl>
+      <div class="total"><dt>{period.span.dates()}</dt><dd>{desk.exact(period.value)}</dd></div>
+      for stay in period.cargo.sorted_by(it => -it.value) key stay.shipment {
+        <div>
+          <dt><CargoName shipment={stay.shipment} is_pinned={stay.is_pinned}/></dt>
+          <dd>{desk.exact(stay.value)}</dd>
+        </div>
+      }
+    </dl>
+    if breach.is_pinned {
+      <span class="badge danger">"Broken by pinned cargo alone"</span>
+    }
+  </div>
+}
