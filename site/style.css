@@ -38,8 +38,12 @@ h2 { margin: 0; font-family: var(--font-heading); }
 .plan { display: grid; grid-template-columns: 22rem minmax(0, 1fr); align-items: start; gap: 1rem; }
 .findings { display: grid; grid-template-columns: minmax(0, 1fr); gap: 1rem; }
 .findings .card { padding: 0.9rem 1rem; }
+.priority { display: grid; gap: 0.4rem; }
+.priority .segmented { width: 100%; }
+.priority button { flex: 1; }
 .notes { display: grid; gap: 0.6rem; margin: 0.6rem 0 0; padding: 0; list-style: none; font-size: 0.9rem; }
 .notes p { margin: 0; color: var(--muted-foreground); font-size: 0.85rem; }
+.notes .now { color: var(--foreground); }
 
 @media (max-width: 66rem) {
   .plan { grid-template-columns: minmax(0, 1fr); }

@@ -1,15 +1,65 @@
 import icons { Icon }
+import widgets/shortcuts
+import widgets/toasts
 import widgets/tooltips
 import ./desk
 import ./views/plan_screen { PlanScreen }
 
+type Command = undo | redo
+
+const commands: List<shortcuts.Command<Command>> = [
+  shortcuts.Command { id: Command.undo, label: "Undo", keys: "mod+z" },
+  shortcuts.Command { id: Command.redo, label: "Redo", keys: "mod+shift+z" },
+]
+
+var listener = shortcuts.Listener()
+
+fn press(key: KeyEvent) {
+  match @listener.press(key, commands) else return {
+    :undo => desk.step_back()
+    :redo => desk.step_forward()
+  }
+}
+
 view Page() {
-  <div class="page">
-    <header class="masthead dark">
-      <Icon name={icons.ship}/>
-      <hgroup><p>"Cargo Exposure Planner"</p><h1>{desk.book.client}</h1></hgroup>
-    </header>
-    <main><PlanScreen/></main>
+  <div class="page" on.keydown={press(event)}>
+    <Masthead/>
+    <main>
+      if desk.is_unreadable {
+        <p class="alert warning" role="alert">
+          "The book that's saved in this browser can't be read, so this is the example."
+        </p>
+      }
+      <PlanScreen/>
+    </main>
     <tooltips.Tooltips/>
+    <toasts.ToastList/>
   </div>
+}
+
+view Masthead() {
+  <header class="masthead dark">
+    <Icon name={icons.ship}/>
+    <hgroup><p>"Cargo Exposure Planner"</p><h1>{desk.book.client}</h1></hgroup>
+    <div class="row tools">
+      <button
+        class="ghost icon"
+        aria-label="Undo"
+        data-tip="Undo"
+        disabled={not desk.can_undo}
+        on.click={desk.step_back()}
+      >
+        <Icon name={icons.undo_2}/>
+      </button>
+      <button
+        class="ghost icon"
+        aria-label="Redo"
+        data-tip="Redo"
+        disabled={not desk.can_redo}
+        on.click={desk.step_forward()}
+      >
+        <Icon name={icons.redo_2}/>
+      </button>
+    </div>
+  </header>
 }

@@ -1,18 +1,69 @@
-// The book that's open, which is saved in the browser, and its plan.
+// The book that's open, which is saved in the browser, and its plan. The plan follows the book, so
+// what's shown is never out of date.
 import locale
 import storage
+import extra/undo
+import widgets/toasts
+import ./rules/book { Book }
 import ./rules/checks
 import ./rules/days { EnteredDay }
 import ./rules/example { example_book }
 import ./rules/plan { Plan }
 import ./rules/route { Id }
+import ./rules/wording
 
 var first_book = example_book(calendar_day())
+var history = undo.History<Book>.new(max_steps: 200)
 
-live store = storage.slot("book", @first_book, from_text: checks.read_book)
+// How each shipment was booked before the latest change.
+var earlier = Map<Id, Text>()
+
+live store =
+  storage.slot("book", @first_book, from_text: checks.read_book, on.outside_change: forget())
 
 pub live book = @store.value
 pub live plan = Plan.of(@book)
+pub live changes = wording.changes(@earlier, @book, @plan)
+pub live can_undo = @history.can_undo()
+pub live can_redo = @history.can_redo()
+pub live is_unreadable = @store.is_unreadable
+
+// Makes one step that can be undone. If the book wouldn't pass its checks, this fails with the
+// reason, and nothing changes.
+pub fn save(next: Book) {
+  checks.check(next)
+  if next == @book { return }
+  @history.record(@book)
+  show(next)
+}
+
+// Like `save`, for a change that has no form to show a refusal in.
+pub fn change(make_change: fn(edit Book)) {
+  var next = copy @book
+  make_change(edit next)
+  save(next) catch refusal { toasts.show(refusal.reason, kind: :error) }
+}
+
+pub fn step_back() {
+  var next = copy @book
+  if @history.undo(edit next) { show(next) }
+}
+
+pub fn step_forward() {
+  var next = copy @book
+  if @history.redo(edit next) { show(next) }
+}
+
+fn show(next: Book) {
+  @earlier = wording.summaries(@book, @plan)
+  @store.set(next)
+}
+
+// After another tab's change, Undo would erase that tab's work.
+fn forget() {
+  @history.clear()
+  @earlier.clear()
+}
 
 // Today by the device's clock, held far enough inside this century for the example's dates to fit.
 pub fn calendar_day() -> EnteredDay {

@@ -23,3 +23,6 @@ pub fn open_book(book: Book) -> BrowserTab {
 pub fn in_lane(tab: BrowserTab, name: Str, part: Str) -> List<Text> {
   tab.texts(css(".lane[aria-label='{name}'] {part}"))
 }
+
+// Each broken limit's name, followed by the raise that it needs.
+pub fn raises(tab: BrowserTab) -> List<Text> { tab.texts(css(".verdict h3, .verdict .raise")) }

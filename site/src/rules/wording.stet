@@ -1,8 +1,9 @@
 // Puts a plan into words.
 import ./book { Book }
-import ./booking { Place }
+import ./booking { Booking, Place }
 import ./days
-import ./plan { Proposal }
+import ./plan { Plan, Proposal }
+import ./route { Id }
 import ./routing
 
 pub fn place_name(book: Book, place: Place) -> Text {
@@ -37,4 +38,41 @@ pub fn troubles(book: Book, proposal: Proposal) -> Text {
   }
 
   sentences.join(" ")
+}
+
+// Such as "Jade Meridian to Singapore, then Albion Trader".
+pub fn itinerary(book: Book, booking: Booking) -> Text {
+  if booking.route.sailings.is_empty() { return "Not booked" }
+  steps = booking.route.sailings.map(sailing => {
+    vessel = book.vessel_name(sailing.vessel)
+    if sailing.to == booking.destination {
+      vessel
+    } else {
+      "{vessel} to {book.port_name(sailing.to)}"
+    }
+  })
+
+  steps.join(", then ")
+}
+
+// A line for each shipment, which changes if its ships or its delivery do.
+pub fn summaries(book: Book, plan: Plan) -> Map<Id, Text> {
+  Map.of(plan.proposals, it => {
+    delivery = it.booking.delivery().map(day => ", delivered {days.short(day)}") else ""
+    (it.shipment.id, "{itinerary(book, it.booking)}{delivery}")
+  })
+}
+
+pub data Change { key shipment: Id, was: Text, now: Text }
+
+// `earlier` has the summaries of another plan. Shipments that it lacks aren't listed.
+pub fn changes(earlier: Map<Id, Text>, book: Book, plan: Plan) -> List<Change> {
+  var found = List<Change>()
+  for shipment, now in summaries(book, plan) {
+    if earlier.get(shipment) is some(was) and was != now {
+      found.push(Change { shipment, was, now })
+    }
+  }
+
+  found
 }

@@ -1,13 +1,14 @@
 // The main screen, which has the charts beside what they add up to.
 import ../desk
+import ../rules/book { Priority }
+import ../rules/wording
 import ./cargo { CargoName }
 import ./timeline { Timeline }
 import ./verdict { Verdict }
-import ../rules/wording
 
 pub view PlanScreen() {
   <div class="plan">
-    <div class="findings"><Verdict/><Troubles/></div>
+    <div class="findings"><Verdict/><PriorityChoice/><Troubles/><Changes/></div>
     <Timeline/>
   </div>
 }
@@ -23,6 +24,38 @@ view Troubles() {
         <li>
           <CargoName shipment={it.shipment.id}/>
           <p>{wording.troubles(desk.book, it)}</p>
+        </li>
+      }
+    </ul>
+  </section>
+}
+
+view PriorityChoice() {
+  <section class="card priority">
+    <small class="muted">"When a plan can't keep to both due dates and limits"</small>
+    <div class="segmented" role="group" aria-label="Priority">
+      for priority in Priority.all {
+        <button
+          aria-pressed={priority == desk.book.priority}
+          on.click={desk.change(book => book.priority = priority)}
+        >
+          {priority.label}
+        </button>
+      }
+    </div>
+  </section>
+}
+
+view Changes() {
+  if desk.changes.is_empty() { return }
+  <section class="card changes">
+    <h2>"Moved by your last change"</h2>
+    <ul class="notes">
+      for change in desk.changes {
+        <li>
+          <CargoName shipment={change.shipment}/>
+          <p class="now">"Now: {change.now}."</p>
+          <p>"Was: {change.was}."</p>
         </li>
       }
     </ul>

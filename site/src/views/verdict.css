@@ -8,6 +8,7 @@ article { display: grid; gap: 0.45rem; margin-top: 0.8rem; padding-top: 0.7rem; 
 article p { margin-top: -0.45rem; }
 header, dl > div { display: flex; justify-content: space-between; align-items: baseline; gap: 0.75rem; }
 h3 { margin: 0; font-size: 1rem; }
+article > button { height: auto; min-height: 1.9rem; white-space: normal; }
 .raise { font-size: 1.05rem; }
 
 .breach { padding: 0.45rem 0.65rem; border-radius: 6px; background: var(--muted); }

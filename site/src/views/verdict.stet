@@ -2,6 +2,7 @@
 import icons { Icon }
 import ../desk
 import ../rules/exposure { Breach, Exposure }
+import ../rules/money { Amount }
 import ./cargo { CargoName }
 
 live broken = desk.plan.broken()
@@ -60,6 +61,14 @@ view BrokenLimit(exposure: Exposure) {
     </header>
     <p>"The limit is {desk.exact(limit.amount)}."</p>
     for breach in exposure.breaches key breach.period.span.from { <BreachDays breach={breach}/> }
+    if Amount.of(exposure.peak) is some(enough) {
+      <button
+        class="small"
+        on.click={desk.change(book => book.set_limit(limit.place.id(), enough))}
+      >
+        "Raise {limit.name} to {desk.exact(enough)}"
+      </button>
+    }
   </article>
 }
 

@@ -1,0 +1,52 @@
+import test_tabs { css, open_tab, role }
+import ./helpers { chips_and_tea, open_book, raises }
+import ./rules/book { Book }
+import ./rules/fixtures { march, million }
+
+with test_tabs
+
+// Both shipments have to take Early to be on time, which puts £12m on it and then in Felixstowe.
+fn both_in_a_hurry() -> Book {
+  var book = chips_and_tea()
+  book.shipments[1].due = march(25)
+  book.set_limit(fixtures.felixstowe, 11 * million)
+  book
+}
+
+const both_raises: List<Text> = ["Early", "+£2,000,000", "Felixstowe", "+£1,000,000"]
+
+test "a raise is just enough, can be undone, and outlasts a reload" {
+  tab = open_book(both_in_a_hurry())
+  tab.click("Raise Early to £12,000,000")
+  expect raises(tab) == ["Felixstowe", "+£1,000,000"]
+  tab.press("ctrl+z")
+  expect raises(tab) == both_raises and tab.is_disabled("Undo")
+  tab.click("Redo")
+  tab.click("Raise Felixstowe to £12,000,000")
+  tab.reload()
+  expect tab.is_visible("Every limit holds")
+}
+
+test "keeping to limits makes a shipment late, and the page says what moved" {
+  tab = open_book(both_in_a_hurry())
+  tab.click("Keep to limits")
+  expect raises(tab).is_empty() and tab.is_visible("Due 25 Mar, and 3 days late.")
+  expect tab.texts(css(".changes .cargo-name, .changes p")) == [
+    "Tea",
+    "Now: Feeder to Singapore, then Late, delivered 28 Mar.",
+    "Was: Feeder to Singapore, then Early, delivered 21 Mar.",
+  ]
+}
+
+test "two tabs build on each other's changes, and neither undoes the other's" {
+  first = open_book(both_in_a_hurry())
+  second = open_tab("/")
+  first.click("Raise Early to £12,000,000")
+  second.click("Raise Felixstowe to £12,000,000")
+  expect first.is_visible("Every limit holds") and first.is_disabled("Undo")
+}
+
+test "a saved book that's damaged is reported" {
+  tab = open_book(Book { ..chips_and_tea(), ports: [] })
+  expect tab.has_text(role(:alert), "can't be read") and tab.is_visible("Harrow & Finch (example)")
+}
