@@ -33,11 +33,17 @@ main { padding: 0 var(--margin) 3rem; }
 
 h2 { margin: 0; font-family: var(--font-heading); }
 
+.toolbar { display: flex; flex-wrap: wrap; align-items: center; justify-content: space-between; gap: 0.6rem 1rem; margin-block: 0.8rem; }
+.entry-buttons { display: flex; flex: none; justify-content: end; }
+
 /* The plan */
 
 .plan { display: grid; grid-template-columns: 22rem minmax(0, 1fr); align-items: start; gap: 1rem; }
 .findings { display: grid; grid-template-columns: minmax(0, 1fr); gap: 1rem; }
 .findings .card { padding: 0.9rem 1rem; }
+.findings .card:not(.verdict) h2 { font-size: 1.1rem; }
+.delays .notes { margin-top: 0.2rem; }
+.delays li { display: flex; align-items: center; justify-content: space-between; gap: 0.5rem; }
 .priority { display: grid; gap: 0.4rem; }
 .priority .segmented { width: 100%; }
 .priority button { flex: 1; }
@@ -52,6 +58,15 @@ h2 { margin: 0; font-family: var(--font-heading); }
 .cargo-name { display: inline-flex; align-items: center; gap: 0.35rem; text-align: start; overflow-wrap: anywhere; }
 .cargo-name::before { content: ""; flex: none; width: 0.65rem; height: 0.65rem; border-radius: 3px; background: var(--cargo); }
 .cargo-name svg { display: block; width: 0.8rem; height: 0.8rem; color: var(--muted-foreground); }
+
+/* Forms */
+
+dialog.editor { width: min(38rem, 100vw - 1.5rem); max-width: none; margin-top: 8vh; max-height: 86vh; }
+.fields { display: grid; grid-template-columns: repeat(auto-fit, minmax(13rem, 1fr)); align-items: end; gap: 0.8rem; }
+
+.preview { padding: 0.7rem 0.9rem; border-radius: var(--radius); background: var(--success-soft); }
+.preview.broken { background: var(--destructive-soft); }
+.preview p { margin: 0.15rem 0 0; }
 
 /* Each shipment has one of these colors. None is red, which is kept for limits. */
 

@@ -3,6 +3,10 @@ import widgets/shortcuts
 import widgets/toasts
 import widgets/tooltips
 import ./desk
+import ./editor
+import ./forms/open_form { OpenForm }
+import ./rules/book { new_id }
+import ./rules/days
 import ./views/plan_screen { PlanScreen }
 
 type Command = undo | redo
@@ -30,10 +34,29 @@ view Page() {
           "The book that's saved in this browser can't be read, so this is the example."
         </p>
       }
+      <div class="toolbar"><PlanningButtons/></div>
       <PlanScreen/>
     </main>
+    <OpenForm/>
     <tooltips.Tooltips/>
     <toasts.ToastList/>
+  </div>
+}
+
+view PlanningButtons() {
+  <div class="row">
+    <button on.click={editor.open(:planning_date)}>
+      <Icon name={icons.calendar}/>
+      "Planning on {days.long(desk.book.today)}"
+    </button>
+    <button
+      class="primary"
+      disabled={desk.book.vessels.is_empty()}
+      on.click={editor.open(:delay(new_id))}
+    >
+      <Icon name={icons.hourglass}/>
+      "Add a delay"
+    </button>
   </div>
 }
 

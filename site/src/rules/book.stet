@@ -24,7 +24,10 @@ pub data Call { key id: Id = new_id, port: Id, arrives: EnteredDay, departs: Ent
 
 pub data Vessel { key id: Id = new_id, name: Text, limit: Amount, calls: List<Call> }
 
-pub type Stage = arrival | departure
+pub table Stage | label: Str       | verb: Str {
+  arrival       | "Arrival at"     | "reaches"
+  departure     | "Departure from" | "leaves"
+}
 
 // A delay to a call's arrival or departure moves every later date of that voyage too.
 pub data Delay { key id: Id = new_id, call: Id, stage: Stage, days: DelayDays }

@@ -4,7 +4,7 @@ import time { Date }
 pub const first_entered = 10_957  // 1 January 2000
 pub const last_entered = 47_481   // 31 December 2099
 
-// A day that someone can enter. The range catches a year that's mistyped, such as 0027.
+// A day that someone can enter. The range catches a year that's mistyped, such as 2207.
 pub type EnteredDay = Int
   where first_entered <= it <= last_entered, "must be in the years 2000 to 2099"
 

@@ -18,6 +18,16 @@ pub fn visits(vessel: Vessel, delays: [Delay]) -> List<Visit> {
   expected
 }
 
+// An arrival or a departure, which is what a delay can happen to.
+pub data Movement { call: Call, stage: Stage, day: Day }
+
+pub fn movements(vessel: Vessel, delays: [Delay]) -> List<Movement> {
+  visits(vessel, delays).flat_map(visit => [
+    Movement { call: visit.call, stage: :arrival, day: visit.arrives },
+    Movement { call: visit.call, stage: :departure, day: visit.departs },
+  ])
+}
+
 fn days_lost(delays: [Delay], call: Id, stage: Stage) -> Int {
   delays.filter(delay => delay.call == call and delay.stage == stage).sum(delay => delay.days)
 }

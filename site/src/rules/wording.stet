@@ -1,5 +1,5 @@
 // Puts a plan into words.
-import ./book { Book }
+import ./book { Book, Delay }
 import ./booking { Booking, Place }
 import ./days
 import ./plan { Plan, Proposal }
@@ -75,4 +75,10 @@ pub fn changes(earlier: Map<Id, Text>, book: Book, plan: Plan) -> List<Change> {
   }
 
   found
+}
+
+pub fn delay(book: Book, late: Delay) -> Text {
+  vessel = book.vessel_making(late.call) else panic("a checked book has the call of every delay")
+  call = vessel.calls.first_where(it => it.id == late.call) else panic("this vessel makes the call")
+  "{vessel.name} {late.stage.verb} {book.port_name(call.port)} {days.count(late.days)} late"
 }

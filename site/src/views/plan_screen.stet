@@ -3,12 +3,13 @@ import ../desk
 import ../rules/book { Priority }
 import ../rules/wording
 import ./cargo { CargoName }
+import ./delays { Delays }
 import ./timeline { Timeline }
 import ./verdict { Verdict }
 
 pub view PlanScreen() {
   <div class="plan">
-    <div class="findings"><Verdict/><PriorityChoice/><Troubles/><Changes/></div>
+    <div class="findings"><Delays/><Verdict/><PriorityChoice/><Troubles/><Changes/></div>
     <Timeline/>
   </div>
 }

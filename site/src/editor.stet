@@ -1,0 +1,65 @@
+// Which dialog is open, and what all the forms have in common.
+import time { Date }
+import widgets/dialog
+import ./desk
+import ./rules/book { Book }
+import ./rules/checks { Refusal }
+import ./rules/days { EnteredDay }
+import ./rules/route { Id }
+
+// An id here is that of the entry to change, or else `new_id`.
+pub type Editor = delay(Id) | planning_date
+
+pub var current: Editor? = none
+
+var problem = ""
+
+// Whose book the dialog was opened on, since another tab can open a different one meanwhile.
+var client = ""
+
+pub fn open(editor: Editor) {
+  @current = editor
+  @problem = ""
+  @client = desk.book.client
+}
+
+pub fn close() { @current = none }
+
+// Saves the change and closes the dialog, or else leaves the form as it is and says what's wrong.
+pub fn submit(make_change: fn(edit Book) fails Refusal) {
+  if desk.book.client != @client {
+    @problem = "Another tab has changed the client. Cancel this, and start again."
+    return
+  }
+
+  var next = copy desk.book
+  {
+    make_change(edit next)
+    desk.save(next)
+    close()
+  } catch refusal {
+    @problem = refusal.reason
+  }
+}
+
+pub fn needed<T>(take entry: T?, reason: Str) -> T { entry else fail Refusal { reason } }
+
+pub fn entered_day(date: Date?) -> EnteredDay {
+  day = days.from_date(needed(date, "Fill in every date."))
+  needed(day, "Dates have to be in the years 2000 to 2099.")
+}
+
+// A click outside doesn't close this, so that a half-filled form isn't lost to a slip.
+pub view FormDialog(title: Str, accept: Str = "Save", on.save, children: view()) {
+  <dialog.AlertDialog class="editor" aria-label={title} on.close={close()}>
+    <form on.submit={on.save()}>
+      <h2>{title}</h2>
+      children()
+      if not @problem.is_empty() { <p class="alert danger" role="alert">{@problem}</p> }
+      <footer>
+        <button type="button" on.click={close()}>"Cancel"</button>
+        <button class="primary">{accept}</button>
+      </footer>
+    </form>
+  </dialog.AlertDialog>
+}

@@ -1,0 +1,31 @@
+import test_tabs { css, role }
+import ../helpers { chips_and_tea, open_book }
+
+with test_tabs
+
+test "cargo that has sailed is pinned, unless she says otherwise" {
+  pins = each(true, false)
+  tab = open_book(chips_and_tea())
+  tab.click("Planning on 1 Mar 2027")
+  tab.type("Planning date", "2027-03-10")
+  expect tab.texts(css(".preview")) == ["Chips, Tea"]
+  if not pins { tab.click("Pin the cargo that has sailed as proposed") }
+  tab.click("Replan")
+  outlook = if pins { "On time" } else { "No route" }
+  expect tab.texts(css(".journey .badge")) == [outlook, outlook]
+  expect tab.count(css(".stay svg")) == if pins { 3 } else { 0 }
+}
+
+test "a mistyped year is refused" {
+  tab = open_book(chips_and_tea())
+  tab.click("Planning on 1 Mar 2027")
+
+  // The field itself stops a year that's half typed.
+  tab.type("Planning date", "0027-03-10")
+  tab.click("Replan")
+  expect tab.is_focused("Planning date")
+
+  tab.type("Planning date", "2207-03-10")
+  tab.click("Replan")
+  expect tab.has_text(role(:dialog), "Dates have to be in the years 2000 to 2099.")
+}

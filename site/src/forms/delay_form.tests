@@ -1,0 +1,51 @@
+import test_tabs { css, role }
+import ../helpers { chips_and_tea, in_lane, open_book, raises }
+import ../rules/fixtures { feeder_late_by }
+
+with test_tabs
+
+test "a delay is previewed, replans around the missed connection, and can be removed" {
+  tab = open_book(chips_and_tea())
+  tab.click("Add a delay")
+  tab.type("Vessel", "Feeder")
+  tab.type("What's late", "Arrival at Singapore, 6 Mar")
+  tab.type("Days late", "1")
+  expect tab.texts(css(".preview > *")) == ["With this delay: every limit holds"]
+  tab.type("Days late", "2")
+  expect tab.texts(css(".preview p"))
+    == ["Late, by £2,000,000", "Felixstowe, by £2,000,000", "1 shipment won't be on time"]
+
+  tab.click("Replan")
+  expect raises(tab) == ["Late", "+£2,000,000", "Felixstowe", "+£2,000,000"]
+  expect in_lane(tab, "Chips", ".aboard") == ["Feeder", "Late"]
+  tab.click("Remove the delay: Feeder reaches Singapore 2 days late")
+  expect raises(tab).is_empty()
+}
+
+test "changing a delay replaces it, even on a vessel with fewer calls" {
+  var book = chips_and_tea()
+  book.put_delay(Delay { call: fixtures.on_early.discharge, stage: :arrival, days: 5 })
+  tab = open_book(book)
+  tab.click("Edit the delay: Early reaches Felixstowe 5 days late")
+  tab.type("Days late", "4")
+  tab.click("Replan")
+  tab.click("Edit the delay: Early reaches Felixstowe 4 days late")
+  tab.type("Vessel", "Late")
+  tab.click("Replan")
+  expect tab.texts(css(".delays li")) == ["Late reaches Singapore 4 days late"]
+}
+
+test "a delay that's refused or canceled changes nothing" {
+  var book = chips_and_tea()
+  book.put_delay(feeder_late_by(1))
+  tab = open_book(book)
+  tab.click("Add a delay")
+  tab.type("Vessel", "Feeder")
+  tab.type("Days late", "365")
+  tab.click("Replan")
+  expect tab.has_text(role(:dialog), "Feeder can't be more than a year late in all.")
+  tab.press("escape")
+  expect tab.count(css(".delays li")) == 1 and tab.is_disabled("Undo")
+  tab.click("Add a delay")
+  expect tab.value("Days late") == "3" and not tab.has_text(role(:dialog), "a year late")
+}
