@@ -56,6 +56,7 @@ h2 { margin: 0; font-family: var(--font-heading); }
 }
 
 .cargo-name { display: inline-flex; align-items: center; gap: 0.35rem; text-align: start; overflow-wrap: anywhere; }
+.cargo-name:hover { text-decoration: underline; }
 .cargo-name::before { content: ""; flex: none; width: 0.65rem; height: 0.65rem; border-radius: 3px; background: var(--cargo); }
 .cargo-name svg { display: block; width: 0.8rem; height: 0.8rem; color: var(--muted-foreground); }
 

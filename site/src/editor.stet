@@ -8,7 +8,7 @@ import ./rules/days { EnteredDay }
 import ./rules/route { Id }
 
 // An id here is that of the entry to change, or else `new_id`.
-pub type Editor = delay(Id) | planning_date
+pub type Editor = booking(Id) | delay(Id) | planning_date
 
 pub var current: Editor? = none
 

@@ -1,5 +1,6 @@
 // Draws whichever dialog is open.
 import ../editor
+import ./booking_sheet { BookingSheet }
 import ./date_form { DateForm }
 import ./delay_form { DelayForm }
 
@@ -7,6 +8,7 @@ pub view OpenForm() {
   current = editor.current else return
 
   match current {
+    :booking(id) => <BookingSheet id={id}/>
     :delay(id) => <DelayForm id={id}/>
     :planning_date => <DateForm/>
   }

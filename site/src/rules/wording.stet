@@ -82,3 +82,18 @@ pub fn delay(book: Book, late: Delay) -> Text {
   call = vessel.calls.first_where(it => it.id == late.call) else panic("this vessel makes the call")
   "{vessel.name} {late.stage.verb} {book.port_name(call.port)} {days.count(late.days)} late"
 }
+
+// What happens to the cargo between one of its sailings and whatever comes next.
+pub fn wait_after(book: Book, booking: Booking, index: Size) -> Text {
+  sailing = booking.route.sailings[index]
+  port = book.port_name(sailing.to)
+  if index + 1 < booking.route.sailings.size {
+    wait = days.count(booking.ashore(index).span.length())
+    return "Waits {wait} at {port}, where a connection needs {sailing.connection_days}."
+  }
+
+  match booking.delivery() {
+    some(day) => "Delivered from {port} on {days.short(day)}."
+    none => "Stays at {port}, with no way onward."
+  }
+}

@@ -1,6 +1,7 @@
 // How a shipment looks wherever it's mentioned. Pointing at its name picks it out in every chart.
 import icons { Icon }
 import ../desk
+import ../editor
 import ../rules/plan { Outlook }
 import ../rules/route { Id }
 
@@ -16,8 +17,9 @@ pub fn color(shipment: Id) -> HtmlName {
 pub fn is_dimmed(shipment: Id) -> Bool { @spotlight is some(lit) and lit != shipment }
 
 pub view CargoName(shipment: Id, is_pinned: Bool = false) {
-  <span
-    class="cargo-name {color(shipment)}"
+  <button
+    on.click={editor.open(:booking(shipment))}
+    class="plain cargo-name {color(shipment)}"
     on.pointerenter={@spotlight = shipment}
     on.pointerleave={@spotlight = none}
   >
@@ -25,7 +27,7 @@ pub view CargoName(shipment: Id, is_pinned: Bool = false) {
     if is_pinned {
       <span role="img" aria-label="Pinned"><Icon name={icons.pin}/></span>
     }
-  </span>
+  </button>
 }
 
 // A name that's removed from under the pointer never hears the pointer leave.

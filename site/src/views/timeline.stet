@@ -27,7 +27,8 @@ pub view Timeline() {
     <Places title="In port" exposures={@ports}/>
     <Places title="Afloat" exposures={@vessels}/>
     <h2>
-      "Proposed bookings" <small>"Solid bars are at sea, and hatched ones are in port."</small>
+      "Proposed bookings"
+      <small>"Hatched bars are days in port. Click a name to pin that cargo."</small>
     </h2>
     for it in desk.plan.proposals key it.shipment.id { <JourneyLane proposal={it}/> }
   </section>

@@ -1,0 +1,57 @@
+import test_tabs { css }
+import ../helpers { chips_and_tea, in_lane, open_book, raises }
+import ../rules/book { Book }
+import ../rules/fixtures { feeder_late_by, march, on_early, on_feeder }
+
+with test_tabs
+
+const feeder = "Feeder, Busan 2 Mar → Singapore 6 Mar"
+const early = "Early, Singapore 9 Mar → Felixstowe 20 Mar"
+
+fn name_of(shipment: Str) -> Text { css(".journey .cargo-name", text: shipment) }
+
+test "a pin is kept even though it breaks a limit, and unpinning mends that" {
+  var book = chips_and_tea()
+  book.shipments[0].pins = [on_feeder, on_early]
+  tab = open_book(book)
+  tab.click(name_of("Tea"))
+  expect tab.texts(css(".wait")) == [
+    "Waits 10 days at Singapore, where a connection needs 2.",
+    "Delivered from Felixstowe on 28 Mar.",
+  ]
+
+  tab.click("Pin {feeder}")
+  tab.click("Pin {early}")
+  tab.click("Close")
+  expect raises(tab) == ["Early", "+£2,000,000", "Felixstowe", "+£2,000,000"]
+  expect tab.texts(css(".breach:has(.badge) .total dt")) == ["9–19 Mar", "20–21 Mar"]
+
+  tab.click(name_of("Tea"))
+  tab.click("Unpin {early}")
+  expect tab.is_visible("Unpin {feeder}")
+  tab.press("escape")
+  expect raises(tab).is_empty()
+}
+
+test "cargo that's already afloat is pinned to a ship that has left" {
+  tab = open_book(Book { ..chips_and_tea(), today: march(4) })
+  tab.click(name_of("Chips"))
+  tab.click("Pin {feeder}")
+  tab.click("Close")
+  expect tab.texts(css(".journey .badge")) == ["On time", "No route"]
+  expect in_lane(tab, "Feeder", ".figure") == ["£7,000,000"]
+}
+
+test "a pinned connection that a delay has broken isn't used" {
+  var book = chips_and_tea()
+  book.shipments[1].pins = [on_feeder, on_early]
+  book.put_delay(feeder_late_by(2))
+  tab = open_book(book)
+  expect in_lane(tab, "Tea", ".aboard") == ["Feeder", "Late"]
+  missed = "Misses its pinned connection with Early at Singapore."
+  expect tab.is_visible(missed)
+  tab.click(name_of("Tea"))
+  tab.click("Unpin the missed sailing")
+  expect tab.is_visible("Unpin Feeder, Busan 2 Mar → Singapore 8 Mar")
+  expect not tab.is_visible(missed)
+}
