@@ -60,10 +60,30 @@ h2 { margin: 0; font-family: var(--font-heading); }
 .cargo-name::before { content: ""; flex: none; width: 0.65rem; height: 0.65rem; border-radius: 3px; background: var(--cargo); }
 .cargo-name svg { display: block; width: 0.8rem; height: 0.8rem; color: var(--muted-foreground); }
 
+/* The tables of shipments, vessels and ports */
+
+.register > header { display: flex; flex-wrap: wrap; align-items: center; gap: 0.5rem; margin-bottom: 0.8rem; }
+.register > header p { flex: 1 1 18rem; margin: 0; color: var(--muted-foreground); }
+.voyage { display: flex; flex-wrap: wrap; gap: 0.3rem 0; margin: 0; padding: 0.3rem 0; list-style: none; text-align: start; }
+.voyage li { position: relative; margin: 0; padding-inline-end: 2rem; line-height: 1.3; }
+.voyage li:not(:last-child)::after { content: "→"; position: absolute; top: 0; right: 0.55rem; color: var(--input); }
+.voyage small { display: block; }
+
 /* Forms */
 
 dialog.editor { width: min(38rem, 100vw - 1.5rem); max-width: none; margin-top: 8vh; max-height: 86vh; }
-.fields { display: grid; grid-template-columns: repeat(auto-fit, minmax(13rem, 1fr)); align-items: end; gap: 0.8rem; }
+.fields { display: grid; grid-template-columns: repeat(auto-fit, minmax(13rem, 1fr)); align-items: start; gap: 0.8rem; }
+.fields > button { place-self: end start; }
+
+.calls { display: grid; gap: 0.4rem; }
+.call { display: grid; grid-template-columns: minmax(0, 1fr) 9.5rem 9.5rem 3.6rem; align-items: center; gap: 0.4rem; }
+.call > * { width: 100%; min-width: 0; font-weight: inherit; }
+
+@media (max-width: 38rem) {
+  .calls { gap: 1rem; }
+  .call { grid-template-columns: 1fr 1fr 3.6rem; }
+  .call > :first-child { grid-column: 1 / -1; }
+}
 
 .preview { padding: 0.7rem 0.9rem; border-radius: var(--radius); background: var(--success-soft); }
 .preview.broken { background: var(--destructive-soft); }

@@ -1,5 +1,6 @@
 import icons { Icon }
 import widgets/shortcuts
+import widgets/tabs
 import widgets/toasts
 import widgets/tooltips
 import ./desk
@@ -8,6 +9,15 @@ import ./forms/open_form { OpenForm }
 import ./rules/book { new_id }
 import ./rules/days
 import ./views/plan_screen { PlanScreen }
+import ./views/ports_screen { PortsScreen }
+import ./views/verdict
+import ./views/vessels_screen { VesselsScreen }
+
+table Screen | label: Str {
+  plan       | "Plan"
+  vessels    | "Sailings"
+  ports      | "Ports"
+}
 
 type Command = undo | redo
 
@@ -16,6 +26,7 @@ const commands: List<shortcuts.Command<Command>> = [
   shortcuts.Command { id: Command.redo, label: "Redo", keys: "mod+shift+z" },
 ]
 
+var screen = Screen.plan
 var listener = shortcuts.Listener()
 
 fn press(key: KeyEvent) {
@@ -34,8 +45,14 @@ view Page() {
           "The book that's saved in this browser can't be read, so this is the example."
         </p>
       }
-      <div class="toolbar"><PlanningButtons/></div>
-      <PlanScreen/>
+      <Toolbar/>
+      <tabs.Panel id="screens">
+        match @screen {
+          :plan => <PlanScreen/>
+          :vessels => <VesselsScreen/>
+          :ports => <PortsScreen/>
+        }
+      </tabs.Panel>
     </main>
     <OpenForm/>
     <tooltips.Tooltips/>
@@ -43,8 +60,28 @@ view Page() {
   </div>
 }
 
+view Toolbar() {
+  live broken = desk.plan.broken().size
+
+  <div class="toolbar">
+    <tabs.Tabs
+      id="screens"
+      aria-label="Screens"
+      items={Screen.all}
+      selected={@screen}
+      on.select={@screen = value}
+    >
+      view label(it) { {it.label} }
+    </tabs.Tabs>
+    if @broken > 0 and @screen != :plan {
+      <button class="link danger" on.click={@screen = :plan}>{verdict.headline(@broken)}</button>
+    }
+    <PlanningButtons/>
+  </div>
+}
+
 view PlanningButtons() {
-  <div class="row">
+  <div class="row end">
     <button on.click={editor.open(:planning_date)}>
       <Icon name={icons.calendar}/>
       "Planning on {days.long(desk.book.today)}"

@@ -41,7 +41,9 @@ pub fn save(next: Book) {
 pub fn change(make_change: fn(edit Book)) {
   var next = copy @book
   make_change(edit next)
-  save(next) catch refusal { toasts.show(refusal.reason, kind: :error) }
+  save(next) catch refusal {
+    toasts.show("Nothing was changed. {refusal.reason}", kind: :error)
+  }
 }
 
 pub fn step_back() {

@@ -5,10 +5,11 @@ import ./desk
 import ./rules/book { Book }
 import ./rules/checks { Refusal }
 import ./rules/days { EnteredDay }
+import ./rules/money { Amount }
 import ./rules/route { Id }
 
 // An id here is that of the entry to change, or else `new_id`.
-pub type Editor = booking(Id) | delay(Id) | planning_date
+pub type Editor = booking(Id) | delay(Id) | port(Id) | vessel(Id) | planning_date
 
 pub var current: Editor? = none
 
@@ -62,4 +63,23 @@ pub view FormDialog(title: Str, accept: Str = "Save", on.save, children: view())
       </footer>
     </form>
   </dialog.AlertDialog>
+}
+
+// Says how the text is being read, since a slip of one zero matters here.
+pub view AmountField(label: Str, edit text: Text) {
+  <label>
+    {label}
+    <input aria-label={label} required autocomplete="off" value={edit @text}/>
+    <small>
+      match desk.book.currency.read_amount(@text) {
+        some(amount) => "Read as {desk.exact(amount)}"
+        none => "Such as 4.5m, 750k or 1,250,000"
+      }
+    </small>
+  </label>
+}
+
+pub fn entered_amount(text: Str) -> Amount {
+  reason = "Enter a whole amount of up to 10,000m, such as 4.5m, 750k or 1,250,000."
+  needed(desk.book.currency.read_amount(text), reason)
 }

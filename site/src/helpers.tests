@@ -26,3 +26,6 @@ pub fn in_lane(tab: BrowserTab, name: Str, part: Str) -> List<Text> {
 
 // Each broken limit's name, followed by the raise that it needs.
 pub fn raises(tab: BrowserTab) -> List<Text> { tab.texts(css(".verdict h3, .verdict .raise")) }
+
+// The table's cells, a row after another, without the buttons at the end of each.
+pub fn cells(tab: BrowserTab) -> List<Text> { tab.texts(css("tbody tr > :not(:last-child)")) }

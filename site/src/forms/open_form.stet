@@ -3,6 +3,8 @@ import ../editor
 import ./booking_sheet { BookingSheet }
 import ./date_form { DateForm }
 import ./delay_form { DelayForm }
+import ./port_form { PortForm }
+import ./vessel_form { VesselForm }
 
 pub view OpenForm() {
   current = editor.current else return
@@ -10,6 +12,8 @@ pub view OpenForm() {
   match current {
     :booking(id) => <BookingSheet id={id}/>
     :delay(id) => <DelayForm id={id}/>
+    :port(id) => <PortForm id={id}/>
+    :vessel(id) => <VesselForm id={id}/>
     :planning_date => <DateForm/>
   }
 }

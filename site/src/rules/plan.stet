@@ -1,6 +1,6 @@
 // The plan for a book: a proposal for each shipment, and the exposure that results in each place.
 import ./book { Book, Priority, Shipment }
-import ./booking { Booking, Stay }
+import ./booking { Booking, Place, Stay }
 import ./days { Day, EnteredDay }
 import ./exposure { Exposure, Limit, measure }
 import ./ledger { Cost }
@@ -116,6 +116,10 @@ pub fn Proposal.outlook(self) -> Outlook {
 
 pub fn Plan.proposal(self, shipment: Id) -> read Proposal? {
   @proposals.first_where(it => it.shipment.id == shipment)
+}
+
+pub fn Plan.peak_at(self, place: Place) -> Int {
+  @exposures.first_where(it => it.limit.place == place)?.peak else panic("every place is measured")
 }
 
 // The places whose limits are broken. Those that pinned cargo breaks come first, then the worst.

@@ -24,3 +24,5 @@ pub view RemoveButton(name: Str, on.remove) {
     <Icon name={icons.trash_2}/>
   </button>
 }
+
+pub view AddButton(label: Str, ...button) {<button ...><Icon name={icons.plus}/>{label}</button>}

@@ -1,0 +1,39 @@
+import ../desk
+import ../editor { AmountField, FormDialog, needed }
+import ../rules/book { Port, new_id }
+import ../rules/route { ClearanceDays, ConnectionDays, Id }
+
+pub view PortForm(id: Id) {
+  live saved = desk.book.port(id)
+  var name = @saved?.name else ""
+  var limit = @saved?.limit.with_commas() else ""
+  var connection: ConnectionDays? = @saved?.connection_days else 2
+  var clearance: ClearanceDays? = @saved?.clearance_days else 2
+
+  fn entered() -> Port {
+    Port {
+      id,
+      name: @name.trim(),
+      limit: editor.entered_amount(@limit),
+      connection_days: needed(@connection, "Enter the days needed to change ships."),
+      clearance_days: needed(@clearance, "Enter the days needed to deliver."),
+    }
+  }
+
+  <FormDialog
+    title={if id == new_id { "New port" } else { "Edit the port" }}
+    on.save={editor.submit(book => book.put_port(entered()))}
+  >
+    <div class="fields">
+      <label>"Name" <input required value={edit @name}/></label>
+      <AmountField label="Most value in port" text={edit @limit}/>
+      <label>
+        "Days to change ships" <input type="number" min="1" required value={edit @connection}/>
+      </label>
+      <label>
+        "Days from landing to delivery"
+        <input type="number" min="0" required value={edit @clearance}/>
+      </label>
+    </div>
+  </FormDialog>
+}

@@ -1,0 +1,42 @@
+import test_tabs { css, role }
+import ../helpers { cells, chips_and_tea, in_lane, open_book }
+
+with test_tabs
+
+test "a longer connection time is listed, and moves cargo to a later ship" {
+  tab = open_book(chips_and_tea())
+  tab.click("Ports")
+  tab.click("Edit Singapore")
+  tab.type("Days to change ships", "4")
+  tab.type("Most value in port", "12.5m")
+  expect tab.is_visible("Read as £12,500,000")
+  tab.click("Save")
+  expect cells(tab)[5..10] == ["Singapore", "4", "1", "£12,500,000", "£12,000,000"]
+
+  // The broken limits are announced here too, and not only on the plan.
+  tab.click("2 limits need raising")
+  expect in_lane(tab, "Chips", ".aboard") == ["Feeder", "Late"]
+}
+
+test "a mistake is explained, and the form keeps what was typed" {
+  tab = open_book(chips_and_tea())
+  tab.click("Ports")
+  tab.click("Add a port")
+  tab.type("Name", "busan")
+  tab.type("Most value in port", "1,5m")
+  tab.click("Save")
+  expect tab.has_text(role(:dialog), "Enter a whole amount")
+  tab.type("Most value in port", "1.5m")
+  tab.click("Save")
+  expect tab.has_text(role(:dialog), "There's already a port called busan.")
+  tab.type("Name", "Tilbury")
+  tab.click("Save")
+  expect cells(tab)[20..] == ["Tilbury", "2", "2", "£1,500,000", "£0"]
+}
+
+test "a port that's in use can't be removed" {
+  tab = open_book(chips_and_tea())
+  tab.click("Ports")
+  tab.click("Remove Colombo")
+  expect tab.has_text(css(".toast"), "Early calls at that port.") and tab.is_visible("Edit Colombo")
+}

@@ -1,0 +1,42 @@
+import test_tabs { css, role }
+import ../helpers { chips_and_tea, in_lane, open_book }
+import ../rules/fixtures { feeder_late_by, on_feeder }
+
+with test_tabs
+
+test "a new vessel is used at once" {
+  tab = open_book(chips_and_tea())
+  tab.click("Sailings")
+  tab.click("Add a vessel")
+  tab.type("Name", "Express")
+  tab.type("Most value aboard", "6m")
+  tab.type("Port of call 1", "Busan")
+  tab.type("Departure 1", "2027-03-03")
+  tab.click("Save")
+  expect tab.has_text(role(:dialog), "Choose a port for every call.")
+  tab.type("Port of call 2", "Felixstowe")
+  tab.type("Arrival 2", "2027-03-15")
+  tab.click("Save")
+  expect tab.texts(css(".usage")) == ["£7,000,000", "£7,000,000", "£0", "£5,000,000"]
+  tab.click("Plan")
+  expect in_lane(tab, "Tea", ".aboard") == ["Express"]
+}
+
+test "pins and delays stay with their calls as a voyage is edited" {
+  var book = chips_and_tea()
+  book.shipments[0].pins = [on_feeder]
+  book.put_delay(feeder_late_by(1))
+  tab = open_book(book)
+  tab.click("Sailings")
+  tab.click("Edit Feeder")
+  tab.click("Add a call after call 1")
+  tab.type("Port of call 2", "Colombo")
+  tab.type("Arrival 2", "2027-03-04")
+  tab.click("Save")
+  expect tab.texts(css(".voyage small"))[..3] == ["1–2 Mar", "4 Mar", "7 Mar, 1 day late"]
+
+  tab.click("Edit Feeder")
+  tab.click("Remove call 3")
+  tab.click("Save")
+  expect tab.has_text(role(:dialog), "That would undo the pin on Chips. Unpin it first.")
+}

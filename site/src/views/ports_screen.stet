@@ -1,0 +1,49 @@
+import fields
+import extra/data_table { column }
+import ../desk
+import ../editor
+import ../rules/book { Port, new_id }
+import ./buttons { AddButton, EntryButtons }
+import ./usage { Usage }
+
+data Row { port: Port, peak: Int }
+Row is fields.Fields
+
+pub view PortsScreen() {
+  live rows = desk.book.ports.map(port => Row { port, peak: desk.plan.peak_at(:port(port.id)) })
+  live columns = [
+    column("port.name", "Port"),
+    column("port.connection_days", "Connection days"),
+    column("port.clearance_days", "Delivery days"),
+    column("port.limit", "Limit"),
+    column("peak", "Planned peak"),
+    data_table.actions_column("Actions", width: 88),
+  ]
+  live table = data_table.table(@rows, row => "{row.port.id}", @columns, is_paged: false)
+
+  <section class="card register">
+    <header>
+      <p>"Cargo counts in a port while it waits for its next ship, and until it's delivered."</p>
+      <AddButton label="Add a port" on.click={editor.open(:port(new_id))}/>
+    </header>
+    <data_table.Table
+      table={@table}
+      label="Ports and their limits"
+      empty="Start with the ports that this client's cargo passes through."
+    >
+      view cell(row, field) {
+        port = row.port
+        match field {
+          "port.limit" => "{desk.exact(port.limit)}"
+          "peak" => <Usage peak={row.peak} limit={port.limit}/>
+          "actions" => <EntryButtons
+            id={port.id}
+            name={port.name}
+            on.open={editor.open(:port(port.id))}
+          />
+          else => "{@table.cell_text(row, field)}"
+        }
+      }
+    </data_table.Table>
+  </section>
+}
