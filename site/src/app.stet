@@ -10,11 +10,15 @@ import ./rules/book { new_id }
 import ./rules/days
 import ./views/plan_screen { PlanScreen }
 import ./views/ports_screen { PortsScreen }
+import ./views/book_menu { BookMenu }
+import ./views/first_steps { FirstSteps }
+import ./views/shipments_screen { ShipmentsScreen }
 import ./views/verdict
 import ./views/vessels_screen { VesselsScreen }
 
 table Screen | label: Str {
   plan       | "Plan"
+  shipments  | "Shipments"
   vessels    | "Sailings"
   ports      | "Ports"
 }
@@ -48,7 +52,9 @@ view Page() {
       <Toolbar/>
       <tabs.Panel id="screens">
         match @screen {
+          :plan if desk.book.shipments.is_empty() => <FirstSteps/>
           :plan => <PlanScreen/>
+          :shipments => <ShipmentsScreen/>
           :vessels => <VesselsScreen/>
           :ports => <PortsScreen/>
         }
@@ -120,6 +126,7 @@ view Masthead() {
       >
         <Icon name={icons.redo_2}/>
       </button>
+      <BookMenu/>
     </div>
   </header>
 }

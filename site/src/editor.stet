@@ -9,7 +9,15 @@ import ./rules/money { Amount }
 import ./rules/route { Id }
 
 // An id here is that of the entry to change, or else `new_id`.
-pub type Editor = booking(Id) | delay(Id) | port(Id) | vessel(Id) | planning_date
+pub type Editor =
+  | booking(Id)
+  | delay(Id)
+  | port(Id)
+  | vessel(Id)
+  | shipment(Id)
+  | planning_date
+  | client
+  | new_client
 
 pub var current: Editor? = none
 

@@ -5,6 +5,8 @@ import ./date_form { DateForm }
 import ./delay_form { DelayForm }
 import ./port_form { PortForm }
 import ./vessel_form { VesselForm }
+import ./client_form { ClientForm }
+import ./shipment_form { ShipmentForm }
 
 pub view OpenForm() {
   current = editor.current else return
@@ -14,6 +16,9 @@ pub view OpenForm() {
     :delay(id) => <DelayForm id={id}/>
     :port(id) => <PortForm id={id}/>
     :vessel(id) => <VesselForm id={id}/>
+    :shipment(id) => <ShipmentForm id={id}/>
     :planning_date => <DateForm/>
+    :client => <ClientForm is_new={false}/>
+    :new_client => <ClientForm is_new={true}/>
   }
 }

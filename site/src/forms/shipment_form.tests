@@ -1,0 +1,72 @@
+import test_tabs { BrowserTab, css, open_tab, role }
+import ../helpers { cells, chips_and_tea, open_book }
+import ../rules/fixtures { on_feeder }
+
+with test_tabs
+
+fn fill_in_silk(tab: BrowserTab) {
+  tab.click("Add a shipment")
+  tab.type("Name", "Silk")
+  tab.type("Insured value", "250k")
+  tab.type("Origin", "Singapore")
+  tab.type("Destination", "Colombo")
+  tab.type("Deliver by", "2027-03-12")
+}
+
+test "a new shipment is booked and listed, and a double click removes only one" {
+  tab = open_book(chips_and_tea())
+  tab.click("Shipments")
+  fill_in_silk(tab)
+  tab.click("Save")
+  expect cells(tab)[14..]
+    == ["Silk", "£250,000", "Singapore", "Colombo", "Early", "12 Mar", "2 days late"]
+  expect tab.is_visible("3 shipments, insured for £12,250,000 in all.")
+  tab.double_click("Remove Chips")
+  expect tab.is_visible("2 shipments, insured for £5,250,000 in all.")
+}
+
+test "an edit keeps the pin, and leaves nothing behind in the next form" {
+  var book = chips_and_tea()
+  book.shipments[0].pins = [on_feeder]
+  tab = open_book(book)
+  tab.click("Shipments")
+  tab.click("Edit Chips")
+  tab.type("Deliver by", "2027-02-01")
+  tab.click("Save")
+  expect tab.has_text(role(:dialog), "Chips can't be due before it's ready.")
+  tab.type("Deliver by", "2027-03-23")
+  tab.click("Save")
+  expect cells(tab)[..2] == ["Chips", "£7,000,000"] and tab.count(css("[aria-label=Pinned]")) == 1
+  tab.click("Add a shipment")
+  expect tab.value("Name") == ""
+}
+
+test "a new client starts with nothing, or with the same timetable" {
+  keeps = each(true, false)
+  tab = open_book(chips_and_tea())
+  tab.click("Book")
+  tab.click("New client…")
+  tab.type("Client", "Acme")
+  tab.type("Currency", "US dollars ($)")
+  if keeps { tab.click("Keep the ports, sailings, delays and limits") }
+  tab.click("Save")
+  if keeps {
+    fill_in_silk(tab)
+    tab.click("Save")
+    expect tab.is_visible("The tightest is Early, with $9,750,000 to spare.")
+  } else {
+    expect tab.is_visible("0 ports so far") and tab.is_disabled("Add a shipment")
+  }
+}
+
+test "a form isn't saved into a book that another tab has opened since" {
+  first = open_book(chips_and_tea())
+  first.click("Add a delay")
+  second = open_tab("/")
+  second.click("Book")
+  second.click("New client…")
+  second.type("Client", "Acme")
+  second.click("Save")
+  first.click("Replan")
+  expect first.has_text(role(:dialog), "Another tab has changed the client.")
+}
