@@ -12,14 +12,13 @@ pub view EntryButtons(id: Id, name: Str, on.open) {
   </div>
 }
 
-// The second half of a double click is ignored, since by then the next row is under the pointer.
 pub view RemoveButton(name: Str, on.remove) {
   <button
     type="button"
     class="ghost icon small"
     aria-label="Remove {name}"
     data-tip="Remove"
-    on.click={if event.click_count <= 1 { on.remove() }}
+    on.click={on.remove()}
   >
     <Icon name={icons.trash_2}/>
   </button>
