@@ -46,6 +46,12 @@ pub fn change(make_change: fn(edit Book)) {
   }
 }
 
+// Another book's ids mean other things, so its plan isn't compared with this one's.
+pub fn replace_book(other: Book) {
+  change(book => book = other)
+  @earlier.clear()
+}
+
 pub fn step_back() {
   var next = copy @book
   if @history.undo(edit next) { show(next) }

@@ -3,7 +3,7 @@ import time { Date }
 import widgets/dialog
 import ./desk
 import ./rules/book { Book }
-import ./rules/checks { Refusal }
+import ./rules/checks { Refusal, needed }
 import ./rules/days { EnteredDay }
 import ./rules/money { Amount }
 import ./rules/route { Id }
@@ -15,6 +15,7 @@ pub type Editor =
   | port(Id)
   | vessel(Id)
   | shipment(Id)
+  | pasted_shipments
   | planning_date
   | client
   | new_client
@@ -50,8 +51,6 @@ pub fn submit(make_change: fn(edit Book) fails Refusal) {
     @problem = refusal.reason
   }
 }
-
-pub fn needed<T>(take entry: T?, reason: Str) -> T { entry else fail Refusal { reason } }
 
 pub fn entered_day(date: Date?) -> EnteredDay {
   day = days.from_date(needed(date, "Fill in every date."))

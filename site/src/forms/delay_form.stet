@@ -1,8 +1,8 @@
 // Adds or changes a delay, and shows what it would do before it's saved.
 import ../desk
-import ../editor { FormDialog, needed }
+import ../editor { FormDialog }
 import ../rules/book { Book, Delay, DelayDays, new_id }
-import ../rules/checks
+import ../rules/checks { needed }
 import ../rules/days
 import ../rules/plan { Plan }
 import ../rules/route { Id }

@@ -7,6 +7,7 @@ import ./port_form { PortForm }
 import ./vessel_form { VesselForm }
 import ./client_form { ClientForm }
 import ./shipment_form { ShipmentForm }
+import ./paste_form { PasteForm }
 
 pub view OpenForm() {
   current = editor.current else return
@@ -17,6 +18,7 @@ pub view OpenForm() {
     :port(id) => <PortForm id={id}/>
     :vessel(id) => <VesselForm id={id}/>
     :shipment(id) => <ShipmentForm id={id}/>
+    :pasted_shipments => <PasteForm/>
     :planning_date => <DateForm/>
     :client => <ClientForm is_new={false}/>
     :new_client => <ClientForm is_new={true}/>

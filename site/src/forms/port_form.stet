@@ -1,6 +1,7 @@
 import ../desk
-import ../editor { AmountField, FormDialog, needed }
+import ../editor { AmountField, FormDialog }
 import ../rules/book { Port, new_id }
+import ../rules/checks { needed }
 import ../rules/route { ClearanceDays, ConnectionDays, Id }
 
 pub view PortForm(id: Id) {

@@ -1,7 +1,8 @@
 import time { Date }
 import ../desk
-import ../editor { AmountField, FormDialog, needed }
+import ../editor { AmountField, FormDialog }
 import ../rules/book { Shipment, new_id }
+import ../rules/checks { needed }
 import ../rules/days
 import ../rules/route { Id }
 

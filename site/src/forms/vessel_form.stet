@@ -2,8 +2,9 @@
 import icons { Icon }
 import time { Date }
 import ../desk
-import ../editor { AmountField, FormDialog, needed }
+import ../editor { AmountField, FormDialog }
 import ../rules/book { Call, Vessel, new_id }
+import ../rules/checks { needed }
 import ../rules/days
 import ../rules/route { Id }
 import ../views/buttons { RemoveButton }

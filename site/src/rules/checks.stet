@@ -7,6 +7,8 @@ import ./route { Id, Leg }
 
 pub data Refusal { reason: Text }
 
+pub fn needed<T>(take entry: T?, reason: Str) -> T { entry else fail Refusal { reason } }
+
 fn insist(holds: Bool, reason: Str) {
   if not holds { fail Refusal { reason } }
 }

@@ -48,6 +48,9 @@ pub view ShipmentsScreen() {
         "insured for {desk.exact(@rows.sum(it => it.value))} in all."
       </p>
       <data_table.Search table={@table} label="Search shipments"/>
+      <button disabled={@lacks_ports} on.click={editor.open(:pasted_shipments)}>
+        "Paste rows"
+      </button>
       <AddButton
         label="Add a shipment"
         disabled={@lacks_ports}

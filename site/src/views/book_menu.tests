@@ -1,0 +1,52 @@
+import test_tabs { css, open_tab, role }
+import ../helpers { chips_and_tea, open_book }
+import ../rules/fixtures { on_feeder }
+
+with test_tabs
+
+test "a saved file opens in another browser, and Undo brings back what it replaced" {
+  tab = open_book(chips_and_tea())
+  tab.click("Book")
+  tab.click("Save to a file")
+  other = open_tab("/", browser: "laptop")
+  other.add_file("book.json", "application/json", tab.downloads()[0].body)
+  other.type(css("input[type=file]"), "book.json")
+  other.click("Open")
+  expect other.texts(css("h1, .legend .cargo-name")) == ["Test client", "Chips", "Tea"]
+  other.click("Undo")
+  expect other.is_visible("Harrow & Finch (example)")
+}
+
+test "a file that isn't a book changes nothing" {
+  tab = open_book(chips_and_tea())
+  tab.add_file("other.json", "application/json", "[1, 2]".bytes)
+  tab.type(css("input[type=file]"), "other.json")
+  expect tab.has_text(css(".toast"), "That file isn't a book") and tab.is_disabled("Undo")
+}
+
+test "the export has each sailing, and each value once" {
+  var book = chips_and_tea()
+  book.shipments[0].pins = [on_feeder]
+  tab = open_book(book)
+  tab.click("Book")
+  tab.click("Export bookings as CSV")
+  expect tab.downloads()[0].body.utf8_lossy().lines()[1..] == [
+    "Chips,7000000,On time,Feeder,Busan,2027-03-02,Singapore,2027-03-06,Yes",
+    "Chips,,On time,Early,Singapore,2027-03-09,Felixstowe,2027-03-20,No",
+    "Tea,5000000,On time,Feeder,Busan,2027-03-02,Singapore,2027-03-06,No",
+    "Tea,,On time,Late,Singapore,2027-03-16,Felixstowe,2027-03-27,No",
+  ]
+}
+
+test "pasted shipments are added all together or not at all" {
+  tab = open_book(chips_and_tea())
+  tab.click("Shipments")
+  tab.click("Paste rows")
+  silk = "Silk,250k,Busan,Colombo,1/3/2027,20/3/2027"
+  tab.type("Rows", "{silk}\nWool,1m,Hull,Colombo,1/3/2027,20/3/2027")
+  tab.click("Add them")
+  expect tab.has_text(role(:dialog), "Row 2: there's no port called “Hull”.")
+  tab.type("Rows", silk)
+  tab.click("Add them")
+  expect tab.is_visible("3 shipments, insured for £12,250,000 in all.")
+}
