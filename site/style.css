@@ -8,7 +8,7 @@
   print-color-adjust: exact;
 }
 
-body { background: light-dark(#f6f4ee, var(--background)); }
+html, body { background: light-dark(#f6f4ee, var(--background)); }
 
 /* The frame */
 
@@ -34,13 +34,14 @@ main { padding: 0 var(--margin) 3rem; }
 h2 { margin: 0; font-family: var(--font-heading); }
 
 .toolbar { display: flex; flex-wrap: wrap; align-items: center; justify-content: space-between; gap: 0.6rem 1rem; margin-block: 0.8rem; }
+.toolbar .link { color: var(--destructive); font-weight: 600; }
+.card { padding: 0.9rem 1rem; border: 1px solid var(--border); border-radius: var(--radius); }
 .entry-buttons { display: flex; flex: none; justify-content: end; }
 
 /* The plan */
 
 .plan { display: grid; grid-template-columns: 22rem minmax(0, 1fr); align-items: start; gap: 1rem; }
 .findings { display: grid; grid-template-columns: minmax(0, 1fr); gap: 1rem; }
-.findings .card { padding: 0.9rem 1rem; }
 .findings .card:not(.verdict) h2 { font-size: 1.1rem; }
 .delays .notes { margin-top: 0.2rem; }
 .delays li { display: flex; align-items: center; justify-content: space-between; gap: 0.5rem; }
@@ -62,6 +63,7 @@ h2 { margin: 0; font-family: var(--font-heading); }
 
 /* The tables of shipments, vessels and ports */
 
+.register td:has(.voyage) { grid-column: 1 / -1; }
 .register > header { display: flex; flex-wrap: wrap; align-items: center; gap: 0.5rem; margin-bottom: 0.8rem; }
 .register > header p { flex: 1 1 18rem; margin: 0; color: var(--muted-foreground); }
 .voyage { display: flex; flex-wrap: wrap; gap: 0.3rem 0; margin: 0; padding: 0.3rem 0; list-style: none; text-align: start; }
@@ -72,6 +74,7 @@ h2 { margin: 0; font-family: var(--font-heading); }
 /* Forms */
 
 dialog.editor { width: min(38rem, 100vw - 1.5rem); max-width: none; margin-top: 8vh; max-height: 86vh; }
+dialog.editor h2 { font-size: 1.35rem; }
 .fields { display: grid; grid-template-columns: repeat(auto-fit, minmax(13rem, 1fr)); align-items: start; gap: 0.8rem; }
 .fields > button { place-self: end start; }
 
@@ -103,3 +106,7 @@ dialog.editor { width: min(38rem, 100vw - 1.5rem); max-width: none; margin-top: 
 .cargo-9 { --cargo: #ee9c5d; }
 .cargo-10 { --cargo: #525fa8; }
 .cargo-11 { --cargo: #8b98a5; }
+
+@media print {
+  .tools, .entry-buttons, .toolbar .primary, .verdict article > button { display: none; }
+}

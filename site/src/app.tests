@@ -50,3 +50,12 @@ test "a saved book that's damaged is reported" {
   tab = open_book(Book { ..chips_and_tea(), ports: [] })
   expect tab.has_text(role(:alert), "can't be read") and tab.is_visible("Harrow & Finch (example)")
 }
+
+test "every screen fits a phone" {
+  tab = open_tab("/")
+  tab.resize(390, 800)
+  for name in ["Shipments", "Sailings", "Ports", "Plan"] {
+    tab.click(name)
+    expect not tab.overflows_horizontally(css("html"))
+  }
+}

@@ -29,3 +29,14 @@ test "a mistyped year is refused" {
   tab.click("Replan")
   expect tab.has_text(role(:dialog), "Dates have to be in the years 2000 to 2099.")
 }
+
+test "a planning date that has passed is pointed out until it's moved" {
+  var book = chips_and_tea()
+  book.today -= 3
+  tab = open_book(book)
+  expect tab.has_text(css(".old-date"), "The planning date was 3 days ago")
+  tab.click("Move the date")
+  tab.click("Use today")
+  tab.click("Replan")
+  expect tab.count(css(".old-date")) == 0
+}

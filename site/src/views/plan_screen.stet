@@ -1,6 +1,8 @@
 // The main screen, which has the charts beside what they add up to.
 import ../desk
 import ../rules/book { Priority }
+import ../editor
+import ../rules/days
 import ../rules/wording
 import ./cargo { CargoName }
 import ./delays { Delays }
@@ -9,9 +11,23 @@ import ./verdict { Verdict }
 
 pub view PlanScreen() {
   <div class="plan">
-    <div class="findings"><Delays/><Verdict/><PriorityChoice/><Troubles/><Changes/></div>
+    <div class="findings"><OldDate/><Delays/><Verdict/><PriorityChoice/><Troubles/><Changes/></div>
     <Timeline/>
   </div>
+}
+
+// The planning date never moves by itself, since she has to say which cargo has sailed.
+view OldDate() {
+  var calendar_day = desk.calendar_day()
+
+  if desk.book.today >= @calendar_day { return }
+  <section class="card stack old-date">
+    <span class="warning">
+      "The planning date was {days.count(@calendar_day - desk.book.today)} ago, "
+      "so some of these ships may have left."
+    </span>
+    <button on.click={editor.open(:planning_date)}>"Move the date"</button>
+  </section>
 }
 
 view Troubles() {

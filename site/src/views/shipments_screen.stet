@@ -29,13 +29,13 @@ fn Row.of(book: Book, proposal: Proposal) -> Row {
 pub view ShipmentsScreen() {
   live rows = desk.plan.proposals.map(it => Row.of(desk.book, it))
   live columns = [
-    column("name", "Shipment"),
-    column("value", "Value"),
-    column("from", "From"),
-    column("to", "To"),
-    column("booking", "Proposed booking", cell_class: "wrap"),
-    column("due", "Due", searchable: false),
-    column("outlook", "Outlook", has_data: false),
+    column("name", "Shipment", width: 180),
+    column("value", "Value", width: 140),
+    column("from", "From", width: 150),
+    column("to", "To", width: 130),
+    column("booking", "Proposed booking", width: 290, cell_class: "wrap"),
+    column("due", "Due", width: 80, searchable: false),
+    column("outlook", "Outlook", width: 130, has_data: false),
     data_table.actions_column("Actions", width: 88),
   ]
   live table = data_table.table(@rows, row => "{row.id}", @columns, is_paged: false)

@@ -74,7 +74,7 @@ path { fill: var(--cargo); shape-rendering: crispEdges; }
 
 .over ~ svg .limit { stroke: var(--destructive); stroke-width: 1.5; }
 
-.legend { display: flex; flex-wrap: wrap; gap: 0.1rem 0.9rem; max-height: 4.6rem; overflow-y: auto; padding: 0.6rem 1rem 0; font-size: 0.8rem; }
+.legend { display: flex; flex-wrap: wrap; gap: 0.1rem 0.9rem; max-height: 6.6rem; overflow-y: auto; padding: 0.6rem 1rem 0; font-size: 0.8rem; }
 h2 small { margin-inline-start: 0.7rem; font-family: var(--font-sans); font-weight: 400; letter-spacing: 0; }
 path, .stay { transition: opacity 120ms; }
 .dimmed { opacity: 0.18; }

@@ -15,10 +15,10 @@ pub view VesselsScreen() {
   live rows =
     desk.book.vessels.map(it => Row { vessel: it, peak: desk.plan.peak_at(:vessel(it.id)) })
   live columns = [
-    column("vessel.name", "Ship"),
-    column("voyage", "Voyage", cell_class: "wrap", has_data: false),
-    column("vessel.limit", "Limit"),
-    column("peak", "Planned peak"),
+    column("vessel.name", "Ship", width: 180),
+    column("voyage", "Voyage", width: 560, cell_class: "wrap", has_data: false),
+    column("vessel.limit", "Limit", width: 140),
+    column("peak", "Planned peak", width: 220),
     data_table.actions_column("Actions", width: 88),
   ]
   live table = data_table.table(@rows, row => "{row.vessel.id}", @columns, is_paged: false)
