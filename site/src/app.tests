@@ -59,3 +59,15 @@ test "every screen fits a phone" {
     expect not tab.overflows_horizontally(css("html"))
   }
 }
+
+test "a large book is planned, and the page doesn't call that plan the best" {
+  set_time_limit(120s)
+  tab = open_book(fixtures.random_book(1, 15, 60, 150))
+  expect tab.count(css(".journey")) == 150
+  expect tab.has_text(css(".verdict"), "not every plan was tried")
+}
+
+test "clicking and typing at random breaks nothing" {
+  set_time_limit(120s)
+  open_tab("/").run_random_steps(120)
+}

@@ -5,7 +5,8 @@
 //   Late     Singapore 16 → Felixstowe 27
 //
 // Each port needs two days for a connection and one for delivery. Every limit is £10m.
-import ./book { Book, Call, Delay, DelayDays, Port, Shipment, Vessel }
+import random
+import ./book { Book, Call, Delay, DelayDays, Port, Shipment, Stage, Vessel }
 import ./days { EnteredDay }
 import ./money { Amount }
 import ./route { Id, Leg }
@@ -59,3 +60,57 @@ pub fn book_with(shipments: [Shipment]) -> Book {
 }
 
 expect days.long(march(1)) == "1 Mar 2027"
+
+// A book with tight limits, some delays, and some cargo pinned to its first sailing.
+pub fn random_book(seed: Int, ports: Size, vessels: Size, shipments: Size) -> Book {
+  var dice = random.new(seed)
+  var book = Book { client: "Random", today: march(dice.below(6)) }
+  for i in 0..ports {
+    (connection_days, clearance_days) = (1 + dice.below(3), dice.below(3))
+    book.put_port(Port {
+      name: "Port {i}",
+      limit: dice.below(20) * million,
+      connection_days,
+      clearance_days,
+    })
+  }
+
+  for i in 0..vessels {
+    book.put_vessel(vessel("Vessel {i}", random_calls(edit dice, ports)))
+  }
+
+  for it in copy book.vessels {
+    delay = Delay { call: it.calls[1].id, stage: Stage.all[dice.below(2)], days: 1 + dice.below(5) }
+    if dice.below(3) == 0 { book.put_delay(delay) }
+  }
+
+  for i in 0..shipments {
+    calls = book.vessels[dice.below(vessels)].calls
+    var shipment = cargo("Cargo {i}", (1 + dice.below(9)) * million, due: 15 + dice.below(30))
+    shipment.origin = calls[0].port
+    shipment.destination = another_port(edit dice, ports, shipment.origin)
+    if dice.below(3) == 0 {
+      shipment.pins = [Leg { load: calls[0].id, discharge: calls[1].id }]
+    }
+
+    book.put_shipment(shipment)
+  }
+
+  book
+}
+
+fn random_calls(edit dice: random.Rng, ports: Size) -> List<Call> {
+  var calls = List<Call>(), day = dice.below(20), port = 1 + dice.below(ports)
+  for _ in 0..2 + dice.below(4) {
+    departs = day + dice.below(3)
+    calls.push(call(port, day, departs))
+    day = departs + 1 + dice.below(4)
+    port = another_port(edit dice, ports, port)
+  }
+
+  calls
+}
+
+fn another_port(edit dice: random.Rng, ports: Size, port: Id) -> Id {
+  1 + (port + dice.below(ports - 1)) % ports
+}

@@ -1,3 +1,4 @@
+import ./checks
 import ./fixtures { book_with, cargo, feeder_late_by, march, million, on_early, on_feeder, on_late }
 import ./route { Leg }
 
@@ -55,4 +56,71 @@ test "pinning what has sailed keeps the plan as the date moves on" {
 test "an empty book has an empty plan" {
   plan = Plan.of(Book { client: "Nobody", today: march(1) })
   expect plan.proposals.is_empty() and plan.exposures.is_empty() and plan.is_best
+}
+
+fn small_book(seed: Int, priority: Priority) -> Book {
+  book = Book { ..fixtures.random_book(seed, 4, 6, 5), priority }
+  checks.check(book)
+  book
+}
+
+// Where the cargo is, found by walking its route and with no use of stays.
+fn whereabouts(booking: Booking, day: Day) -> List<Place> {
+  latest = booking.route.sailings.last_where(it => it.departs <= day) else return []
+  if day < latest.arrives { return [:vessel(latest.vessel)] }
+  if latest.to == booking.destination and day > latest.arrives + latest.clearance_days { return [] }
+  [:port(latest.to)]
+}
+
+test "each day, the exposures have each shipment just where it is" (seed: u8, priority: Priority) {
+  plan = Plan.of(small_book(seed, priority))
+  for it in plan.proposals {
+    for day in march(0)..march(60) {
+      holders = plan.exposures.filter(place => {
+        place.on(day).cargo.any(stay => stay.shipment == it.shipment.id)
+      })
+
+      expect holders.map(place => place.limit.place) == whereabouts(it.booking, day)
+    }
+  }
+}
+
+// The first day on which any chain of sailings lands at the destination.
+fn earliest_landing(book: Book, sailings: [Sailing], from: Id, day: Int, destination: Id) -> Int? {
+  landings = sailings.filter(it => it.from == from and it.departs >= day).filter_map(it => {
+    if it.to == destination { return Int(it.arrives) }
+    ready = it.arrives + (try book.port(it.to)).connection_days
+    earliest_landing(book, sailings, it.to, ready, destination)
+  })
+
+  landings.min()
+}
+
+test "open cargo is booked if it can be, and is no later than it has to be" (seed: u8) {
+  book = small_book(seed, :due_dates)
+  for it in Plan.of(book).proposals {
+    shipment = it.shipment
+    expect it.booking.route.legs().starts_with(shipment.pins)
+    if not shipment.pins.is_empty() { continue }
+    first_day = max(book.today, shipment.ready)
+    landing = earliest_landing(
+      book,
+      timetable.sailings(book),
+      shipment.origin,
+      first_day,
+      shipment.destination,
+    )
+    clearance = book.port(shipment.destination)?.clearance_days else 0
+    expect it.booking.delivery().map(day => max(0, day - shipment.due))
+      == landing.map(day => max(0, day + clearance - shipment.due))
+  }
+}
+
+test "making the raises that are asked for leaves no limit broken" (seed: u8, priority: Priority) {
+  var book = small_book(seed, priority)
+  for it in Plan.of(book).broken() {
+    book.set_limit(it.limit.place.id(), it.limit.amount + it.raise())
+  }
+
+  expect raises(book).is_empty()
 }
