@@ -1,6 +1,6 @@
 import test_tabs { css, open_tab, role }
 import ./helpers { chips_and_tea, open_book, raises }
-import ./rules/book { Book }
+import ./rules/book { Book, Delay }
 import ./rules/fixtures { march, million }
 
 with test_tabs
@@ -65,6 +65,16 @@ test "a large book is planned, and the page doesn't call that plan the best" {
   tab = open_book(fixtures.random_book(1, 15, 60, 150))
   expect tab.count(css(".journey")) == 150
   expect tab.has_text(css(".verdict"), "not every plan was tried")
+}
+
+test "a booking doesn't move back for a plan that's no better" {
+  var book = chips_and_tea()
+  calls = [fixtures.call(fixtures.singapore, 15, 16), fixtures.call(fixtures.felixstowe, 27, 27)]
+  book.put_vessel(fixtures.vessel("Twin", calls))
+  book.put_delay(Delay { call: fixtures.on_late.load, stage: :departure, days: 1 })
+  tab = open_book(book)
+  tab.click("Remove the delay: Late leaves Singapore 1 day late")
+  expect helpers.in_lane(tab, "Tea", ".aboard") == ["Feeder", "Twin"]
 }
 
 test "clicking and typing at random breaks nothing" {

@@ -28,28 +28,29 @@ pub live can_undo = @history.can_undo()
 pub live can_redo = @history.can_redo()
 pub live is_unreadable = @store.is_unreadable
 
+// A copy of the book to make changes in.
+pub fn draft() -> Book {
+  var next = copy @book
+  @plan.remember(edit next)
+  next
+}
+
 // Makes one step that can be undone. If the book wouldn't pass its checks, this fails with the
 // reason, and nothing changes.
 pub fn save(next: Book) {
   checks.check(next)
-  if next == @book { return }
+  if next == draft() { return }
   @history.record(@book)
   show(next)
 }
 
 // Like `save`, for a change that has no form to show a refusal in.
 pub fn change(make_change: fn(edit Book)) {
-  var next = copy @book
+  var next = draft()
   make_change(edit next)
   save(next) catch refusal {
     toasts.show("Nothing was changed. {refusal.reason}", kind: :error)
   }
-}
-
-// Another book's ids mean other things, so its plan isn't compared with this one's.
-pub fn replace_book(other: Book) {
-  change(book => book = other)
-  @earlier.clear()
 }
 
 pub fn step_back() {
@@ -63,7 +64,8 @@ pub fn step_forward() {
 }
 
 fn show(next: Book) {
-  @earlier = wording.summaries(@book, @plan)
+  // Another client's ids mean other things, so that plan isn't compared with this one.
+  @earlier = if next.client == @book.client { wording.summaries(@book, @plan) } else { Map() }
   @store.set(next)
 }
 

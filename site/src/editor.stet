@@ -42,7 +42,7 @@ pub fn submit(make_change: fn(edit Book) fails Refusal) {
     return
   }
 
-  var next = copy desk.book
+  var next = desk.draft()
   {
     make_change(edit next)
     desk.save(next)

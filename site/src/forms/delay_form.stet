@@ -16,7 +16,7 @@ pub view DelayForm(id: Id) {
   var chosen = first_movement(@movements, @saved)
   var length: DelayDays? = @saved?.days else 3
   live delay = delay_to(@movements.get(@chosen), id, @length)
-  live preview = plan_with(desk.book, @delay)
+  live preview = plan_with(desk.draft(), @delay)
 
   fn save() {
     editor.submit(book => book.put_delay(needed(@delay, "Say what's late, and by how many days.")))

@@ -60,6 +60,8 @@ pub data Book {
   vessels: List<Vessel> = [],
   shipments: List<Shipment> = [],
   delays: List<Delay> = [],
+  // Each shipment's route before the latest change, which a replan only leaves for a better plan.
+  last_routes: Map<Id, List<Leg>> = Map(),
   last_id: Id = new_id,
 }
 

@@ -62,7 +62,7 @@ fn propose(book: Book) -> (List<Proposal>, Bool) {
   sailings = timetable.sailings(book)
   options = book.shipments.map(it => shortlist(it, sailings, book))
   choices = List.filled_by(options.size, i => {
-    options[i].bookings.map(booking => as_choice(booking, book.shipments[i].due))
+    options[i].bookings.map(booking => as_choice(booking, book.shipments[i].due, book))
   })
 
   outcome = search.choose(choices, limits_of(book))
@@ -88,9 +88,13 @@ fn shortlist(shipment: Shipment, sailings: [Sailing], book: Book) -> routing.Opt
   options
 }
 
-fn as_choice(booking: Booking, due: Day) -> Choice {
+fn as_choice(booking: Booking, due: Day, book: Book) -> Choice {
   slowness = (booking.delivery() else 0) + days_per_change * booking.route.sailings.size
-  Choice { stays: booking.stays(), own_cost: Cost { days_late: days_late(booking, due), slowness } }
+  Choice {
+    stays: booking.stays(),
+    own_cost: Cost { days_late: days_late(booking, due), slowness },
+    is_current: book.last_routes.get(booking.shipment) == booking.route.legs(),
+  }
 }
 
 fn days_late(booking: Booking, due: Day) -> Int { max(0, (booking.delivery() else due) - due) }
@@ -128,6 +132,12 @@ pub fn Plan.broken(self) -> List<Exposure> {
 
   over = @exposures.filter(it => not it.breaches.is_empty())
   over.sorted_by(it => (not it.is_broken_by_pins(), -it.raise()))
+}
+
+// Has the book's next plan start from this one. Otherwise, once a large book's limits were raised,
+// the search might not find its way back to the plan that they were raised for.
+pub fn Plan.remember(self, edit book: Book) {
+  book.last_routes = Map.of(@proposals, it => (it.shipment.id, it.booking.route.legs()))
 }
 
 fn Proposal.legs_sailed_before(self, day: Day) -> Size {

@@ -124,3 +124,13 @@ test "making the raises that are asked for leaves no limit broken" (seed: u8, pr
 
   expect raises(book).is_empty()
 }
+
+test "the raises are enough even when a book is too large to search in full" {
+  set_time_limit(120s)
+  var book = fixtures.random_book(each(1, 2, 3), 8, 30, 80)
+  plan = Plan.of(book)
+  expect not plan.is_best
+  plan.remember(edit book)
+  for it in plan.broken() { book.set_limit(it.limit.place.id(), it.peak) }
+  expect raises(book).is_empty()
+}

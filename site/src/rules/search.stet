@@ -1,8 +1,8 @@
 // Picks one booking for each shipment, so that together they cost as little as possible.
 //
-// It starts from a greedy plan, and then tries every plan that could still beat the best so far. If
-// there are too many of those, it improves the plan by replanning a few shipments at a time. Effort
-// is counted in steps and not in seconds, so the same book always gets the same plan.
+// It starts from the current plan or a greedy one, and then tries every plan that could still beat
+// the best so far. If there are too many of those, it replans a few shipments at a time. Effort is
+// counted in steps and not in seconds, so the same book always gets the same plan.
 import random
 import ./booking { Stay }
 import ./exposure { Limit }
@@ -14,12 +14,12 @@ const usual_effort = 150_000
 const group_size = 5
 
 // One way that a shipment could go. `own_cost` is the part that no other cargo affects.
-pub data Choice { stays: List<Stay>, own_cost: Cost }
+pub data Choice { stays: List<Stay>, own_cost: Cost, is_current: Bool = false }
 
 // `picks` has a position in each shipment's choices. If `is_best`, no other picks cost less.
 pub data Outcome { picks: List<Size>, is_best: Bool }
 
-type Option { entry: Entry, own_cost: Cost }
+type Option { entry: Entry, own_cost: Cost, is_current: Bool }
 
 type Search {
   ledger: Ledger,
@@ -36,7 +36,10 @@ pub fn choose(choices: [List<Choice>], limits: [Limit], effort: Int = usual_effo
   var search = Search(choices, limits)
   order = search.hardest_first()
   open = order.filter(shipment => choices[shipment].size > 1)
-  search.book_greedily(order)
+  var fresh = copy search
+  fresh.book_greedily(order, keeps_current: false)
+  search.book_greedily(order, keeps_current: true)
+  if fresh.best_cost < search.best_cost { search = fresh }
 
   search.effort_left = effort
   search.replan(open)
@@ -55,7 +58,11 @@ pub fn choose(choices: [List<Choice>], limits: [Limit], effort: Int = usual_effo
 fn Search.new(choices: [List<Choice>], limits: [Limit]) -> Search {
   ledger = Ledger(limits, choices.flat_map(ways => ways.flat_map(it => it.stays)))
   options = choices.map(ways => {
-    ways.map(it => Option { entry: ledger.entry_for(it.stays), own_cost: it.own_cost })
+    ways.map(it => Option {
+      entry: ledger.entry_for(it.stays),
+      own_cost: it.own_cost,
+      is_current: it.is_current,
+    })
   })
 
   Search { ledger, options, picks: List<Size>.filled(choices.size, 0) }
@@ -76,10 +83,11 @@ fn cheapest_first(prices: [Cost]) -> List<Size> {
   List<Size>.filled_by(prices.size, i => i).sorted_by(pick => prices[pick])
 }
 
-fn Search.book_greedily(edit self, shipments: [Size]) {
+fn Search.book_greedily(edit self, shipments: [Size], keeps_current: Bool) {
   for shipment in shipments {
     prices = @prices(shipment)
-    pick = cheapest_first(prices)[0]
+    current = @options[shipment].find_where(it => keeps_current and it.is_current)
+    pick = current else cheapest_first(prices)[0]
     @picks[shipment] = pick
     @ledger.add(@options[shipment][pick].entry)
     @best_cost = @best_cost.plus(prices[pick])

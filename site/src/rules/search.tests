@@ -17,7 +17,11 @@ fn puzzle(seed: Int, shipments: Size) -> List<List<Choice>> {
         from = span.until
       }
 
-      Choice { stays, own_cost: Cost { days_late: dice.below(2), slowness: dice.below(9) } }
+      Choice {
+        stays,
+        own_cost: Cost { days_late: dice.below(2), slowness: dice.below(9) },
+        is_current: dice.below(3) == 0,
+      }
     })
   })
 }

@@ -56,3 +56,13 @@ test "pointing at a shipment dims the other one" {
   tab.hover(css("h1"))
   expect tab.count(css("path.dimmed")) == 0
 }
+
+test "the ticks are Mondays, and a click on a chart reads that day" {
+  tab = open_book(chips_and_tea())
+  expect tab.texts(css(".tick")) == ["1 Mar", "8 Mar", "15 Mar", "22 Mar"]
+  track = css("[aria-label=Singapore] .track")
+  tab.point_at(track, tab.bounding_box(track).width * 12.5 / 30.0, 10.0)
+  tab.pointer_down()
+  tab.pointer_up()
+  expect tab.texts(css(".cursor-date")) == ["12 Mar 2027"]
+}
