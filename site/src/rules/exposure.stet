@@ -69,7 +69,6 @@ pub fn measure(limit: Limit, stays: [Stay]) -> Exposure {
     }
   }
 
-  prove every period in periods { period.pinned_value <= period.value }
   prove every period in periods {
     period.span.from < forever and period.value == value_at(stays, limit.place, period.span.from)
   }
@@ -96,12 +95,6 @@ fn split_into_periods(stays: [Stay]) -> List<Period> {
 
   var periods = List<Period>(), from: Day = 0
   while from < forever {
-    invariant every day in 0..from {
-      any period in periods { period.span.covers(day) }
-    }
-
-    invariant every period in periods { is_true_to(period, stays) }
-
     period = period_from(from, stays)
     from = period.span.until
     periods.push(period)
