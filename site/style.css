@@ -63,7 +63,9 @@ h2 { margin: 0; font-family: var(--font-heading); }
 
 /* The tables of shipments, vessels and ports */
 
-.register td:has(.voyage) { grid-column: 1 / -1; }
+/* Where a row has become a card, its voyage gets a line to itself. */
+.register td:has(.voyage) { flex-basis: 100%; }
+
 .register > header { display: flex; flex-wrap: wrap; align-items: center; gap: 0.5rem; margin-bottom: 0.8rem; }
 .register > header p { flex: 1 1 18rem; margin: 0; color: var(--muted-foreground); }
 .voyage { display: flex; flex-wrap: wrap; gap: 0.3rem 0; margin: 0; padding: 0.3rem 0; list-style: none; text-align: start; }

@@ -31,9 +31,9 @@ pub view ShipmentsScreen() {
   live columns = [
     column("name", "Shipment", width: 180),
     column("value", "Value", width: 140),
-    column("from", "From", width: 150),
-    column("to", "To", width: 130),
-    column("booking", "Proposed booking", width: 290, cell_class: "wrap"),
+    column("from", "From", width: 170, cell_class: "wrap"),
+    column("to", "To", width: 130, cell_class: "wrap"),
+    column("booking", "Proposed booking", width: 270, cell_class: "wrap"),
     column("due", "Due", width: 80, searchable: false),
     column("outlook", "Outlook", width: 130, has_data: false),
     data_table.actions_column("Actions", width: 88),
