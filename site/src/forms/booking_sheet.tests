@@ -15,6 +15,7 @@ test "a pin is kept even though it breaks a limit, and unpinning mends that" {
   book.shipments[0].pins = [on_feeder, on_early]
   tab = open_book(book)
   tab.click(name_of("Tea"))
+  expect tab.is_visible("£5,000,000 from Busan to Felixstowe. Ready 1 Mar, due 31 Mar.")
   expect tab.texts(css(".wait")) == [
     "Waits 10 days at Singapore, where a connection needs 2.",
     "Delivered from Felixstowe on 28 Mar.",
@@ -54,4 +55,13 @@ test "a pinned connection that a delay has broken isn't used" {
   tab.click("Unpin the missed sailing")
   expect tab.is_visible("Unpin Feeder, Busan 2 Mar → Singapore 8 Mar")
   expect not tab.is_visible(missed)
+}
+
+test "a pin on a ship that leaves too early is kept, with a warning" {
+  var book = chips_and_tea()
+  book.shipments[0].ready = march(3)
+  tab = open_book(book)
+  tab.click(name_of("Chips"))
+  tab.click("Pin {feeder}")
+  expect tab.texts(css("dialog .alert")) == ["Pinned to a ship that leaves before it's ready."]
 }

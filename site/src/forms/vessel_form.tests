@@ -1,5 +1,5 @@
-import test_tabs { css, role }
-import ../helpers { chips_and_tea, in_lane, open_book }
+import test_tabs { css, in_row, role }
+import ../helpers { cells, chips_and_tea, in_lane, open_book }
 import ../rules/fixtures { feeder_late_by, on_feeder }
 
 with test_tabs
@@ -18,6 +18,8 @@ test "a new vessel is used at once" {
   tab.type("Arrival 2", "2027-03-15")
   tab.click("Save")
   expect tab.texts(css(".usage")) == ["£7,000,000", "£7,000,000", "£0", "£5,000,000"]
+  expect cells(tab)[14..] == ["£6,000,000", "£5,000,000"]
+  expect tab.attribute(in_row("Express", css(".bar span")), "style") == "width: 83%;"
   tab.click("Plan")
   expect in_lane(tab, "Tea", ".aboard") == ["Express"]
 }

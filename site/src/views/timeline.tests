@@ -19,6 +19,7 @@ test "the cursor finds each value in one place, even on the days that it moves" 
   tab = open_book(chips_and_tea())
   tab.type("Day to read", "6")
   expect tab.texts(css(".place .figure")) == ["£12,000,000", "–", "–", "–", "–"]
+  expect tab.count(css(".place .danger")) == 0
   tab.type("Day to read", "9")
   expect tab.texts(css(".place .figure")) == ["£5,000,000", "–", "–", "£7,000,000", "–"]
   expect tab.texts(css(".cursor-date, .cursor-totals")) == ["9 Mar 2027", "£7m afloat, £5m in port"]
@@ -40,6 +41,8 @@ test "a chart stacks the cargo to scale, and marks the days over the limit" {
   expect tab.attribute(css("{lane} [data-tip^=Chips]"), "d") == "M6 625V100H9V625Z"
   expect tab.attribute(css("{lane} .limit"), "y1") == "400"
   expect tab.attribute(css(".over"), "style") == "left: 20%; width: 10%;"
+  tab.type("Day to read", "8")
+  expect tab.texts(css(".place .danger")) == ["Peak £12m of £8m", "£12,000,000"]
 }
 
 test "a booking shows each ship and each wait" {

@@ -20,6 +20,7 @@ test "a limit that pinned cargo breaks comes first, with its dates and its shipm
   tab = open_book(book)
   expect tab.texts(css(".verdict h3, .raise"))
     == ["Singapore", "+£6,000,000", "Early", "+£6,500,000"]
+  expect tab.texts(css(".breach dt:has([aria-label=Pinned])")) == ["Chips"]
   expect tab.has_text(css(".verdict"), "By £12,500,000 in all.")
   expect tab.texts(css(".breach dt, .breach dd, .breach .badge")) == [
     "6–8 Mar", "£12,000,000", "Chips", "£7,000,000", "Tea", "£5,000,000",
