@@ -1,0 +1,109 @@
+// What the page shows for cargo that's pinned to a ship that has left.
+import test_tabs { BrowserTab, css }
+import ./helpers { in_lane, open_book, raises }
+import ./rules/book { Book }
+import ./rules/example { example_book }
+import ./rules/fixtures { book_with, cargo, march, million, on_early, on_feeder }
+import ./rules/route { ConnectionDays }
+
+with test_tabs
+
+const early = "Early, Singapore 9 Mar → Felixstowe 20 Mar"
+
+// On 12 March, Chips and Tea are pinned aboard Early, which they had three days to catch. Here she
+// doesn't call at Colombo, and hers is the only limit that's too low for both.
+fn both_on_early() -> Book {
+  var book = book_with([
+    cargo("Chips", 7 * million, pins: [on_feeder, on_early]),
+    cargo("Tea", 5 * million, pins: [on_feeder, on_early]),
+  ])
+  book.today = march(12)
+  book.vessels[1].calls.retain(it => it.port != fixtures.colombo)
+  for edit port in book.ports { port.limit = 20 * million }
+  for id in [fixtures.feeder, fixtures.late] { book.set_limit(id, 20 * million) }
+  book
+}
+
+fn chips_on_feeder_only(days_at_singapore: ConnectionDays) -> Book {
+  var book = both_on_early()
+  book.ports[1].connection_days = days_at_singapore
+  book.shipments[0].pins = [on_feeder]
+  book
+}
+
+fn move_date(tab: BrowserTab, date: Str) {
+  tab.click(css(".toolbar .row button:first-child"))
+  tab.type("Planning date", date)
+  tab.click("Replan")
+}
+
+fn set_connection(tab: BrowserTab, port: Str, days: Int) {
+  tab.click("Ports")
+  tab.click("Edit {port}")
+  tab.type("Days to change ships", "{days}")
+  tab.click("Save")
+  tab.click("Plan")
+}
+
+fn ships(tab: BrowserTab) -> List<List<Text>> {
+  ["Chips", "Tea"].map(name => in_lane(tab, name, ".aboard"))
+}
+
+// The raise that a limit needs, and then each breach's dates, shipments and badge.
+fn breaches(tab: BrowserTab, name: Str) -> List<Text> {
+  tab.texts(css("[aria-label='{name} limit'] :is(.raise, dt, .badge)"))
+}
+
+fn expect_both_on_early(tab: BrowserTab) {
+  expect ships(tab) == [["Feeder", "Early"], ["Feeder", "Early"]]
+  expect raises(tab) == ["Early", "+£2,000,000"]
+  expect breaches(tab, "Early")
+    == ["+£2,000,000", "9–19 Mar", "Chips", "Tea", "Broken by pinned cargo alone"]
+}
+
+test "congestion at Shanghai doesn't hide the example's breach on Northern Tern" {
+  tab = open_book(example_book(march(1)))
+  move_date(tab, "2027-03-20")
+  set_connection(tab, "Shanghai", 4)
+  expect breaches(tab, "Northern Tern") == [
+    "+£600,000",
+    "17 Mar – 10 Apr",
+    "Semiconductors",
+    "EV batteries",
+    "Phone displays",
+    "Broken by pinned cargo alone",
+  ]
+}
+
+test "a longer connection time leaves cargo on a ship that has left" {
+  tab = open_book(both_on_early())
+  set_connection(tab, "Singapore", 4)
+  expect_both_on_early(tab)
+}
+
+test "a ship that was caught in less than the port's time can be pinned, but isn't proposed" {
+  tab = open_book(chips_on_feeder_only(4))
+  expect ships(tab) == [["Feeder", "Late"], ["Feeder", "Early"]]
+  expect tab.is_visible("Every limit holds")
+  tab.click(css(".journey .cargo-name", text: "Chips"))
+  tab.click("Pin {early}")
+  tab.click("Close")
+  expect_both_on_early(tab)
+}
+
+test "a ship that's still to leave is neither proposed nor offered without the port's time" {
+  tab = open_book(chips_on_feeder_only(11))
+  expect ships(tab) == [["Feeder"], ["Feeder", "Early"]]
+  expect tab.texts(css(".journey .badge")) == ["Stranded", "On time"]
+  expect tab.count(css("[aria-label=Singapore] [data-tip='Chips, £7,000,000, 6 Mar onward']")) == 1
+  tab.click(css(".journey .cargo-name", text: "Chips"))
+  expect tab.texts(css("dialog ul strong")) == ["Early"]
+}
+
+test "a pinned ship that leaves on the planning date needs the port's full time" {
+  tab = open_book(Book { ..both_on_early(), today: march(9) })
+  set_connection(tab, "Singapore", 4)
+  expect tab.texts(css(".changes .now"))
+    == List.filled(2, "Now: Feeder to Singapore, then Late, delivered 28 Mar.")
+  expect tab.is_visible("Every limit holds")
+}
