@@ -10,6 +10,7 @@ import ./book { Book, Call, Delay, DelayDays, Port, Shipment, Stage, Vessel }
 import ./days { EnteredDay }
 import ./money { Amount }
 import ./route { Id, Leg }
+import ./timetable
 
 pub const million = 1_000_000
 
@@ -94,6 +95,27 @@ pub fn random_book(seed: Int, ports: Size, vessels: Size, shipments: Size) -> Bo
     }
 
     book.put_shipment(shipment)
+  }
+
+  book
+}
+
+// A book in mid-voyage. Its cargo is pinned to up to three ships in a row with no regard to
+// connection times, so that some connections are ample, some tight and some impossible.
+pub fn random_pinned_book(seed: Int) -> Book {
+  var dice = random.new(seed)
+  var book = Book { ..random_book(seed, 4, 8, 5), today: march(dice.below(30)) }
+  sailings = timetable.sailings(book)
+  for edit shipment in book.shipments {
+    shipment.pins.clear()
+    var port = shipment.origin, landed = 0
+    for _ in 0..1 + dice.below(3) {
+      onward = sailings.filter(it => it.from == port and it.departs >= landed - 1)
+      if port == shipment.destination or onward.is_empty() { break }
+      next = onward.sorted_by(it => it.departs)[dice.below(min(4, onward.size))]
+      shipment.pins.push(next.leg)
+      (port, landed) = (next.to, next.arrives)
+    }
   }
 
   book

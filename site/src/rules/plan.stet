@@ -26,6 +26,12 @@ pub fn Plan.of(book: Book) -> Plan {
   // Every shipment has one proposal, for its full value.
   claim is_one_each(result.proposals, book.shipments)
 
+  // Cargo stays on its pinned sailings, and counts as pinned there, unless it misses one.
+  claim every i in 0..book.shipments.size {
+    (booking, pins) = (result.proposals[i].booking, book.shipments[i].pins)
+    routing.keeps_pins(booking, pins, timetable.sailings(book), book.today)
+  }
+
   // Every vessel and port is measured against its own limit, with all the proposed cargo.
   claim result.exposures == limits_of(book).map(it => measure(it, stays_of(result.proposals)))
 

@@ -1,6 +1,7 @@
+import ./book { Port }
 import ./checks
 import ./fixtures { book_with, cargo, feeder_late_by, march, million, on_early, on_feeder, on_late }
-import ./route { Leg }
+import ./route { ConnectionDays, Leg }
 
 // The feeder and Singapore have room for both of these, but neither ship from there has.
 fn two_large(due: Int = 31) -> Book {
@@ -133,4 +134,33 @@ test "the raises are enough even when a book is too large to search in full" {
   plan.remember(edit book)
   for it in plan.broken() { book.set_limit(it.limit.place.id(), it.peak) }
   expect raises(book).is_empty()
+}
+
+// The vessels' pinned cargo on `day`, and the limits that it breaks.
+fn pinned_aboard(plan: Plan, day: Day) -> List<(List<Id>, Bool)> {
+  plan.exposures
+    .filter(it => it.limit.place is :vessel(_))
+    .map(
+      vessel => (
+        vessel.on(day).cargo.filter(it => it.is_pinned).map(it => it.shipment),
+        vessel.breaches.any(it => it.is_pinned and it.period.span.covers(day)),
+      )
+    )
+}
+
+test "no connection time changes what has sailed, or the limits that it breaks aboard" (
+  seed: u16,
+  needed: ConnectionDays,
+) {
+  book = fixtures.random_pinned_book(seed)
+  checks.check(book)
+  plan = Plan.of(book)
+  for port in book.ports {
+    var changed = copy book
+    changed.put_port(Port { ..port, connection_days: needed })
+    replan = Plan.of(changed)
+    for day in march(0)..book.today {
+      expect pinned_aboard(replan, day) == pinned_aboard(plan, day)
+    }
+  }
 }

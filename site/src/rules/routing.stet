@@ -2,7 +2,7 @@
 import ./book { Shipment }
 import ./booking { Booking }
 import ./days { Day }
-import ./route { Id, Route, Sailing }
+import ./route { Id, Leg, Route, Sailing }
 
 // A dense timetable has too many routes to list. For each number of ships, this many of the
 // earliest into each port are followed up.
@@ -15,6 +15,23 @@ pub data Options {
   missed: Sailing?,
   // This is false if some routes were left out.
   is_complete: Bool,
+}
+
+// A booking begins with the shipment's pins, and only gives them up at one that's missed.
+pub spec fn keeps_pins(booking: Booking, pins: [Leg], sailings: [Sailing], today: Day) -> Bool {
+  (route, kept) = (booking.route.sailings, booking.pinned)
+  if kept > pins.size or kept > route.size { return false }
+  if any i in 0..kept { route[i].leg != pins[i] } { return false }
+  kept == pins.size or kept > 0 and any next in sailings {
+    next.leg == pins[kept] and is_missed(route[kept - 1], next, today)
+  }
+}
+
+// Once a ship has left, the port's connection time has no say in whether it was missed.
+spec fn is_missed(landed: Sailing, next: Sailing, today: Day) -> Bool {
+  next.from != landed.to
+    or next.departs <= landed.arrives
+    or today <= next.departs < landed.arrives + landed.connection_days
 }
 
 // `sailings` has to be in order of arrival.
