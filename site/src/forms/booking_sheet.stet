@@ -73,7 +73,8 @@ view Itinerary(proposal: Proposal) {
 
 view OtherSailings(proposal: Proposal) {
   live legs = proposal.booking.route.legs()
-  live pinnable = routing.pinnable(proposal.shipment, timetable.sailings(desk.book))
+  live pinnable =
+    routing.pinnable(proposal.shipment, timetable.sailings(desk.book), desk.book.today)
   live others = @pinnable.filter(it => not @legs.has(it.leg))
 
   first = @others.first() else return

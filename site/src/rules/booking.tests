@@ -9,7 +9,7 @@ fn sailing(vessel: Id, from: Id, to: Id, departs: Day, arrives: Day) -> Sailing 
 const feeder = sailing(10, 1, 2, 100, 105)
 
 fn booked(sailings: [Sailing]) -> Booking? {
-  var route = Route.empty()
+  var route = Route.empty(feeder.departs)
   for next in sailings { route = try route.followed_by(next) }
   Booking { shipment: 7, value: 500, destination: 3, route, pinned: 1 }
 }

@@ -27,10 +27,10 @@ pub fn Plan.of(book: Book) -> Plan {
   claim is_one_each(result.proposals, book.shipments)
 
   // Cargo stays on its pinned sailings, and counts as pinned there, unless it misses one.
-  claim every i in 0..book.shipments.size {
-    (booking, pins) = (result.proposals[i].booking, book.shipments[i].pins)
-    routing.keeps_pins(booking, pins, timetable.sailings(book), book.today)
-  }
+  claim are_pins_kept(result.proposals, book)
+
+  // No connection that's still to be made, and none that the planner chose, is too short.
+  claim every it in result.proposals { routing.has_time_to_connect(it.booking, book.today) }
 
   // Every vessel and port is measured against its own limit, with all the proposed cargo.
   claim result.exposures == limits_of(book).map(it => measure(it, stays_of(result.proposals)))
@@ -44,6 +44,13 @@ spec fn is_one_each(proposals: [Proposal], shipments: [Shipment]) -> Bool {
   proposals.size == shipments.size and every i in 0..shipments.size {
     proposals[i].booking.shipment == shipments[i].id
       and proposals[i].booking.value == shipments[i].value
+  }
+}
+
+spec fn are_pins_kept(proposals: [Proposal], book: Book) -> Bool {
+  proposals.size == book.shipments.size and every i in 0..book.shipments.size {
+    (booking, pins) = (proposals[i].booking, book.shipments[i].pins)
+    routing.keeps_pins(booking, pins, timetable.sailings(book), book.today)
   }
 }
 
@@ -64,6 +71,8 @@ fn stays_of(proposals: [Proposal]) -> List<Stay> { proposals.flat_map(it => it.b
 
 fn propose(book: Book) -> (List<Proposal>, Bool) {
   claim is_one_each(result.0, book.shipments)
+  claim every it in result.0 { routing.has_time_to_connect(it.booking, book.today) }
+  claim are_pins_kept(result.0, book)
 
   sailings = timetable.sailings(book)
   options = book.shipments.map(it => shortlist(it, sailings, book))
@@ -84,6 +93,8 @@ fn propose(book: Book) -> (List<Proposal>, Bool) {
 // When due dates come first, a shipment may be no later than it has to be.
 fn shortlist(shipment: Shipment, sailings: [Sailing], book: Book) -> routing.Options {
   claim every it in result.bookings { it.shipment == shipment.id and it.value == shipment.value }
+  claim every it in result.bookings { routing.keeps_pins(it, shipment.pins, sailings, book.today) }
+  claim every it in result.bookings { routing.has_time_to_connect(it, book.today) }
 
   var options = routing.options(shipment, sailings, book.today)
   if book.priority == :due_dates {

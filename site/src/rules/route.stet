@@ -1,5 +1,5 @@
-// Sailings, and the routes that can be made of them. A route with a connection that's too short
-// can't be built, so nothing can propose one.
+// Sailings, and the routes that can be made of them. A route can't be built if a connection that's
+// still to be made is too short, so nothing can propose one.
 import ./days { Day }
 
 // Ports, vessels, calls, delays and shipments all take their ids from one counter.
@@ -24,30 +24,42 @@ pub data Sailing {
   clearance_days: ClearanceDays,
 } where departs < arrives and arrives + clearance_days + 1 < days.forever
 
-pub type Route { pub readonly sailings: List<Sailing> }
-  // Each ship leaves from the port that the one before reached, and allows the time needed there.
+// `today` is the planning date.
+pub type Route { pub readonly today: Day, pub readonly sailings: List<Sailing> }
+  // Each ship leaves from the port that the one before reached, and at least a day later.
   claim every i in 1..@sailings.size {
-    @sailings[i].from == @sailings[i - 1].to
-      and @sailings[i].departs - @sailings[i - 1].arrives >= @sailings[i - 1].connection_days
+    @sailings[i].from == @sailings[i - 1].to and @sailings[i].departs > @sailings[i - 1].arrives
+  }
+  // A ship that's still to leave allows the time needed there.
+  claim every i in 1..@sailings.size {
+    @sailings[i].departs < @today
+      or @sailings[i].departs - @sailings[i - 1].arrives >= @sailings[i - 1].connection_days
   }
 
-pub fn Route.empty() -> Route { Route { sailings: [] } }
+pub fn Route.empty(today: Day) -> Route { Route { today, sailings: [] } }
 
 // Returns this route followed by `next`, or none if cargo couldn't make the connection.
 pub fn Route.followed_by(self, next: Sailing) -> Route? {
-  claim if result is some(longer) { longer.sailings == @sailings + [next] }
+  claim if result is some(longer) {
+    longer.today == @today and longer.sailings == @sailings + [next]
+  }
 
   // No connection that's long enough is refused.
-  claim if result is none {
-    @sailings.last() is some(last)
-      and (last.to != next.from or next.departs - last.arrives < last.connection_days)
-  }
+  claim (result is none) == (@sailings.last() is some(last) and is_missed(last, next, @today))
 
   if @sailings.last() is some(last) {
-    if last.to != next.from or last.arrives + last.connection_days > next.departs { return none }
+    needed = if next.departs < @today { 1 } else { last.connection_days }
+    if last.to != next.from or last.arrives + needed > next.departs { return none }
   }
 
-  Route { sailings: @sailings + [next] }
+  Route { today: @today, sailings: @sailings + [next] }
+}
+
+// Once a ship has left, the port's connection time has no say in whether it was missed.
+pub spec fn is_missed(landed: Sailing, next: Sailing, today: Day) -> Bool {
+  next.from != landed.to
+    or next.departs <= landed.arrives
+    or today <= next.departs < landed.arrives + landed.connection_days
 }
 
 pub fn Route.legs(self) -> List<Leg> { @sailings.map(sailing => sailing.leg) }

@@ -2,7 +2,7 @@
 import ./book { Shipment }
 import ./booking { Booking }
 import ./days { Day }
-import ./route { Id, Leg, Route, Sailing }
+import ./route { Id, Leg, Route, Sailing, is_missed }
 
 // A dense timetable has too many routes to list. For each number of ships, this many of the
 // earliest into each port are followed up.
@@ -22,25 +22,49 @@ pub spec fn keeps_pins(booking: Booking, pins: [Leg], sailings: [Sailing], today
   (route, kept) = (booking.route.sailings, booking.pinned)
   if kept > pins.size or kept > route.size { return false }
   if any i in 0..kept { route[i].leg != pins[i] } { return false }
-  kept == pins.size or kept > 0 and any next in sailings {
-    next.leg == pins[kept] and is_missed(route[kept - 1], next, today)
+  kept == pins.size
+    or kept > 0 and any next in sailings {
+      next.leg == pins[kept] and is_missed(route[kept - 1], next, today)
+    }
+}
+
+// This is `start`, followed only by ships that are still to leave.
+spec fn is_onward_from(route: Route, start: Route) -> Bool {
+  route.today == start.today
+    and route.sailings.size >= start.sailings.size
+    and every i in 0..route.sailings.size {
+      if i < start.sailings.size {
+        route.sailings[i] == start.sailings[i]
+      } else {
+        route.sailings[i].departs >= start.today
+      }
+    }
+}
+
+spec fn are_onward_from(reached: Map<Id, List<Route>>, start: Route) -> Bool {
+  every _, routes in reached {
+    every route in routes { is_onward_from(route, start) }
   }
 }
 
-// Once a ship has left, the port's connection time has no say in whether it was missed.
-spec fn is_missed(landed: Sailing, next: Sailing, today: Day) -> Bool {
-  next.from != landed.to
-    or next.departs <= landed.arrives
-    or today <= next.departs < landed.arrives + landed.connection_days
+// A connection has the port's full time, unless it's pinned and its ship has left.
+pub spec fn has_time_to_connect(booking: Booking, today: Day) -> Bool {
+  route = booking.route.sailings
+  every i in 1..route.size {
+    i < booking.pinned and route[i].departs < today
+      or route[i].departs - route[i - 1].arrives >= route[i - 1].connection_days
+  }
 }
 
 // `sailings` has to be in order of arrival.
 pub fn options(shipment: Shipment, sailings: [Sailing], today: Day) -> Options {
   claim not result.bookings.is_empty()
   claim every it in result.bookings { it.shipment == shipment.id and it.value == shipment.value }
+  claim every it in result.bookings { keeps_pins(it, shipment.pins, sailings, today) }
+  claim every it in result.bookings { has_time_to_connect(it, today) }
 
-  (start, missed) = follow_pins(shipment, sailings)
-  (found, is_complete) = complete(start, shipment, sailings, today)
+  (start, missed) = follow_pins(shipment, sailings, today)
+  (found, is_complete) = complete(start, shipment, sailings)
   routes: List<Route> = if found.is_empty() { [start] } else { found }
   bookings = routes.map(route => Booking {
     shipment: shipment.id,
@@ -54,9 +78,12 @@ pub fn options(shipment: Shipment, sailings: [Sailing], today: Day) -> Options {
 }
 
 // Returns the pinned legs as far as their connections hold, and the first one that's missed.
-fn follow_pins(shipment: Shipment, sailings: [Sailing]) -> (Route, Sailing?) {
-  var route = Route.empty()
-  for leg in shipment.pins {
+fn follow_pins(shipment: Shipment, sailings: [Sailing], today: Day) -> (Route, Sailing?) {
+  var route = Route.empty(today)
+  for i, leg in shipment.pins {
+    invariant route.today == today and route.sailings.size == i
+    invariant every j in 0..i { route.sailings[j].leg == shipment.pins[j] }
+
     next = sailings.first_where(it => it.leg == leg) else panic("a checked book has every pin")
     route = route.followed_by(next) else return (route, next)
   }
@@ -65,12 +92,10 @@ fn follow_pins(shipment: Shipment, sailings: [Sailing]) -> (Route, Sailing?) {
 }
 
 // Adds one ship at a time to `start`, and collects the routes that reach the destination.
-fn complete(
-  start: Route,
-  shipment: Shipment,
-  sailings: [Sailing],
-  today: Day,
-) -> (List<Route>, Bool) {
+fn complete(start: Route, shipment: Shipment, sailings: [Sailing]) -> (List<Route>, Bool) {
+  claim every route in result.0 { is_onward_from(route, start) }
+
+  today = start.today
   first_day = if start.sailings.is_empty() { max(today, shipment.ready) } else { today }
   start_port = end_of(start, shipment)
   open = sailings.filter(it => it.departs >= first_day and it.to != start_port)
@@ -79,8 +104,11 @@ fn complete(
   var reached = Map<Id, List<Route>>()
   reached[start_port] = [start]
   while not reached.is_empty() {
+    invariant every route in found { is_onward_from(route, start) }
+    invariant are_onward_from(reached, start)
+
     found.append(reached.swap_remove(shipment.destination) else [])
-    reached = add_a_ship(reached, open, start.sailings.size, edit is_complete)
+    reached = add_a_ship(reached, open, start, edit is_complete)
   }
 
   (found, is_complete)
@@ -90,9 +118,14 @@ fn complete(
 fn add_a_ship(
   reached: Map<Id, List<Route>>,
   sailings: [Sailing],
-  pinned: Size,
+  start: Route,
   edit is_complete: Bool,
 ) -> Map<Id, List<Route>> {
+  proved require are_onward_from(reached, start)
+  proved require every it in sailings { it.departs >= start.today }
+  claim are_onward_from(result, start)
+
+  pinned = start.sailings.size
   var further = Map<Id, List<Route>>()
   for next in sailings {
     routes = reached.get(next.from) else continue
@@ -126,10 +159,11 @@ pub fn end_of(route: Route, shipment: Shipment) -> Id {
 
 // The sailings that could be pinned next. Those that have left are among them, since the cargo may
 // be aboard one.
-pub fn pinnable(shipment: Shipment, sailings: [Sailing]) -> List<Sailing> {
-  (route, _) = follow_pins(shipment, sailings)
+pub fn pinnable(shipment: Shipment, sailings: [Sailing], today: Day) -> List<Sailing> {
+  (route, _) = follow_pins(shipment, sailings, today)
   port = end_of(route, shipment)
   if port == shipment.destination { return [] }
-  onward = sailings.filter(it => it.from == port and not is_same_visit(route, it))
+  onward =
+    sailings.filter(it => it.from == port and (it.departs < today or not is_same_visit(route, it)))
   onward.filter(it => route.followed_by(it) is not none).sorted_by(it => it.departs)
 }

@@ -3,11 +3,19 @@ import ./fixtures { book_with, call, cargo, feeder_late_by, march, on_early, on_
 import ./route { Leg }
 import ./timetable
 
+// Early's voyage, in two parts.
+const to_colombo = Leg { load: 9, discharge: 10 }
+const from_colombo = Leg { load: 10, discharge: 11 }
+
 fn options_in(book: Book) -> Options {
   options(book.shipments[0], timetable.sailings(book), book.today)
 }
 
 fn routes_in(book: Book) -> List<List<Leg>> { options_in(book).bookings.map(it => it.route.legs()) }
+
+fn pinnable_in(book: Book) -> List<Leg> {
+  pinnable(book.shipments[0], timetable.sailings(book), book.today).map(it => it.leg)
+}
 
 test "a connection is offered with exactly the days needed, and not with one less" {
   var book = book_with([cargo("Tea", 5)])
@@ -52,5 +60,21 @@ test "it's said when routes are left out" {
 test "only a sailing that connects can be pinned next" {
   var book = book_with([cargo("Tea", 5, pins: [on_feeder])])
   book.put_delay(feeder_late_by(2))
-  expect pinnable(book.shipments[0], timetable.sailings(book)).map(it => it.leg) == [on_late]
+  expect pinnable_in(book) == [on_late]
+}
+
+test "a ship that has left can be pinned if it left at least a day after the cargo landed" {
+  var book = book_with([cargo("Tea", 5, pins: [on_feeder])])
+  book.put_delay(feeder_late_by(2))
+  expect pinnable_in(Book { ..book, today: march(9) }) == [on_late]
+  book.today = march(10)
+  expect pinnable_in(book) == [to_colombo, on_early, on_late]
+  book.put_delay(feeder_late_by(1))
+  expect pinnable_in(book) == [on_late]
+}
+
+test "the ship that landed the cargo can be pinned again only once it has left" {
+  book = book_with([cargo("Tea", 5, pins: [on_feeder, to_colombo])])
+  expect pinnable_in(Book { ..book, today: march(14) }).is_empty()
+  expect pinnable_in(Book { ..book, today: march(15) }) == [from_colombo]
 }
