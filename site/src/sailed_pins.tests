@@ -3,7 +3,7 @@ import test_tabs { BrowserTab, css }
 import ./helpers { in_lane, open_book, raises }
 import ./rules/book { Book }
 import ./rules/example { example_book }
-import ./rules/fixtures { book_with, cargo, march, million, on_early, on_feeder }
+import ./rules/fixtures { book_with, cargo, feeder_late_by, march, million, on_early, on_feeder }
 import ./rules/route { ConnectionDays }
 
 with test_tabs
@@ -106,4 +106,17 @@ test "a pinned ship that leaves on the planning date needs the port's full time"
   expect tab.texts(css(".changes .now"))
     == List.filled(2, "Now: Feeder to Singapore, then Late, delivered 28 Mar.")
   expect tab.is_visible("Every limit holds")
+}
+
+test "moving the date past a missed ship doesn't put the cargo aboard" {
+  var book = Book { ..both_on_early(), today: march(4) }
+  book.put_delay(feeder_late_by(2))
+  tab = open_book(book)
+  expect ships(tab) == [["Feeder", "Late"], ["Feeder", "Late"]]
+  move_date(tab, "2027-03-12")
+  if each(false, true) { tab.reload() }
+  expect tab.texts(css(".cursor-date")) == ["12 Mar 2027"]
+  expect ships(tab) == [["Feeder", "Late"], ["Feeder", "Late"]]
+  expect in_lane(tab, "Singapore", ".figure") == ["£12,000,000"]
+  expect in_lane(tab, "Early", ".figure").is_empty()
 }

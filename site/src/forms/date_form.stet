@@ -10,11 +10,7 @@ pub view DateForm() {
   live sailed = names_sailing_before(@date)
 
   fn save() {
-    editor.submit(book => {
-      day = editor.entered_day(@date)
-      if @pins_sailed { desk.plan.pin_sailed(edit book, day) }
-      book.today = day
-    })
+    editor.submit(book => desk.plan.move_date(edit book, editor.entered_day(@date), @pins_sailed))
   }
 
   <FormDialog title="Move the planning date" accept="Replan" on.save={save()}>

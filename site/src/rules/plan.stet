@@ -167,8 +167,23 @@ pub fn Plan.sailing_before(self, day: Day) -> List<Proposal> {
 }
 
 // Records that the cargo has sailed as this plan proposed, up to `day`.
-pub fn Plan.pin_sailed(self, edit book: Book, day: EnteredDay) {
+fn Plan.pin_sailed(self, edit book: Book, day: EnteredDay) {
   for it in @sailing_before(day) {
     book.set_pins(it.shipment.id, it.booking.route.legs()[..it.legs_sailed_before(day)])
   }
+}
+
+// A pin to a ship that has left records that the cargo caught it. So a pin that this plan shows as
+// missed is removed, if the new date would make it stand.
+pub fn Plan.move_date(self, edit book: Book, day: EnteredDay, pins_sailed: Bool) {
+  for it in @proposals {
+    missed = it.missed else continue
+    kept = it.booking.pinned
+    if it.booking.route.sailings[kept - 1].arrives < missed.departs < day {
+      book.set_pins(it.shipment.id, it.shipment.pins[..kept])
+    }
+  }
+
+  if pins_sailed { @pin_sailed(edit book, day) }
+  book.today = day
 }
