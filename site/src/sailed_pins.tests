@@ -10,6 +10,9 @@ with test_tabs
 
 const early = "Early, Singapore 9 Mar → Felixstowe 20 Mar"
 
+const three_of_four =
+  "Had 3 days at Singapore where 4 are needed. Unpin it from Early if it missed the ship."
+
 // On 12 March, Chips and Tea are pinned aboard Early, which they had three days to catch. Here she
 // doesn't call at Colombo, and hers is the only limit that's too low for both.
 fn both_on_early() -> Book {
@@ -54,11 +57,15 @@ fn breaches(tab: BrowserTab, name: Str) -> List<Text> {
   tab.texts(css("[aria-label='{name} limit'] :is(.raise, dt, .badge)"))
 }
 
+// Each shipment to watch, followed by what's said of it.
+fn watched(tab: BrowserTab) -> List<Text> { tab.texts(css(".troubles .cargo-name, .troubles p")) }
+
 fn expect_both_on_early(tab: BrowserTab) {
   expect ships(tab) == [["Feeder", "Early"], ["Feeder", "Early"]]
   expect raises(tab) == ["Early", "+£2,000,000"]
   expect breaches(tab, "Early")
     == ["+£2,000,000", "9–19 Mar", "Chips", "Tea", "Broken by pinned cargo alone"]
+  expect watched(tab) == ["Chips", three_of_four, "Tea", three_of_four]
 }
 
 test "congestion at Shanghai doesn't hide the example's breach on Northern Tern" {
@@ -73,10 +80,16 @@ test "congestion at Shanghai doesn't hide the example's breach on Northern Tern"
     "Phone displays",
     "Broken by pinned cargo alone",
   ]
+  expect watched(tab) == [
+    "EV batteries",
+    "Had 3 days at Shanghai where 4 are needed. Unpin it from Northern Tern if it missed the ship.",
+  ]
 }
 
 test "a longer connection time leaves cargo on a ship that has left" {
   tab = open_book(both_on_early())
+  set_connection(tab, "Singapore", 3)
+  expect watched(tab).is_empty()
   set_connection(tab, "Singapore", 4)
   expect_both_on_early(tab)
 }
@@ -106,6 +119,41 @@ test "a pinned ship that leaves on the planning date needs the port's full time"
   expect tab.texts(css(".changes .now"))
     == List.filled(2, "Now: Feeder to Singapore, then Late, delivered 28 Mar.")
   expect tab.is_visible("Every limit holds")
+}
+
+test "a day in port is enough for a ship that has left, and none isn't" {
+  var book = both_on_early()
+  book.put_delay(feeder_late_by(2))
+  tab = open_book(book)
+  expect ships(tab) == [["Feeder", "Early"], ["Feeder", "Early"]]
+  expect tab.count(css("[aria-label=Singapore] path[data-tip$=', 8 Mar']")) == 2
+  tight = "Had 1 day at Singapore where 2 are needed. Unpin it from Early if it missed the ship."
+  expect watched(tab) == ["Chips", tight, "Tea", tight]
+
+  tab.click("Edit the delay: Feeder reaches Singapore 2 days late")
+  tab.type("Days late", "3")
+  tab.click("Replan")
+  expect ships(tab) == [["Feeder", "Late"], ["Feeder", "Late"]]
+  missed = "Misses its pinned connection with Early at Singapore."
+  expect watched(tab) == ["Chips", missed, "Tea", missed]
+}
+
+test "a booking warns of a tight connection, and unpinning it rebooks the cargo" {
+  tab = open_book(chips_on_feeder_only(4))
+  tab.click(css(".journey .cargo-name", text: "Tea"))
+  expect tab.texts(css("dialog .alert")) == [three_of_four]
+  tab.click("Unpin {early}")
+  expect tab.count(css("dialog .alert")) == 0
+  tab.click("Close")
+  expect ships(tab) == [["Feeder", "Late"], ["Feeder", "Late"]] and watched(tab).is_empty()
+}
+
+test "each of a shipment's tight connections is given with its own port's days" {
+  pins = [on_feeder, fixtures.to_colombo, fixtures.from_colombo]
+  var book = Book { ..book_with([cargo("Tea", million, pins: pins)]), today: march(15) }
+  (book.ports[1].connection_days, book.ports[2].connection_days) = (4, 5)
+  second = "Had 1 day at Colombo where 5 are needed. Unpin it from Early if it missed the ship."
+  expect watched(open_book(book)) == ["Tea", "{three_of_four} {second}"]
 }
 
 test "moving the date past a missed ship doesn't put the cargo aboard" {

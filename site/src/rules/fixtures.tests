@@ -26,6 +26,10 @@ pub const on_feeder = Leg { load: 6, discharge: 7 }
 pub const on_early = Leg { load: 9, discharge: 11 }
 pub const on_late = Leg { load: 13, discharge: 14 }
 
+// Early's voyage, in two parts.
+pub const to_colombo = Leg { load: 9, discharge: 10 }
+pub const from_colombo = Leg { load: 10, discharge: 11 }
+
 pub fn march(day: Int) -> EnteredDay { 20_877 + day }
 
 pub fn call(port: Id, arrives: Int, departs: Int) -> Call {

@@ -3,10 +3,6 @@ import ./fixtures { book_with, call, cargo, feeder_late_by, march, on_early, on_
 import ./route { Leg }
 import ./timetable
 
-// Early's voyage, in two parts.
-const to_colombo = Leg { load: 9, discharge: 10 }
-const from_colombo = Leg { load: 10, discharge: 11 }
-
 fn options_in(book: Book) -> Options {
   options(book.shipments[0], timetable.sailings(book), book.today)
 }
@@ -68,13 +64,13 @@ test "a ship that has left can be pinned if it left at least a day after the car
   book.put_delay(feeder_late_by(2))
   expect pinnable_in(Book { ..book, today: march(9) }) == [on_late]
   book.today = march(10)
-  expect pinnable_in(book) == [to_colombo, on_early, on_late]
+  expect pinnable_in(book) == [fixtures.to_colombo, on_early, on_late]
   book.put_delay(feeder_late_by(1))
   expect pinnable_in(book) == [on_late]
 }
 
 test "the ship that landed the cargo can be pinned again only once it has left" {
-  book = book_with([cargo("Tea", 5, pins: [on_feeder, to_colombo])])
+  book = book_with([cargo("Tea", 5, pins: [on_feeder, fixtures.to_colombo])])
   expect pinnable_in(Book { ..book, today: march(14) }).is_empty()
-  expect pinnable_in(Book { ..book, today: march(15) }) == [from_colombo]
+  expect pinnable_in(Book { ..book, today: march(15) }) == [fixtures.from_colombo]
 }

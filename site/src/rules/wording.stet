@@ -16,7 +16,7 @@ pub fn place_name(book: Book, place: Place) -> Text {
 // All that's wrong with a proposal apart from limits, which is nothing if this is empty.
 pub fn troubles(book: Book, proposal: Proposal) -> Text {
   shipment = proposal.shipment
-  var sentences = List<Text>()
+  var sentences = tight_connections(book, proposal.booking)
   if proposal.missed is some(missed) {
     (vessel, port) = (book.vessel_name(missed.vessel), book.port_name(missed.from))
     sentences.push("Misses its pinned connection with {vessel} at {port}.")
@@ -38,6 +38,22 @@ pub fn troubles(book: Book, proposal: Proposal) -> Text {
   }
 
   sentences.join(" ")
+}
+
+// Only a pin to a ship that has left can have less than the port's time, and only she can know
+// whether the cargo caught it.
+fn tight_connections(book: Book, booking: Booking) -> List<Text> {
+  var sentences = List<Text>()
+  for i in 1..booking.route.sailings.size {
+    (landed, next) = (booking.route.sailings[i - 1], booking.route.sailings[i])
+    (had, needed) = (next.departs - landed.arrives, landed.connection_days)
+    if had >= needed { continue }
+    (vessel, port) = (book.vessel_name(next.vessel), book.port_name(next.from))
+    sentences.push("Had {days.count(had)} at {port} where {needed} are needed.")
+    sentences.push("Unpin it from {vessel} if it missed the ship.")
+  }
+
+  sentences
 }
 
 // Such as "Jade Meridian to Singapore, then Albion Trader".
