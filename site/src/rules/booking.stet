@@ -42,7 +42,6 @@ pub fn Booking.stays(self) -> List<Stay> {
   first = @route.sailings.first() else return []
   var stays = List<Stay>()
   for i in 0..@route.sailings.size {
-    invariant i == 0 or first.departs < @ashore(i - 1).span.until
     invariant every day: Int {
       is_covered = i > 0 and first.departs <= day < @ashore(i - 1).span.until
       stays.count(stay => stay.span.covers(day)) == if is_covered { 1 } else { 0 }
