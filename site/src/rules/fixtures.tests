@@ -125,6 +125,19 @@ pub fn random_pinned_book(seed: Int) -> Book {
   book
 }
 
+// The same, with more delays entered after the pins. They fall on any call, often on the same one.
+pub fn random_delayed_book(seed: Int) -> Book {
+  var dice = random.new(seed + 1)
+  var book = random_pinned_book(seed)
+  for _ in 0..dice.below(12) {
+    calls = book.vessels[dice.below(book.vessels.size)].calls
+    (late_call, stage) = (calls[dice.below(calls.size)].id, Stage.all[dice.below(2)])
+    book.put_delay(Delay { call: late_call, stage, days: 1 + dice.below(3) })
+  }
+
+  book
+}
+
 fn random_calls(edit dice: random.Rng, ports: Size) -> List<Call> {
   var calls = List<Call>(), day = dice.below(20), port = 1 + dice.below(ports)
   for _ in 0..2 + dice.below(4) {

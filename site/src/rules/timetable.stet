@@ -6,9 +6,48 @@ import ./route { Id, Leg, Sailing }
 // A call, with the dates that are now expected.
 pub data Visit { call: Call, arrives: Day, departs: Day }
 
+// All the delays at these calls, added up.
+spec fn delay_over(calls: [Call], delays: [Delay]) -> Int {
+  calls.sum(call => delays.sum(delay => if delay.call == call.id { delay.days } else { 0 }))
+}
+
+// A vessel is late reaching a call by all its delays at earlier calls, and any to that arrival.
+pub spec fn arrival_day(calls: [Call], at: Int, delays: [Delay]) -> Int {
+  require 0 <= at < calls.size
+
+  own = delays.sum(it => if it.call == calls[at].id and it.stage == :arrival { it.days } else { 0 })
+  calls[at].arrives + delay_over(calls[..at], delays) + own
+}
+
+// It's late leaving by all its delays so far, since no time is made up.
+pub spec fn departure_day(calls: [Call], at: Int, delays: [Delay]) -> Int {
+  require 0 <= at < calls.size
+
+  calls[at].departs + delay_over(calls[..at + 1], delays)
+}
+
 pub fn visits(vessel: Vessel, delays: [Delay]) -> List<Visit> {
+  claim result.size == vessel.calls.size
+  claim every at, visit in result {
+    visit.call == vessel.calls[at]
+      and visit.arrives == arrival_day(vessel.calls, at, delays)
+      and visit.departs == departure_day(vessel.calls, at, delays)
+  }
+
+  // A delay never brings a date forward, or shortens a call or a passage.
+  claim every visit in result {
+    0 <= visit.arrives - visit.call.arrives <= visit.departs - visit.call.departs
+  }
+
+  claim every at in 1..result.size {
+    result[at].arrives - result[at - 1].departs
+      >= vessel.calls[at].arrives - vessel.calls[at - 1].departs
+  }
+
   var expected = List<Visit>(), behind = 0
-  for call in vessel.calls {
+  for at, call in vessel.calls {
+    invariant behind == delay_over(vessel.calls[..at], delays)
+
     behind += days_lost(delays, call.id, :arrival)
     arrives = call.arrives + behind
     behind += days_lost(delays, call.id, :departure)
@@ -32,15 +71,69 @@ fn days_lost(delays: [Delay], call: Id, stage: Stage) -> Int {
   delays.filter(delay => delay.call == call and delay.stage == stage).sum(delay => delay.days)
 }
 
+// The sailing is this vessel's, from one of its calls to a later one, on the dates after delays.
+spec fn is_passage(
+  sailing: Sailing,
+  vessel: Vessel,
+  start: Int,
+  end: Int,
+  delays: [Delay],
+) -> Bool {
+  calls = vessel.calls
+  0 <= start < end < calls.size
+    and sailing.vessel == vessel.id
+    and sailing.leg.load == calls[start].id
+    and sailing.leg.discharge == calls[end].id
+    and sailing.from == calls[start].port
+    and sailing.to == calls[end].port
+    and sailing.departs == departure_day(calls, start, delays)
+    and sailing.arrives == arrival_day(calls, end, delays)
+}
+
+// The times that cargo needs after the sailing are those that were entered for its port.
+spec fn has_times_entered(sailing: Sailing, book: Book) -> Bool {
+  any port in book.ports {
+    port.id == sailing.to
+      and port.connection_days == sailing.connection_days
+      and port.clearance_days == sailing.clearance_days
+  }
+}
+
+// Everything about the sailing is as the book has it.
+pub spec fn is_timetabled(sailing: Sailing, book: Book) -> Bool {
+  has_times_entered(sailing, book) and any vessel in book.vessels {
+    any start in 0..vessel.calls.size {
+      any end in 0..vessel.calls.size { is_passage(sailing, vessel, start, end, book.delays) }
+    }
+  }
+}
+
 // Cargo can be loaded at any call and stay aboard until any later one. The first to arrive is
 // first.
 pub fn sailings(book: Book) -> List<Sailing> {
+  claim every it in result { is_timetabled(it, book) }
+  claim every i in 1..result.size { result[i - 1].arrives <= result[i].arrives }
+
+  // No passage between two different ports is left out.
+  claim every vessel in book.vessels {
+    every start in 0..vessel.calls.size {
+      every end in start + 1..vessel.calls.size {
+        vessel.calls[start].port == vessel.calls[end].port
+          or any it in result { is_passage(it, vessel, start, end, book.delays) }
+      }
+    }
+  }
+
   var found = List<Sailing>()
   for vessel in book.vessels {
     voyage = visits(vessel, book.delays)
     for i, start in voyage {
-      for end in voyage[i + 1..] {
-        if start.call.port != end.call.port { found.push(sailing(book, vessel.id, start, end)) }
+      for j in i + 1..voyage.size {
+        if start.call.port == voyage[j].call.port { continue }
+        next = sailing(book, vessel.id, start, voyage[j])
+        prove is_passage(next, vessel, i, j, book.delays)
+        prove is_timetabled(next, book)
+        found.push(next)
       }
     }
   }
@@ -49,10 +142,7 @@ pub fn sailings(book: Book) -> List<Sailing> {
 }
 
 fn sailing(book: Book, vessel: Id, start: Visit, end: Visit) -> Sailing {
-  // The connection time that a route is held to is the one that was entered for that port.
-  claim any port in book.ports {
-    port.id == result.to and port.connection_days == result.connection_days
-  }
+  claim has_times_entered(result, book)
 
   port = book.port(end.call.port) else panic("a checked book has the port of every call")
   Sailing {

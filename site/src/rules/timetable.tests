@@ -1,4 +1,5 @@
 import ./fixtures { book_with, early, feeder, feeder_late_by, march }
+import ./model
 
 fn dates_of_early(book: Book) -> List<(Int, Int)> {
   hers = sailings(book).filter(it => it.vessel == early)
@@ -25,4 +26,22 @@ test "a delay belongs to its own vessel, and goes when that does" {
   expect dates_of_early(book) == [(9, 13), (9, 20), (14, 20)]
   book.remove(feeder)
   expect book.delays.is_empty()
+}
+
+test "the sailings are those of a plain model, whatever the delays" (seed: u16) {
+  book = fixtures.random_delayed_book(seed)
+  expect sailings(book).sorted_by(it => (it.leg.load, it.leg.discharge)) == model.sailings(book)
+}
+
+test "a vessel can be a year late at the end of the century" {
+  var book = book_with([])
+  book.vessels[0].calls[1] = Call {
+    ..book.vessels[0].calls[1],
+    arrives: days.last_entered,
+    departs: days.last_entered,
+  }
+
+  book.put_delay(feeder_late_by(365))
+  expect sailings(book).filter(it => it.vessel == feeder).map(it => days.long(it.arrives))
+    == ["31 Dec 2100"]
 }
