@@ -1,7 +1,7 @@
 // A slow, plain version of README.md's rules, for generated tests to compare the planner with. It
 // reads only what was entered in the book, and has to call none of the code that it checks.
-import ./book { Book, Call, Vessel }
-import ./route { Leg, Sailing }
+import ./book { Book, Call, Shipment, Vessel }
+import ./route { Id, Leg, Sailing }
 
 // Takes one delay at a time, and moves every date from there to the end of the voyage.
 fn delayed_calls(book: Book, vessel: Vessel) -> List<Call> {
@@ -42,4 +42,45 @@ pub fn sailings(book: Book) -> List<Sailing> {
   }
 
   all
+}
+
+// The pinned sailings that the cargo takes, and the first that it misses.
+pub fn pinned_sailings(book: Book, shipment: Shipment) -> (List<Sailing>, Sailing?) {
+  all = sailings(book)
+  var taken = List<Sailing>()
+  for leg in shipment.pins {
+    next = all.first_where(it => it.leg == leg) else panic("the book has this sailing")
+    if taken.last() is some(landed) {
+      days_ashore = next.departs - landed.arrives
+      has_left = next.departs < book.today
+      if days_ashore < 1 or not has_left and days_ashore < landed.connection_days {
+        return (taken, next)
+      }
+    }
+
+    taken.push(next)
+  }
+
+  (taken, none)
+}
+
+// The first day on which any chain of sailings that follows the pins could deliver the cargo.
+pub fn earliest_delivery(book: Book, shipment: Shipment) -> Int? {
+  (all, (pinned, _)) = (sailings(book), pinned_sailings(book, shipment))
+  landed = pinned.last()
+    else return earliest_from(all, shipment.origin, max(book.today, shipment.ready), shipment)
+  if landed.to == shipment.destination { return landed.arrives + landed.clearance_days }
+
+  // The planner doesn't reload cargo in the call that landed it.
+  others = all.filter(it => it.leg.load != landed.leg.discharge)
+  earliest_from(others, landed.to, max(book.today, landed.arrives + landed.connection_days), shipment)
+}
+
+fn earliest_from(all: [Sailing], port: Id, day: Int, shipment: Shipment) -> Int? {
+  deliveries = all.filter(it => it.from == port and it.departs >= day).filter_map(it => {
+    if it.to == shipment.destination { return it.arrives + it.clearance_days }
+    earliest_from(all, it.to, it.arrives + it.connection_days, shipment)
+  })
+
+  deliveries.min()
 }

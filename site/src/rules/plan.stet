@@ -23,11 +23,21 @@ pub data Plan {
 }
 
 pub fn Plan.of(book: Book) -> Plan {
-  // Every shipment has one proposal, for its full value.
+  // Every shipment has one proposal, for its full value and to its own destination.
   claim is_one_each(result.proposals, book.shipments)
 
-  // Cargo stays on its pinned sailings, and counts as pinned there, unless it misses one.
+  // Every sailing is in the book's timetable, with its delays and the times entered for its port.
+  claim every it in result.proposals { is_on_timetable(it.booking, book) }
+
+  // The planner only books cargo from where it is to where it's going, on ships that it can take.
+  claim every it in result.proposals { routing.is_fit_to_book(it.booking, it.shipment, book.today) }
+
+  // Cargo stays on its pinned sailings, and counts as pinned there, unless it misses one. Then
+  // the proposal says which.
   claim are_pins_kept(result.proposals, book)
+  claim every it in result.proposals {
+    routing.is_first_missed(it.missed, it.booking, it.shipment.pins)
+  }
 
   // No connection that's still to be made, and none that the planner chose, is too short.
   claim every it in result.proposals { routing.has_time_to_connect(it.booking, book.today) }
@@ -42,9 +52,12 @@ pub fn Plan.of(book: Book) -> Plan {
 
 spec fn is_one_each(proposals: [Proposal], shipments: [Shipment]) -> Bool {
   proposals.size == shipments.size and every i in 0..shipments.size {
-    proposals[i].booking.shipment == shipments[i].id
-      and proposals[i].booking.value == shipments[i].value
+    proposals[i].shipment == shipments[i] and routing.is_for(proposals[i].booking, shipments[i])
   }
+}
+
+spec fn is_on_timetable(booking: Booking, book: Book) -> Bool {
+  every sailing in booking.route.sailings { timetable.is_timetabled(sailing, book) }
 }
 
 spec fn are_pins_kept(proposals: [Proposal], book: Book) -> Bool {
@@ -73,9 +86,18 @@ fn propose(book: Book) -> (List<Proposal>, Bool) {
   claim is_one_each(result.0, book.shipments)
   claim every it in result.0 { routing.has_time_to_connect(it.booking, book.today) }
   claim are_pins_kept(result.0, book)
+  claim every it in result.0 { is_on_timetable(it.booking, book) }
+  claim every it in result.0 { routing.is_fit_to_book(it.booking, it.shipment, book.today) }
+  claim every it in result.0 {
+    routing.is_first_missed(it.missed, it.booking, it.shipment.pins)
+  }
 
   sailings = timetable.sailings(book)
   options = book.shipments.map(it => shortlist(it, sailings, book))
+  prove every it in options {
+    every booking in it.bookings { is_on_timetable(booking, book) }
+  }
+
   choices = List.filled_by(options.size, i => {
     options[i].bookings.map(booking => as_choice(booking, book.shipments[i].due, book))
   })
@@ -92,9 +114,14 @@ fn propose(book: Book) -> (List<Proposal>, Bool) {
 
 // When due dates come first, a shipment may be no later than it has to be.
 fn shortlist(shipment: Shipment, sailings: [Sailing], book: Book) -> routing.Options {
-  claim every it in result.bookings { it.shipment == shipment.id and it.value == shipment.value }
-  claim every it in result.bookings { routing.keeps_pins(it, shipment.pins, sailings, book.today) }
-  claim every it in result.bookings { routing.has_time_to_connect(it, book.today) }
+  claim every it in result.bookings {
+    routing.is_for(it, shipment)
+      and routing.is_fit_to_book(it, shipment, book.today)
+      and routing.keeps_pins(it, shipment.pins, sailings, book.today)
+      and routing.is_first_missed(result.missed, it, shipment.pins)
+      and routing.has_time_to_connect(it, book.today)
+      and every sailing in it.route.sailings { sailings.has(sailing) }
+  }
 
   var options = routing.options(shipment, sailings, book.today)
   if book.priority == :due_dates {

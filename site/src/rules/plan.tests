@@ -1,6 +1,7 @@
-import ./book { Port }
+import ./book { Port, new_id }
 import ./checks
 import ./fixtures { book_with, cargo, feeder_late_by, march, million, on_early, on_feeder, on_late }
+import ./model
 import ./route { ConnectionDays, Leg }
 
 // The feeder and Singapore have room for both of these, but neither ship from there has.
@@ -103,16 +104,85 @@ test "open cargo is booked if it can be, and is no later than it has to be" (see
     expect it.booking.route.legs().starts_with(shipment.pins)
     if not shipment.pins.is_empty() { continue }
     first_day = max(book.today, shipment.ready)
-    landing = earliest_landing(
-      book,
-      timetable.sailings(book),
-      shipment.origin,
-      first_day,
-      shipment.destination,
-    )
+    landing =
+      earliest_landing(book, model.sailings(book), shipment.origin, first_day, shipment.destination)
     clearance = book.port(shipment.destination)?.clearance_days else 0
     expect it.booking.delivery().map(day => max(0, day - shipment.due))
       == landing.map(day => max(0, day + clearance - shipment.due))
+  }
+}
+
+// A book in mid-voyage, with missed and tight connections, and cargo that isn't ready yet.
+fn disrupted_book(seed: Int, priority: Priority) -> Book {
+  var book = Book { ..fixtures.random_delayed_book(seed), priority }
+  unpinned = fixtures.random_book(seed, 4, 8, 5).shipments[0]
+  book.put_shipment(Shipment {
+    ..unpinned,
+    id: new_id,
+    name: "Open",
+    ready: march(seed % 15),
+    pins: [],
+  })
+
+  checks.check(book)
+  book
+}
+
+test "disrupted books have every kind of trouble, so the tests that draw them meet it" {
+  proposals = List
+    .filled_by(100, seed => Plan.of(disrupted_book(seed, :due_dates)))
+    .flat_map(it => it.proposals)
+  missed = proposals.filter(it => it.missed is not none)
+  expect missed.count(it => it.outlook() == :stranded) >= 10
+  expect missed.count(it => it.outlook() != :stranded) >= 10
+  expect proposals.count(it => has_tight_connection(it.booking.route.sailings)) >= 10
+  expect proposals.count(it => it.booking.pinned >= 2) >= 10
+  expect proposals.count(it => it.booking.route.sailings.size >= it.booking.pinned + 2) >= 10
+  expect proposals.count(it => it.outlook() == :unbooked) >= 10
+}
+
+fn has_tight_connection(route: [Sailing]) -> Bool {
+  for i in 1..route.size {
+    if route[i].departs - route[i - 1].arrives < route[i - 1].connection_days { return true }
+  }
+
+  false
+}
+
+test "each booking is its pins, and then a way onward that the cargo could take" (
+  seed: u16,
+  priority: Priority,
+) {
+  book = disrupted_book(seed, priority)
+  (plan, timetabled) = (Plan.of(book), model.sailings(book))
+  expect plan.proposals.map(it => it.shipment) == book.shipments
+  for it in plan.proposals {
+    (pinned, missed) = model.pinned_sailings(book, it.shipment)
+    route = it.booking.route.sailings
+    expect route[..it.booking.pinned] == pinned and it.missed == missed
+    var port = it.shipment.origin, free_from: Int = it.shipment.ready
+    for i, sailing in route {
+      expect timetabled.has(sailing) and sailing.from == port and port != it.shipment.destination
+      if i >= pinned.size { expect sailing.departs >= max(book.today, free_from) }
+      (port, free_from) = (sailing.to, sailing.arrives + sailing.connection_days)
+    }
+
+    expect port == it.shipment.destination or route == pinned
+  }
+}
+
+test "cargo is only stranded, unbooked or late if it has to be" (seed: u16, priority: Priority) {
+  book = disrupted_book(seed, priority)
+  for it in Plan.of(book).proposals {
+    late = model.earliest_delivery(book, it.shipment).map(day => day - it.shipment.due)
+    best: Outlook = match late {
+      none => if it.shipment.pins.is_empty() { :unbooked } else { :stranded }
+      some(days_over) => if days_over > 0 { :late(days_over) } else { :on_time }
+    }
+
+    // Keeping to limits may make cargo later, but never leaves it behind.
+    expect it.outlook() == best
+      or priority == :limits and late is not none and it.outlook() is :late(_)
   }
 }
 

@@ -28,22 +28,65 @@ pub spec fn keeps_pins(booking: Booking, pins: [Leg], sailings: [Sailing], today
     }
 }
 
-// This is `start`, followed only by ships that are still to leave.
-spec fn is_onward_from(route: Route, start: Route) -> Bool {
+// The booking is for this shipment, at its full value and to its destination.
+pub spec fn is_for(booking: Booking, shipment: Shipment) -> Bool {
+  booking.shipment == shipment.id
+    and booking.value == shipment.value
+    and booking.destination == shipment.destination
+}
+
+// What the planner adds to the pins ends at the destination, and has only ships that are still to
+// leave. If nothing is pinned, it starts from the origin once the cargo is ready.
+pub spec fn is_fit_to_book(booking: Booking, shipment: Shipment, today: Day) -> Bool {
+  route = booking.route.sailings
+  if route.size <= booking.pinned { return true }
+  route[route.size - 1].to == shipment.destination
+    and (booking.pinned > 0
+      or route[0].from == shipment.origin and route[0].departs >= shipment.ready)
+    and every i in booking.pinned..route.size { route[i].departs >= today }
+}
+
+// `missed` is the first pin that the booking gives up, and is none only if it keeps them all.
+pub spec fn is_first_missed(missed: Sailing?, booking: Booking, pins: [Leg]) -> Bool {
+  match missed {
+    some(sailing) => booking.pinned < pins.size and sailing.leg == pins[booking.pinned]
+    none => booking.pinned == pins.size
+  }
+}
+
+// This is `start`, followed only by sailings from `open`.
+spec fn is_onward_from(route: Route, start: Route, open: [Sailing]) -> Bool {
   route.today == start.today
     and route.sailings.size >= start.sailings.size
     and every i in 0..route.sailings.size {
       if i < start.sailings.size {
         route.sailings[i] == start.sailings[i]
       } else {
-        route.sailings[i].departs >= start.today
+        open.has(route.sailings[i])
       }
     }
 }
 
-spec fn are_onward_from(reached: Map<Id, List<Route>>, start: Route) -> Bool {
-  every _, routes in reached {
-    every route in routes { is_onward_from(route, start) }
+// The part of the route after `start` goes from one of these ports to the other.
+spec fn leads(route: Route, start: Route, from: Id, to: Id) -> Bool {
+  (all, pinned) = (route.sailings, start.sailings.size)
+  if all.size <= pinned {
+    from == to
+  } else {
+    all[pinned].from == from and all[all.size - 1].to == to
+  }
+}
+
+spec fn are_onward_from(
+  reached: Map<Id, List<Route>>,
+  start: Route,
+  from: Id,
+  open: [Sailing],
+) -> Bool {
+  every port, routes in reached {
+    every route in routes {
+      is_onward_from(route, start, open) and leads(route, start, from, port)
+    }
   }
 }
 
@@ -59,12 +102,20 @@ pub spec fn has_time_to_connect(booking: Booking, today: Day) -> Bool {
 // `sailings` has to be in order of arrival.
 pub fn options(shipment: Shipment, sailings: [Sailing], today: Day) -> Options {
   claim not result.bookings.is_empty()
-  claim every it in result.bookings { it.shipment == shipment.id and it.value == shipment.value }
+  claim every it in result.bookings { is_for(it, shipment) and is_fit_to_book(it, shipment, today) }
+  claim every it in result.bookings {
+    every sailing in it.route.sailings { sailings.has(sailing) }
+  }
+
+  claim every it in result.bookings { is_first_missed(result.missed, it, shipment.pins) }
   claim every it in result.bookings { keeps_pins(it, shipment.pins, sailings, today) }
   claim every it in result.bookings { has_time_to_connect(it, today) }
 
   (start, missed) = follow_pins(shipment, sailings, today)
-  (found, is_complete) = complete(start, shipment, sailings)
+  first_day = if start.sailings.is_empty() { max(today, shipment.ready) } else { today }
+  from = end_of(start, shipment)
+  open = sailings.filter(it => it.departs >= first_day and it.to != from)
+  (found, is_complete) = complete(start, from, shipment.destination, open)
   routes: List<Route> = if found.is_empty() { [start] } else { found }
   bookings = routes.map(route => Booking {
     shipment: shipment.id,
@@ -83,6 +134,7 @@ fn follow_pins(shipment: Shipment, sailings: [Sailing], today: Day) -> (Route, S
   for i, leg in shipment.pins {
     invariant route.today == today and route.sailings.size == i
     invariant every j in 0..i { route.sailings[j].leg == shipment.pins[j] }
+    invariant every it in route.sailings { sailings.has(it) }
 
     next = sailings.first_where(it => it.leg == leg) else panic("a checked book has every pin")
     route = route.followed_by(next) else return (route, next)
@@ -91,24 +143,25 @@ fn follow_pins(shipment: Shipment, sailings: [Sailing], today: Day) -> (Route, S
   (route, none)
 }
 
-// Adds one ship at a time to `start`, and collects the routes that reach the destination.
-fn complete(start: Route, shipment: Shipment, sailings: [Sailing]) -> (List<Route>, Bool) {
-  claim every route in result.0 { is_onward_from(route, start) }
-
-  today = start.today
-  first_day = if start.sailings.is_empty() { max(today, shipment.ready) } else { today }
-  start_port = end_of(start, shipment)
-  open = sailings.filter(it => it.departs >= first_day and it.to != start_port)
+// Adds one ship at a time to `start`, which ends at `from`, and collects the routes that reach
+// `to`.
+fn complete(start: Route, from: Id, to: Id, open: [Sailing]) -> (List<Route>, Bool) {
+  claim every route in result.0 {
+    is_onward_from(route, start, open) and leads(route, start, from, to)
+  }
 
   var found = List<Route>(), is_complete = true
   var reached = Map<Id, List<Route>>()
-  reached[start_port] = [start]
+  reached[from] = [start]
   while not reached.is_empty() {
-    invariant every route in found { is_onward_from(route, start) }
-    invariant are_onward_from(reached, start)
+    invariant every route in found {
+      is_onward_from(route, start, open) and leads(route, start, from, to)
+    }
 
-    found.append(reached.swap_remove(shipment.destination) else [])
-    reached = add_a_ship(reached, open, start, edit is_complete)
+    invariant are_onward_from(reached, start, from, open)
+
+    found.append(reached.swap_remove(to) else [])
+    reached = add_a_ship(reached, open, start, from, edit is_complete)
   }
 
   (found, is_complete)
@@ -117,17 +170,17 @@ fn complete(start: Route, shipment: Shipment, sailings: [Sailing]) -> (List<Rout
 // Takes the routes into each port, and returns those that are one ship longer.
 fn add_a_ship(
   reached: Map<Id, List<Route>>,
-  sailings: [Sailing],
+  open: [Sailing],
   start: Route,
+  from: Id,
   edit is_complete: Bool,
 ) -> Map<Id, List<Route>> {
-  proved require are_onward_from(reached, start)
-  proved require every it in sailings { it.departs >= start.today }
-  claim are_onward_from(result, start)
+  proved require are_onward_from(reached, start, from, open)
+  claim are_onward_from(result, start, from, open)
 
   pinned = start.sailings.size
   var further = Map<Id, List<Route>>()
-  for next in sailings {
+  for next in open {
     routes = reached.get(next.from) else continue
     for route in routes {
       if is_same_visit(route, next) or route.sailings[pinned..].any(it => it.to == next.to) {

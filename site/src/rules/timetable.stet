@@ -101,6 +101,8 @@ spec fn has_times_entered(sailing: Sailing, book: Book) -> Bool {
 
 // Everything about the sailing is as the book has it.
 pub spec fn is_timetabled(sailing: Sailing, book: Book) -> Bool {
+  opaque
+
   has_times_entered(sailing, book) and any vessel in book.vessels {
     any start in 0..vessel.calls.size {
       any end in 0..vessel.calls.size { is_passage(sailing, vessel, start, end, book.delays) }
