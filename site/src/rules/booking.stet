@@ -18,7 +18,13 @@ pub data Stay { shipment: Id, value: Amount, place: Place, span: Span, is_pinned
 // short of the destination, or be empty, if no sailing can take the cargo further.
 pub data Booking { shipment: Id, value: Amount, destination: Id, route: Route, pinned: Size }
 
+// Cargo is delivered once its last ship has landed it at its destination, and it's been cleared.
 pub fn Booking.delivery(self) -> Day? {
+  claim (result is none) == (@route.sailings.last()?.to != @destination)
+  claim if result is some(day) and @route.sailings.last() is some(last) {
+    day - last.arrives == last.clearance_days
+  }
+
   last = try @route.sailings.last()
   if last.to != @destination { return none }
   last.arrives + last.clearance_days
@@ -30,21 +36,46 @@ pub spec fn is_at_risk(booking: Booking, day: Int) -> Bool {
   first.departs <= day <= (booking.delivery() else (forever - 1))
 }
 
+// Cargo that's at risk is aboard the latest of its ships to have left, or where that one landed it.
+pub spec fn place_on(booking: Booking, day: Int) -> Place? {
+  claim (result is not none) == is_at_risk(booking, day)
+
+  if not is_at_risk(booking, day) { return none }
+  latest = try booking.route.sailings.last_where(it => it.departs <= day)
+  if day < latest.arrives { Place.vessel(latest.vessel) } else { Place.port(latest.to) }
+}
+
+// A pin covers a sailing and the wait after it, so cargo is pinned until an unpinned ship takes it.
+pub spec fn is_pinned_on(booking: Booking, day: Int) -> Bool {
+  route = booking.route.sailings
+  booking.pinned >= route.size or day < route[booking.pinned].departs
+}
+
+spec fn is_true_to(stay: Stay, booking: Booking) -> Bool {
+  every day in stay.span.from..stay.span.until {
+    place_on(booking, day) == stay.place and stay.is_pinned == is_pinned_on(booking, day)
+  }
+}
+
 // Cargo counts on a ship from the day that it sails, and in a port from the day that it lands.
 pub fn Booking.stays(self) -> List<Stay> {
   // On each day that it's at risk, the full value is in exactly one place, and otherwise in none.
   claim every day: Int {
-    result.count(stay => stay.span.covers(day)) == if is_at_risk(self, day) { 1 } else { 0 }
+    result.count(stay => stay.span.from <= day < stay.span.until)
+      == if is_at_risk(self, day) { 1 } else { 0 }
   }
 
   claim every stay in result { stay.shipment == @shipment and stay.value == @value }
+
+  // That place is the right one, and the cargo is marked as pinned on just the days that it is.
+  claim every stay in result { is_true_to(stay, self) }
 
   first = @route.sailings.first() else return []
   var stays = List<Stay>()
   for i in 0..@route.sailings.size {
     invariant every day: Int {
       is_covered = i > 0 and first.departs <= day < @ashore(i - 1).span.until
-      stays.count(stay => stay.span.covers(day)) == if is_covered { 1 } else { 0 }
+      stays.count(stay => stay.span.from <= day < stay.span.until) == if is_covered { 1 } else { 0 }
     }
 
     stays.push(@aboard(i))
@@ -55,12 +86,16 @@ pub fn Booking.stays(self) -> List<Stay> {
 }
 
 pub fn Booking.aboard(self, index: Size) -> Stay {
+  claim is_true_to(result, self)
+
   sailing = @route.sailings[index]
   @stay(index, :vessel(sailing.vessel), Span { from: sailing.departs, until: sailing.arrives })
 }
 
 // The wait after a sailing, which lasts until the next one or until delivery.
 pub fn Booking.ashore(self, index: Size) -> Stay {
+  claim is_true_to(result, self)
+
   sailing = @route.sailings[index]
   until = if @route.sailings.get(index + 1) is some(next) {
     next.departs

@@ -39,3 +39,11 @@ test "cargo with no way onward stays where it landed" {
   expect whereabouts([feeder]) == [(:vessel(10), 100, 105, true), (:port(2), 105, forever, true)]
   expect whereabouts([]).is_empty()
 }
+
+test "each pin covers its sailing and the wait after it, and no more" {
+  (pinned, stays_pinned) = each((0, 0), (1, 2), (2, 4), (3, 6))
+  booking = booked([feeder, sailing(11, 2, 4, 109, 120), sailing(12, 4, 3, 123, 130)])
+    else panic("these sailings connect")
+  expect Booking { ..booking, pinned }.stays().map(it => it.is_pinned)
+    == List.filled_by(6, i => i < stays_pinned)
+}

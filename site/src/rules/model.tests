@@ -73,7 +73,12 @@ pub fn earliest_delivery(book: Book, shipment: Shipment) -> Int? {
 
   // The planner doesn't reload cargo in the call that landed it.
   others = all.filter(it => it.leg.load != landed.leg.discharge)
-  earliest_from(others, landed.to, max(book.today, landed.arrives + landed.connection_days), shipment)
+  earliest_from(
+    others,
+    landed.to,
+    max(book.today, landed.arrives + landed.connection_days),
+    shipment,
+  )
 }
 
 fn earliest_from(all: [Sailing], port: Id, day: Int, shipment: Shipment) -> Int? {

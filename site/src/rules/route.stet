@@ -30,6 +30,10 @@ pub type Route { pub readonly today: Day, pub readonly sailings: List<Sailing> }
   claim every i in 1..@sailings.size {
     @sailings[i].from == @sailings[i - 1].to and @sailings[i].departs > @sailings[i - 1].arrives
   }
+  // So the cargo is never on two ships at once.
+  claim every later in 0..@sailings.size {
+    every earlier in 0..later { @sailings[earlier].arrives < @sailings[later].departs }
+  }
   // A ship that's still to leave allows the time needed there.
   claim every i in 1..@sailings.size {
     @sailings[i].departs < @today
