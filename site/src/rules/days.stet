@@ -33,7 +33,12 @@ pub fn count(days: Int) -> Text { days.with_noun("day", "days") }
 // A run of days. It includes `from`, and stops just before `until`.
 pub data Span { from: Day, until: Day }
 
-pub fn Span.covers(self, day: Int) -> Bool { @from <= day < @until }
+pub fn Span.covers(self, day: Int) -> Bool {
+  // Other claims are written in terms of this, so a slip here would change what they mean.
+  claim result == (day >= @from and day <= @until - 1)
+
+  @from <= day < @until
+}
 
 pub fn Span.length(self) -> Int { @until - @from }
 

@@ -25,8 +25,33 @@ pub spec fn pinned_value_at(stays: [Stay], place: Place, day: Int) -> Int {
   cargo_at(stays, place, day).sum(stay => if stay.is_pinned { stay.value } else { 0 })
 }
 
+// These periods run from day 0 to just before `until`, with no gap or overlap, and none is empty.
+pub spec fn are_end_to_end(periods: [Period], until: Int) -> Bool {
+  (periods.last()?.span.until else 0) == until and every i, period in periods {
+    period.span.from < period.span.until
+      and period.span.from == if i == 0 { 0 } else { periods[i - 1].span.until }
+  }
+}
+
 pub fn measure(limit: Limit, stays: [Stay]) -> Exposure {
   claim result.limit == limit
+
+  // The charts are drawn from the periods, which have every day once, with the cargo that's there.
+  claim are_end_to_end(result.periods, forever)
+  claim every day in 0..forever {
+    any period in result.periods { period.span.covers(day) }
+  }
+
+  claim every period in result.periods {
+    every day in period.span.from..period.span.until {
+      period.cargo == cargo_at(stays, limit.place, day)
+        and period.value == value_at(stays, limit.place, day)
+        and period.pinned_value == pinned_value_at(stays, limit.place, day)
+    }
+  }
+
+  // A breach is one of those periods, so it has some days, and the right total.
+  claim every breach in result.breaches { result.periods.has(breach.period) }
 
   // A day on which pinned cargo breaks the limit is always in a breach that's marked as pinned.
   claim every day in 0..forever {
@@ -77,11 +102,19 @@ pub fn measure(limit: Limit, stays: [Stay]) -> Exposure {
 }
 
 // How much the limit has to rise, which is 0 if it holds.
-pub fn Exposure.raise(self) -> Int { max(0, @peak - @limit.amount) }
+pub fn Exposure.raise(self) -> Int {
+  // It's enough, and nothing less would be.
+  claim result >= 0 and @limit.amount + result >= @peak
+  claim result == 0 or @limit.amount + result - 1 < @peak
+
+  max(0, @peak - @limit.amount)
+}
 
 pub fn Exposure.is_broken_by_pins(self) -> Bool { @breaches.any(breach => breach.is_pinned) }
 
 pub fn Exposure.on(self, day: Day) -> read Period {
+  claim @periods.has(result) and result.span.from <= day < result.span.until
+
   @periods.first_where(period => period.span.covers(day)) else panic("periods cover every day")
 }
 
@@ -92,6 +125,7 @@ fn split_into_periods(stays: [Stay]) -> List<Period> {
   }
 
   claim every period in result { is_true_to(period, stays) }
+  claim are_end_to_end(result, forever)
 
   var periods = List<Period>(), from: Day = 0
   while from < forever {

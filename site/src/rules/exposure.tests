@@ -33,3 +33,8 @@ test "cargo elsewhere isn't counted" {
   exposure = measure(singapore, [Stay { ..stay(1, 500, 5, 9), place: :vessel(1) }])
   expect exposure.peak == 0 and exposure.raise() == 0 and exposure.on(6).cargo.is_empty()
 }
+
+test "the raise is the highest day's excess, to the pound" {
+  (second, raise) = each((39, 0), (40, 0), (41, 1), (42, 2))
+  expect measure(singapore, [stay(1, 60, 5, 9), stay(2, second, 7, 12)]).raise() == raise
+}

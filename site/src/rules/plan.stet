@@ -173,6 +173,8 @@ pub fn Plan.peak_at(self, place: Place) -> Int {
 // The places whose limits are broken. Those that pinned cargo breaks come first, then the worst.
 pub fn Plan.broken(self) -> List<Exposure> {
   claim every it in @exposures { it.breaches.is_empty() or result.has(it) }
+  claim every it in result { not it.breaches.is_empty() and @exposures.has(it) }
+  claim result.size == @exposures.count(it => not it.breaches.is_empty())
 
   over = @exposures.filter(it => not it.breaches.is_empty())
   over.sorted_by(it => (not it.is_broken_by_pins(), -it.raise()))
