@@ -51,7 +51,7 @@ pub spec fn is_pinned_on(booking: Booking, day: Int) -> Bool {
   booking.pinned >= route.size or day < route[booking.pinned].departs
 }
 
-spec fn is_true_to(stay: Stay, booking: Booking) -> Bool {
+pub spec fn is_true_to(stay: Stay, booking: Booking) -> Bool {
   every day in stay.span.from..stay.span.until {
     place_on(booking, day) == stay.place and stay.is_pinned == is_pinned_on(booking, day)
   }

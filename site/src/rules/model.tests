@@ -1,6 +1,7 @@
 // A slow, plain version of README.md's rules, for generated tests to compare the planner with. It
 // reads only what was entered in the book, and has to call none of the code that it checks.
 import ./book { Book, Call, Shipment, Vessel }
+import ./booking { Place }
 import ./route { Id, Leg, Sailing }
 
 // Takes one delay at a time, and moves every date from there to the end of the voyage.
@@ -88,4 +89,29 @@ fn earliest_from(all: [Sailing], port: Id, day: Int, shipment: Shipment) -> Int?
   })
 
   deliveries.min()
+}
+
+// A shipment on one day.
+pub data Position { shipment: Shipment, place: Place, is_pinned: Bool }
+
+// Follows the cargo along these legs, on the model's own dates.
+pub fn position(book: Book, shipment: Shipment, legs: [Leg], day: Int) -> Position? {
+  (all, (pinned, _)) = (sailings(book), pinned_sailings(book, shipment))
+  var found: Position? = none
+  for leg in legs {
+    sailing = all.first_where(it => it.leg == leg) else panic("the book has this sailing")
+    if day < sailing.departs { break }
+    if sailing.to == shipment.destination and day > sailing.arrives + sailing.clearance_days { return none }
+    place: Place = if day < sailing.arrives { :vessel(sailing.vessel) } else { :port(sailing.to) }
+    found = Position { shipment, place, is_pinned: pinned.has(sailing) }
+  }
+
+  found
+}
+
+pub fn limits(book: Book) -> List<(Place, Int)> {
+  var all = List<(Place, Int)>()
+  for it in book.vessels { all.push((:vessel(it.id), it.limit)) }
+  for it in book.ports { all.push((:port(it.id), it.limit)) }
+  all
 }

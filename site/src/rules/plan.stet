@@ -3,6 +3,7 @@ import ./book { Book, Priority, Shipment }
 import ./booking { Booking, Place, Stay }
 import ./days { Day, EnteredDay }
 import ./exposure { Exposure, Limit, measure }
+import ./figures
 import ./ledger { Cost }
 import ./route { Id, Sailing }
 import ./routing
@@ -42,8 +43,19 @@ pub fn Plan.of(book: Book) -> Plan {
   // No connection that's still to be made, and none that the planner chose, is too short.
   claim every it in result.proposals { routing.has_time_to_connect(it.booking, book.today) }
 
-  // Every vessel and port is measured against its own limit, with all the proposed cargo.
-  claim result.exposures == limits_of(book).map(it => measure(it, stays_of(result.proposals)))
+  // Every vessel and port is measured against its own limit, and nothing else is.
+  claim result.exposures.map(it => it.limit) == figures.entered_limits(book)
+
+  // Each place has one figure for each day, made of just the cargo that the bookings put there.
+  claim every it in result.exposures { figures.has_true_periods(it, result.proposals) }
+
+  // No day over a limit goes unreported, whether or not pinned cargo alone is to blame.
+  claim every it in result.exposures { figures.has_true_breaches(it, result.proposals) }
+
+  // Each raise is enough for every day, and no smaller one would be.
+  claim every it in result.exposures {
+    figures.is_least_raise(it.raise(), it.limit, result.proposals)
+  }
 
   (proposals, is_best) = propose(book)
   stays = stays_of(proposals)
@@ -68,19 +80,26 @@ spec fn are_pins_kept(proposals: [Proposal], book: Book) -> Bool {
 }
 
 fn limits_of(book: Book) -> List<Limit> {
-  claim every it in book.vessels {
-    any limit in result { limit.place == :vessel(it.id) and limit.amount == it.limit }
-  }
-
-  claim every it in book.ports {
-    any limit in result { limit.place == :port(it.id) and limit.amount == it.limit }
-  }
+  claim result == figures.entered_limits(book)
 
   book.vessels.map(it => Limit { place: :vessel(it.id), name: it.name, amount: it.limit })
     + book.ports.map(it => Limit { place: :port(it.id), name: it.name, amount: it.limit })
 }
 
-fn stays_of(proposals: [Proposal]) -> List<Stay> { proposals.flat_map(it => it.booking.stays()) }
+fn stays_of(proposals: [Proposal]) -> List<Stay> {
+  claim figures.are_stays_of(result, proposals)
+
+  var stays = List<Stay>()
+  for i, it in proposals {
+    invariant figures.are_stays_of(stays, proposals[..i])
+
+    own = it.booking.stays()
+    proof figures.one_more_booking(stays, proposals[..i], own, it)
+    stays.append(own)
+  }
+
+  stays
+}
 
 fn propose(book: Book) -> (List<Proposal>, Bool) {
   claim is_one_each(result.0, book.shipments)

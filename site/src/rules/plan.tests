@@ -186,6 +186,45 @@ test "cargo is only stranded, unbooked or late if it has to be" (seed: u16, prio
   }
 }
 
+test "a disrupted plan's daily cargo, breaches and raises are the model's" (
+  seed: u16,
+  priority: Priority,
+) {
+  book = disrupted_book(seed, priority)
+  plan = Plan.of(book)
+
+  // Every voyage is over by the last of these days, and only stranded cargo is left.
+  positions = List.filled_by(100, day => {
+    plan.proposals.filter_map(
+      it => model.position(book, it.shipment, it.booking.route.legs(), march(day))
+    )
+  })
+
+  expect plan.exposures.map(it => (it.limit.place, Int(it.limit.amount))) == model.limits(book)
+  for exposure in plan.exposures {
+    var highest = 0
+    for day, all in positions {
+      here = all.filter(it => it.place == exposure.limit.place)
+      value = here.sum(it => it.shipment.value)
+      pinned_value = here.filter(it => it.is_pinned).sum(it => it.shipment.value)
+      shown = exposure.on(march(day))
+      expect shown.cargo.map(it => (it.shipment, it.value, it.is_pinned))
+        == here.map(it => (it.shipment.id, it.shipment.value, it.is_pinned))
+      expect shown.value == value
+      breaches =
+        exposure.breaches.filter(it => it.period.span.from <= march(day) < it.period.span.until)
+      expect breaches.size == if value > exposure.limit.amount { 1 } else { 0 }
+      expect breaches.all(
+        it => it.period == shown and it.is_pinned == (pinned_value > exposure.limit.amount)
+      )
+      highest = max(highest, value)
+    }
+
+    expect exposure.peak == highest and exposure.raise() == max(0, highest - exposure.limit.amount)
+    expect plan.broken().has(exposure) == (highest > exposure.limit.amount)
+  }
+}
+
 test "making the raises that are asked for leaves no limit broken" (seed: u8, priority: Priority) {
   var book = small_book(seed, priority)
   for it in Plan.of(book).broken() {

@@ -1,0 +1,115 @@
+// What a plan's figures have to be, given its bookings. None of this runs. The claims on Plan.of
+// are written in these terms, so keep them apart from the code that works the figures out.
+import ./book { Book }
+import ./booking { Booking, Place, Stay, is_at_risk, is_pinned_on, is_true_to, place_on }
+import ./days { Day, forever }
+import ./exposure { Exposure, Limit, are_end_to_end, cargo_at, pinned_value_at, value_at }
+import ./plan { Proposal }
+import ./route { Id }
+
+pub spec fn entered_limits(book: Book) -> [Limit] {
+  book.vessels.map(it => Limit { place: :vessel(it.id), name: it.name, amount: it.limit })
+    + book.ports.map(it => Limit { place: :port(it.id), name: it.name, amount: it.limit })
+}
+
+// What's said of a shipment that's in some place.
+pub spec data Held { shipment: Id, value: Int, is_pinned: Bool }
+
+// The shipments that are in a place on a day, by their bookings' sailings.
+pub spec fn held_at(proposals: [Proposal], place: Place, day: Int) -> [Held] {
+  proposals
+    .map(it => it.booking)
+    .filter(it => place_on(it, day) == place)
+    .map(it => Held { shipment: it.shipment, value: it.value, is_pinned: is_pinned_on(it, day) })
+}
+
+pub spec fn total_at(proposals: [Proposal], place: Place, day: Int) -> Int {
+  held_at(proposals, place, day).sum(it => it.value)
+}
+
+pub spec fn pinned_total_at(proposals: [Proposal], place: Place, day: Int) -> Int {
+  held_at(proposals, place, day).sum(it => if it.is_pinned { it.value } else { 0 })
+}
+
+pub spec fn as_held(cargo: [Stay]) -> [Held] {
+  cargo.map(it => Held { shipment: it.shipment, value: it.value, is_pinned: it.is_pinned })
+}
+
+// Each day is in one period, which names the shipments that are there and adds up their values.
+pub spec fn has_true_periods(exposure: Exposure, proposals: [Proposal]) -> Bool {
+  place = exposure.limit.place
+  are_end_to_end(exposure.periods, forever) and every period in exposure.periods {
+    every day in period.span.from..period.span.until {
+      as_held(period.cargo) == held_at(proposals, place, day)
+        and period.value == total_at(proposals, place, day)
+    }
+  }
+}
+
+// The breaches are the periods over the limit. Each is marked just if its pinned cargo is over too.
+pub spec fn has_true_breaches(exposure: Exposure, proposals: [Proposal]) -> Bool {
+  (place, limit) = (exposure.limit.place, exposure.limit.amount)
+  are_all_reported = every day in 0..forever {
+    total_at(proposals, place, day) <= limit
+      or any breach in exposure.breaches { breach.period.span.covers(day) }
+  }
+
+  are_all_reported and every breach in exposure.breaches {
+    exposure.periods.has(breach.period)
+      and every day in breach.period.span.from..breach.period.span.until {
+        total_at(proposals, place, day) > limit
+          and breach.is_pinned == (pinned_total_at(proposals, place, day) > limit)
+      }
+  }
+}
+
+pub spec fn is_least_raise(raise: Int, limit: Limit, proposals: [Proposal]) -> Bool {
+  raised = limit.amount + raise
+  is_enough = every day in 0..forever { total_at(proposals, limit.place, day) <= raised }
+  is_reached = any day in 0..forever { total_at(proposals, limit.place, day) == raised }
+  is_enough and (raise == 0 or raise > 0 and is_reached)
+}
+
+// Measuring these stays gives the proposals' figures.
+pub spec fn are_stays_of(stays: [Stay], proposals: [Proposal]) -> Bool {
+  every place: Place {
+    every day in 0..forever {
+      as_held(cargo_at(stays, place, day)) == held_at(proposals, place, day)
+        and value_at(stays, place, day) == total_at(proposals, place, day)
+        and pinned_value_at(stays, place, day) == pinned_total_at(proposals, place, day)
+    }
+  }
+}
+
+// This is what Booking.stays claims of its result.
+pub spec fn are_stays_of_one(own: [Stay], booking: Booking) -> Bool {
+  is_one_a_day = every day: Int {
+    own.count(it => it.span.from <= day < it.span.until) == if is_at_risk(booking, day) { 1 } else { 0 }
+  }
+
+  is_one_a_day and every it in own {
+    it.shipment == booking.shipment and it.value == booking.value and is_true_to(it, booking)
+  }
+}
+
+pub proof fn one_more_booking(stays: [Stay], proposals: [Proposal], own: [Stay], next: Proposal) {
+  require are_stays_of(stays, proposals) and are_stays_of_one(own, next.booking)
+  claim are_stays_of(stays + own, proposals + [next])
+
+  prove every place: Place {
+    every day in 0..forever { as_held(cargo_at(stays + own, place, day)) == held_at(proposals + [next], place, day) }
+  } by {
+    one_booking(own, next, place, day)
+    prove cargo_at(stays + own, place, day) == cargo_at(stays, place, day) + cargo_at(own, place, day)
+    prove held_at(proposals + [next], place, day) == held_at(proposals, place, day) + held_at([next], place, day)
+  }
+}
+
+proof fn one_booking(own: [Stay], next: Proposal, place: Place, day: Day) {
+  require are_stays_of_one(own, next.booking)
+  claim as_held(cargo_at(own, place, day)) == held_at([next], place, day)
+
+  spec that_day = own.filter(it => it.span.from <= day < it.span.until)
+  prove cargo_at(own, place, day) == that_day.filter(it => it.place == place)
+  prove if is_at_risk(next.booking, day) { that_day == [that_day[0]] } else { that_day.is_empty() }
+}
