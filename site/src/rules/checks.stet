@@ -13,7 +13,45 @@ fn insist(holds: Bool, reason: Str) {
   if not holds { fail Refusal { reason } }
 }
 
+// No two ports, vessels, calls or shipments share an id, so a pin or a delay means one thing.
+pub spec fn has_distinct_ids(book: Book) -> Bool {
+  book.ports.all_distinct(it => it.id)
+    and are_distinct(book.vessels)
+    and book.shipments.all_distinct(it => it.id)
+}
+
+pub spec fn are_distinct(vessels: [Vessel]) -> Bool {
+  every i, vessel in vessels {
+    vessel.calls.all_distinct(it => it.id) and every j in 0..i { are_apart(vessel, vessels[j]) }
+  }
+}
+
+pub spec fn are_apart(one: Vessel, other: Vessel) -> Bool {
+  one.id != other.id and every a in one.calls {
+    every b in other.calls { a.id != b.id }
+  }
+}
+
+// A shipment's first pin loads it at its origin.
+pub spec fn is_pinned_from_origin(shipment: Shipment, book: Book) -> Bool {
+  pin = shipment.pins.first() else return true
+  is_call_at(book, pin.load, shipment.origin)
+}
+
+pub spec fn is_call_at(book: Book, call: Id, port: Id) -> Bool {
+  every vessel in book.vessels {
+    every it in vessel.calls { it.id != call or it.port == port }
+  }
+}
+
+// What the claims on a plan need of a book, beyond its types.
+pub spec fn is_sound(book: Book) -> Bool {
+  has_distinct_ids(book) and every it in book.shipments { is_pinned_from_origin(it, book) }
+}
+
 pub fn check(book: Book) {
+  claim if succeeds { is_sound(book) }
+
   insist(not book.client.is_blank(), "The client needs a name.")
   check_ids(book)
   check_names("port", book.ports.map(it => it.name))
@@ -28,6 +66,8 @@ pub fn check(book: Book) {
 
 // Reads a book from the browser's storage or a file, either of which may have been edited by hand.
 pub fn read_book(text: Str) -> Book? {
+  claim if result is some(book) { is_sound(book) }
+
   book = try json.try_decode<Book>(text)
   check(book) catch _ { return none }
   book
@@ -36,12 +76,35 @@ pub fn read_book(text: Str) -> Book? {
 pub fn is_same_name(a: Str, b: Str) -> Bool { unicode.name_key(a) == unicode.name_key(b) }
 
 fn check_ids(book: Book) {
+  claim if succeeds { has_distinct_ids(book) }
+
   ids = book.ports.map(it => it.id)
-    + book.vessels.flat_map(vessel => [vessel.id] + vessel.calls.map(it => it.id))
+    + book.vessels.flat_map(ids_of)
     + book.shipments.map(it => it.id)
     + book.delays.map(it => it.id)
   are_issued = ids.all(id => new_id < id <= book.last_id)
   insist(are_issued and Set.of(ids).size == ids.size, "The book is damaged.")
+  proof distinct_voyages(book.vessels)
+}
+
+fn ids_of(vessel: Vessel) -> List<Id> { [vessel.id] + vessel.calls.map(it => it.id) }
+
+proof fn distinct_voyages(vessels: [Vessel]) {
+  require every it in vessels { ids_of(it) returns _ }
+  require vessels.flat_map(ids_of).all_distinct(id => id)
+  claim are_distinct(vessels)
+
+  last = vessels.last() else return
+  earlier = vessels[..vessels.size - 1]
+  prove vessels.flat_map(ids_of) == earlier.flat_map(ids_of) + ids_of(last)
+  distinct_voyages(earlier)
+  prove last.calls.all_distinct(it => it.id)
+  prove every id in ids_of(last) { not earlier.flat_map(ids_of).has(id) }
+  prove every it in earlier {
+    every id in ids_of(it) { earlier.flat_map(ids_of).has(id) }
+  }
+
+  prove every it in earlier { are_apart(last, it) }
 }
 
 // Breaches are reported by name, so each name has to mean one thing.
@@ -74,6 +137,8 @@ fn check_vessel(book: Book, vessel: Vessel) {
 }
 
 fn check_shipment(book: Book, shipment: Shipment) {
+  claim if succeeds and are_distinct(book.vessels) { is_pinned_from_origin(shipment, book) }
+
   name = shipment.name
   insist(book.port(shipment.origin) is not none, "{name} is shipped from that port.")
   insist(book.port(shipment.destination) is not none, "{name} is shipped to that port.")
@@ -86,8 +151,16 @@ fn check_shipment(book: Book, shipment: Shipment) {
 // The pinned legs have to lead from the origin, port to port, and stop if they reach the
 // destination. Their dates aren't checked, since a delay is free to break a connection.
 fn do_pins_join(book: Book, shipment: Shipment) -> Bool {
+  claim if result and are_distinct(book.vessels) { is_pinned_from_origin(shipment, book) }
+
   var at = shipment.origin
-  for leg in shipment.pins {
+  for i, leg in shipment.pins {
+    invariant if i == 0 {
+      at == shipment.origin
+    } else {
+      not are_distinct(book.vessels) or is_pinned_from_origin(shipment, book)
+    }
+
     (from, to) = ports_of(book, leg) else return false
     if from != at or from == to or from == shipment.destination { return false }
     at = to
@@ -97,6 +170,10 @@ fn do_pins_join(book: Book, shipment: Shipment) -> Bool {
 }
 
 fn ports_of(book: Book, leg: Leg) -> (Id, Id)? {
+  claim if result is some(ports) and are_distinct(book.vessels) {
+    is_call_at(book, leg.load, ports.0)
+  }
+
   vessel = try book.vessel_making(leg.load)
   (start, end) = (try vessel.position_of(leg.load), try vessel.position_of(leg.discharge))
   if start >= end { return none }

@@ -1,4 +1,4 @@
-import ./fixtures { book_with, cargo, colombo, feeder, feeder_late_by, march, on_feeder }
+import ./fixtures { book_with, cargo, colombo, feeder, feeder_late_by, march, on_early, on_feeder }
 
 fn sound_book() -> Book { book_with([cargo("Tea", 500, pins: [on_feeder])]) }
 
@@ -39,4 +39,29 @@ test "a saved book reads back, and a damaged one doesn't" {
   expect read_book(json.encode(sound_book())) == sound_book()
   expect read_book(json.encode(Book { ..sound_book(), last_id: 3 })) is none
   expect read_book("[]") is none
+}
+
+test "no two entries share an id, even in a file that was edited by hand" {
+  damaged = "The book is damaged."
+  expect refusal(it => it.ports[3].id = it.ports[2].id) == damaged
+  expect refusal(it => it.vessels[2].id = it.vessels[1].id) == damaged
+  expect refusal(it => it.vessels[2].id = colombo) == damaged
+  expect refusal(it => it.vessels[2].calls[0].id = on_feeder.load) == damaged
+  expect refusal(it => it.shipments.push(Shipment { ..it.shipments[0], name: "Chips" })) == damaged
+}
+
+test "pins lead from port to port, along one vessel each, and stop at the destination" {
+  unpin = "That would undo the pin on Tea. Unpin it first."
+  expect refusal(it => it.shipments[0].pins = [on_feeder, on_early]) == "accepted"
+  expect refusal(it => it.shipments[0].pins = [on_feeder, fixtures.from_colombo]) == unpin
+  expect refusal(it => it.shipments[0].pins[0].discharge = on_early.discharge) == unpin
+  expect refusal(it => {
+    it.shipments[0].pins = [on_feeder, on_early]
+    it.shipments[0].destination = fixtures.singapore
+  }) == unpin
+
+  expect refusal(it => {
+    it.shipments[0].origin = fixtures.singapore
+    it.shipments[0].pins = [Leg { load: on_feeder.discharge, discharge: on_feeder.load }]
+  }) == unpin
 }

@@ -2,14 +2,23 @@
 // are written in these terms, so keep them apart from the code that works the figures out.
 import ./book { Book }
 import ./booking { Booking, Place, Stay, is_at_risk, is_pinned_on, is_true_to, place_on }
+import ./checks
 import ./days { Day, forever }
 import ./exposure { Exposure, Limit, are_end_to_end, cargo_at, pinned_value_at, value_at }
 import ./plan { Proposal }
 import ./route { Id }
+import ./timetable
 
 pub spec fn entered_limits(book: Book) -> [Limit] {
   book.vessels.map(it => Limit { place: :vessel(it.id), name: it.name, amount: it.limit })
     + book.ports.map(it => Limit { place: :port(it.id), name: it.name, amount: it.limit })
+}
+
+pub spec fn is_in_one_place(booking: Booking, limits: [Limit]) -> Bool {
+  every day: Int {
+    limits.count(it => place_on(booking, day) == it.place)
+      == if is_at_risk(booking, day) { 1 } else { 0 }
+  }
 }
 
 // What's said of a shipment that's in some place.
@@ -84,7 +93,8 @@ pub spec fn are_stays_of(stays: [Stay], proposals: [Proposal]) -> Bool {
 // This is what Booking.stays claims of its result.
 pub spec fn are_stays_of_one(own: [Stay], booking: Booking) -> Bool {
   is_one_a_day = every day: Int {
-    own.count(it => it.span.from <= day < it.span.until) == if is_at_risk(booking, day) { 1 } else { 0 }
+    own.count(it => it.span.from <= day < it.span.until)
+      == if is_at_risk(booking, day) { 1 } else { 0 }
   }
 
   is_one_a_day and every it in own {
@@ -97,11 +107,15 @@ pub proof fn one_more_booking(stays: [Stay], proposals: [Proposal], own: [Stay],
   claim are_stays_of(stays + own, proposals + [next])
 
   prove every place: Place {
-    every day in 0..forever { as_held(cargo_at(stays + own, place, day)) == held_at(proposals + [next], place, day) }
+    every day in 0..forever {
+      as_held(cargo_at(stays + own, place, day)) == held_at(proposals + [next], place, day)
+    }
   } by {
     one_booking(own, next, place, day)
-    prove cargo_at(stays + own, place, day) == cargo_at(stays, place, day) + cargo_at(own, place, day)
-    prove held_at(proposals + [next], place, day) == held_at(proposals, place, day) + held_at([next], place, day)
+    prove cargo_at(stays + own, place, day)
+      == cargo_at(stays, place, day) + cargo_at(own, place, day)
+    prove held_at(proposals + [next], place, day)
+      == held_at(proposals, place, day) + held_at([next], place, day)
   }
 }
 
@@ -112,4 +126,43 @@ proof fn one_booking(own: [Stay], next: Proposal, place: Place, day: Day) {
   spec that_day = own.filter(it => it.span.from <= day < it.span.until)
   prove cargo_at(own, place, day) == that_day.filter(it => it.place == place)
   prove if is_at_risk(next.booking, day) { that_day == [that_day[0]] } else { that_day.is_empty() }
+}
+
+pub proof fn in_one_place(booking: Booking, book: Book) {
+  require checks.has_distinct_ids(book)
+  require every it in booking.route.sailings { timetable.is_timetabled(it, book) }
+  claim is_in_one_place(booking, entered_limits(book))
+
+  spec limits = entered_limits(book)
+  prove limits.all_distinct(it => it.place)
+  prove every it in book.vessels {
+    any limit in limits { limit.place == :vessel(it.id) }
+  }
+
+  prove every it in book.ports {
+    any limit in limits { limit.place == :port(it.id) }
+  }
+
+  prove every it in booking.route.sailings {
+    any limit in limits { limit.place == :vessel(it.vessel) }
+  }
+
+  prove every it in booking.route.sailings {
+    any limit in limits { limit.place == :port(it.to) }
+  }
+
+  prove every day: Int {
+    limits.count(it => place_on(booking, day) == it.place)
+      == if is_at_risk(booking, day) { 1 } else { 0 }
+  } by {
+    listed_once(limits, place_on(booking, day))
+  }
+}
+
+proof fn listed_once(limits: [Limit], place: Place?) {
+  require limits.all_distinct(it => it.place)
+  claim limits.count(it => place == it.place)
+    == if any it in limits { place == it.place } { 1 } else { 0 }
+
+  if not limits.is_empty() { listed_once(limits[..limits.size - 1], place) }
 }

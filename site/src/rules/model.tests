@@ -101,7 +101,10 @@ pub fn position(book: Book, shipment: Shipment, legs: [Leg], day: Int) -> Positi
   for leg in legs {
     sailing = all.first_where(it => it.leg == leg) else panic("the book has this sailing")
     if day < sailing.departs { break }
-    if sailing.to == shipment.destination and day > sailing.arrives + sailing.clearance_days { return none }
+    if sailing.to == shipment.destination and day > sailing.arrives + sailing.clearance_days {
+      return none
+    }
+
     place: Place = if day < sailing.arrives { :vessel(sailing.vessel) } else { :port(sailing.to) }
     found = Position { shipment, place, is_pinned: pinned.has(sailing) }
   }

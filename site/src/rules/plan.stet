@@ -1,6 +1,7 @@
 // The plan for a book: a proposal for each shipment, and the exposure that results in each place.
 import ./book { Book, Priority, Shipment }
 import ./booking { Booking, Place, Stay }
+import ./checks
 import ./days { Day, EnteredDay }
 import ./exposure { Exposure, Limit, measure }
 import ./figures
@@ -46,6 +47,21 @@ pub fn Plan.of(book: Book) -> Plan {
   // Every vessel and port is measured against its own limit, and nothing else is.
   claim result.exposures.map(it => it.limit) == figures.entered_limits(book)
 
+  // In a checked book, every route starts at its shipment's origin, even if it's pinned.
+  claim if checks.is_sound(book) {
+    every it in result.proposals {
+      it.booking.route.sailings.is_empty()
+        or it.booking.route.sailings[0].from == it.shipment.origin
+    }
+  }
+
+  // In a checked book, cargo is in exactly one of those places on each day that it's at risk.
+  claim if checks.is_sound(book) {
+    every it in result.proposals {
+      figures.is_in_one_place(it.booking, figures.entered_limits(book))
+    }
+  }
+
   // Each place has one figure for each day, made of just the cargo that the bookings put there.
   claim every it in result.exposures { figures.has_true_periods(it, result.proposals) }
 
@@ -58,6 +74,14 @@ pub fn Plan.of(book: Book) -> Plan {
   }
 
   (proposals, is_best) = propose(book)
+  prove every it in proposals {
+    if checks.is_sound(book) {
+      figures.is_in_one_place(it.booking, figures.entered_limits(book))
+    }
+  } by {
+    figures.in_one_place(it.booking, book)
+  }
+
   stays = stays_of(proposals)
   Plan { exposures: limits_of(book).map(it => measure(it, stays)), proposals, is_best }
 }

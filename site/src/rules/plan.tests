@@ -129,9 +129,10 @@ fn disrupted_book(seed: Int, priority: Priority) -> Book {
 }
 
 test "disrupted books have every kind of trouble, so the tests that draw them meet it" {
-  proposals = List
-    .filled_by(100, seed => Plan.of(disrupted_book(seed, :due_dates)))
-    .flat_map(it => it.proposals)
+  plans = List.filled_by(100, seed => Plan.of(disrupted_book(seed, :due_dates)))
+  breaches = plans.flat_map(plan => plan.broken().flat_map(it => it.breaches))
+  expect breaches.count(it => it.is_pinned) >= 10 and breaches.count(it => not it.is_pinned) >= 10
+  proposals = plans.flat_map(it => it.proposals)
   missed = proposals.filter(it => it.missed is not none)
   expect missed.count(it => it.outlook() == :stranded) >= 10
   expect missed.count(it => it.outlook() != :stranded) >= 10
