@@ -6,7 +6,8 @@
 //
 // Each port needs two days for a connection and one for delivery. Every limit is £10m.
 import random
-import ./book { Book, Call, Delay, DelayDays, Port, Shipment, Stage, Vessel }
+import ./book { Book, Call, Delay, DelayDays, Port, Priority, Shipment, Stage, Vessel, new_id }
+import ./checks
 import ./days { EnteredDay }
 import ./money { Amount }
 import ./route { Id, Leg }
@@ -135,6 +136,22 @@ pub fn random_delayed_book(seed: Int) -> Book {
     book.put_delay(Delay { call: late_call, stage, days: 1 + dice.below(3) })
   }
 
+  book
+}
+
+// The same again, with one more shipment that isn't pinned and may not be ready yet.
+pub fn disrupted_book(seed: Int, priority: Priority) -> Book {
+  var book = Book { ..random_delayed_book(seed), priority }
+  open = Shipment {
+    ..book.shipments[0],
+    id: new_id,
+    name: "Open",
+    ready: march(seed % 15),
+    pins: [],
+  }
+
+  book.put_shipment(open)
+  checks.check(book)
   book
 }
 

@@ -1,6 +1,8 @@
-import ./book { Port, new_id }
+import ./book { Port }
 import ./checks
-import ./fixtures { book_with, cargo, feeder_late_by, march, million, on_early, on_feeder, on_late }
+import ./fixtures {
+  book_with, cargo, disrupted_book, feeder_late_by, march, million, on_early, on_feeder, on_late,
+}
 import ./model
 import ./route { ConnectionDays, Leg }
 
@@ -110,22 +112,6 @@ test "open cargo is booked if it can be, and is no later than it has to be" (see
     expect it.booking.delivery().map(day => max(0, day - shipment.due))
       == landing.map(day => max(0, day + clearance - shipment.due))
   }
-}
-
-// A book in mid-voyage, with missed and tight connections, and cargo that isn't ready yet.
-fn disrupted_book(seed: Int, priority: Priority) -> Book {
-  var book = Book { ..fixtures.random_delayed_book(seed), priority }
-  unpinned = fixtures.random_book(seed, 4, 8, 5).shipments[0]
-  book.put_shipment(Shipment {
-    ..unpinned,
-    id: new_id,
-    name: "Open",
-    ready: march(seed % 15),
-    pins: [],
-  })
-
-  checks.check(book)
-  book
 }
 
 test "disrupted books have every kind of trouble, so the tests that draw them meet it" {

@@ -1,6 +1,11 @@
 import test_tabs { css }
 import ../helpers { chips_and_tea, open_book }
-import ../rules/fixtures { feeder_late_by, million, on_feeder }
+import ../rules/book { Book }
+import ../rules/booking { Place }
+import ../rules/days { Span, forever }
+import ../rules/fixtures { feeder_late_by, march, million, on_feeder }
+import ../rules/model { Position }
+import ../rules/plan { Plan }
 
 with test_tabs
 
@@ -39,4 +44,57 @@ test "stranded cargo breaks a limit with no end, and cargo with no route is owne
   expect tab.has_text(css(".troubles"), "to Felixstowe, so it goes on counting at Singapore.")
   expect tab.has_text(css(".troubles"), "from Busan to Felixstowe, so it isn't counted.")
   expect tab.texts(css(".journey .badge")) == ["Stranded", "No route"]
+}
+
+// The runs of days on which the model has the same cargo in this place. Every voyage is over within
+// 100 days, so the last run has no end.
+fn runs_at(book: Book, plan: Plan, place: Place) -> List<(Span, List<Position>)> {
+  var runs = List<(Span, List<Position>)>()
+  for day in march(0)..march(100) {
+    all = plan.proposals.filter_map(
+      it => model.position(book, it.shipment, it.booking.route.legs(), day)
+    )
+    here = all.filter(it => it.place == place)
+    if runs.last()?.1 == here { continue }
+    if not runs.is_empty() { runs[runs.size - 1].0.until = day }
+    runs.push((Span { from: day, until: forever }, here))
+  }
+
+  runs
+}
+
+fn pounds(amount: Int) -> Text { "£{amount.with_commas()}" }
+
+test "a disrupted book shows each breach that the model finds, and no others" {
+  set_time_limit(120s)
+  book = fixtures.disrupted_book(each(0..12), :due_dates)
+  (plan, tab) = (Plan.of(book), open_book(book))
+  var cards = 0
+  for (place, limit) in model.limits(book) {
+    var lines = List<Text>(), pinned_names = List<Text>(), highest = 0
+    for (span, cargo) in runs_at(book, plan, place) {
+      total = cargo.sum(it => it.shipment.value)
+      if total <= limit { continue }
+      highest = max(highest, total)
+      lines += [span.dates(), pounds(total)]
+      for it in cargo.sorted_by(it => -it.shipment.value) {
+        lines += [it.shipment.name, pounds(it.shipment.value)]
+        if it.is_pinned { pinned_names.push(it.shipment.name) }
+      }
+
+      if cargo.filter(it => it.is_pinned).sum(it => it.shipment.value) > limit {
+        lines.push("Broken by pinned cargo alone")
+      }
+    }
+
+    if lines.is_empty() { continue }
+    cards += 1
+    name = book.vessel(place.id())?.name else book.port_name(place.id())
+    card = "[aria-label='{name} limit']"
+    expect tab.texts(css("{card} .raise")) == ["+{pounds(highest - limit)}"]
+    expect tab.texts(css("{card} :is(dt, dd, .badge)")) == lines
+    expect tab.texts(css("{card} dt:has([aria-label=Pinned])")) == pinned_names
+  }
+
+  expect tab.count(css(".verdict article")) == cards
 }
