@@ -118,3 +118,40 @@ pub fn limits(book: Book) -> List<(Place, Int)> {
   for it in book.ports { all.push((:port(it.id), it.limit)) }
   all
 }
+
+// Every route that the planner may choose. With no way onward, that's just the pins.
+pub fn routes(book: Book, shipment: Shipment) -> List<List<Sailing>> {
+  (pinned, _) = pinned_sailings(book, shipment)
+  open = sailings(book).filter(it => it.departs >= book.today)
+  start = pinned.last()?.to else shipment.origin
+  found = routes_from(pinned, [start], open, shipment)
+  if found.is_empty() { return [pinned] }
+  if book.priority == :limits { return found }
+  least = found.map(it => days_late(it, shipment)).min()
+  found.filter(it => days_late(it, shipment) == least)
+}
+
+// The cargo is at the last of the `visited` ports, and isn't sent back to any of them.
+fn routes_from(
+  route: [Sailing],
+  visited: [Id],
+  open: [Sailing],
+  shipment: Shipment,
+) -> List<List<Sailing>> {
+  port = visited[visited.size - 1]
+  if port == shipment.destination { return [route] }
+  onward = open.filter(
+    it => it.from == port and not visited.has(it.to) and match route.last() {
+      some(landed) => it.departs >= landed.arrives + landed.connection_days
+        and it.leg.load != landed.leg.discharge
+      none => it.departs >= shipment.ready
+    }
+  )
+
+  onward.flat_map(it => routes_from(route + [it], visited + [it.to], open, shipment))
+}
+
+fn days_late(route: [Sailing], shipment: Shipment) -> Int {
+  last = route[route.size - 1]
+  max(0, last.arrives + last.clearance_days - shipment.due)
+}

@@ -116,6 +116,7 @@ test "open cargo is booked if it can be, and is no later than it has to be" (see
 
 test "disrupted books have every kind of trouble, so the tests that draw them meet it" {
   plans = List.filled_by(100, seed => Plan.of(disrupted_book(seed, :due_dates)))
+  expect plans.count(it => it.is_best) >= 90
   breaches = plans.flat_map(plan => plan.broken().flat_map(it => it.breaches))
   expect breaches.count(it => it.is_pinned) >= 10 and breaches.count(it => not it.is_pinned) >= 10
   proposals = plans.flat_map(it => it.proposals)
@@ -209,6 +210,57 @@ test "a disrupted plan's daily cargo, breaches and raises are the model's" (
 
     expect exposure.peak == highest and exposure.raise() == max(0, highest - exposure.limit.amount)
     expect plan.broken().has(exposure) == (highest > exposure.limit.amount)
+  }
+}
+
+// The places and days that a shipment fills on one of its routes.
+type Footprint { value: Int, filled: List<(Place, Int)> }
+
+fn footprints(book: Book, shipment: Shipment) -> List<Footprint> {
+  model.routes(book, shipment).map(route => {
+    legs = route.map(it => it.leg)
+    positions = List.filled_by(100, day => (model.position(book, shipment, legs, march(day)), day))
+    Footprint {
+      value: shipment.value,
+      filled: positions.filter_map(it => ((try it.0).place, it.1)),
+    }
+  })
+}
+
+// Tries every way of booking the `rest`, on top of the cargo that's `held`.
+fn least_raises(book: Book, held: Map<(Place, Int), Int>, rest: [List<Footprint>]) -> Int {
+  ways = rest.first() else {
+    var peaks = Map<Place, Int>()
+    for at, value in held { peaks[at.0] = max(value, peaks.get(at.0) else 0) }
+    return model.limits(book).sum(((place, limit)) => max(0, (peaks.get(place) else 0) - limit))
+  }
+
+  totals = ways.map(way => {
+    var more = copy held
+    for at in way.filled { more.get_or_insert(at, 0) += way.value }
+    least_raises(book, more, rest[1..])
+  })
+
+  totals.min() else panic("there's always a route, if only an empty one")
+}
+
+test "when the page says that no plan needs less, none does" (seed: u16, priority: Priority) {
+  set_time_limit(120s)
+  var book = disrupted_book(seed, priority)
+
+  // The model tries every plan, so the book keeps as many shipments as make 500 plans or fewer.
+  var plans = 1, choices = List<List<Footprint>>()
+  for shipment in book.shipments {
+    ways = footprints(book, shipment)
+    plans *= ways.size
+    if plans > 500 { break }
+    choices.push(ways)
+  }
+
+  book.shipments.truncate(choices.size)
+  plan = Plan.of(book)
+  if plan.is_best {
+    expect plan.broken().sum(it => it.raise()) == least_raises(book, Map(), choices)
   }
 }
 
