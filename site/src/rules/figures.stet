@@ -72,6 +72,13 @@ pub spec fn has_true_breaches(exposure: Exposure, proposals: [Proposal]) -> Bool
   }
 }
 
+pub spec fn owns_up_to_pins(exposure: Exposure, proposals: [Proposal]) -> Bool {
+  every day in 0..forever {
+    pinned_total_at(proposals, exposure.limit.place, day) <= exposure.limit.amount
+      or any breach in exposure.breaches { breach.is_pinned and breach.period.span.covers(day) }
+  }
+}
+
 pub spec fn is_least_raise(raise: Int, limit: Limit, proposals: [Proposal]) -> Bool {
   raised = limit.amount + raise
   is_enough = every day in 0..forever { total_at(proposals, limit.place, day) <= raised }

@@ -68,6 +68,9 @@ pub fn Plan.of(book: Book) -> Plan {
   // No day over a limit goes unreported, whether or not pinned cargo alone is to blame.
   claim every it in result.exposures { figures.has_true_breaches(it, result.proposals) }
 
+  // The harm in the brief's third rule: pinned cargo is over a limit, and she isn't told so.
+  claim every it in result.exposures { figures.owns_up_to_pins(it, result.proposals) }
+
   // Each raise is enough for every day, and no smaller one would be.
   claim every it in result.exposures {
     figures.is_least_raise(it.raise(), it.limit, result.proposals)
