@@ -86,7 +86,7 @@ pub fn Booking.stays(self) -> List<Stay> {
 }
 
 pub fn Booking.aboard(self, index: Size) -> Stay {
-  claim is_true_to(result, self)
+  claim result.span.covers(@route.sailings[index].departs) and is_true_to(result, self)
 
   sailing = @route.sailings[index]
   @stay(index, :vessel(sailing.vessel), Span { from: sailing.departs, until: sailing.arrives })
@@ -94,7 +94,7 @@ pub fn Booking.aboard(self, index: Size) -> Stay {
 
 // The wait after a sailing, which lasts until the next one or until delivery.
 pub fn Booking.ashore(self, index: Size) -> Stay {
-  claim is_true_to(result, self)
+  claim result.span.covers(@route.sailings[index].arrives) and is_true_to(result, self)
 
   sailing = @route.sailings[index]
   until = if @route.sailings.get(index + 1) is some(next) {

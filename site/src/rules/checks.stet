@@ -89,6 +89,7 @@ fn check_ids(book: Book) {
 
 fn ids_of(vessel: Vessel) -> List<Id> { [vessel.id] + vessel.calls.map(it => it.id) }
 
+// If no id is repeated in the joined list, none is within a vessel or between two of them.
 proof fn distinct_voyages(vessels: [Vessel]) {
   require every it in vessels { ids_of(it) returns _ }
   require vessels.flat_map(ids_of).all_distinct(id => id)
@@ -96,15 +97,8 @@ proof fn distinct_voyages(vessels: [Vessel]) {
 
   last = vessels.last() else return
   earlier = vessels[..vessels.size - 1]
-  prove vessels.flat_map(ids_of) == earlier.flat_map(ids_of) + ids_of(last)
   distinct_voyages(earlier)
-  prove last.calls.all_distinct(it => it.id)
   prove every id in ids_of(last) { not earlier.flat_map(ids_of).has(id) }
-  prove every it in earlier {
-    every id in ids_of(it) { earlier.flat_map(ids_of).has(id) }
-  }
-
-  prove every it in earlier { are_apart(last, it) }
 }
 
 // Breaches are reported by name, so each name has to mean one thing.

@@ -14,6 +14,7 @@ pub spec fn entered_limits(book: Book) -> [Limit] {
     + book.ports.map(it => Limit { place: :port(it.id), name: it.name, amount: it.limit })
 }
 
+// The cargo is in just one of these places on each day that it's at risk, and otherwise in none.
 pub spec fn is_in_one_place(booking: Booking, limits: [Limit]) -> Bool {
   every day: Int {
     limits.count(it => place_on(booking, day) == it.place)
@@ -86,6 +87,8 @@ pub spec fn is_least_raise(raise: Int, limit: Limit, proposals: [Proposal]) -> B
   is_enough and (raise == 0 or raise > 0 and is_reached)
 }
 
+// The rest of this file is proof.
+
 // Measuring these stays gives the proposals' figures.
 pub spec fn are_stays_of(stays: [Stay], proposals: [Proposal]) -> Bool {
   every place: Place {
@@ -132,7 +135,6 @@ proof fn one_booking(own: [Stay], next: Proposal, place: Place, day: Day) {
 
   spec that_day = own.filter(it => it.span.from <= day < it.span.until)
   prove cargo_at(own, place, day) == that_day.filter(it => it.place == place)
-  prove if is_at_risk(next.booking, day) { that_day == [that_day[0]] } else { that_day.is_empty() }
 }
 
 pub proof fn in_one_place(booking: Booking, book: Book) {
@@ -141,15 +143,9 @@ pub proof fn in_one_place(booking: Booking, book: Book) {
   claim is_in_one_place(booking, entered_limits(book))
 
   spec limits = entered_limits(book)
+
+  // Each place on the route is listed, and no place is listed twice.
   prove limits.all_distinct(it => it.place)
-  prove every it in book.vessels {
-    any limit in limits { limit.place == :vessel(it.id) }
-  }
-
-  prove every it in book.ports {
-    any limit in limits { limit.place == :port(it.id) }
-  }
-
   prove every it in booking.route.sailings {
     any limit in limits { limit.place == :vessel(it.vessel) }
   }

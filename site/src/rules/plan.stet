@@ -118,6 +118,7 @@ fn stays_of(proposals: [Proposal]) -> List<Stay> {
 
   var stays = List<Stay>()
   for i, it in proposals {
+    // Each booking adds its shipment to one place on each of its days, and changes no other.
     invariant figures.are_stays_of(stays, proposals[..i])
 
     own = it.booking.stays()
