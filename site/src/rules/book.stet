@@ -105,7 +105,16 @@ pub fn Book.put_port(edit self, take port: Port) -> ignorable Id {
   put(edit @ports, port, it => it.id)
 }
 
+// A delay only goes when its call does, and no other is added.
+spec fn keeps_delays(book: Book, earlier: [Delay]) -> Bool {
+  book.delays == earlier.filter(delay => any vessel in book.vessels {
+    any call in vessel.calls { call.id == delay.call }
+  })
+}
+
 pub fn Book.put_vessel(edit self, take vessel: Vessel) -> ignorable Id {
+  claim keeps_delays(self, old @delays) and @shipments == old @shipments
+
   vessel.id = @id_for(vessel.id)
   for edit call in vessel.calls { call.id = @id_for(call.id) }
   id = put(edit @vessels, vessel, it => it.id)
@@ -125,6 +134,9 @@ pub fn Book.put_delay(edit self, take delay: Delay) -> ignorable Id {
 
 // Removes whichever port, vessel, shipment or delay has this id.
 pub fn Book.remove(edit self, id: Id) {
+  claim keeps_delays(self, (old @delays).filter(it => it.id != id))
+  claim @shipments == (old @shipments).filter(it => it.id != id)
+
   @ports.retain(it => it.id != id)
   @vessels.retain(it => it.id != id)
   @shipments.retain(it => it.id != id)
@@ -133,6 +145,8 @@ pub fn Book.remove(edit self, id: Id) {
 }
 
 fn Book.drop_orphaned_delays(edit self) {
+  claim keeps_delays(self, old @delays) and identical(self, Book { ..old self, delays: @delays })
+
   @delays = @delays.filter(delay => @vessel_making(delay.call) is not none)
 }
 

@@ -28,6 +28,14 @@ test "a delay belongs to its own vessel, and goes when that does" {
   expect book.delays.is_empty()
 }
 
+test "editing or removing a vessel leaves the delays at every call that's still made" {
+  var book = book_with([])
+  for stage in Stage.all { book.put_delay(Delay { call: colombo_call, stage, days: 2 }) }
+  book.put_vessel(Vessel { ..book.vessels[1], name: "Renamed" })
+  book.remove(feeder)
+  expect dates_of_early(book) == [(9, 15), (9, 24), (18, 24)]
+}
+
 test "the sailings are those of a plain model, whatever the delays" (seed: u16) {
   book = fixtures.random_delayed_book(seed)
   expect sailings(book).sorted_by(it => (it.leg.load, it.leg.discharge)) == model.sailings(book)
