@@ -1,4 +1,4 @@
-import ./fixtures { book_with, cargo }
+import ./fixtures { book_with, cargo, on_feeder, to_colombo }
 
 fn refusal(text: Str) -> Text {
   var book = book_with([])
@@ -23,4 +23,17 @@ test "a row that can't be read is named" {
   expect refusal("Name,Value\nSilk,5") == "Row 2: it needs 6 cells, and has 2."
   expect refusal("Silk,5,Busan,Hull,1/3/2027,9/3/2027") == "Row 1: there's no port called “Hull”."
   expect refusal("Silk,5,Busan,Colombo,1/3/2027,3/19/2027") == "Row 1: “3/19/2027” isn't a date."
+}
+
+test "the export marks every pinned sailing, and gives a shipment's value once" {
+  var book = book_with([cargo("Tea", 500, pins: [on_feeder, to_colombo])])
+  book.put_vessel(fixtures.vessel("Relay", [
+    fixtures.call(fixtures.colombo, 15, 15),
+    fixtures.call(fixtures.felixstowe, 22, 22),
+  ]))
+  expect bookings(book, Plan.of(book)).lines()[1..] == [
+    "Tea,500,On time,Feeder,Busan,2027-03-02,Singapore,2027-03-06,Yes",
+    "Tea,,On time,Early,Singapore,2027-03-09,Colombo,2027-03-13,Yes",
+    "Tea,,On time,Relay,Colombo,2027-03-15,Felixstowe,2027-03-22,No",
+  ]
 }
