@@ -80,6 +80,11 @@ pub spec fn owns_up_to_pins(exposure: Exposure, proposals: [Proposal]) -> Bool {
   }
 }
 
+pub spec fn is_peak(peak: Int, place: Place, proposals: [Proposal]) -> Bool {
+  is_enough = every day in 0..forever { total_at(proposals, place, day) <= peak }
+  is_enough and (peak == 0 or any day in 0..forever { total_at(proposals, place, day) == peak })
+}
+
 pub spec fn is_least_raise(raise: Int, limit: Limit, proposals: [Proposal]) -> Bool {
   raised = limit.amount + raise
   is_enough = every day in 0..forever { total_at(proposals, limit.place, day) <= raised }

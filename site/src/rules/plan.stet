@@ -71,7 +71,8 @@ pub fn Plan.of(book: Book) -> Plan {
   // The harm in the brief's third rule: pinned cargo is over a limit, and she isn't told so.
   claim every it in result.exposures { figures.owns_up_to_pins(it, result.proposals) }
 
-  // Each raise is enough for every day, and no smaller one would be.
+  // Each peak is the highest day's total. Each raise is enough for it, and no smaller one would be.
+  claim every it in result.exposures { figures.is_peak(it.peak, it.limit.place, result.proposals) }
   claim every it in result.exposures {
     figures.is_least_raise(it.raise(), it.limit, result.proposals)
   }
