@@ -344,3 +344,11 @@ test "a missed pin is kept while its ship is still to leave, or if it left by th
   expect routes(book) == [[on_feeder, on_late]]
   expect book.shipments[0].pins.has(on_early) == is_kept
 }
+
+test "cargo that's pinned to land can go on by the same ship, if she's in port long enough" {
+  var book = book_with([cargo("Tea", million, pins: [on_feeder, fixtures.to_colombo])])
+  expect outlooks(book) == [:stranded]
+  book.ports[2].connection_days = 1
+  expect routes(book) == [[on_feeder, fixtures.to_colombo, fixtures.from_colombo]]
+  expect outlooks(book) == [:on_time]
+}

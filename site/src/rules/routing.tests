@@ -74,3 +74,9 @@ test "the ship that landed the cargo can be pinned again only once it has left" 
   expect pinnable_in(Book { ..book, today: march(14) }).is_empty()
   expect pinnable_in(Book { ..book, today: march(15) }) == [fixtures.from_colombo]
 }
+
+test "the ship that landed the cargo can be pinned again if it allows the port's time" {
+  var book = book_with([cargo("Tea", 5, pins: [on_feeder, fixtures.to_colombo])])
+  book.ports[2].connection_days = 1
+  expect pinnable_in(book) == [fixtures.from_colombo]
+}
