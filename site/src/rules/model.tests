@@ -71,15 +71,8 @@ pub fn earliest_delivery(book: Book, shipment: Shipment) -> Int? {
   landed = pinned.last()
     else return earliest_from(all, shipment.origin, max(book.today, shipment.ready), shipment)
   if landed.to == shipment.destination { return landed.arrives + landed.clearance_days }
-
-  // The planner doesn't reload cargo in the call that landed it.
-  others = all.filter(it => it.leg.load != landed.leg.discharge)
-  earliest_from(
-    others,
-    landed.to,
-    max(book.today, landed.arrives + landed.connection_days),
-    shipment,
-  )
+  free_from = max(book.today, landed.arrives + landed.connection_days)
+  earliest_from(all, landed.to, free_from, shipment)
 }
 
 fn earliest_from(all: [Sailing], port: Id, day: Int, shipment: Shipment) -> Int? {
@@ -131,7 +124,8 @@ pub fn routes(book: Book, shipment: Shipment) -> List<List<Sailing>> {
   found.filter(it => days_late(it, shipment) == least)
 }
 
-// The cargo is at the last of the `visited` ports, and isn't sent back to any of them.
+// The cargo is at the last of the `visited` ports, and isn't sent back to any of them. It's only
+// reloaded in the call that landed it if a pin put it there.
 fn routes_from(
   route: [Sailing],
   visited: [Id],
@@ -143,7 +137,7 @@ fn routes_from(
   onward = open.filter(
     it => it.from == port and not visited.has(it.to) and match route.last() {
       some(landed) => it.departs >= landed.arrives + landed.connection_days
-        and it.leg.load != landed.leg.discharge
+        and (visited.size == 1 or it.leg.load != landed.leg.discharge)
       none => it.departs >= shipment.ready
     }
   )

@@ -44,6 +44,10 @@ pub fn Plan.of(book: Book) -> Plan {
   // No connection that's still to be made, and none that the planner chose, is too short.
   claim every it in result.proposals { routing.has_time_to_connect(it.booking, book.today) }
 
+  // Cargo isn't called stranded or unbooked while it could catch a ship straight to its
+  // destination.
+  claim every it in result.proposals { misses_no_direct_ship(it, book) }
+
   // Every vessel and port is measured against its own limit, and nothing else is.
   claim result.exposures.map(it => it.limit) == figures.entered_limits(book)
 
@@ -107,6 +111,11 @@ spec fn are_pins_kept(proposals: [Proposal], book: Book) -> Bool {
   }
 }
 
+spec fn misses_no_direct_ship(proposal: Proposal, book: Book) -> Bool {
+  sailings = timetable.sailings(book)
+  routing.misses_no_direct_ship(proposal.booking, proposal.shipment, sailings, book.today)
+}
+
 fn limits_of(book: Book) -> List<Limit> {
   claim result == figures.entered_limits(book)
 
@@ -134,6 +143,7 @@ fn propose(book: Book) -> (List<Proposal>, Bool) {
   claim is_one_each(result.0, book.shipments)
   claim every it in result.0 { routing.has_time_to_connect(it.booking, book.today) }
   claim are_pins_kept(result.0, book)
+  claim every it in result.0 { misses_no_direct_ship(it, book) }
   claim every it in result.0 { is_on_timetable(it.booking, book) }
   claim every it in result.0 { routing.is_fit_to_book(it.booking, it.shipment, book.today) }
   claim every it in result.0 {
@@ -168,6 +178,7 @@ fn shortlist(shipment: Shipment, sailings: [Sailing], book: Book) -> routing.Opt
       and routing.keeps_pins(it, shipment.pins, sailings, book.today)
       and routing.is_first_missed(result.missed, it, shipment.pins)
       and routing.has_time_to_connect(it, book.today)
+      and routing.misses_no_direct_ship(it, shipment, sailings, book.today)
       and every sailing in it.route.sailings { sailings.has(sailing) }
   }
 

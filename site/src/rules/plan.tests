@@ -159,8 +159,7 @@ test "each booking is its pins, and then a way onward that the cargo could take"
   }
 }
 
-test "cargo is only stranded, unbooked or late if it has to be" (seed: u16, priority: Priority) {
-  book = disrupted_book(seed, priority)
+fn expect_no_needless_trouble(book: Book) {
   for it in Plan.of(book).proposals {
     late = model.earliest_delivery(book, it.shipment).map(day => day - it.shipment.due)
     best: Outlook = match late {
@@ -170,8 +169,22 @@ test "cargo is only stranded, unbooked or late if it has to be" (seed: u16, prio
 
     // Keeping to limits may make cargo later, but never leaves it behind.
     expect it.outlook() == best
-      or priority == :limits and late is not none and it.outlook() is :late(_)
+      or book.priority == :limits and late is not none and it.outlook() is :late(_)
   }
+}
+
+test "cargo is only stranded, unbooked or late if it has to be" (seed: u16, priority: Priority) {
+  expect_no_needless_trouble(disrupted_book(seed, priority))
+}
+
+test "the same is true when there are too many routes to list" {
+  books = List.filled_by(30, seed => fixtures.random_book(seed, 4, 20, 3))
+  for book in books { expect_no_needless_trouble(book) }
+  are_cut_short = books.map(book => book.shipments.any(it => {
+    not routing.options(it, timetable.sailings(book), book.today).is_complete
+  }))
+
+  expect are_cut_short.count(it => it) >= 15
 }
 
 test "a disrupted plan's daily cargo, breaches and raises are the model's" (

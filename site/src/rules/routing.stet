@@ -99,6 +99,27 @@ pub spec fn has_time_to_connect(booking: Booking, today: Day) -> Bool {
   }
 }
 
+// The cargo is at the end of `route`, and could still catch `next`.
+pub spec fn can_catch(next: Sailing, route: [Sailing], shipment: Shipment, today: Day) -> Bool {
+  next.departs >= today and match route.last() {
+    some(landed) => next.from == landed.to and next.departs >= landed.arrives + landed.connection_days
+    none => next.from == shipment.origin and next.departs >= shipment.ready
+  }
+}
+
+// Cargo isn't left behind while a ship that it could catch goes straight to its destination.
+pub spec fn misses_no_direct_ship(
+  booking: Booking,
+  shipment: Shipment,
+  sailings: [Sailing],
+  today: Day,
+) -> Bool {
+  route = booking.route.sailings
+  (route.last()?.to else shipment.origin) == shipment.destination or every it in sailings {
+    it.to != shipment.destination or not can_catch(it, route, shipment, today)
+  }
+}
+
 // `sailings` has to be in order of arrival.
 pub fn options(shipment: Shipment, sailings: [Sailing], today: Day) -> Options {
   claim not result.bookings.is_empty()
@@ -110,6 +131,7 @@ pub fn options(shipment: Shipment, sailings: [Sailing], today: Day) -> Options {
   claim every it in result.bookings { is_first_missed(result.missed, it, shipment.pins) }
   claim every it in result.bookings { keeps_pins(it, shipment.pins, sailings, today) }
   claim every it in result.bookings { has_time_to_connect(it, today) }
+  claim every it in result.bookings { misses_no_direct_ship(it, shipment, sailings, today) }
 
   (start, missed) = follow_pins(shipment, sailings, today)
   first_day = if start.sailings.is_empty() { max(today, shipment.ready) } else { today }
