@@ -102,7 +102,8 @@ pub spec fn has_time_to_connect(booking: Booking, today: Day) -> Bool {
 // The cargo is at the end of `route`, and could still catch `next`.
 pub spec fn can_catch(next: Sailing, route: [Sailing], shipment: Shipment, today: Day) -> Bool {
   next.departs >= today and match route.last() {
-    some(landed) => next.from == landed.to and next.departs >= landed.arrives + landed.connection_days
+    some(landed) =>
+      next.from == landed.to and next.departs >= landed.arrives + landed.connection_days
     none => next.from == shipment.origin and next.departs >= shipment.ready
   }
 }
@@ -165,12 +166,27 @@ fn follow_pins(shipment: Shipment, sailings: [Sailing], today: Day) -> (Route, S
   (route, none)
 }
 
+// One of the `open` sailings takes cargo from the end of `start` to `to`.
+spec fn is_one_ship_away(start: Route, from: Id, to: Id, open: [Sailing]) -> Bool {
+  from != to and any next in open {
+    next.from == from
+      and next.to == to
+      and not (start.sailings.last() is some(last) and is_missed(last, next, start.today))
+  }
+}
+
+spec fn has_route_into(reached: Map<Id, List<Route>>, port: Id) -> Bool {
+  reached.get(port) is some(routes) and not routes.is_empty()
+}
+
 // Adds one ship at a time to `start`, which ends at `from`, and collects the routes that reach
 // `to`.
 fn complete(start: Route, from: Id, to: Id, open: [Sailing]) -> (List<Route>, Bool) {
   claim every route in result.0 {
     is_onward_from(route, start, open) and leads(route, start, from, to)
   }
+
+  claim if is_one_ship_away(start, from, to, open) { not result.0.is_empty() }
 
   var found = List<Route>(), is_complete = true
   var reached = Map<Id, List<Route>>()
@@ -181,6 +197,9 @@ fn complete(start: Route, from: Id, to: Id, open: [Sailing]) -> (List<Route>, Bo
     }
 
     invariant are_onward_from(reached, start, from, open)
+    invariant if is_one_ship_away(start, from, to, open) {
+      reached.get(from) == [start] or has_route_into(reached, to) or not found.is_empty()
+    }
 
     found.append(reached.swap_remove(to) else [])
     reached = add_a_ship(reached, open, start, from, edit is_complete)
@@ -199,16 +218,24 @@ fn add_a_ship(
 ) -> Map<Id, List<Route>> {
   proved require are_onward_from(reached, start, from, open)
   claim are_onward_from(result, start, from, open)
+  claim every to: Id {
+    if reached.get(from) == [start] and is_one_ship_away(start, from, to, open) {
+      has_route_into(result, to)
+    }
+  }
 
   pinned = start.sailings.size
   var further = Map<Id, List<Route>>()
-  for next in open {
+  for i, next in open {
+    invariant every to: Id {
+      if reached.get(from) == [start] and is_one_ship_away(start, from, to, open[..i]) {
+        has_route_into(further, to)
+      }
+    }
+
     routes = reached.get(next.from) else continue
     for route in routes {
-      if is_same_visit(route, next) or route.sailings[pinned..].any(it => it.to == next.to) {
-        continue
-      }
-
+      if is_detour(route.sailings[pinned..], next) { continue }
       longer = route.followed_by(next) else continue
       edit kept = further.get_or_insert(next.to, [])
       if kept.size == routes_per_port {
@@ -223,9 +250,11 @@ fn add_a_ship(
   further
 }
 
-// Cargo isn't landed only to go back aboard the same ship. It takes the through sailing.
-fn is_same_visit(route: Route, next: Sailing) -> Bool {
-  route.sailings.last()?.leg.discharge == next.leg.load
+// The planner doesn't send cargo back to a port, or land it only to go back aboard in the same
+// call, when it could take the through sailing. `chosen` leaves out the pins, whose landings are
+// fixed.
+fn is_detour(chosen: [Sailing], next: Sailing) -> Bool {
+  chosen.last()?.leg.discharge == next.leg.load or chosen.any(it => it.to == next.to)
 }
 
 pub fn end_of(route: Route, shipment: Shipment) -> Id {
@@ -238,7 +267,6 @@ pub fn pinnable(shipment: Shipment, sailings: [Sailing], today: Day) -> List<Sai
   (route, _) = follow_pins(shipment, sailings, today)
   port = end_of(route, shipment)
   if port == shipment.destination { return [] }
-  onward =
-    sailings.filter(it => it.from == port and (it.departs < today or not is_same_visit(route, it)))
-  onward.filter(it => route.followed_by(it) is not none).sorted_by(it => it.departs)
+  onward = sailings.filter(it => it.from == port and route.followed_by(it) is not none)
+  onward.sorted_by(it => it.departs)
 }

@@ -69,7 +69,7 @@ test "a ship that has left can be pinned if it left at least a day after the car
   expect pinnable_in(book) == [on_late]
 }
 
-test "the ship that landed the cargo can be pinned again only once it has left" {
+test "the ship that landed the cargo needs the port's time too, until it has left" {
   book = book_with([cargo("Tea", 5, pins: [on_feeder, fixtures.to_colombo])])
   expect pinnable_in(Book { ..book, today: march(14) }).is_empty()
   expect pinnable_in(Book { ..book, today: march(15) }) == [fixtures.from_colombo]
