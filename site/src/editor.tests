@@ -1,6 +1,10 @@
-// What a form does when another tab changes the book while it's open.
-import test_tabs { open_tab, role }
+// What happens to a change when another tab has changed the book first.
+import json
+import test_tabs { css, open_tab, role }
 import ./helpers { chips_and_tea, open_book, raises }
+import ./rules/checks
+import ./rules/book { Port, new_id }
+import ./rules/fixtures { feeder_late_by, march, on_feeder }
 
 with test_tabs
 
@@ -18,4 +22,94 @@ test "renaming a vessel doesn't put back a limit that another tab has lowered" {
   first.click("Save")
   expect raises(second) == ["Feeder", "+£9,000,000"]
   expect first.has_text(role(:dialog), "Another tab has changed this since you opened it.")
+}
+
+table Form | screen: Str | opened_by: Str {
+  port     | "Ports"     | "Edit Hull"
+  vessel   | "Sailings"  | "Edit Late"
+  shipment | "Shipments" | "Edit Tea"
+  delay    | "Plan"      | "Edit the delay: Feeder reaches Singapore 1 day late"
+  date     | "Plan"      | "Planning on 1 Mar 2027"
+  client   | "Plan"      | "Client and currency…"
+}
+
+// What the other tab does, and the form that would undo it.
+table Meanwhile    | undone_by: Form? {
+  edits_port       | :port
+  removes_port     | :port
+  edits_vessel     | :vessel
+  removes_vessel   | :vessel
+  edits_shipment   | :shipment
+  removes_shipment | :shipment
+  pins_shipment    | none
+  edits_delay      | :delay
+  removes_delay    | :delay
+  moves_date       | :date
+  changes_currency | :client
+}
+
+fn Meanwhile.applied_to(self, take book: Book) -> Book {
+  match self {
+    :edits_port => book.ports[4].limit = 5
+    :removes_port => book.remove(book.ports[4].id)
+    :edits_vessel => book.vessels[2].calls[1].departs = march(29)
+    :removes_vessel => book.remove(fixtures.late)
+    :edits_shipment => book.shipments[1].value = 5
+    :removes_shipment => book.remove(book.shipments[1].id)
+    :pins_shipment => book.shipments[1].pins = [on_feeder]
+    :edits_delay => book.delays[0].days = 2
+    :removes_delay => book.delays.clear()
+    :moves_date => book.today = march(2)
+    :changes_currency => book.currency = :usd
+  }
+
+  book
+}
+
+test "saving a form never undoes another tab's change, and is only refused if it would" {
+  set_time_limit(120s)
+  var book = chips_and_tea()
+  book.put_port(Port { ..book.ports[0], id: new_id, name: "Hull" })
+  book.put_delay(feeder_late_by(1))
+  (tab, form) = (open_book(book), Form.all[each(0..Form.all.size)])
+  tab.click(form.screen)
+  for meanwhile in Meanwhile.all {
+    tab.store(:local, "book", json.encode(book))
+    if form == :client { tab.click("Book") }
+    tab.click(form.opened_by)
+    changed = meanwhile.applied_to(book)
+    tab.store(:local, "book", json.encode(changed))
+    tab.click(css("dialog .primary"))
+    expect checks.read_book(tab.stored(:local, "book") else "") == changed
+    is_refused = tab.count(css("dialog .alert")) == 1
+    expect is_refused == (meanwhile.undone_by == form)
+    if is_refused { tab.click("Cancel") }
+  }
+}
+
+// A browser doesn't tell a tab that it has frozen of what other tabs save.
+test "no kind of change overwrites a save that this tab wasn't told of" {
+  tab = open_book(chips_and_tea())
+  tab.click("Keep to limits")
+  tab.click("Keep to due dates")
+  tab.click("Undo")
+  button = each("Keep to due dates", "Undo", "Redo", "Replan")
+  if button == "Replan" { tab.click("Add a delay") }
+  newer = Book { ..chips_and_tea(), client: "Acme" }
+  tab.store(:local, "book", json.encode(newer), is_heard: false)
+  tab.click(button)
+  expect checks.read_book(tab.stored(:local, "book") else "") == newer
+  expect tab.texts(css("h1")) == ["Acme"]
+}
+
+test "changes that the browser has no room to save still build on each other" {
+  tab = open_book(chips_and_tea())
+  tab.set_storage_full(true)
+  tab.click("Keep to limits")
+  tab.click("Add a delay")
+  tab.click("Replan")
+  expect tab.count(css(".delays li")) == 1
+  tab.click("Undo")
+  expect tab.count(css(".delays li")) == 0
+  expect tab.texts(css("[aria-pressed=true]")) == ["Keep to limits"]
 }
