@@ -5,7 +5,7 @@ import storage
 import extra/undo
 import widgets/toasts
 import ./rules/book { Book }
-import ./rules/checks
+import ./rules/checks { Refusal }
 import ./rules/days { EnteredDay }
 import ./rules/example { example_book }
 import ./rules/plan { Plan }
@@ -38,6 +38,7 @@ pub fn draft() -> Book {
 // Makes one step that can be undone. If the book wouldn't pass its checks, this fails with the
 // reason, and nothing changes.
 pub fn save(next: Book) {
+  if catch_up() { fail Refusal { reason: "Another tab has just changed the book. Try again." } }
   checks.check(next)
   if next == draft() { return }
   @history.record(@book)
@@ -54,11 +55,13 @@ pub fn change(make_change: fn(edit Book)) {
 }
 
 pub fn step_back() {
+  if catch_up() { return }
   var next = copy @book
   if @history.undo(edit next) { show(next) }
 }
 
 pub fn step_forward() {
+  if catch_up() { return }
   var next = copy @book
   if @history.redo(edit next) { show(next) }
 }
@@ -67,6 +70,13 @@ fn show(next: Book) {
   // Another client's ids mean other things, so that plan isn't compared with this one.
   @earlier = if next.client == @book.client { wording.summaries(@book, @plan) } else { Map() }
   @store.set(next)
+}
+
+// A tab that the browser has frozen isn't told what others save. Returns true if there was news.
+fn catch_up() -> Bool {
+  known = copy @book
+  @store.read_again()
+  @book != known
 }
 
 // After another tab's change, Undo would erase that tab's work.

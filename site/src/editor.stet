@@ -2,7 +2,7 @@
 import time { Date }
 import widgets/dialog
 import ./desk
-import ./rules/book { Book }
+import ./rules/book { Book, Shipment }
 import ./rules/checks { Refusal, needed }
 import ./rules/days { EnteredDay }
 import ./rules/money { Amount }
@@ -24,26 +24,50 @@ pub var current: Editor? = none
 
 var problem = ""
 
-// Whose book the dialog was opened on, since another tab can open a different one meanwhile.
-var client = ""
+// The book that the form was filled in from, since another tab can change it meanwhile.
+var opened_on: Book? = none
 
 pub fn open(editor: Editor) {
   @current = editor
   @problem = ""
-  @client = desk.book.client
+  @opened_on = desk.book
 }
 
 pub fn close() { @current = none }
 
-// Saves the change and closes the dialog, or else leaves the form as it is and says what's wrong.
-pub fn submit(make_change: fn(edit Book) fails Refusal) {
-  if desk.book.client != @client {
-    @problem = "Another tab has changed the client. Cancel this, and start again."
-    return
+// Whether the fields that this form saves are the same in both books.
+fn Editor.shows_the_same(self, was: Book, now: Book) -> Bool {
+  match self {
+    :delay(id) => was.delay(id) == now.delay(id)
+    :port(id) => was.port(id) == now.port(id)
+    :vessel(id) => was.vessel(id) == now.vessel(id)
+    :shipment(id) => without_pins(was, id) == without_pins(now, id)
+    :planning_date => was.today == now.today
+    :client => was.currency == now.currency
+    :booking(_) | :pasted_shipments | :new_client => true
+  }
+}
+
+fn without_pins(book: Book, id: Id) -> Shipment? { Shipment { ..try book.shipment(id), pins: [] } }
+
+fn check_not_stale() {
+  (some(editor), some(was)) = (@current, @opened_on) else panic("only an open form is saved")
+  if desk.book.client != was.client {
+    fail Refusal { reason: "Another tab has changed the client. Cancel this, and start again." }
   }
 
+  if not editor.shows_the_same(was, desk.book) {
+    fail Refusal {
+      reason: "Another tab has changed this since you opened it. Cancel, and start again.",
+    }
+  }
+}
+
+// Saves the change and closes the dialog, or else leaves the form as it is and says what's wrong.
+pub fn submit(make_change: fn(edit Book) fails Refusal) {
   var next = desk.draft()
   {
+    check_not_stale()
     make_change(edit next)
     desk.save(next)
     close()

@@ -10,7 +10,7 @@ import ../rules/timetable { Movement }
 import ../views/verdict
 
 pub view DelayForm(id: Id) {
-  live saved = desk.book.delays.first_where(it => it.id == id)
+  live saved = desk.book.delay(id)
   var vessel = first_vessel(@saved)
   live movements = movements_without(id, @vessel)
   var chosen = first_movement(@movements, @saved)

@@ -73,6 +73,8 @@ pub fn Book.vessel(self, id: Id) -> read Vessel? { @vessels.first_where(it => it
 
 pub fn Book.shipment(self, id: Id) -> read Shipment? { @shipments.first_where(it => it.id == id) }
 
+pub fn Book.delay(self, id: Id) -> read Delay? { @delays.first_where(it => it.id == id) }
+
 pub fn Book.port_name(self, id: Id) -> Text { @port(id)?.name else "an unknown port" }
 
 pub fn Book.vessel_name(self, id: Id) -> Text { @vessel(id)?.name else "an unknown vessel" }
