@@ -1,5 +1,6 @@
 import test_tabs { css, in_row, role }
 import ../helpers { cells, chips_and_tea, in_lane, open_book }
+import ../rules/book { Delay }
 import ../rules/fixtures { feeder_late_by, on_feeder }
 
 with test_tabs
@@ -41,4 +42,17 @@ test "pins and delays stay with their calls as a voyage is edited" {
   tab.click("Remove call 3")
   tab.click("Save")
   expect tab.has_text(role(:dialog), "That would undo the pin on Chips. Unpin it first.")
+}
+
+test "removing a call doesn't quietly put a late ship back on time" {
+  var book = chips_and_tea()
+  book.put_delay(Delay { call: fixtures.to_colombo.discharge, stage: :arrival, days: 5 })
+  tab = open_book(book)
+  tab.click("Sailings")
+  tab.click("Edit Early")
+  tab.click("Remove call 2")
+  tab.click("Save")
+  expect tab.texts(css(".voyage small"))[2..5]
+    == ["8–9 Mar", "18–19 Mar, 5 days late", "25 Mar, 5 days late"]
+  expect tab.has_text(role(:dialog), "A call that has a delay can't be removed.")
 }
