@@ -115,7 +115,7 @@ spec fn keeps_delays(book: Book, earlier: [Delay]) -> Bool {
 }
 
 pub fn Book.put_vessel(edit self, take vessel: Vessel) -> ignorable Id {
-  claim keeps_delays(self, old @delays) and @shipments == old @shipments
+  claim @delays == old @delays and @shipments == old @shipments
 
   vessel.id = @id_for(vessel.id)
   for edit call in vessel.calls { call.id = @id_for(call.id) }
