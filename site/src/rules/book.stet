@@ -107,21 +107,13 @@ pub fn Book.put_port(edit self, take port: Port) -> ignorable Id {
   put(edit @ports, port, it => it.id)
 }
 
-// A delay only goes when its call does, and no other is added.
-spec fn keeps_delays(book: Book, earlier: [Delay]) -> Bool {
-  book.delays == earlier.filter(delay => any vessel in book.vessels {
-    any call in vessel.calls { call.id == delay.call }
-  })
-}
-
+// If this takes away a call that has a delay or a pin, the book won't pass its checks.
 pub fn Book.put_vessel(edit self, take vessel: Vessel) -> ignorable Id {
   claim @delays == old @delays and @shipments == old @shipments
 
   vessel.id = @id_for(vessel.id)
   for edit call in vessel.calls { call.id = @id_for(call.id) }
-  id = put(edit @vessels, vessel, it => it.id)
-  @drop_orphaned_delays()
-  id
+  put(edit @vessels, vessel, it => it.id)
 }
 
 pub fn Book.put_shipment(edit self, take shipment: Shipment) -> ignorable Id {
@@ -132,6 +124,13 @@ pub fn Book.put_shipment(edit self, take shipment: Shipment) -> ignorable Id {
 pub fn Book.put_delay(edit self, take delay: Delay) -> ignorable Id {
   delay.id = @id_for(delay.id)
   put(edit @delays, delay, it => it.id)
+}
+
+// A delay only goes when its call does, and no other is added.
+spec fn keeps_delays(book: Book, earlier: [Delay]) -> Bool {
+  book.delays == earlier.filter(delay => any vessel in book.vessels {
+    any call in vessel.calls { call.id == delay.call }
+  })
 }
 
 // Removes whichever port, vessel, shipment or delay has this id.

@@ -60,7 +60,10 @@ pub fn check(book: Book) {
   for vessel in book.vessels { check_vessel(book, vessel) }
   for shipment in book.shipments { check_shipment(book, shipment) }
   for delay in book.delays {
-    insist(book.vessel_making(delay.call) is not none, "That call is no longer in the timetable.")
+    insist(
+      book.vessel_making(delay.call) is not none,
+      "A call that has a delay can't be removed. Move the delay to another call, or remove it first.",
+    )
   }
 }
 
