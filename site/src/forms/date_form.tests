@@ -1,5 +1,6 @@
 import test_tabs { css, role }
 import ../helpers { chips_and_tea, open_book }
+import ../rules/fixtures { march, on_early, on_feeder }
 
 with test_tabs
 
@@ -39,4 +40,18 @@ test "a planning date that has passed is pointed out until it's moved" {
   tab.click("Use today")
   tab.click("Replan")
   expect tab.count(css(".old-date")) == 0
+}
+
+test "looking at an earlier date and coming back doesn't unpin cargo without a warning" {
+  var book = chips_and_tea()
+  (book.today, book.ports[1].connection_days) = (march(12), 4)
+  book.shipments[0].pins = [on_feeder, on_early]
+  tab = open_book(book)
+  tab.click("Planning on 12 Mar 2027")
+  tab.type("Planning date", "2027-03-08")
+  expect tab.count(css("dialog .warning")) == 0
+  tab.click("Replan")
+  tab.click("Planning on 8 Mar 2027")
+  tab.type("Planning date", "2027-03-12")
+  expect tab.texts(css("dialog .warning li")) == ["Chips, from Early at Singapore"]
 }
