@@ -1,6 +1,9 @@
-import test_tabs { css, role }
+import json
+import test_tabs { css, open_tab, role }
 import ../helpers { chips_and_tea, open_book }
+import ../rules/checks
 import ../rules/fixtures { march, on_early, on_feeder }
+import ../rules/book { Book }
 
 with test_tabs
 
@@ -54,4 +57,31 @@ test "looking at an earlier date and coming back doesn't unpin cargo without a w
   tab.click("Planning on 8 Mar 2027")
   tab.type("Planning date", "2027-03-12")
   expect tab.texts(css("dialog .warning li")) == ["Chips, from Early at Singapore"]
+}
+
+test "the form names just the shipments that lose a pin" {
+  set_time_limit(120s)
+  (tab, pins_sailed) = (open_tab("/"), each(true, false))
+  var losses = 0
+  for seed in 0..25 {
+    book = Book { ..fixtures.random_delayed_book(seed), today: march(1) }
+    tab.store(:local, "book", json.encode(book))
+    tab.click("Planning on 1 Mar 2027")
+    tab.type("Planning date", "2027-03-{15 + seed % 15}")
+    if not pins_sailed and tab.count(css("dialog [type=checkbox]")) == 1 {
+      tab.click(css("dialog [type=checkbox]"))
+    }
+
+    named = tab.texts(css("dialog .warning li")).map(line => Text(line.cut(',').0))
+    tab.click("Replan")
+    moved = checks.read_book(tab.stored(:local, "book") else "") else panic("it was just saved")
+    unpinned = book.shipments.filter(was => {
+      was.pins.any(pin => moved.shipment(was.id)?.pins.has(pin) != true)
+    })
+
+    expect named == unpinned.map(it => it.name)
+    losses += unpinned.size
+  }
+
+  expect losses >= 5
 }
