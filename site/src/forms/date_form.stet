@@ -2,12 +2,15 @@
 import time { Date }
 import ../desk
 import ../editor { FormDialog }
-import ../rules/days
+import ../rules/days { EnteredDay }
+import ../rules/plan { Proposal }
 
 pub view DateForm() {
   var date: Date? = days.to_date(desk.book.today)
   var pins_sailed = true
-  live sailed = names_sailing_before(@date)
+  live day = days.from_date(try @date)
+  live sailed = names_sailing_before(@day)
+  live unpinned = unpinned_by_move(@day, @pins_sailed)
 
   fn save() {
     editor.submit(book => desk.plan.move_date(edit book, editor.entered_day(@date), @pins_sailed))
@@ -28,10 +31,32 @@ pub view DateForm() {
       </label>
       <p class="preview">{@sailed.join(", ")}</p>
     }
+    if not @unpinned.is_empty() { <PinsLost proposals={@unpinned}/> }
   </FormDialog>
 }
 
-fn names_sailing_before(date: Date?) -> List<Text> {
-  day = days.from_date(date else return []) else return []
-  desk.plan.sailing_before(day).map(it => it.shipment.name)
+view PinsLost(proposals: [Proposal]) {
+  <div class="alert warning" role="status">
+    <div>
+      "This unpins cargo from a ship that it's shown as missing, and from any after it. "
+      "Pin it again if it caught the ship."
+      <ul>
+        for it in proposals key it.shipment.id {
+          missed = it.missed else panic("only a missed pin is removed")
+          <li>
+            "{it.shipment.name}, from {desk.book.vessel_name(missed.vessel)} "
+            "at {desk.book.port_name(missed.from)}"
+          </li>
+        }
+      </ul>
+    </div>
+  </div>
+}
+
+fn names_sailing_before(day: EnteredDay?) -> List<Text> {
+  desk.plan.sailing_before(day else return []).map(it => it.shipment.name)
+}
+
+fn unpinned_by_move(day: EnteredDay?, pins_sailed: Bool) -> List<Proposal> {
+  desk.plan.unpinned_by_move(desk.book, day else return [], pins_sailed)
 }
