@@ -49,3 +49,18 @@ test "a delay that's refused or canceled changes nothing" {
   tab.click("Add a delay")
   expect tab.value("Days late") == "3" and not tab.has_text(role(:dialog), "a year late")
 }
+
+test "a preview doesn't say that the limits hold without saying what it leaves out" {
+  var book = chips_and_tea()
+  book.set_limit(fixtures.feeder, 5)
+  tab = open_book(book)
+  tab.click("Add a delay")
+  tab.type("Vessel", "Feeder")
+  tab.type("What's late", "Arrival at Singapore, 6 Mar")
+  tab.type("Days late", "12")
+  expect tab.texts(css(".preview > *")) == [
+    "With this delay: every limit holds",
+    "That leaves out 2 shipments with no route.",
+    "2 shipments won't be on time",
+  ]
+}
