@@ -64,3 +64,14 @@ test "a preview doesn't say that the limits hold without saying what it leaves o
     "2 shipments won't be on time",
   ]
 }
+
+test "a preview gives the raises and the warnings that the plan then does" {
+  set_time_limit(120s)
+  tab = open_book(fixtures.disrupted_book(each(0..8), :due_dates))
+  tab.click("Add a delay")
+  tab.type("Days late", "9")
+  lines = tab.texts(css(".preview p")).filter(line => not line.ends_with("won't be on time"))
+  tab.click("Replan")
+  by_limit = raises(tab).chunks(2).map(it => "{it[0]}, by {it[1][1..]}")
+  expect lines == tab.texts(css(".verdict [role=status] .danger")) + by_limit
+}
