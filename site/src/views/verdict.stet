@@ -3,13 +3,12 @@ import icons { Icon }
 import ../desk
 import ../rules/exposure { Breach, Exposure }
 import ../rules/money { Amount }
+import ../rules/plan { Plan }
 import ./cargo { CargoName }
 
 live broken = desk.plan.broken()
 
 pub view Verdict() {
-  live unbooked = desk.plan.proposals.count(it => it.outlook() == :unbooked)
-
   <section class="card verdict" class.broken={not @broken.is_empty()}>
     <div role="status">
       <h2>
@@ -17,14 +16,20 @@ pub view Verdict() {
         {headline(@broken.size)}
       </h2>
       <p>{explanation()}</p>
-      if @unbooked > 0 {
-        <p class="danger">
-          "That leaves out {@unbooked.with_noun("shipment", "shipments")} with no route."
-        </p>
-      }
+      <LeftOut plan={desk.plan}/>
     </div>
     for exposure in @broken key exposure.limit.place.id() { <BrokenLimit exposure={exposure}/> }
   </section>
+}
+
+// Cargo with no route isn't counted, so a verdict on the limits is misleading without this.
+pub view LeftOut(plan: Plan) {
+  unbooked = plan.proposals.count(it => it.outlook() == :unbooked)
+
+  if unbooked == 0 { return }
+  <p class="danger">
+    "That leaves out {unbooked.with_noun("shipment", "shipments")} with no route."
+  </p>
 }
 
 pub fn headline(broken_limits: Int) -> Text {
