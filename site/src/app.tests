@@ -1,6 +1,6 @@
 import test_tabs { css, open_tab, role }
 import ./helpers { chips_and_tea, open_book, raises }
-import ./rules/book { Book, Delay }
+import ./rules/book { Book, Delay, Vessel }
 import ./rules/fixtures { march, million }
 
 with test_tabs
@@ -80,4 +80,21 @@ test "a booking doesn't move back for a plan that's no better" {
 test "clicking and typing at random breaks nothing" {
   set_time_limit(120s)
   open_tab("/").run_random_steps(120)
+}
+
+test "cargo that moves to a later voyage of the same ship is listed as moved" {
+  var book = fixtures.book_with([fixtures.cargo("Tea", million)])
+  book.remove(fixtures.early)
+  again = [fixtures.call(fixtures.busan, 8, 9), fixtures.call(fixtures.singapore, 13, 13)]
+  book.put_vessel(Vessel { ..book.vessels[0], calls: book.vessels[0].calls + again })
+  tab = open_book(book)
+  tab.click("Planning on 1 Mar 2027")
+  tab.type("Planning date", "2027-03-05")
+  tab.click("Pin the cargo that has sailed as proposed")
+  tab.click("Replan")
+  expect tab.texts(css(".changes .cargo-name, .changes p")) == [
+    "Tea",
+    "Now: Feeder to Singapore (9–13 Mar), then Late (16–27 Mar), delivered 28 Mar.",
+    "Was: Feeder to Singapore (2–6 Mar), then Late (16–27 Mar), delivered 28 Mar.",
+  ]
 }
