@@ -33,8 +33,8 @@ test "keeping to limits makes a shipment late, and the page says what moved" {
   expect raises(tab).is_empty() and tab.is_visible("Due 25 Mar, and 3 days late.")
   expect tab.texts(css(".changes .cargo-name, .changes p")) == [
     "Tea",
-    "Now: Feeder to Singapore, then Late, delivered 28 Mar.",
-    "Was: Feeder to Singapore, then Early, delivered 21 Mar.",
+    "Now: Feeder to Singapore (2–6 Mar), then Late (16–27 Mar), delivered 28 Mar.",
+    "Was: Feeder to Singapore (2–6 Mar), then Early (9–20 Mar), delivered 21 Mar.",
   ]
 }
 

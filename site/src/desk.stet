@@ -16,7 +16,7 @@ var first_book = example_book(calendar_day())
 var history = undo.History<Book>.new(max_steps: 200)
 
 // How each shipment was booked before the latest change.
-var earlier = Map<Id, Text>()
+var earlier = Map<Id, wording.Summary>()
 
 live store =
   storage.slot("book", @first_book, from_text: checks.read_book, on.outside_change: forget())

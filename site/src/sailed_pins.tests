@@ -116,8 +116,10 @@ test "a ship that's still to leave is neither proposed nor offered without the p
 test "a pinned ship that leaves on the planning date needs the port's full time" {
   tab = open_book(Book { ..both_on_early(), today: march(9) })
   set_connection(tab, "Singapore", 4)
-  expect tab.texts(css(".changes .now"))
-    == List.filled(2, "Now: Feeder to Singapore, then Late, delivered 28 Mar.")
+  expect tab.texts(css(".changes .now")) == List.filled(
+    2,
+    "Now: Feeder to Singapore (2–6 Mar), then Late (16–27 Mar), delivered 28 Mar.",
+  )
   expect tab.is_visible("Every limit holds")
 }
 

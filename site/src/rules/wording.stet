@@ -1,9 +1,9 @@
 // Puts a plan into words.
 import ./book { Book, Delay }
 import ./booking { Booking, Place }
-import ./days
+import ./days { Day, Span }
 import ./plan { Plan, Proposal }
-import ./route { Id }
+import ./route { Id, Leg }
 import ./routing
 
 pub fn place_name(book: Book, place: Place) -> Text {
@@ -57,36 +57,42 @@ fn tight_connections(book: Book, booking: Booking) -> List<Text> {
 }
 
 // Such as "Jade Meridian to Singapore, then Albion Trader".
-pub fn itinerary(book: Book, booking: Booking) -> Text {
+pub fn itinerary(book: Book, booking: Booking, has_dates: Bool = false) -> Text {
   if booking.route.sailings.is_empty() { return "Not booked" }
   steps = booking.route.sailings.map(sailing => {
-    vessel = book.vessel_name(sailing.vessel)
-    if sailing.to == booking.destination {
-      vessel
-    } else {
-      "{vessel} to {book.port_name(sailing.to)}"
-    }
+    var step = book.vessel_name(sailing.vessel)
+    if sailing.to != booking.destination { step += " to {book.port_name(sailing.to)}" }
+    passage = Span { from: sailing.departs, until: sailing.arrives + 1 }
+    if has_dates { step += " ({passage.dates()})" }
+    step
   })
 
   steps.join(", then ")
 }
 
-// A line for each shipment, which changes if its ships or its delivery do.
-pub fn summaries(book: Book, plan: Plan) -> Map<Id, Text> {
-  Map.of(plan.proposals, it => {
-    delivery = it.booking.delivery().map(day => ", delivered {days.short(day)}") else ""
-    (it.shipment.id, "{itinerary(book, it.booking)}{delivery}")
-  })
+// A booking has moved if its `course` differs: each leg with its two ports, and then the delivery.
+pub type Summary { course: (List<(Leg, Id, Id)>, Day?), line: Text }
+
+pub fn summaries(book: Book, plan: Plan) -> Map<Id, Summary> {
+  Map.of(plan.proposals, it => (it.shipment.id, summary(book, it.booking)))
+}
+
+fn summary(book: Book, booking: Booking) -> Summary {
+  delivered = booking.delivery().map(day => ", delivered {days.short(day)}") else ""
+  Summary {
+    course: (booking.route.sailings.map(it => (it.leg, it.from, it.to)), booking.delivery()),
+    line: "{itinerary(book, booking, has_dates: true)}{delivered}",
+  }
 }
 
 pub data Change { key shipment: Id, was: Text, now: Text }
 
 // `earlier` has the summaries of another plan. Shipments that it lacks aren't listed.
-pub fn changes(earlier: Map<Id, Text>, book: Book, plan: Plan) -> List<Change> {
+pub fn changes(earlier: Map<Id, Summary>, book: Book, plan: Plan) -> List<Change> {
   var found = List<Change>()
   for shipment, now in summaries(book, plan) {
-    if earlier.get(shipment) is some(was) and was != now {
-      found.push(Change { shipment, was, now })
+    if earlier.get(shipment) is some(was) and was.course != now.course {
+      found.push(Change { shipment, was: was.line, now: now.line })
     }
   }
 
