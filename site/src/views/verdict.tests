@@ -98,3 +98,16 @@ test "a disrupted book shows each breach that the model finds, and no others" {
 
   expect tab.count(css(".verdict article")) == cards
 }
+
+test "a breach in another year doesn't pass for one in this" {
+  var book = chips_and_tea()
+  book.shipments[1].pins = [on_feeder, fixtures.on_late]
+  book.set_limit(fixtures.late, million)
+  for edit call in book.vessels[2].calls {
+    call.arrives += 366
+    call.departs += 366
+  }
+
+  tab = open_book(book)
+  expect tab.texts(css(".breach .total dt")) == ["16–26 Mar 2028"]
+}
