@@ -98,3 +98,27 @@ test "cargo that moves to a later voyage of the same ship is listed as moved" {
     "Was: Feeder to Singapore (2–6 Mar), then Late (16–27 Mar), delivered 28 Mar.",
   ]
 }
+
+// The charts' ticks are left out. They are a scale, and the cursor beside them gives the year.
+test "when the planning date is in another year, every date on every screen has its own" {
+  set_time_limit(120s)
+  tab = open_book(Book { ..both_in_a_hurry(), today: march(-70) })
+  tab.click("Keep to limits")
+  tab.click("Undo")
+  for screen in ["Shipments", "Sailings", "Plan"] {
+    tab.click(screen)
+    expect_years(tab.texts(css("tbody, .findings")))
+  }
+
+  expect tab.count(css("[data-tip$=' Mar']")) == 0 and tab.count(css("[data-tip$=' Mar 2027']")) > 0
+  tab.click(css(".journey .cargo-name", text: "Tea"))
+  expect_years(tab.texts(css("dialog")))
+  tab.click("Close")
+  tab.click("Add a delay")
+  expect_years(tab.texts(css("dialog option")))
+}
+
+fn expect_years(texts: [Text]) {
+  after_each_march = texts.join(" ").split_text(" Mar").list()[1..]
+  expect not after_each_march.is_empty() and after_each_march.all(it => it.starts_with(" 2027"))
+}
