@@ -6,7 +6,7 @@ import extra/undo
 import widgets/toasts
 import ./rules/book { Book }
 import ./rules/checks { Refusal }
-import ./rules/days { EnteredDay }
+import ./rules/days { Day, EnteredDay, Span }
 import ./rules/example { example_book }
 import ./rules/plan { Plan }
 import ./rules/route { Id }
@@ -38,7 +38,10 @@ pub fn draft() -> Book {
 // Makes one step that can be undone. If the book wouldn't pass its checks, this fails with the
 // reason, and nothing changes.
 pub fn save(next: Book) {
-  if catch_up() { fail Refusal { reason: "Another tab has just changed the book. Try again." } }
+  if catch_up() {
+    fail Refusal { reason: "Another tab has just changed the book. Try again." }
+  }
+
   checks.check(next)
   if next == draft() { return }
   @history.record(@book)
@@ -68,7 +71,13 @@ pub fn step_forward() {
 
 fn show(next: Book) {
   // Another client's ids mean other things, so that plan isn't compared with this one.
-  @earlier = if next.client == @book.client { wording.summaries(@book, @plan) } else { Map() }
+  // The summaries will be read on the new planning date, so they leave out only its year.
+  @earlier = if next.client == @book.client {
+    wording.summaries(Book { ..@book, today: next.today }, @plan)
+  } else {
+    Map()
+  }
+
   @store.set(next)
 }
 
@@ -92,6 +101,10 @@ pub fn calendar_day() -> EnteredDay {
 }
 
 pub fn shipment_name(id: Id) -> Text { @book.shipment(id)?.name else "" }
+
+pub fn date(day: Day) -> Text { days.short(day, @book.today) }
+
+pub fn dates(span: Span) -> Text { span.dates(@book.today) }
 
 pub fn exact(amount: Int) -> Text { @book.currency.exact(amount) }
 

@@ -3,7 +3,6 @@ import icons { Icon }
 import widgets/dialog
 import ../desk
 import ../editor
-import ../rules/days
 import ../rules/plan { Proposal }
 import ../rules/route { Id, Leg, Sailing }
 import ../rules/routing
@@ -35,7 +34,7 @@ view Particulars(proposal: Proposal) {
   <p class="muted">
     "{desk.exact(shipment.value)} from {desk.book.port_name(shipment.origin)} "
     "to {desk.book.port_name(shipment.destination)}. "
-    "Ready {days.short(shipment.ready)}, due {days.short(shipment.due)}."
+    "Ready {desk.date(shipment.ready)}, due {desk.date(shipment.due)}."
   </p>
   if not troubles.is_empty() { <p class="alert warning">{troubles}</p> }
   if proposal.missed is not none {
@@ -106,8 +105,8 @@ view Passage(sailing: Sailing) {
 }
 
 fn ends(sailing: Sailing) -> Text {
-  start = "{desk.book.port_name(sailing.from)} {days.short(sailing.departs)}"
-  "{start} → {desk.book.port_name(sailing.to)} {days.short(sailing.arrives)}"
+  start = "{desk.book.port_name(sailing.from)} {desk.date(sailing.departs)}"
+  "{start} → {desk.book.port_name(sailing.to)} {desk.date(sailing.arrives)}"
 }
 
 fn label(sailing: Sailing) -> Text { "{desk.book.vessel_name(sailing.vessel)}, {ends(sailing)}" }

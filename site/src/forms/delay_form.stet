@@ -3,7 +3,6 @@ import ../desk
 import ../editor { FormDialog }
 import ../rules/book { Book, Delay, DelayDays, new_id }
 import ../rules/checks { needed }
-import ../rules/days
 import ../rules/plan { Plan }
 import ../rules/route { Id }
 import ../rules/timetable { Movement }
@@ -39,7 +38,7 @@ pub view DelayForm(id: Id) {
         <select value={edit @chosen}>
           for i, it in @movements key i {
             <option value={i}>
-              "{it.stage.label} {desk.book.port_name(it.call.port)}, {days.short(it.day)}"
+              "{it.stage.label} {desk.book.port_name(it.call.port)}, {desk.date(it.day)}"
             </option>
           }
         </select>

@@ -21,12 +21,17 @@ pub fn from_date(date: Date) -> EnteredDay? { EnteredDay.of(date.day_number()) }
 
 pub fn to_date(day: Day) -> Date { Date.from_day_number(day) }
 
-pub fn short(day: Day) -> Text {
+pub fn day_and_month(day: Day) -> Text {
   date = to_date(day)
   "{date.day} {months[date.month - 1]}"
 }
 
-pub fn long(day: Day) -> Text { "{short(day)} {to_date(day).year}" }
+pub fn long(day: Day) -> Text { "{day_and_month(day)} {to_date(day).year}" }
+
+// Leaves out the year only if it's that of the planning date.
+pub fn short(day: Day, today: Day) -> Text {
+  if to_date(day).year == to_date(today).year { day_and_month(day) } else { long(day) }
+}
 
 pub fn count(days: Int) -> Text { days.with_noun("day", "days") }
 
@@ -43,14 +48,14 @@ pub fn Span.covers(self, day: Int) -> Bool {
 pub fn Span.length(self) -> Int { @until - @from }
 
 // Names the first and the last day that the span covers.
-pub fn Span.dates(self) -> Text {
+pub fn Span.dates(self, today: Day) -> Text {
   require @from < @until
 
-  if @until == forever { return "{short(@from)} onward" }
+  if @until == forever { return "{short(@from, today)} onward" }
   last = @until - 1
   (start, end) = (to_date(@from), to_date(last))
   if start.year != end.year { return "{long(@from)} – {long(last)}" }
-  if start.month != end.month { return "{short(@from)} – {short(last)}" }
-  if start.day != end.day { return "{start.day}–{short(last)}" }
-  short(last)
+  if start.month != end.month { return "{day_and_month(@from)} – {short(last, today)}" }
+  if start.day != end.day { return "{start.day}–{short(last, today)}" }
+  short(last, today)
 }

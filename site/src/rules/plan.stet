@@ -277,7 +277,12 @@ pub fn Plan.move_date(self, edit book: Book, day: EnteredDay, pins_sailed: Bool)
 }
 
 // The proposals whose shipments would lose a pin if the date were moved.
-pub fn Plan.unpinned_by_move(self, take book: Book, day: EnteredDay, pins_sailed: Bool) -> List<Proposal> {
+pub fn Plan.unpinned_by_move(
+  self,
+  take book: Book,
+  day: EnteredDay,
+  pins_sailed: Bool,
+) -> List<Proposal> {
   @move_date(edit book, day, pins_sailed)
   @proposals.filter(it => book.shipment(it.shipment.id)?.pins.starts_with(it.shipment.pins) != true)
 }

@@ -32,7 +32,8 @@ pub fn troubles(book: Book, proposal: Proposal) -> Text {
     "No sailings that it can still catch lead from {port} to {book.port_name(shipment.destination)}"
   match proposal.outlook() {
     :on_time => {}
-    :late(late) => sentences.push("Due {days.short(shipment.due)}, and {days.count(late)} late.")
+    :late(late) =>
+      sentences.push("Due {days.short(shipment.due, book.today)}, and {days.count(late)} late.")
     :stranded => sentences.push("{no_way}, so it goes on counting at {port}.")
     :unbooked => sentences.push("{no_way}, so it isn't counted. If it has sailed, pin it.")
   }
@@ -63,7 +64,7 @@ pub fn itinerary(book: Book, booking: Booking, has_dates: Bool = false) -> Text 
     var step = book.vessel_name(sailing.vessel)
     if sailing.to != booking.destination { step += " to {book.port_name(sailing.to)}" }
     passage = Span { from: sailing.departs, until: sailing.arrives + 1 }
-    if has_dates { step += " ({passage.dates()})" }
+    if has_dates { step += " ({passage.dates(book.today)})" }
     step
   })
 
@@ -78,7 +79,7 @@ pub fn summaries(book: Book, plan: Plan) -> Map<Id, Summary> {
 }
 
 fn summary(book: Book, booking: Booking) -> Summary {
-  delivered = booking.delivery().map(day => ", delivered {days.short(day)}") else ""
+  delivered = booking.delivery().map(day => ", delivered {days.short(day, book.today)}") else ""
   Summary {
     course: (booking.route.sailings.map(it => (it.leg, it.from, it.to)), booking.delivery()),
     line: "{itinerary(book, booking, has_dates: true)}{delivered}",
@@ -115,7 +116,7 @@ pub fn wait_after(book: Book, booking: Booking, index: Size) -> Text {
   }
 
   match booking.delivery() {
-    some(day) => "Delivered from {port} on {days.short(day)}."
+    some(day) => "Delivered from {port} on {days.short(day, book.today)}."
     none => "Stays at {port}, with no way onward."
   }
 }

@@ -33,8 +33,8 @@ pub view ShipmentsScreen() {
     column("value", "Value", width: 140),
     column("from", "From", width: 170, cell_class: "wrap"),
     column("to", "To", width: 130, cell_class: "wrap"),
-    column("booking", "Proposed booking", width: 270, cell_class: "wrap"),
-    column("due", "Due", width: 80, searchable: false),
+    column("booking", "Proposed booking", width: 240, cell_class: "wrap"),
+    column("due", "Due", width: 110, searchable: false),
     column("outlook", "Outlook", width: 130, has_data: false),
     data_table.actions_column("Actions", width: 88),
   ]
@@ -66,7 +66,7 @@ pub view ShipmentsScreen() {
         match field {
           "name" => <CargoName shipment={row.id} is_pinned={is_pinned(row.id)}/>
           "value" => "{desk.exact(row.value)}"
-          "due" => "{days.short(row.due)}"
+          "due" => "{desk.date(row.due)}"
           "outlook" => if desk.plan.proposal(row.id) is some(it) {
             <OutlookBadge outlook={it.outlook()}/>
           }

@@ -48,7 +48,7 @@ view Ruler(afloat: Int, ashore: Int) {
     </div>
     <div class="scale">
       for tick in @axis.ticks() {
-        <span class="tick" style.left="{@axis.percent(tick)}%">{days.short(tick)}</span>
+        <span class="tick" style.left="{@axis.percent(tick)}%">{days.day_and_month(tick)}</span>
       }
       <input
         type="range"
@@ -105,7 +105,7 @@ view Stack(exposure: Exposure) {
         d={band.outline}
         class={cargo.color(stay.shipment)}
         class.dimmed={cargo.is_dimmed(stay.shipment)}
-        data-tip="{desk.shipment_name(stay.shipment)}, {desk.exact(stay.value)}, {stay.span.dates()}"
+        data-tip="{desk.shipment_name(stay.shipment)}, {desk.exact(stay.value)}, {desk.dates(stay.span)}"
       />
     }
     <line class="limit" x1="0" x2={@axis.span.length()} y1={limit_level} y2={limit_level}/>
@@ -129,7 +129,7 @@ view JourneyLane(proposal: Proposal) {
           class="stay"
           class.aboard={is_aboard}
           class.dimmed={cargo.is_dimmed(shipment.id)}
-          data-tip="{place}, {stay.span.dates()}"
+          data-tip="{place}, {desk.dates(stay.span)}"
         >
           if is_aboard and stay.is_pinned { <Icon name={icons.pin}/> }
           <span>{place}</span>

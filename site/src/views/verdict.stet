@@ -82,7 +82,7 @@ view BreachDays(breach: Breach) {
 
   <div class="breach">
     <dl>
-      <div class="total"><dt>{period.span.dates()}</dt><dd>{desk.exact(period.value)}</dd></div>
+      <div class="total"><dt>{desk.dates(period.span)}</dt><dd>{desk.exact(period.value)}</dd></div>
       for stay in period.cargo.sorted_by(it => -it.value) key stay.shipment {
         <div>
           <dt><CargoName shipment={stay.shipment} is_pinned={stay.is_pinned}/></dt>

@@ -76,7 +76,7 @@ test "a disrupted book shows each breach that the model finds, and no others" {
       total = cargo.sum(it => it.shipment.value)
       if total <= limit { continue }
       highest = max(highest, total)
-      lines += [span.dates(), pounds(total)]
+      lines += [span.dates(book.today), pounds(total)]
       for it in cargo.sorted_by(it => -it.shipment.value) {
         lines += [it.shipment.name, pounds(it.shipment.value)]
         if it.is_pinned { pinned_names.push(it.shipment.name) }

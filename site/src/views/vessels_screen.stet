@@ -64,7 +64,7 @@ view Voyage(vessel: Vessel) {
       <li>
         {desk.book.port_name(visit.call.port)}
         <small class={if behind > 0 { "warning" } else { "muted" }}>
-          {Span { from: visit.arrives, until: visit.departs + 1 }.dates()}
+          {desk.dates(Span { from: visit.arrives, until: visit.departs + 1 })}
           if behind > 0 { ", {days.count(behind)} late" }
         </small>
       </li>
