@@ -37,3 +37,8 @@ test "the export marks every pinned sailing, and gives a shipment's value once" 
     "Tea,,On time,Relay,Colombo,2027-03-15,Felixstowe,2027-03-22,No",
   ]
 }
+
+test "a value with a point for its thousands isn't taken for a thousandth of itself" {
+  expect refusal("Silk\t250.000\tBusan\tColombo\t1/3/2027\t9/3/2027")
+    == "Row 1: “250.000” isn't a whole amount in £."
+}
