@@ -30,6 +30,9 @@ type Typed = Decimal(6)
 pub fn Currency.read_amount(self, text: Str) -> Amount? {
   lower = text.trim().lower_ascii()
   (digits, unit) = split_unit(lower.strip_prefix(@sign) else lower)
+
+  // On the continent, 250.000 is a quarter of a million.
+  if unit == 1 and digits.cut('.').1?.size == 3 { return none }
   millionths = (try Typed.read(try without_commas(digits.trim()))).units
   per_whole = 1_000_000 / unit
   if millionths % per_whole != 0 { return none }
@@ -42,10 +45,11 @@ fn split_unit(text: Str) -> (Str, Int) {
   (text, 1)
 }
 
-// A comma has to mark thousands, so that 1,5m isn't taken for fifteen million.
+// A comma has to mark thousands, so that 1,5m isn't taken for 15m, or 0,500m for 500m.
 fn without_commas(number: Str) -> Text? {
   (whole, fraction) = number.cut('.')
   groups = whole.split(',').list()
   if groups[1..].any(group => group.size != 3) or (fraction else "").has(',') { return none }
+  if whole.starts_with(",") or whole.starts_with("0,") { return none }
   number.replace(",", "")
 }
