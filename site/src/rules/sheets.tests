@@ -42,3 +42,8 @@ test "a value with a point for its thousands isn't taken for a thousandth of its
   expect refusal("Silk\t250.000\tBusan\tColombo\t1/3/2027\t9/3/2027")
     == "Row 1: “250.000” isn't a whole amount in £."
 }
+
+test "a first row whose figures are still to come isn't skipped as a heading" {
+  expect refusal("Wool,TBC,Busan,Colombo,TBC,TBC\nSilk,5,Busan,Colombo,1/3/2027,9/3/2027")
+    == "Row 1: “TBC” isn't a whole amount in £."
+}
