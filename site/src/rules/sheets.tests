@@ -47,3 +47,12 @@ test "a first row whose figures are still to come isn't skipped as a heading" {
   expect refusal("Wool,TBC,Busan,Colombo,TBC,TBC\nSilk,5,Busan,Colombo,1/3/2027,9/3/2027")
     == "Row 1: “TBC” isn't a whole amount in £."
 }
+
+test "a row that names one of the book's ports is added or refused, wherever it is" {
+  (value, origin, date) = (each("5", "TBC", ""), each("Busan", "Hull"), each("1/3/2027", "", "-"))
+  (row, silk) =
+    ("Wool,{value},{origin},colombo,{date},{date}", "Silk,5,Busan,Colombo,1/3/2027,9/3/2027")
+  var book = book_with([])
+  add_shipments(edit book, each("{row}\n{silk}", "{silk}\n{row}")) catch _ { return }
+  expect book.shipments.size == 2
+}
