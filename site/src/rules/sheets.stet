@@ -15,7 +15,7 @@ pub fn add_shipments(edit book: Book, text: Str) {
 
   count_before = book.shipments.size
   for i, row in rows {
-    is_heading = i == 0 and not row.any(cell => cell.bytes.any(it => it.is_digit()))
+    is_heading = i == 0 and row.all(cell => could_be_heading(book, cell))
     if is_heading or row.all(cell => cell.is_blank()) { continue }
     shipment = read_shipment(book, row.map(cell => cell.trim())) catch refusal {
       fail Refusal { reason: "Row {i + 1}: {refusal.reason}" }
@@ -27,6 +27,11 @@ pub fn add_shipments(edit book: Book, text: Str) {
   if book.shipments.size == count_before {
     fail Refusal { reason: "There are no shipments in that." }
   }
+}
+
+fn could_be_heading(book: Book, cell: Str) -> Bool {
+  not cell.bytes.any(it => it.is_digit())
+    and not book.ports.any(it => is_same_name(it.name, cell.trim()))
 }
 
 fn read_shipment(book: Book, cells: [Str]) -> Shipment {
