@@ -69,3 +69,24 @@ test "the ticks are Mondays, and a click on a chart reads that day" {
   tab.pointer_up()
   expect tab.texts(css(".cursor-date")) == ["12 Mar 2027"]
 }
+
+test "the keyboard can pick out a shipment too" {
+  tab = open_book(chips_and_tea())
+  tab.focus("Day to read")
+  for other in ["Tea", "Chips"] {
+    tab.press("tab")
+    expect tab.count(css("path.dimmed")) == 4
+    expect tab.count(css("path.dimmed[data-tip^={other}]")) == 4
+  }
+
+  tab.focus("Day to read")
+  expect tab.count(css("path.dimmed")) == 0
+}
+
+test "a booking that's opened and closed with the mouse leaves nothing dimmed" {
+  tab = open_book(chips_and_tea())
+  tab.click(css("[aria-label=Tea] .cargo-name"))
+  tab.click("Close")
+  tab.hover(css("h1"))
+  expect tab.count(css("path.dimmed")) == 0
+}
