@@ -1,4 +1,4 @@
-// How a shipment looks wherever it's mentioned. Pointing at its name picks it out in every chart.
+// How a shipment looks wherever it's mentioned. Pointing at its name, or tabbing to it, picks it out in every chart.
 import icons { Icon }
 import ../desk
 import ../editor
@@ -16,12 +16,15 @@ pub fn color(shipment: Id) -> HtmlName {
 
 pub fn is_dimmed(shipment: Id) -> Bool { @spotlight is some(lit) and lit != shipment }
 
+// This listens for Tab and not for the focus, which also comes back here when a booking is closed.
 pub view CargoName(shipment: Id, is_pinned: Bool = false) {
   <button
     on.click={editor.open(:booking(shipment))}
     class="plain cargo-name {color(shipment)}"
     on.pointerenter={@spotlight = shipment}
     on.pointerleave={@spotlight = none}
+    on.keyup={if event.key == "Tab" { @spotlight = shipment }}
+    on.blur={if @spotlight == shipment { @spotlight = none }}
   >
     {desk.shipment_name(shipment)}
     if is_pinned {
