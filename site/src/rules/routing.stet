@@ -235,6 +235,8 @@ fn add_a_ship(
 
     routes = reached.get(next.from) else continue
     for route in routes {
+      // The routes are in order of arrival, so if this one lands too late, the rest do.
+      if route.sailings.last() is some(landed) and landed.arrives >= next.departs { break }
       if is_detour(route.sailings[pinned..], next) { continue }
       longer = route.followed_by(next) else continue
       edit kept = further.get_or_insert(next.to, [])
