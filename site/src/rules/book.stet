@@ -137,6 +137,8 @@ spec fn keeps_delays(book: Book, earlier: [Delay]) -> Bool {
 pub fn Book.remove(edit self, id: Id) {
   claim keeps_delays(self, (old @delays).filter(it => it.id != id))
   claim @shipments == (old @shipments).filter(it => it.id != id)
+  claim @vessels == (old @vessels).filter(it => it.id != id)
+  claim @ports == (old @ports).filter(it => it.id != id)
 
   @ports.retain(it => it.id != id)
   @vessels.retain(it => it.id != id)
