@@ -122,3 +122,9 @@ fn expect_years(texts: [Text]) {
   after_each_march = texts.join(" ").split_text(" Mar").list()[1..]
   expect not after_each_march.is_empty() and after_each_march.all(it => it.starts_with(" 2027"))
 }
+
+test "a saved book whose ids have run out is reported, and doesn't break the next form" {
+  tab = open_book(Book { ..chips_and_tea(), last_id: 1_000_000_000 })
+  tab.click("Add a delay")
+  expect tab.has_text(role(:alert), "can't be read")
+}
