@@ -1,4 +1,5 @@
 import ./fixtures { book_with, cargo, colombo, feeder, feeder_late_by, march, on_early, on_feeder }
+import ./plan { Plan }
 
 fn sound_book() -> Book { book_with([cargo("Tea", 500, pins: [on_feeder])]) }
 
@@ -64,4 +65,29 @@ test "pins lead from port to port, along one vessel each, and stop at the destin
     it.shipments[0].origin = fixtures.singapore
     it.shipments[0].pins = [Leg { load: on_feeder.discharge, discharge: on_feeder.load }]
   }) == unpin
+}
+
+// Puts `number` in place of each number in the text, one at a time.
+fn damaged_copies(text: Str, number: Int) -> List<Text> {
+  var copies = List<Text>()
+  for at in 1..text.size {
+    if text[at - 1] != ':' or not text[at].is_digit() { continue }
+    end = text.bytes.skip(at, ascii_set("0123456789"))
+    copies.push("{text[..at]}{number}{text[end..]}")
+  }
+
+  copies
+}
+
+test "a file with any one number changed is refused, or can be planned and added to" {
+  var book = book_with([cargo("Tea", 500, pins: [on_feeder, on_early]), cargo("Chips", 700)])
+  book.put_delay(feeder_late_by(1))
+  number =
+    each(-1, 0, 1, 3, 7, 10, 90, 365, 10_957, march(9), 47_481, 1_000_000_000, 10_000_000_000)
+  for text in damaged_copies(json.encode(book), number) {
+    var opened = read_book(text) else continue
+    expect Plan.of(opened).proposals.size == 2
+    opened.put_shipment(cargo("Silk", 5))
+    expect opened.shipments.size == 3
+  }
 }
