@@ -5,6 +5,9 @@ import unicode
 import ./book { Book, Shipment, Vessel, max_delay, new_id }
 import ./route { Id, Leg }
 
+// This is half the range of an Id, so that no one edit can use up the rest.
+const max_last_id = 500_000_000
+
 pub data Refusal { reason: Text }
 
 pub fn needed<T>(take entry: T?, reason: Str) -> T { entry else fail Refusal { reason } }
@@ -85,7 +88,7 @@ fn check_ids(book: Book) {
     + book.vessels.flat_map(ids_of)
     + book.shipments.map(it => it.id)
     + book.delays.map(it => it.id)
-  are_issued = ids.all(id => new_id < id <= book.last_id)
+  are_issued = book.last_id <= max_last_id and ids.all(id => new_id < id <= book.last_id)
   insist(are_issued and Set.of(ids).size == ids.size, "The book is damaged.")
   proof distinct_voyages(book.vessels)
 }
