@@ -1,4 +1,5 @@
-// How a shipment looks wherever it's mentioned. Pointing at its name, or tabbing to it, picks it out in every chart.
+// How a shipment looks wherever it's mentioned. Pointing at its name, or tabbing to it, picks it
+// out in every chart.
 import icons { Icon }
 import ../desk
 import ../editor
