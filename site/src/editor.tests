@@ -9,6 +9,7 @@ import ./rules/fixtures { feeder_late_by, march, on_feeder }
 with test_tabs
 
 test "renaming a vessel doesn't put back a limit that another tab has lowered" {
+  set_time_limit(120s)
   first = open_book(chips_and_tea())
   first.click("Sailings")
   first.click("Edit Feeder")
