@@ -56,6 +56,9 @@ pub data Book {
   // The planning date. No new booking is made on a ship that left before it.
   today: EnteredDay,
   priority: Priority = :due_dates,
+  // The default is for a book that was saved before there was a choice. A new client starts with
+  // it.
+  counts_at_origin: Bool = false,
   ports: List<Port> = [],
   vessels: List<Vessel> = [],
   shipments: List<Shipment> = [],

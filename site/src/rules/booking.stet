@@ -1,5 +1,5 @@
 // A shipment on its route, and where its value sits on each day.
-import ./days { Day, Span, forever }
+import ./days { Day, EnteredDay, Span, forever }
 import ./money { Amount }
 import ./route { Id, Route }
 
@@ -11,12 +11,22 @@ pub fn Place.id(self) -> Id {
   }
 }
 
-// A shipment's time in one place. It's pinned if a pinned sailing puts the cargo there.
+// A shipment's time in one place. It's pinned if a pinned sailing puts the cargo there, or is the
+// first to take it from its origin.
 pub data Stay { shipment: Id, value: Amount, place: Place, span: Span, is_pinned: Bool }
 
 // The first `pinned` of the route's sailings were fixed by the underwriter. The route may stop
 // short of the destination, or be empty, if no sailing can take the cargo further.
-pub data Booking { shipment: Id, value: Amount, destination: Id, route: Route, pinned: Size }
+pub data Booking {
+  shipment: Id,
+  value: Amount,
+  origin: Id,
+  // The cargo's ready date, or none if the book doesn't count cargo at its origin.
+  waits_from: EnteredDay?,
+  destination: Id,
+  route: Route,
+  pinned: Size,
+}
 
 // Cargo is delivered once its last ship has landed it at its destination, and it's been cleared.
 pub fn Booking.delivery(self) -> Day? {
@@ -30,25 +40,30 @@ pub fn Booking.delivery(self) -> Day? {
   last.arrives + last.clearance_days
 }
 
-// Cargo is at risk from the day that it sails to the day that it's delivered, if it ever is.
+// Cargo is at risk once it has begun to wait at its origin or has sailed, and until the day that
+// it's delivered, if it ever is.
 pub spec fn is_at_risk(booking: Booking, day: Int) -> Bool {
-  first = booking.route.sailings.first() else return false
-  first.departs <= day <= (booking.delivery() else (forever - 1))
+  is_ready = booking.waits_from is some(ready) and ready <= day
+  has_sailed = booking.route.sailings.first() is some(first) and first.departs <= day
+  (is_ready or has_sailed) and day <= (booking.delivery() else (forever - 1))
 }
 
 // Cargo that's at risk is aboard the latest of its ships to have left, or where that one landed it.
+// If none has left, it's at its origin.
 pub spec fn place_on(booking: Booking, day: Int) -> Place? {
   claim (result is not none) == is_at_risk(booking, day)
 
   if not is_at_risk(booking, day) { return none }
-  latest = try booking.route.sailings.last_where(it => it.departs <= day)
+  latest = booking.route.sailings.last_where(it => it.departs <= day)
+    else return Place.port(booking.origin)
   if day < latest.arrives { Place.vessel(latest.vessel) } else { Place.port(latest.to) }
 }
 
-// A pin covers a sailing and the wait after it, so cargo is pinned until an unpinned ship takes it.
+// A pin covers a sailing and the wait after it, and the first covers the wait at the origin too. So
+// cargo that has a pin is pinned until an unpinned ship takes it.
 pub spec fn is_pinned_on(booking: Booking, day: Int) -> Bool {
   route = booking.route.sailings
-  booking.pinned >= route.size or day < route[booking.pinned].departs
+  booking.pinned > 0 and (booking.pinned >= route.size or day < route[booking.pinned].departs)
 }
 
 pub spec fn is_true_to(stay: Stay, booking: Booking) -> Bool {
@@ -70,11 +85,13 @@ pub fn Booking.stays(self) -> List<Stay> {
   // That place is the right one, and the cargo is marked as pinned on just the days that it is.
   claim every stay in result { is_true_to(stay, self) }
 
-  first = @route.sailings.first() else return []
   var stays = List<Stay>()
+  if @at_origin() is some(wait) { stays.push(wait) }
+  first = @route.sailings.first() else return stays
   for i in 0..@route.sailings.size {
     invariant every day: Int {
-      is_covered = i > 0 and first.departs <= day < @ashore(i - 1).span.until
+      is_waiting = @waits_from is some(ready) and ready <= day < first.departs
+      is_covered = is_waiting or i > 0 and first.departs <= day < @ashore(i - 1).span.until
       stays.count(stay => stay.span.from <= day < stay.span.until) == if is_covered { 1 } else { 0 }
     }
 
@@ -83,6 +100,15 @@ pub fn Booking.stays(self) -> List<Stay> {
   }
 
   stays
+}
+
+// The wait for the first ship, which has no end if there's no route.
+pub fn Booking.at_origin(self) -> Stay? {
+  claim if result is some(wait) { is_true_to(wait, self) }
+
+  span = Span { from: try @waits_from, until: @route.sailings.first()?.departs else forever }
+  if span.until <= span.from { return none }
+  @stay(0, :port(@origin), span)
 }
 
 pub fn Booking.aboard(self, index: Size) -> Stay {

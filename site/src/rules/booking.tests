@@ -1,3 +1,4 @@
+import ./fixtures { march }
 import ./route { Leg, Sailing }
 
 // Every port here needs three days for a connection, and two for delivery.
@@ -11,7 +12,7 @@ const feeder = sailing(10, 1, 2, 100, 105)
 fn booked(sailings: [Sailing]) -> Booking? {
   var route = Route.empty(feeder.departs)
   for next in sailings { route = try route.followed_by(next) }
-  Booking { shipment: 7, value: 500, destination: 3, route, pinned: 1 }
+  Booking { shipment: 7, value: 500, origin: 1, waits_from: none, destination: 3, route, pinned: 1 }
 }
 
 fn whereabouts(sailings: [Sailing]) -> List<(Place, Int, Int, Bool)> {
@@ -46,4 +47,21 @@ test "each pin covers its sailing and the wait after it, and no more" {
     else panic("these sailings connect")
   expect Booking { ..booking, pinned }.stays().map(it => it.is_pinned)
     == List.filled_by(6, i => i < stays_pinned)
+}
+
+test "cargo waits at its origin until the day before it sails, and is pinned there by a first pin" {
+  (ready, pinned) = (march(each(1, 4, 5, 6)), each(0, 1))
+  booking = booked([sailing(10, 1, 3, march(5), march(9))]) else panic("one sailing connects")
+  waiting = Booking { ..booking, waits_from: ready, pinned }
+  span = Span { from: ready, until: march(5) }
+  wait = Stay { shipment: 7, value: 500, place: :port(1), span, is_pinned: pinned == 1 }
+  sailed = Booking { ..booking, pinned }.stays()
+  expect waiting.stays() == if ready < march(5) { [wait] + sailed } else { sailed }
+}
+
+test "cargo with no route waits at its origin with no end, and isn't pinned" {
+  booking = Booking { ..booked([]) else panic("nothing has to connect"), pinned: 0 }
+  expect Booking { ..booking, waits_from: march(5) }.stays()
+      .map(it => (it.place, it.span, it.is_pinned))
+    == [(Place.port(1), Span { from: march(5), until: forever }, false)]
 }

@@ -139,9 +139,23 @@ pub fn random_delayed_book(seed: Int) -> Book {
   book
 }
 
-// The same again, with one more shipment that isn't pinned and may not be ready yet.
-pub fn disrupted_book(seed: Int, priority: Priority) -> Book {
-  var book = Book { ..random_delayed_book(seed), priority }
+// What a generated book counts, beyond the cargo that's on its way.
+pub data Extras { origins: Bool = false }
+
+// Cargo that's counted at its origin is ready on various days, some after its pinned ship has left.
+pub fn with_extras(take book: Book, seed: Int, extras: Extras) -> Book {
+  var dice = random.new(seed + 2)
+  if extras.origins {
+    book.counts_at_origin = true
+    for edit shipment in book.shipments { shipment.ready = march(dice.below(12)) }
+  }
+
+  book
+}
+
+// A delayed book, with one more shipment that isn't pinned and may not be ready yet.
+pub fn disrupted_book(seed: Int, priority: Priority, extras: Extras = Extras {}) -> Book {
+  var book = Book { ..with_extras(random_delayed_book(seed), seed, extras), priority }
   open = Shipment {
     ..book.shipments[0],
     id: new_id,

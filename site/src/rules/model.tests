@@ -91,6 +91,10 @@ pub data Position { shipment: Shipment, place: Place, is_pinned: Bool }
 pub fn position(book: Book, shipment: Shipment, legs: [Leg], day: Int) -> Position? {
   (all, (pinned, _)) = (sailings(book), pinned_sailings(book, shipment))
   var found: Position? = none
+  if book.counts_at_origin and day >= shipment.ready {
+    found = Position { shipment, place: :port(shipment.origin), is_pinned: not pinned.is_empty() }
+  }
+
   for leg in legs {
     sailing = all.first_where(it => it.leg == leg) else panic("the book has this sailing")
     if day < sailing.departs { break }

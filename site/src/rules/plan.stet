@@ -25,8 +25,9 @@ pub data Plan {
 }
 
 pub fn Plan.of(book: Book) -> Plan {
-  // Every shipment has one proposal, for its full value and to its own destination.
-  claim is_one_each(result.proposals, book.shipments)
+  // Every shipment has one proposal, for its full value and from its own origin and ready date to
+  // its own destination.
+  claim is_one_each(result.proposals, book)
 
   // Every sailing is in the book's timetable, with its delays and the times entered for its port.
   claim every it in result.proposals { is_on_timetable(it.booking, book) }
@@ -94,9 +95,10 @@ pub fn Plan.of(book: Book) -> Plan {
   Plan { exposures: limits_of(book).map(it => measure(it, stays)), proposals, is_best }
 }
 
-spec fn is_one_each(proposals: [Proposal], shipments: [Shipment]) -> Bool {
-  proposals.size == shipments.size and every i in 0..shipments.size {
-    proposals[i].shipment == shipments[i] and routing.is_for(proposals[i].booking, shipments[i])
+spec fn is_one_each(proposals: [Proposal], book: Book) -> Bool {
+  proposals.size == book.shipments.size and every i, shipment in book.shipments {
+    proposals[i].shipment == shipment
+      and routing.is_for(proposals[i].booking, shipment, book.counts_at_origin)
   }
 }
 
@@ -140,7 +142,7 @@ fn stays_of(proposals: [Proposal]) -> List<Stay> {
 }
 
 fn propose(book: Book) -> (List<Proposal>, Bool) {
-  claim is_one_each(result.0, book.shipments)
+  claim is_one_each(result.0, book)
   claim every it in result.0 { routing.has_time_to_connect(it.booking, book.today) }
   claim are_pins_kept(result.0, book)
   claim every it in result.0 { misses_no_direct_ship(it, book) }
@@ -173,7 +175,7 @@ fn propose(book: Book) -> (List<Proposal>, Bool) {
 // When due dates come first, a shipment may be no later than it has to be.
 fn shortlist(shipment: Shipment, sailings: [Sailing], book: Book) -> routing.Options {
   claim every it in result.bookings {
-    routing.is_for(it, shipment)
+    routing.is_for(it, shipment, book.counts_at_origin)
       and routing.is_fit_to_book(it, shipment, book.today)
       and routing.keeps_pins(it, shipment.pins, sailings, book.today)
       and routing.is_first_missed(result.missed, it, shipment.pins)
@@ -182,7 +184,7 @@ fn shortlist(shipment: Shipment, sailings: [Sailing], book: Book) -> routing.Opt
       and every sailing in it.route.sailings { sailings.has(sailing) }
   }
 
-  var options = routing.options(shipment, sailings, book.today)
+  var options = routing.options(shipment, sailings, book.today, book.counts_at_origin)
   if book.priority == :due_dates {
     least = options.bookings.map(it => days_late(it, shipment.due)).min()
     options.bookings.retain(it => days_late(it, shipment.due) == least)

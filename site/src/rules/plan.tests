@@ -1,7 +1,8 @@
 import ./book { Port }
 import ./checks
 import ./fixtures {
-  book_with, cargo, disrupted_book, feeder_late_by, march, million, on_early, on_feeder, on_late,
+  Extras, book_with, cargo, disrupted_book, feeder_late_by, march, million, on_early, on_feeder,
+  on_late,
 }
 import ./model
 import ./route { ConnectionDays, Leg }
@@ -61,8 +62,12 @@ test "an empty book has an empty plan" {
   expect plan.proposals.is_empty() and plan.exposures.is_empty() and plan.is_best
 }
 
-fn small_book(seed: Int, priority: Priority) -> Book {
-  book = Book { ..fixtures.random_book(seed, 4, 6, 5), priority }
+fn small_book(seed: Int, priority: Priority, extras: Extras = Extras {}) -> Book {
+  book = Book {
+    ..fixtures.with_extras(fixtures.random_book(seed, 4, 6, 5), seed, extras),
+    priority,
+  }
+
   checks.check(book)
   book
 }
@@ -129,6 +134,17 @@ test "disrupted books have every kind of trouble, so the tests that draw them me
   expect proposals.count(it => it.outlook() == :unbooked) >= 10
 }
 
+test "those that count origins have every kind of wait there" {
+  extras = Extras { origins: true }
+  plans = List.filled_by(100, seed => Plan.of(disrupted_book(seed, :due_dates, extras: extras)))
+  expect plans.count(it => it.is_best) >= 90
+  bookings = plans.flat_map(plan => plan.proposals.map(it => it.booking))
+  waits = bookings.filter_map(it => it.at_origin())
+  expect bookings.size - waits.size >= 10 and waits.count(it => it.is_pinned) >= 10
+  expect waits.count(it => it.span.until == days.forever) >= 10
+  expect waits.count(it => not it.is_pinned and it.span.until < days.forever) >= 10
+}
+
 fn has_tight_connection(route: [Sailing]) -> Bool {
   for i in 1..route.size {
     if route[i].departs - route[i - 1].arrives < route[i - 1].connection_days { return true }
@@ -173,15 +189,19 @@ fn expect_no_needless_trouble(book: Book) {
   }
 }
 
-test "cargo is only stranded, unbooked or late if it has to be" (seed: u16, priority: Priority) {
-  expect_no_needless_trouble(disrupted_book(seed, priority))
+test "cargo is only stranded, unbooked or late if it has to be" (
+  seed: u16,
+  priority: Priority,
+  extras: Extras,
+) {
+  expect_no_needless_trouble(disrupted_book(seed, priority, extras: extras))
 }
 
 test "the same is true when there are too many routes to list" {
   books = List.filled_by(30, seed => fixtures.random_book(seed, 4, 20, 3))
   for book in books { expect_no_needless_trouble(book) }
   are_cut_short = books.map(book => book.shipments.any(it => {
-    not routing.options(it, timetable.sailings(book), book.today).is_complete
+    not routing.options(it, timetable.sailings(book), book.today, book.counts_at_origin).is_complete
   }))
 
   expect are_cut_short.count(it => it) >= 15
@@ -190,11 +210,12 @@ test "the same is true when there are too many routes to list" {
 test "a disrupted plan's daily cargo, breaches and raises are the model's" (
   seed: u16,
   priority: Priority,
+  extras: Extras,
 ) {
-  book = disrupted_book(seed, priority)
+  book = disrupted_book(seed, priority, extras: extras)
   plan = Plan.of(book)
 
-  // Every voyage is over by the last of these days, and only stranded cargo is left.
+  // Every voyage is over by the last of these days, and only cargo with no way onward is left.
   positions = List.filled_by(100, day => {
     plan.proposals.filter_map(
       it => model.position(book, it.shipment, it.booking.route.legs(), march(day))
@@ -257,9 +278,13 @@ fn least_raises(book: Book, held: Map<(Place, Int), Int>, rest: [List<Footprint>
   totals.min() else panic("there's always a route, if only an empty one")
 }
 
-test "when the page says that no plan needs less, none does" (seed: u16, priority: Priority) {
+test "when the page says that no plan needs less, none does" (
+  seed: u16,
+  priority: Priority,
+  extras: Extras,
+) {
   set_time_limit(120s)
-  var book = disrupted_book(seed, priority)
+  var book = disrupted_book(seed, priority, extras: extras)
 
   // The model tries every plan, so the book keeps as many shipments as make 500 plans or fewer.
   var plans = 1, choices = List<List<Footprint>>()
@@ -277,8 +302,12 @@ test "when the page says that no plan needs less, none does" (seed: u16, priorit
   }
 }
 
-test "making the raises that are asked for leaves no limit broken" (seed: u8, priority: Priority) {
-  var book = small_book(seed, priority)
+test "making the raises that are asked for leaves no limit broken" (
+  seed: u8,
+  priority: Priority,
+  extras: Extras,
+) {
+  var book = small_book(seed, priority, extras: extras)
   for it in Plan.of(book).broken() {
     book.set_limit(it.limit.place.id(), it.limit.amount + it.raise())
   }

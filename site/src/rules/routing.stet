@@ -28,10 +28,17 @@ pub spec fn keeps_pins(booking: Booking, pins: [Leg], sailings: [Sailing], today
     }
 }
 
-// The booking is for this shipment, at its full value and to its destination.
-pub spec fn is_for(booking: Booking, shipment: Shipment) -> Bool {
+// The booking is for this shipment, at its full value and from its origin to its destination. It
+// waits from its ready date just if the book counts cargo at its origin.
+pub spec fn is_for(booking: Booking, shipment: Shipment, counts_at_origin: Bool) -> Bool {
   booking.shipment == shipment.id
     and booking.value == shipment.value
+    and booking.origin == shipment.origin
+    and (if counts_at_origin {
+      booking.waits_from == shipment.ready
+    } else {
+      booking.waits_from is none
+    })
     and booking.destination == shipment.destination
 }
 
@@ -122,9 +129,17 @@ pub spec fn misses_no_direct_ship(
 }
 
 // `sailings` has to be in order of arrival.
-pub fn options(shipment: Shipment, sailings: [Sailing], today: Day) -> Options {
+pub fn options(
+  shipment: Shipment,
+  sailings: [Sailing],
+  today: Day,
+  counts_at_origin: Bool,
+) -> Options {
   claim not result.bookings.is_empty()
-  claim every it in result.bookings { is_for(it, shipment) and is_fit_to_book(it, shipment, today) }
+  claim every it in result.bookings {
+    is_for(it, shipment, counts_at_origin) and is_fit_to_book(it, shipment, today)
+  }
+
   claim every it in result.bookings {
     every sailing in it.route.sailings { sailings.has(sailing) }
   }
@@ -143,6 +158,8 @@ pub fn options(shipment: Shipment, sailings: [Sailing], today: Day) -> Options {
   bookings = routes.map(route => Booking {
     shipment: shipment.id,
     value: shipment.value,
+    origin: shipment.origin,
+    waits_from: if counts_at_origin { shipment.ready } else { none },
     destination: shipment.destination,
     route,
     pinned: start.sailings.size,

@@ -4,7 +4,7 @@ import ./route { Leg }
 import ./timetable
 
 fn options_in(book: Book) -> Options {
-  options(book.shipments[0], timetable.sailings(book), book.today)
+  options(book.shipments[0], timetable.sailings(book), book.today, book.counts_at_origin)
 }
 
 fn routes_in(book: Book) -> List<List<Leg>> { options_in(book).bookings.map(it => it.route.legs()) }
