@@ -43,7 +43,7 @@ fn Editor.shows_the_same(self, was: Book, now: Book) -> Bool {
     :vessel(id) => was.vessel(id) == now.vessel(id)
     :shipment(id) => without_pins(was, id) == without_pins(now, id)
     :planning_date => was.today == now.today
-    :client => was.currency == now.currency
+    :client => was.currency == now.currency and was.counts_at_origin == now.counts_at_origin
     :booking(_) | :pasted_shipments | :new_client => true
   }
 }

@@ -47,6 +47,7 @@ table Meanwhile    | undone_by: Form? {
   removes_delay    | :delay
   moves_date       | :date
   changes_currency | :client
+  counts_origins   | :client
 }
 
 fn Meanwhile.applied_to(self, take book: Book) -> Book {
@@ -62,6 +63,7 @@ fn Meanwhile.applied_to(self, take book: Book) -> Book {
     :removes_delay => book.delays.clear()
     :moves_date => book.today = march(2)
     :changes_currency => book.currency = :usd
+    :counts_origins => book.counts_at_origin = true
   }
 
   book

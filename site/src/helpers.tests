@@ -29,3 +29,40 @@ pub fn raises(tab: BrowserTab) -> List<Text> { tab.texts(css(".verdict h3, .verd
 
 // The table's cells, a row after another, without the buttons at the end of each.
 pub fn cells(tab: BrowserTab) -> List<Text> { tab.texts(css("tbody tr > :not(:last-child)")) }
+
+// Each breach of this limit: its dates and total, each shipment with its value, and any badge.
+pub fn breach_lines(tab: BrowserTab, name: Str) -> List<Text> {
+  tab.texts(css("[aria-label='{name} limit'] :is(dt, dd, .badge)"))
+}
+
+pub const pinned_alone = "Broken by pinned cargo alone"
+
+pub fn toggle_origins(tab: BrowserTab) {
+  tab.click("Book")
+  tab.click("Client and currency…")
+  tab.click("Count cargo at its origin")
+  tab.click("Save")
+}
+
+// Fills in the form for a new delay, and leaves it open.
+pub fn enter_delay(tab: BrowserTab, vessel: Str, movement: Str, days: Int) {
+  tab.click("Add a delay")
+  tab.type("Vessel", vessel)
+  tab.type("What's late", movement)
+  tab.type("Days late", "{days}")
+}
+
+// Saves the book to a file, and opens that in another browser.
+pub fn open_elsewhere(tab: BrowserTab) -> BrowserTab {
+  tab.click("Book")
+  tab.click("Save to a file")
+  open_file(tab.downloads()[0].body)
+}
+
+pub fn open_file(contents: [u8]) -> BrowserTab {
+  tab = open_tab("/", browser: "laptop")
+  tab.add_file("book.json", "application/json", contents)
+  tab.type(css("input[type=file]"), "book.json")
+  tab.click("Open")
+  tab
+}

@@ -48,6 +48,7 @@ view Itinerary(proposal: Proposal) {
   booking = proposal.booking
 
   <ol>
+    if wording.wait_at_origin(desk.book, booking) is some(wait) { <li class="wait">{wait}</li> }
     for i, sailing in booking.route.sailings key i {
       is_pinned = i < booking.pinned
       verb = if is_pinned { "Unpin" } else { "Pin" }

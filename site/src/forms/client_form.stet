@@ -1,4 +1,4 @@
-// Renames the client, or starts a book for a new one.
+// Changes the client's details, or starts a book for a new one.
 import ../desk
 import ../editor { FormDialog }
 import ../rules/book { Book }
@@ -7,6 +7,7 @@ import ../rules/money { Currency }
 pub view ClientForm(is_new: Bool) {
   var client: Text = if is_new { "" } else { desk.book.client }
   var currency = desk.book.currency
+  var counts_at_origin = is_new or desk.book.counts_at_origin
   var keeps_timetable = false
 
   fn save() {
@@ -19,6 +20,7 @@ pub view ClientForm(is_new: Bool) {
 
       book.client = @client.trim()
       book.currency = @currency
+      book.counts_at_origin = @counts_at_origin
     })
   }
 
@@ -33,6 +35,10 @@ pub view ClientForm(is_new: Bool) {
         <small>"Amounts aren't converted."</small>
       </label>
     </div>
+    <label>
+      <input type="checkbox" checked={edit @counts_at_origin}/>
+      "Count cargo at its origin"
+    </label>
     if is_new {
       <label>
         <input type="checkbox" checked={edit @keeps_timetable}/>

@@ -65,6 +65,43 @@ pub fn book_with(shipments: [Shipment]) -> Book {
   book
 }
 
+// The same voyages on other dates, in a book that counts cargo at its origin.
+//
+//   Feeder   Busan 3–4 → Singapore 8
+//   Early    Singapore 10–11 → Colombo 15–16 → Felixstowe 22
+//   Late     Singapore 17–18 → Felixstowe 29
+//
+// Each vessel's limit is £25m, Felixstowe's is £40m, and the other ports' are £20m.
+pub fn roomy_book(shipments: [Shipment]) -> Book {
+  var book = Book { ..book_with(shipments), counts_at_origin: true }
+  for edit port in book.ports { port.limit = 20 * million }
+  book.set_limit(felixstowe, 40 * million)
+  dates: List<List<(Int, Int)>> = [
+    [(3, 4), (8, 8)],
+    [(10, 11), (15, 16), (22, 22)],
+    [(17, 18), (29, 29)],
+  ]
+  for i, voyage in dates {
+    edit ship = book.vessels[i]
+    ship.limit = 25 * million
+    for j, stop in voyage {
+      (ship.calls[j].arrives, ship.calls[j].departs) = (march(stop.0), march(stop.1))
+    }
+  }
+
+  book
+}
+
+pub fn cargo_from(
+  origin: Id,
+  name: Str,
+  millions: Int,
+  ready: Int,
+  pins: List<Leg> = [],
+) -> Shipment {
+  Shipment { ..cargo(name, millions * million, pins: pins), origin, ready: march(ready) }
+}
+
 expect days.long(march(1)) == "1 Mar 2027"
 
 // A book with tight limits, some delays, and some cargo pinned to its first sailing.

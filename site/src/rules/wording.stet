@@ -35,7 +35,14 @@ pub fn troubles(book: Book, proposal: Proposal) -> Text {
     :late(late) =>
       sentences.push("Due {days.short(shipment.due, book.today)}, and {days.count(late)} late.")
     :stranded => sentences.push("{no_way}, so it goes on counting at {port}.")
-    :unbooked => sentences.push("{no_way}, so it isn't counted. If it has sailed, pin it.")
+    :unbooked => {
+      counting = match proposal.booking.at_origin() {
+        some(wait) => "it counts at {port} from {wait.span.dates(book.today)}"
+        none => "it isn't counted"
+      }
+
+      sentences.push("{no_way}, so {counting}. If it has sailed, pin it.")
+    }
   }
 
   sentences.join(" ")
@@ -104,6 +111,14 @@ pub fn delay(book: Book, late: Delay) -> Text {
   vessel = book.vessel_making(late.call) else panic("a checked book has the call of every delay")
   call = vessel.calls.first_where(it => it.id == late.call) else panic("this vessel makes the call")
   "{vessel.name} {late.stage.verb} {book.port_name(call.port)} {days.count(late.days)} late"
+}
+
+// This is none if the cargo doesn't count at its origin on any day.
+pub fn wait_at_origin(book: Book, booking: Booking) -> Text? {
+  (span, port) = ((try booking.at_origin()).span, book.port_name(booking.origin))
+  dates = span.dates(book.today)
+  if booking.route.sailings.is_empty() { return "Waits at {port} from {dates}." }
+  "Waits {days.count(span.length())} at {port}, {dates}."
 }
 
 // What happens to the cargo between one of its sailings and whatever comes next.

@@ -23,7 +23,11 @@ pub view PortsScreen() {
 
   <section class="card register">
     <header>
-      <p>"Cargo counts in a port while it waits for its next ship, and until it's delivered."</p>
+      <p>
+        "Cargo counts in a port while it waits for its "
+        if desk.book.counts_at_origin { "first or " }
+        "next ship, and until it's delivered."
+      </p>
       <AddButton label="Add a port" on.click={editor.open(:port(new_id))}/>
     </header>
     <data_table.Table

@@ -22,9 +22,11 @@ pub view Verdict() {
   </section>
 }
 
-// Cargo with no route isn't counted, so a verdict on the limits is misleading without this.
+// Unless it waits at its origin, cargo with no route isn't counted, so a verdict on the limits is
+// misleading without this.
 pub view LeftOut(plan: Plan) {
-  unbooked = plan.proposals.count(it => it.outlook() == :unbooked)
+  unbooked =
+    plan.proposals.count(it => it.outlook() == :unbooked and it.booking.at_origin() is none)
 
   if unbooked == 0 { return }
   <p class="danger">

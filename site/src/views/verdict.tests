@@ -3,7 +3,7 @@ import ../helpers { chips_and_tea, open_book }
 import ../rules/book { Book }
 import ../rules/booking { Place }
 import ../rules/days { Span, forever }
-import ../rules/fixtures { feeder_late_by, march, million, on_feeder }
+import ../rules/fixtures { Extras, feeder_late_by, march, million, on_feeder }
 import ../rules/model { Position }
 import ../rules/plan { Plan }
 
@@ -67,7 +67,8 @@ fn pounds(amount: Int) -> Text { "£{amount.with_commas()}" }
 
 test "a disrupted book shows each breach that the model finds, and no others" {
   set_time_limit(120s)
-  book = fixtures.disrupted_book(each(0..12), :due_dates)
+  book =
+    fixtures.disrupted_book(each(0..12), :due_dates, extras: Extras { origins: each(false, true) })
   (plan, tab) = (Plan.of(book), open_book(book))
   var cards = 0
   for (place, limit) in model.limits(book) {
