@@ -57,7 +57,7 @@ view Preview(plan: Plan) {
   <div class="preview" class.broken={not broken.is_empty()} role="status">
     <strong>"With this delay: {verdict.headline(broken.size).lower_ascii()}"</strong>
     <verdict.LeftOut plan={plan}/>
-    for it in broken key it.limit.place.id() {
+    for it in broken key it.limit.scope.id() {
       <p>"{it.limit.name}, by {desk.exact(it.raise())}"</p>
     }
     if behind > 0 {
@@ -69,8 +69,8 @@ view Preview(plan: Plan) {
 // A new delay starts on the vessel that has the most aboard today.
 fn first_vessel(saved: read Delay?) -> Id {
   if saved is some(delay) { return desk.book.vessel_making(delay.call)?.id else new_id }
-  vessels = desk.plan.exposures.filter(it => it.limit.place is :vessel(_))
-  vessels.min_by(it => -it.on(desk.book.today).value)?.limit.place.id() else new_id
+  vessels = desk.plan.exposures.filter(it => it.limit.scope is :vessel(_))
+  vessels.min_by(it => -it.on(desk.book.today).value)?.limit.scope.id() else new_id
 }
 
 // A new delay starts at the next thing that the vessel is to do.

@@ -15,6 +15,8 @@ pub data Port {
   key id: Id = new_id,
   name: Text,
   limit: Amount,
+  // The second limit, on the cargo in the port and on the ships alongside together.
+  limit_with_ships: Amount? = none,
   connection_days: ConnectionDays,
   clearance_days: ClearanceDays,
 }
@@ -164,6 +166,12 @@ pub fn Book.set_limit(edit self, id: Id, limit: Amount) {
 
   for edit vessel in @vessels {
     if vessel.id == id { vessel.limit = limit }
+  }
+}
+
+pub fn Book.set_limit_with_ships(edit self, id: Id, limit: Amount) {
+  for edit port in @ports {
+    if port.id == id { port.limit_with_ships = limit }
   }
 }
 

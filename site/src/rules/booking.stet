@@ -5,12 +5,6 @@ import ./route { Id, Route }
 
 pub type Place = vessel(Id) | port(Id)
 
-pub fn Place.id(self) -> Id {
-  match self {
-    :vessel(id) | :port(id) => id
-  }
-}
-
 // A shipment's time in one place. It's pinned if a pinned sailing puts the cargo there, or is the
 // first to take it from its origin.
 pub data Stay { shipment: Id, value: Amount, place: Place, span: Span, is_pinned: Bool }

@@ -47,6 +47,12 @@ pub fn Span.covers(self, day: Int) -> Bool {
 
 pub fn Span.length(self) -> Int { @until - @from }
 
+// The days that both cover, or none if there aren't any.
+pub fn Span.overlap(self, other: Span) -> Span? {
+  both = Span { from: max(@from, other.from), until: min(@until, other.until) }
+  if both.from < both.until { both } else { none }
+}
+
 // Names the first and the last day that the span covers.
 pub fn Span.dates(self, today: Day) -> Text {
   require @from < @until

@@ -1,11 +1,13 @@
-// How value builds up in one place, and when that breaks the place's limit.
-import ./booking { Place, Stay }
+// How value builds up against one limit, and when that breaks it.
+import ./book { Book }
+import ./booking { Stay }
 import ./days { Day, Span, forever }
 import ./money { Amount }
+import ./scope { Scope }
 
-pub data Limit { place: Place, name: Text, amount: Amount }
+pub data Limit { scope: Scope, name: Text, amount: Amount }
 
-// A run of days on which a place holds the same cargo.
+// A run of days on which the same cargo counts, and none of it changes its place.
 pub data Period { span: Span, cargo: List<Stay>, value: Int, pinned_value: Int }
 
 // A period over the limit. If `is_pinned`, the pinned cargo alone is over it.
@@ -13,16 +15,24 @@ pub data Breach { period: Period, is_pinned: Bool }
 
 pub data Exposure { limit: Limit, periods: List<Period>, breaches: List<Breach>, peak: Int }
 
-pub spec fn cargo_at(stays: [Stay], place: Place, day: Int) -> [Stay] {
-  stays.filter(stay => stay.place == place).filter(stay => stay.span.from <= day < stay.span.until)
+// Enters a new amount for this limit, and for no other.
+pub fn Limit.set_in(self, edit book: Book, amount: Amount) {
+  match @scope {
+    :vessel(id) | :port(id) => book.set_limit(id, amount)
+    :with_ships(id, _) => book.set_limit_with_ships(id, amount)
+  }
 }
 
-pub spec fn value_at(stays: [Stay], place: Place, day: Int) -> Int {
-  cargo_at(stays, place, day).sum(stay => stay.value)
+pub spec fn cargo_at(stays: [Stay], scope: Scope, day: Int) -> [Stay] {
+  stays.filter(stay => stay.span.from <= day < stay.span.until and scope.takes_in(stay.place, day))
 }
 
-pub spec fn pinned_value_at(stays: [Stay], place: Place, day: Int) -> Int {
-  cargo_at(stays, place, day).sum(stay => if stay.is_pinned { stay.value } else { 0 })
+pub spec fn value_at(stays: [Stay], scope: Scope, day: Int) -> Int {
+  cargo_at(stays, scope, day).sum(stay => stay.value)
+}
+
+pub spec fn pinned_value_at(stays: [Stay], scope: Scope, day: Int) -> Int {
+  cargo_at(stays, scope, day).sum(stay => if stay.is_pinned { stay.value } else { 0 })
 }
 
 // These periods run from day 0 to just before `until`, with no gap or overlap, and none is empty.
@@ -44,9 +54,9 @@ pub fn measure(limit: Limit, stays: [Stay]) -> Exposure {
 
   claim every period in result.periods {
     every day in period.span.from..period.span.until {
-      period.cargo == cargo_at(stays, limit.place, day)
-        and period.value == value_at(stays, limit.place, day)
-        and period.pinned_value == pinned_value_at(stays, limit.place, day)
+      period.cargo == cargo_at(stays, limit.scope, day)
+        and period.value == value_at(stays, limit.scope, day)
+        and period.pinned_value == pinned_value_at(stays, limit.scope, day)
     }
   }
 
@@ -55,14 +65,14 @@ pub fn measure(limit: Limit, stays: [Stay]) -> Exposure {
 
   // A day on which pinned cargo breaks the limit is always in a breach that's marked as pinned.
   claim every day in 0..forever {
-    if pinned_value_at(stays, limit.place, day) > limit.amount {
+    if pinned_value_at(stays, limit.scope, day) > limit.amount {
       any breach in result.breaches { breach.is_pinned and breach.period.span.covers(day) }
     }
   }
 
   // Any other day over the limit is in a breach too.
   claim every day in 0..forever {
-    if value_at(stays, limit.place, day) > limit.amount {
+    if value_at(stays, limit.scope, day) > limit.amount {
       any breach in result.breaches { breach.period.span.covers(day) }
     }
   }
@@ -70,32 +80,33 @@ pub fn measure(limit: Limit, stays: [Stay]) -> Exposure {
   // Each day of a breach is over the limit, and the breach names just the cargo that's there.
   claim every breach in result.breaches {
     every day in breach.period.span.from..breach.period.span.until {
-      breach.period.cargo == cargo_at(stays, limit.place, day)
-        and value_at(stays, limit.place, day) > limit.amount
-        and breach.is_pinned == (pinned_value_at(stays, limit.place, day) > limit.amount)
+      breach.period.cargo == cargo_at(stays, limit.scope, day)
+        and value_at(stays, limit.scope, day) > limit.amount
+        and breach.is_pinned == (pinned_value_at(stays, limit.scope, day) > limit.amount)
     }
   }
 
   // The peak is the lowest limit that would do.
-  claim every day in 0..forever { value_at(stays, limit.place, day) <= result.peak }
+  claim every day in 0..forever { value_at(stays, limit.scope, day) <= result.peak }
   claim result.peak == 0
-    or any day in 0..forever { value_at(stays, limit.place, day) == result.peak }
+    or any day in 0..forever { value_at(stays, limit.scope, day) == result.peak }
 
-  periods = split_into_periods(stays.filter(stay => stay.place == limit.place))
+  counted = stays.filter(stay => not limit.scope.spans_of(stay).is_empty())
+  periods = split_into_periods(counted, limit.scope)
   breaches = find_breaches(periods, limit.amount)
   peak = peak_of(periods)
 
   // What's true of a period is true of each of its days.
   prove every period in periods {
     every day in period.span.from..period.span.until {
-      period.cargo == cargo_at(stays, limit.place, day)
-        and period.value == value_at(stays, limit.place, day)
-        and period.pinned_value == pinned_value_at(stays, limit.place, day)
+      period.cargo == cargo_at(stays, limit.scope, day)
+        and period.value == value_at(stays, limit.scope, day)
+        and period.pinned_value == pinned_value_at(stays, limit.scope, day)
     }
   }
 
   prove every period in periods {
-    period.span.from < forever and period.value == value_at(stays, limit.place, period.span.from)
+    period.span.from < forever and period.value == value_at(stays, limit.scope, period.span.from)
   }
 
   Exposure { limit, periods, breaches, peak }
@@ -118,18 +129,18 @@ pub fn Exposure.on(self, day: Day) -> read Period {
   @periods.first_where(period => period.span.covers(day)) else panic("periods cover every day")
 }
 
-// Cuts all of time wherever cargo comes or goes.
-fn split_into_periods(stays: [Stay]) -> List<Period> {
+// Cuts all of time wherever cargo comes, goes or changes its place.
+fn split_into_periods(stays: [Stay], scope: Scope) -> List<Period> {
   claim every day in 0..forever {
     any period in result { period.span.covers(day) }
   }
 
-  claim every period in result { is_true_to(period, stays) }
+  claim every period in result { is_true_to(period, stays, scope) }
   claim are_end_to_end(result, forever)
 
   var periods = List<Period>(), from: Day = 0
   while from < forever {
-    period = period_from(from, stays)
+    period = period_from(from, stays, scope)
     from = period.span.until
     periods.push(period)
   }
@@ -137,26 +148,28 @@ fn split_into_periods(stays: [Stay]) -> List<Period> {
   periods
 }
 
-spec fn is_true_to(period: Period, stays: [Stay]) -> Bool {
+spec fn is_true_to(period: Period, stays: [Stay], scope: Scope) -> Bool {
   period.span.from < period.span.until
     and period.value == period.cargo.sum(stay => stay.value)
     and period.pinned_value == period.cargo.sum(stay => if stay.is_pinned { stay.value } else { 0 })
     and every day in period.span.from..period.span.until {
-      period.cargo == stays.filter(stay => stay.span.from <= day < stay.span.until)
+      period.cargo == cargo_at(stays, scope, day)
     }
 }
 
-fn period_from(from: Day, stays: [Stay]) -> Period {
+fn period_from(from: Day, stays: [Stay], scope: Scope) -> Period {
   require from < forever
-  claim result.span.from == from and is_true_to(result, stays)
+  claim result.span.from == from and is_true_to(result, stays, scope)
 
   var until: Day = forever
   for stay in stays {
-    if from < stay.span.from < until { until = stay.span.from }
-    if from < stay.span.until < until { until = stay.span.until }
+    for span in scope.spans_of(stay) {
+      if from < span.from < until { until = span.from }
+      if from < span.until < until { until = span.until }
+    }
   }
 
-  cargo = stays.filter(stay => stay.span.covers(from))
+  cargo = stays.filter(stay => stay.span.covers(from) and scope.takes_in(stay.place, from))
   value = cargo.sum(stay => stay.value)
   pinned_value = cargo.sum(stay => if stay.is_pinned { stay.value } else { 0 })
   Period { span: Span { from, until }, cargo, value, pinned_value }

@@ -7,88 +7,115 @@ import ./days { Day, forever }
 import ./exposure { Exposure, Limit, are_end_to_end, cargo_at, pinned_value_at, value_at }
 import ./plan { Proposal }
 import ./route { Id }
+import ./scope { Scope }
 import ./timetable
 
-pub spec fn entered_limits(book: Book) -> [Limit] {
-  book.vessels.map(it => Limit { place: :vessel(it.id), name: it.name, amount: it.limit })
-    + book.ports.map(it => Limit { place: :port(it.id), name: it.name, amount: it.limit })
+pub spec fn entered_limits(book: Book) -> [Limit] { own_limits(book) + second_limits(book) }
+
+// There's one of these for each place.
+pub spec fn own_limits(book: Book) -> [Limit] {
+  book.vessels.map(it => Limit { scope: :vessel(it.id), name: it.name, amount: it.limit })
+    + book.ports.map(it => Limit { scope: :port(it.id), name: it.name, amount: it.limit })
+}
+
+spec fn second_limits(book: Book) -> [Limit] {
+  book.ports.filter_map(it => Limit {
+    scope: with_ships(book, it.id),
+    name: "{it.name} with ships alongside",
+    amount: try it.limit_with_ships,
+  })
+}
+
+pub spec fn with_ships(book: Book, port: Id) -> Scope {
+  :with_ships(port, timetable.berths(book, port))
+}
+
+spec fn is_within(booking: Booking, scope: Scope, day: Int) -> Bool {
+  place_on(booking, day) is some(place) and scope.takes_in(place, day)
 }
 
 // The cargo is in just one of these places on each day that it's at risk, and otherwise in none.
 pub spec fn is_in_one_place(booking: Booking, limits: [Limit]) -> Bool {
   every day: Int {
-    limits.count(it => place_on(booking, day) == it.place)
+    limits.count(it => is_within(booking, it.scope, day))
       == if is_at_risk(booking, day) { 1 } else { 0 }
   }
 }
 
 // What's said of a shipment that's in some place.
-pub spec data Held { shipment: Id, value: Int, is_pinned: Bool }
+pub spec data Held { shipment: Id, value: Int, place: Place?, is_pinned: Bool }
 
-// The shipments that are in a place on a day, by their bookings' sailings.
-pub spec fn held_at(proposals: [Proposal], place: Place, day: Int) -> [Held] {
-  proposals
-    .map(it => it.booking)
-    .filter(it => place_on(it, day) == place)
-    .map(it => Held { shipment: it.shipment, value: it.value, is_pinned: is_pinned_on(it, day) })
+// The shipments that count against a limit on a day, by their bookings' sailings.
+pub spec fn held_at(proposals: [Proposal], scope: Scope, day: Int) -> [Held] {
+  proposals.map(it => it.booking).filter(it => is_within(it, scope, day)).map(it => Held {
+    shipment: it.shipment,
+    value: it.value,
+    place: place_on(it, day),
+    is_pinned: is_pinned_on(it, day),
+  })
 }
 
-pub spec fn total_at(proposals: [Proposal], place: Place, day: Int) -> Int {
-  held_at(proposals, place, day).sum(it => it.value)
+pub spec fn total_at(proposals: [Proposal], scope: Scope, day: Int) -> Int {
+  held_at(proposals, scope, day).sum(it => it.value)
 }
 
-pub spec fn pinned_total_at(proposals: [Proposal], place: Place, day: Int) -> Int {
-  held_at(proposals, place, day).sum(it => if it.is_pinned { it.value } else { 0 })
+pub spec fn pinned_total_at(proposals: [Proposal], scope: Scope, day: Int) -> Int {
+  held_at(proposals, scope, day).sum(it => if it.is_pinned { it.value } else { 0 })
 }
 
 pub spec fn as_held(cargo: [Stay]) -> [Held] {
-  cargo.map(it => Held { shipment: it.shipment, value: it.value, is_pinned: it.is_pinned })
+  cargo.map(it => Held {
+    shipment: it.shipment,
+    value: it.value,
+    place: it.place,
+    is_pinned: it.is_pinned,
+  })
 }
 
 // Each day is in one period, which names the shipments that are there and adds up their values.
 pub spec fn has_true_periods(exposure: Exposure, proposals: [Proposal]) -> Bool {
-  place = exposure.limit.place
+  scope = exposure.limit.scope
   are_end_to_end(exposure.periods, forever) and every period in exposure.periods {
     every day in period.span.from..period.span.until {
-      as_held(period.cargo) == held_at(proposals, place, day)
-        and period.value == total_at(proposals, place, day)
+      as_held(period.cargo) == held_at(proposals, scope, day)
+        and period.value == total_at(proposals, scope, day)
     }
   }
 }
 
 // The breaches are the periods over the limit. Each is marked just if its pinned cargo is over too.
 pub spec fn has_true_breaches(exposure: Exposure, proposals: [Proposal]) -> Bool {
-  (place, limit) = (exposure.limit.place, exposure.limit.amount)
+  (scope, limit) = (exposure.limit.scope, exposure.limit.amount)
   are_all_reported = every day in 0..forever {
-    total_at(proposals, place, day) <= limit
+    total_at(proposals, scope, day) <= limit
       or any breach in exposure.breaches { breach.period.span.covers(day) }
   }
 
   are_all_reported and every breach in exposure.breaches {
     exposure.periods.has(breach.period)
       and every day in breach.period.span.from..breach.period.span.until {
-        total_at(proposals, place, day) > limit
-          and breach.is_pinned == (pinned_total_at(proposals, place, day) > limit)
+        total_at(proposals, scope, day) > limit
+          and breach.is_pinned == (pinned_total_at(proposals, scope, day) > limit)
       }
   }
 }
 
 pub spec fn owns_up_to_pins(exposure: Exposure, proposals: [Proposal]) -> Bool {
   every day in 0..forever {
-    pinned_total_at(proposals, exposure.limit.place, day) <= exposure.limit.amount
+    pinned_total_at(proposals, exposure.limit.scope, day) <= exposure.limit.amount
       or any breach in exposure.breaches { breach.is_pinned and breach.period.span.covers(day) }
   }
 }
 
-pub spec fn is_peak(peak: Int, place: Place, proposals: [Proposal]) -> Bool {
-  is_enough = every day in 0..forever { total_at(proposals, place, day) <= peak }
-  is_enough and (peak == 0 or any day in 0..forever { total_at(proposals, place, day) == peak })
+pub spec fn is_peak(peak: Int, scope: Scope, proposals: [Proposal]) -> Bool {
+  is_enough = every day in 0..forever { total_at(proposals, scope, day) <= peak }
+  is_enough and (peak == 0 or any day in 0..forever { total_at(proposals, scope, day) == peak })
 }
 
 pub spec fn is_least_raise(raise: Int, limit: Limit, proposals: [Proposal]) -> Bool {
   raised = limit.amount + raise
-  is_enough = every day in 0..forever { total_at(proposals, limit.place, day) <= raised }
-  is_reached = any day in 0..forever { total_at(proposals, limit.place, day) == raised }
+  is_enough = every day in 0..forever { total_at(proposals, limit.scope, day) <= raised }
+  is_reached = any day in 0..forever { total_at(proposals, limit.scope, day) == raised }
   is_enough and (raise == 0 or raise > 0 and is_reached)
 }
 
@@ -96,11 +123,11 @@ pub spec fn is_least_raise(raise: Int, limit: Limit, proposals: [Proposal]) -> B
 
 // Measuring these stays gives the proposals' figures.
 pub spec fn are_stays_of(stays: [Stay], proposals: [Proposal]) -> Bool {
-  every place: Place {
+  every scope: Scope {
     every day in 0..forever {
-      as_held(cargo_at(stays, place, day)) == held_at(proposals, place, day)
-        and value_at(stays, place, day) == total_at(proposals, place, day)
-        and pinned_value_at(stays, place, day) == pinned_total_at(proposals, place, day)
+      as_held(cargo_at(stays, scope, day)) == held_at(proposals, scope, day)
+        and value_at(stays, scope, day) == total_at(proposals, scope, day)
+        and pinned_value_at(stays, scope, day) == pinned_total_at(proposals, scope, day)
     }
   }
 }
@@ -121,56 +148,63 @@ pub proof fn one_more_booking(stays: [Stay], proposals: [Proposal], own: [Stay],
   require are_stays_of(stays, proposals) and are_stays_of_one(own, next.booking)
   claim are_stays_of(stays + own, proposals + [next])
 
-  prove every place: Place {
+  prove every scope: Scope {
     every day in 0..forever {
-      as_held(cargo_at(stays + own, place, day)) == held_at(proposals + [next], place, day)
+      as_held(cargo_at(stays + own, scope, day)) == held_at(proposals + [next], scope, day)
     }
   } by {
-    one_booking(own, next, place, day)
-    prove cargo_at(stays + own, place, day)
-      == cargo_at(stays, place, day) + cargo_at(own, place, day)
-    prove held_at(proposals + [next], place, day)
-      == held_at(proposals, place, day) + held_at([next], place, day)
+    one_booking(own, next, scope, day)
+    prove cargo_at(stays + own, scope, day)
+      == cargo_at(stays, scope, day) + cargo_at(own, scope, day)
+    prove held_at(proposals + [next], scope, day)
+      == held_at(proposals, scope, day) + held_at([next], scope, day)
   }
 }
 
-proof fn one_booking(own: [Stay], next: Proposal, place: Place, day: Day) {
+proof fn one_booking(own: [Stay], next: Proposal, scope: Scope, day: Day) {
   require are_stays_of_one(own, next.booking)
-  claim as_held(cargo_at(own, place, day)) == held_at([next], place, day)
+  claim as_held(cargo_at(own, scope, day)) == held_at([next], scope, day)
 
   spec that_day = own.filter(it => it.span.from <= day < it.span.until)
-  prove cargo_at(own, place, day) == that_day.filter(it => it.place == place)
+  prove cargo_at(own, scope, day) == that_day.filter(it => scope.takes_in(it.place, day))
 }
 
 pub proof fn in_one_place(booking: Booking, book: Book) {
   require checks.has_distinct_ids(book)
   require every it in booking.route.sailings { timetable.is_timetabled(it, book) }
-  claim is_in_one_place(booking, entered_limits(book))
+  claim is_in_one_place(booking, own_limits(book))
 
-  spec limits = entered_limits(book)
+  spec limits = own_limits(book)
 
   // Each place on the route is listed, and no place is listed twice.
-  prove limits.all_distinct(it => it.place)
+  prove limits.all_distinct(it => it.scope)
   prove every it in booking.route.sailings {
-    any limit in limits { limit.place == :vessel(it.vessel) }
+    any limit in limits { limit.scope == :vessel(it.vessel) }
   }
 
   prove every it in booking.route.sailings {
-    any limit in limits { limit.place == :port(it.to) }
+    any limit in limits { limit.scope == :port(it.to) }
   }
 
   prove every day: Int {
-    limits.count(it => place_on(booking, day) == it.place)
+    limits.count(it => is_within(booking, it.scope, day))
       == if is_at_risk(booking, day) { 1 } else { 0 }
   } by {
-    listed_once(limits, place_on(booking, day))
+    listed_once(limits, place_on(booking, day).map(scope_of))
   }
 }
 
-proof fn listed_once(limits: [Limit], place: Place?) {
-  require limits.all_distinct(it => it.place)
-  claim limits.count(it => place == it.place)
-    == if any it in limits { place == it.place } { 1 } else { 0 }
+spec fn scope_of(place: Place) -> Scope {
+  match place {
+    :vessel(id) => :vessel(id)
+    :port(id) => :port(id)
+  }
+}
 
-  if not limits.is_empty() { listed_once(limits[..limits.size - 1], place) }
+proof fn listed_once(limits: [Limit], scope: Scope?) {
+  require limits.all_distinct(it => it.scope)
+  claim limits.count(it => scope == it.scope)
+    == if any it in limits { scope == it.scope } { 1 } else { 0 }
+
+  if not limits.is_empty() { listed_once(limits[..limits.size - 1], scope) }
 }

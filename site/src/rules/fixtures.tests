@@ -176,15 +176,22 @@ pub fn random_delayed_book(seed: Int) -> Book {
   book
 }
 
-// What a generated book counts, beyond the cargo that's on its way.
-pub data Extras { origins: Bool = false }
+// What a generated book counts, beyond the cargo that's on its way in each place.
+pub data Extras { origins: Bool = false, ships_alongside: Bool = false }
 
 // Cargo that's counted at its origin is ready on various days, some after its pinned ship has left.
+// Most ports get a second limit, which may be 0, and may be higher or lower than the first.
 pub fn with_extras(take book: Book, seed: Int, extras: Extras) -> Book {
   var dice = random.new(seed + 2)
   if extras.origins {
     book.counts_at_origin = true
     for edit shipment in book.shipments { shipment.ready = march(dice.below(12)) }
+  }
+
+  for edit port in book.ports {
+    if extras.ships_alongside and dice.below(4) > 0 {
+      port.limit_with_ships = dice.below(20) * million
+    }
   }
 
   book

@@ -3,12 +3,13 @@
 import ./booking { Place, Stay }
 import ./days { Day, forever }
 import ./exposure { Limit }
+import ./scope { Scope }
 
 // Plans are compared by these in order, and less is better.
 pub data Cost {
   // The sum of all the raises that limits would need.
   raise: Int = 0,
-  // The value over a limit, added up over every place and day.
+  // The value over a limit, added up over every limit and day.
   excess: Int = 0,
   days_late: Int = 0,
   slowness: Int = 0,
@@ -34,11 +35,12 @@ pub fn Cost.minus(self, other: Cost) -> Cost {
   }
 }
 
-// One place's totals. Its time is cut into slots at the days when cargo could come or go, and
+// One limit's totals. Its time is cut into slots at the days when cargo could come or go, and
 // `values[i]` is what it holds from `cuts[i]` until `cuts[i + 1]`.
-type Account { limit: Int, cuts: List<Day>, values: List<Int>, peak: Int = 0 }
+type Account { scope: Scope, limit: Int, cuts: List<Day>, values: List<Int>, peak: Int = 0 }
 
-pub type Ledger { accounts: List<Account>, positions: Map<Place, Size>, horizon: Day }
+// `positions` has the accounts that each place's cargo can count in.
+pub type Ledger { accounts: List<Account>, positions: Map<Place, List<Size>>, horizon: Day }
 
 // A booking, as the slots that it fills in each account.
 pub type Entry { pub readonly value: Int, slots: List<(Size, List<Size>)> }
@@ -49,17 +51,24 @@ pub fn Ledger.new(limits: [Limit], possible: [Stay]) -> Ledger {
   last_change =
     possible.map(it => if it.span.until < forever { it.span.until } else { it.span.from })
   var ledger = Ledger { accounts: [], positions: Map(), horizon: (last_change.max() else 0) + 1 }
+  var by_place = Map<Place, List<Stay>>()
+  for stay in possible { by_place.get_or_insert(stay.place, []).push(stay) }
   for position, limit in limits {
     var days = Set<Day>()
-    for stay in possible {
-      if stay.place != limit.place { continue }
-      days.add(stay.span.from)
-      days.add(min(stay.span.until, ledger.horizon))
+    for place in limit.scope.places() {
+      ledger.positions.get_or_insert(place, []).push(position)
+      stays = by_place.get(place) else continue
+      for stay in stays {
+        for span in limit.scope.spans_of(stay) {
+          days.add(span.from)
+          days.add(min(span.until, ledger.horizon))
+        }
+      }
     }
 
     cuts = days.keys().sorted()
-    ledger.accounts.push(Account { limit: limit.amount, values: List.filled(cuts.size, 0), cuts })
-    ledger.positions[limit.place] = position
+    values = List.filled(cuts.size, 0)
+    ledger.accounts.push(Account { scope: limit.scope, limit: limit.amount, cuts, values })
   }
 
   ledger
@@ -69,9 +78,14 @@ pub fn Ledger.new(limits: [Limit], possible: [Stay]) -> Ledger {
 pub fn Ledger.entry_for(self, stays: [Stay]) -> Entry {
   var slots = Map<Size, List<Size>>()
   for stay in stays {
-    position = @positions.get(stay.place) else panic("every place has a limit")
-    for slot, day in @accounts[position].cuts {
-      if stay.span.covers(day) and day < @horizon { slots.get_or_insert(position, []).push(slot) }
+    positions = @positions.get(stay.place) else panic("every place has a limit")
+    for position in positions {
+      account = @accounts[position]
+      for span in account.scope.spans_of(stay) {
+        for slot, day in account.cuts {
+          if span.covers(day) and day < @horizon { slots.get_or_insert(position, []).push(slot) }
+        }
+      }
     }
   }
 
@@ -111,7 +125,7 @@ fn Ledger.post(edit self, entry: Entry, change: Int) {
   }
 }
 
-// Whether the two bookings are ever in the same place at once.
+// Whether the two bookings ever count against the same limit at once.
 pub fn Entry.meets(self, other: Entry) -> Bool {
   @slots.any(mine => other.slots.any(theirs => {
     mine.0 == theirs.0 and mine.1.any(slot => theirs.1.has(slot))

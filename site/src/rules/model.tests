@@ -109,11 +109,40 @@ pub fn position(book: Book, shipment: Shipment, legs: [Leg], day: Int) -> Positi
   found
 }
 
-pub fn limits(book: Book) -> List<(Place, Int)> {
-  var all = List<(Place, Int)>()
-  for it in book.vessels { all.push((:vessel(it.id), it.limit)) }
-  for it in book.ports { all.push((:port(it.id), it.limit)) }
+// A limit on one place, or on a port with its ships alongside.
+pub data Cap { name: Text, amount: Int, place: Place, has_ships: Bool = false }
+
+pub fn limits(book: Book) -> List<Cap> {
+  var all = List<Cap>()
+  for it in book.vessels {
+    all.push(Cap { name: it.name, amount: it.limit, place: :vessel(it.id) })
+  }
+
+  for it in book.ports {
+    all.push(Cap { name: it.name, amount: it.limit, place: :port(it.id) })
+  }
+
+  for it in book.ports {
+    amount = it.limit_with_ships else continue
+    all.push(Cap {
+      name: "{it.name} with ships alongside",
+      amount,
+      place: :port(it.id),
+      has_ships: true,
+    })
+  }
+
   all
+}
+
+// Whether cargo that's in this place on this day counts against the limit.
+pub fn counts(book: Book, cap: Cap, place: Place, day: Int) -> Bool {
+  place == cap.place
+    or cap.has_ships and book.vessels.any(vessel => {
+      place == :vessel(vessel.id) and delayed_calls(book, vessel).any(call => {
+        cap.place == :port(call.port) and call.arrives <= day <= call.departs
+      })
+    })
 }
 
 // Every route that the planner may choose. With no way onward, that's just the pins.

@@ -1,13 +1,15 @@
-// The plan for a book: a proposal for each shipment, and the exposure that results in each place.
-import ./book { Book, Priority, Shipment }
-import ./booking { Booking, Place, Stay }
+// The plan for a book: a proposal for each shipment, and the exposure that results for each limit.
+import ./book { Book, Port, Priority, Shipment }
+import ./booking { Booking, Stay }
 import ./checks
 import ./days { Day, EnteredDay }
 import ./exposure { Exposure, Limit, measure }
 import ./figures
 import ./ledger { Cost }
+import ./money { Amount }
 import ./route { Id, Sailing }
 import ./routing
+import ./scope { Scope }
 import ./search { Choice }
 import ./timetable
 
@@ -49,7 +51,8 @@ pub fn Plan.of(book: Book) -> Plan {
   // destination.
   claim every it in result.proposals { misses_no_direct_ship(it, book) }
 
-  // Every vessel and port is measured against its own limit, and nothing else is.
+  // Every vessel and port is measured against its own limit, and each port against any second one.
+  // Nothing else is.
   claim result.exposures.map(it => it.limit) == figures.entered_limits(book)
 
   // In a checked book, every route starts at its shipment's origin, even if it's pinned.
@@ -60,14 +63,14 @@ pub fn Plan.of(book: Book) -> Plan {
     }
   }
 
-  // In a checked book, cargo is in exactly one of those places on each day that it's at risk.
+  // In a checked book, cargo is in exactly one vessel or port on each day that it's at risk.
   claim if checks.is_sound(book) {
     every it in result.proposals {
-      figures.is_in_one_place(it.booking, figures.entered_limits(book))
+      figures.is_in_one_place(it.booking, figures.own_limits(book))
     }
   }
 
-  // Each place has one figure for each day, made of just the cargo that the bookings put there.
+  // Each limit has one figure for each day, made of just the cargo that the bookings put there.
   claim every it in result.exposures { figures.has_true_periods(it, result.proposals) }
 
   // No day over a limit goes unreported, whether or not pinned cargo alone is to blame.
@@ -77,7 +80,7 @@ pub fn Plan.of(book: Book) -> Plan {
   claim every it in result.exposures { figures.owns_up_to_pins(it, result.proposals) }
 
   // Each peak is the highest day's total. Each raise is enough for it, and no smaller one would be.
-  claim every it in result.exposures { figures.is_peak(it.peak, it.limit.place, result.proposals) }
+  claim every it in result.exposures { figures.is_peak(it.peak, it.limit.scope, result.proposals) }
   claim every it in result.exposures {
     figures.is_least_raise(it.raise(), it.limit, result.proposals)
   }
@@ -85,7 +88,7 @@ pub fn Plan.of(book: Book) -> Plan {
   (proposals, is_best) = propose(book)
   prove every it in proposals {
     if checks.is_sound(book) {
-      figures.is_in_one_place(it.booking, figures.entered_limits(book))
+      figures.is_in_one_place(it.booking, figures.own_limits(book))
     }
   } by {
     figures.in_one_place(it.booking, book)
@@ -121,8 +124,14 @@ spec fn misses_no_direct_ship(proposal: Proposal, book: Book) -> Bool {
 fn limits_of(book: Book) -> List<Limit> {
   claim result == figures.entered_limits(book)
 
-  book.vessels.map(it => Limit { place: :vessel(it.id), name: it.name, amount: it.limit })
-    + book.ports.map(it => Limit { place: :port(it.id), name: it.name, amount: it.limit })
+  book.vessels.map(it => Limit { scope: :vessel(it.id), name: it.name, amount: it.limit })
+    + book.ports.map(it => Limit { scope: :port(it.id), name: it.name, amount: it.limit })
+    + book.ports.filter_map(it => limit_with_ships(book, it, try it.limit_with_ships))
+}
+
+fn limit_with_ships(book: Book, port: Port, amount: Amount) -> Limit {
+  scope = Scope.with_ships(port.id, timetable.berths(book, port.id))
+  Limit { scope, name: "{port.name} with ships alongside", amount }
 }
 
 fn stays_of(proposals: [Proposal]) -> List<Stay> {
@@ -227,11 +236,18 @@ pub fn Plan.proposal(self, shipment: Id) -> read Proposal? {
   @proposals.first_where(it => it.shipment.id == shipment)
 }
 
-pub fn Plan.peak_at(self, place: Place) -> Int {
-  @exposures.first_where(it => it.limit.place == place)?.peak else panic("every place is measured")
+pub fn Plan.peak_at(self, scope: Scope) -> Int {
+  @exposures.first_where(it => it.limit.scope == scope)?.peak else panic("every place is measured")
 }
 
-// The places whose limits are broken. Those that pinned cargo breaks come first, then the worst.
+// This is measured on request, since a port that has no second limit has no such exposure.
+pub fn Plan.peak_with_ships(self, book: Book, port: Port) -> Int {
+  claim figures.is_peak(result, figures.with_ships(book, port.id), @proposals)
+
+  measure(limit_with_ships(book, port, 0), stays_of(@proposals)).peak
+}
+
+// The limits that are broken. Those that pinned cargo breaks come first, then the worst.
 pub fn Plan.broken(self) -> List<Exposure> {
   claim every it in @exposures { it.breaches.is_empty() or result.has(it) }
   claim every it in result { not it.breaches.is_empty() and @exposures.has(it) }

@@ -73,7 +73,7 @@ fn small_book(seed: Int, priority: Priority, extras: Extras = Extras {}) -> Book
 }
 
 // Where the cargo is, found by walking its route and with no use of stays.
-fn whereabouts(booking: Booking, day: Day) -> List<Place> {
+fn whereabouts(booking: Booking, day: Day) -> List<Scope> {
   latest = booking.route.sailings.last_where(it => it.departs <= day) else return []
   if day < latest.arrives { return [:vessel(latest.vessel)] }
   if latest.to == booking.destination and day > latest.arrives + latest.clearance_days { return [] }
@@ -88,7 +88,7 @@ test "each day, the exposures have each shipment just where it is" (seed: u8, pr
         place.on(day).cargo.any(stay => stay.shipment == it.shipment.id)
       })
 
-      expect holders.map(place => place.limit.place) == whereabouts(it.booking, day)
+      expect holders.map(place => place.limit.scope) == whereabouts(it.booking, day)
     }
   }
 }
@@ -143,6 +143,16 @@ test "those that count origins have every kind of wait there" {
   expect bookings.size - waits.size >= 10 and waits.count(it => it.is_pinned) >= 10
   expect waits.count(it => it.span.until == days.forever) >= 10
   expect waits.count(it => not it.is_pinned and it.span.until < days.forever) >= 10
+}
+
+test "those with second limits have every kind of breach of them" {
+  extras = Extras { ships_alongside: true }
+  plans = List.filled_by(100, seed => Plan.of(disrupted_book(seed, :due_dates, extras: extras)))
+  expect plans.count(it => it.is_best) >= 90
+  broken = plans.flat_map(plan => plan.broken().filter(it => it.limit.scope is :with_ships(_, _)))
+  breaches = broken.flat_map(it => it.breaches)
+  expect breaches.count(it => it.is_pinned) >= 10 and breaches.count(it => not it.is_pinned) >= 10
+  expect breaches.count(it => Set.of(it.period.cargo.map(stay => stay.place)).size >= 3) >= 10
 }
 
 fn has_tight_connection(route: [Sailing]) -> Bool {
@@ -207,6 +217,15 @@ test "the same is true when there are too many routes to list" {
   expect are_cut_short.count(it => it) >= 15
 }
 
+// Every voyage is over by the last of these days, and only cargo with no way onward is left.
+fn daily_positions(book: Book, plan: Plan) -> List<List<model.Position>> {
+  List.filled_by(100, day => {
+    plan.proposals.filter_map(
+      it => model.position(book, it.shipment, it.booking.route.legs(), march(day))
+    )
+  })
+}
+
 test "a disrupted plan's daily cargo, breaches and raises are the model's" (
   seed: u16,
   priority: Priority,
@@ -215,23 +234,19 @@ test "a disrupted plan's daily cargo, breaches and raises are the model's" (
   book = disrupted_book(seed, priority, extras: extras)
   plan = Plan.of(book)
 
-  // Every voyage is over by the last of these days, and only cargo with no way onward is left.
-  positions = List.filled_by(100, day => {
-    plan.proposals.filter_map(
-      it => model.position(book, it.shipment, it.booking.route.legs(), march(day))
-    )
-  })
-
-  expect plan.exposures.map(it => (it.limit.place, Int(it.limit.amount))) == model.limits(book)
-  for exposure in plan.exposures {
+  positions = daily_positions(book, plan)
+  caps = model.limits(book)
+  expect plan.exposures.map(it => (it.limit.name, Int(it.limit.amount)))
+    == caps.map(it => (it.name, it.amount))
+  for i, exposure in plan.exposures {
     var highest = 0
     for day, all in positions {
-      here = all.filter(it => it.place == exposure.limit.place)
+      here = all.filter(it => model.counts(book, caps[i], it.place, march(day)))
       value = here.sum(it => it.shipment.value)
       pinned_value = here.filter(it => it.is_pinned).sum(it => it.shipment.value)
       shown = exposure.on(march(day))
-      expect shown.cargo.map(it => (it.shipment, it.value, it.is_pinned))
-        == here.map(it => (it.shipment.id, it.shipment.value, it.is_pinned))
+      expect shown.cargo.map(it => (it.shipment, it.value, it.place, it.is_pinned))
+        == here.map(it => (it.shipment.id, it.shipment.value, it.place, it.is_pinned))
       expect shown.value == value
       breaches =
         exposure.breaches.filter(it => it.period.span.from <= march(day) < it.period.span.until)
@@ -247,26 +262,63 @@ test "a disrupted plan's daily cargo, breaches and raises are the model's" (
   }
 }
 
-// The places and days that a shipment fills on one of its routes.
-type Footprint { value: Int, filled: List<(Place, Int)> }
+test "a port's peak with ships alongside is the model's, with or without such a limit" (
+  seed: u16,
+  extras: Extras,
+) {
+  book = disrupted_book(seed, :limits, extras: extras)
+  plan = Plan.of(book)
+  positions = daily_positions(book, plan)
+  for port in book.ports {
+    cap = model.Cap { name: "", amount: 0, place: :port(port.id), has_ships: true }
+    totals = List.filled_by(positions.size, day => {
+      positions[day]
+        .filter(it => model.counts(book, cap, it.place, march(day)))
+        .sum(it => it.shipment.value)
+    })
+
+    expect plan.peak_with_ships(book, port) == totals.max()
+  }
+}
+
+test "a second limit moves no cargo, so the same bookings give each place the same figures" (
+  seed: u16,
+  origins: Bool,
+) {
+  var book = disrupted_book(seed, :limits, extras: Extras { origins })
+  before = Plan.of(book)
+  before.remember(edit book)
+  for edit port in book.ports { port.limit_with_ships = 10_000 * million }
+  expect Plan.of(book).exposures[..before.exposures.size] == before.exposures
+}
+
+// The limits and days that a shipment counts against on one of its routes. A limit is given by its
+// position among the model's.
+type Footprint { value: Int, filled: List<(Int, Int)> }
 
 fn footprints(book: Book, shipment: Shipment) -> List<Footprint> {
+  caps = model.limits(book)
   model.routes(book, shipment).map(route => {
     legs = route.map(it => it.leg)
-    positions = List.filled_by(100, day => (model.position(book, shipment, legs, march(day)), day))
-    Footprint {
-      value: shipment.value,
-      filled: positions.filter_map(it => ((try it.0).place, it.1)),
+    var filled = List<(Int, Int)>()
+    for day in march(0)..march(100) {
+      position = model.position(book, shipment, legs, day) else continue
+      for i, cap in caps {
+        if model.counts(book, cap, position.place, day) { filled.push((i, day)) }
+      }
     }
+
+    Footprint { value: shipment.value, filled }
   })
 }
 
 // Tries every way of booking the `rest`, on top of the cargo that's `held`.
-fn least_raises(book: Book, held: Map<(Place, Int), Int>, rest: [List<Footprint>]) -> Int {
+fn least_raises(book: Book, held: Map<(Int, Int), Int>, rest: [List<Footprint>]) -> Int {
   ways = rest.first() else {
-    var peaks = Map<Place, Int>()
-    for at, value in held { peaks[at.0] = max(value, peaks.get(at.0) else 0) }
-    return model.limits(book).sum(((place, limit)) => max(0, (peaks.get(place) else 0) - limit))
+    caps = model.limits(book)
+    var needed = List.filled(caps.size, 0)
+    for at, value in held { needed[at.0] = max(needed[at.0], value - caps[at.0].amount) }
+    return needed.sum()
   }
 
   totals = ways.map(way => {
@@ -308,27 +360,27 @@ test "making the raises that are asked for leaves no limit broken" (
   extras: Extras,
 ) {
   var book = small_book(seed, priority, extras: extras)
-  for it in Plan.of(book).broken() {
-    book.set_limit(it.limit.place.id(), it.limit.amount + it.raise())
-  }
+  for it in Plan.of(book).broken() { it.limit.set_in(edit book, it.limit.amount + it.raise()) }
 
   expect raises(book).is_empty()
 }
 
 test "the raises are enough even when a book is too large to search in full" {
   set_time_limit(120s)
-  var book = fixtures.random_book(each(1, 2, 3), 8, 30, 80)
+  (seed, is_all_counted) = (each(1, 2, 3), each(false, true))
+  extras = Extras { origins: is_all_counted, ships_alongside: is_all_counted }
+  var book = fixtures.with_extras(fixtures.random_book(seed, 8, 30, 80), seed, extras)
   plan = Plan.of(book)
   expect not plan.is_best
   plan.remember(edit book)
-  for it in plan.broken() { book.set_limit(it.limit.place.id(), it.peak) }
+  for it in plan.broken() { it.limit.set_in(edit book, it.peak) }
   expect raises(book).is_empty()
 }
 
 // The vessels' pinned cargo on `day`, and the limits that it breaks.
 fn pinned_aboard(plan: Plan, day: Day) -> List<(List<Id>, Bool)> {
   plan.exposures
-    .filter(it => it.limit.place is :vessel(_))
+    .filter(it => it.limit.scope is :vessel(_))
     .map(
       vessel => (
         vessel.on(day).cargo.filter(it => it.is_pinned).map(it => it.shipment),

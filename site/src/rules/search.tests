@@ -1,7 +1,7 @@
 import ./days { Span }
 
 fn limits_of(amount: Int) -> List<Limit> {
-  List.filled_by(3, id => Limit { place: :port(id), name: "", amount })
+  List.filled_by(3, id => Limit { scope: :port(id), name: "", amount })
 }
 
 // Each choice is two short stays in a row, among few places and days, so that cargo often meets.
@@ -33,7 +33,9 @@ fn plain_cost(chosen: [Choice], limits: [Limit]) -> Cost {
   for limit in limits {
     var worst = 0
     for day in 0..12 {
-      here = stays.filter(it => it.place == limit.place and it.span.from <= day < it.span.until)
+      here = stays.filter(
+        it => it.place == :port(limit.scope.id()) and it.span.from <= day < it.span.until
+      )
       over = max(0, here.sum(it => it.value) - limit.amount)
       worst = max(worst, over)
       excess += over

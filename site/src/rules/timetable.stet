@@ -1,7 +1,8 @@
 // Turns the vessels' calls and their delays into the sailings that cargo can take.
 import ./book { Book, Call, Delay, Stage, Vessel }
-import ./days { Day }
+import ./days { Day, Span }
 import ./route { Id, Leg, Sailing }
+import ./scope { Berth }
 
 // A call, with the dates that are now expected.
 pub data Visit { call: Call, arrives: Day, departs: Day }
@@ -55,6 +56,40 @@ pub fn visits(vessel: Vessel, delays: [Delay]) -> List<Visit> {
   }
 
   expected
+}
+
+// A ship is alongside from the day that she arrives through the day that she departs, at every
+// call.
+pub spec fn is_alongside(book: Book, vessel: Id, port: Id, day: Int) -> Bool {
+  any it in book.vessels {
+    it.id == vessel and any at in 0..it.calls.size {
+      it.calls[at].port == port
+        and arrival_day(it.calls, at, book.delays)
+          <= day
+          <= departure_day(it.calls, at, book.delays)
+    }
+  }
+}
+
+// There's one for each call at this port.
+pub fn berths(book: Book, port: Id) -> List<Berth> {
+  claim every vessel: Id {
+    every day: Int {
+      (any it in result { it.vessel == vessel and it.span.covers(day) })
+        == is_alongside(book, vessel, port, day)
+    }
+  }
+
+  var found = List<Berth>()
+  for vessel in book.vessels {
+    for visit in visits(vessel, book.delays) {
+      if visit.call.port != port { continue }
+      span = Span { from: visit.arrives, until: visit.departs + 1 }
+      found.push(Berth { vessel: vessel.id, span })
+    }
+  }
+
+  found
 }
 
 // An arrival or a departure, which is what a delay can happen to.

@@ -16,8 +16,8 @@ live day = @axis.nearest(@chosen_day else desk.book.today)
 
 pub view Timeline() {
   live used = desk.plan.exposures.filter(it => it.peak > 0)
-  live ports = @used.filter(it => it.limit.place is :port(_))
-  live vessels = @used.filter(it => it.limit.place is :vessel(_))
+  live ports = @used.filter(it => it.limit.scope is :port(_))
+  live vessels = @used.filter(it => it.limit.scope is :vessel(_))
 
   <section class="timeline" aria-label="Value day by day">
     <Ruler afloat={total(@vessels, @day)} ashore={total(@ports, @day)}/>

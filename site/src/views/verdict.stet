@@ -18,7 +18,7 @@ pub view Verdict() {
       <p>{explanation()}</p>
       <LeftOut plan={desk.plan}/>
     </div>
-    for exposure in @broken key exposure.limit.place.id() { <BrokenLimit exposure={exposure}/> }
+    for exposure in @broken key exposure.limit.scope.id() { <BrokenLimit exposure={exposure}/> }
   </section>
 }
 
@@ -69,10 +69,7 @@ view BrokenLimit(exposure: Exposure) {
     <p>"The limit is {desk.exact(limit.amount)}."</p>
     for breach in exposure.breaches key breach.period.span.from { <BreachDays breach={breach}/> }
     if Amount.of(exposure.peak) is some(enough) {
-      <button
-        class="small"
-        on.click={desk.change(book => book.set_limit(limit.place.id(), enough))}
-      >
+      <button class="small" on.click={desk.change(book => limit.set_in(edit book, enough))}>
         "Raise {limit.name} to {desk.exact(enough)}"
       </button>
     }

@@ -1,10 +1,9 @@
 import test_tabs { css }
 import ../helpers { chips_and_tea, open_book }
 import ../rules/book { Book }
-import ../rules/booking { Place }
 import ../rules/days { Span, forever }
 import ../rules/fixtures { Extras, feeder_late_by, march, million, on_feeder }
-import ../rules/model { Position }
+import ../rules/model { Cap, Position }
 import ../rules/plan { Plan }
 
 with test_tabs
@@ -46,15 +45,15 @@ test "stranded cargo breaks a limit with no end, and cargo with no route is owne
   expect tab.texts(css(".journey .badge")) == ["Stranded", "No route"]
 }
 
-// The runs of days on which the model has the same cargo in this place. Every voyage is over within
-// 100 days, so the last run has no end.
-fn runs_at(book: Book, plan: Plan, place: Place) -> List<(Span, List<Position>)> {
+// The runs of days on which the model has the same cargo against this limit. Every voyage is over
+// within 100 days, so the last run has no end.
+fn runs_at(book: Book, plan: Plan, cap: Cap) -> List<(Span, List<Position>)> {
   var runs = List<(Span, List<Position>)>()
   for day in march(0)..march(100) {
     all = plan.proposals.filter_map(
       it => model.position(book, it.shipment, it.booking.route.legs(), day)
     )
-    here = all.filter(it => it.place == place)
+    here = all.filter(it => model.counts(book, cap, it.place, day))
     if runs.last()?.1 == here { continue }
     if not runs.is_empty() { runs[runs.size - 1].0.until = day }
     runs.push((Span { from: day, until: forever }, here))
@@ -71,9 +70,10 @@ test "a disrupted book shows each breach that the model finds, and no others" {
     fixtures.disrupted_book(each(0..12), :due_dates, extras: Extras { origins: each(false, true) })
   (plan, tab) = (Plan.of(book), open_book(book))
   var cards = 0
-  for (place, limit) in model.limits(book) {
+  for cap in model.limits(book) {
+    limit = cap.amount
     var lines = List<Text>(), pinned_names = List<Text>(), highest = 0
-    for (span, cargo) in runs_at(book, plan, place) {
+    for (span, cargo) in runs_at(book, plan, cap) {
       total = cargo.sum(it => it.shipment.value)
       if total <= limit { continue }
       highest = max(highest, total)
@@ -90,8 +90,7 @@ test "a disrupted book shows each breach that the model finds, and no others" {
 
     if lines.is_empty() { continue }
     cards += 1
-    name = book.vessel(place.id())?.name else book.port_name(place.id())
-    card = "[aria-label='{name} limit']"
+    card = "[aria-label='{cap.name} limit']"
     expect tab.texts(css("{card} .raise")) == ["+{pounds(highest - limit)}"]
     expect tab.texts(css("{card} :is(dt, dd, .badge)")) == lines
     expect tab.texts(css("{card} dt:has([aria-label=Pinned])")) == pinned_names
