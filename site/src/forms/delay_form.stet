@@ -57,7 +57,7 @@ view Preview(plan: Plan) {
   <div class="preview" class.broken={not broken.is_empty()} role="status">
     <strong>"With this delay: {verdict.headline(broken.size).lower_ascii()}"</strong>
     <verdict.LeftOut plan={plan}/>
-    for it in broken key it.limit.scope.id() {
+    for it in broken key it.limit.list_key() {
       <p>"{it.limit.name}, by {desk.exact(it.raise())}"</p>
     }
     if behind > 0 {

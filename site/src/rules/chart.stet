@@ -48,12 +48,13 @@ pub fn Axis.ticks(self) -> List<Day> {
   ticks
 }
 
-// How far down a place's chart this value is. The top is just above both the limit and the peak.
+// How far down a limit's chart this value is. The top is just above both the limit and the peak.
 pub fn level(exposure: Exposure, value: Int) -> Int {
   height - value * (height * 9 / 10) / max(1, max(exposure.limit.amount, exposure.peak))
 }
 
-// One stay's layer in a stacked chart. `outline` is an SVG path, with a box for each period.
+// One stay's layer in a stacked chart. Its span has just the days that count there. `outline` is
+// an SVG path, with a box for each period.
 pub data Band { stay: Stay, outline: Text }
 
 pub fn bands(exposure: Exposure, axis: Axis) -> List<Band> {
@@ -62,8 +63,13 @@ pub fn bands(exposure: Exposure, axis: Axis) -> List<Band> {
     (left, right) = (axis.offset(period.span.from), axis.offset(period.span.until))
     var stacked = 0
 
+    cargo = period.cargo.map(stay => {
+      span = exposure.limit.scope.spans_of(stay).first_where(it => it.covers(period.span.from))
+      Stay { ..stay, span: span else panic("a period's cargo counts on its days") }
+    })
+
     // Cargo that stays longest goes at the bottom, so that the layers seldom shift.
-    for stay in period.cargo.sorted_by(it => (-it.span.until, it.span.from)) {
+    for stay in cargo.sorted_by(it => (-it.span.until, it.span.from)) {
       bottom = level(exposure, stacked)
       stacked += stay.value
       top = level(exposure, stacked)

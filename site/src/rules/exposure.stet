@@ -15,6 +15,9 @@ pub data Breach { period: Period, is_pinned: Bool }
 
 pub data Exposure { limit: Limit, periods: List<Period>, breaches: List<Breach>, peak: Int }
 
+// Tells limits apart in a list. A port's two share an id, and a vessel may share a port's name.
+pub fn Limit.list_key(self) -> Text { "{@scope.id()} {@name}" }
+
 // Enters a new amount for this limit, and for no other.
 pub fn Limit.set_in(self, edit book: Book, amount: Amount) {
   match @scope {

@@ -13,6 +13,14 @@ pub fn place_name(book: Book, place: Place) -> Text {
   }
 }
 
+// Where cargo is, among a port and its ships alongside.
+pub fn whereabouts(book: Book, place: Place) -> Text {
+  match place {
+    :vessel(id) => "aboard {book.vessel_name(id)}"
+    :port(_) => "ashore"
+  }
+}
+
 // All that's wrong with a proposal apart from limits, which is nothing if this is empty.
 pub fn troubles(book: Book, proposal: Proposal) -> Text {
   shipment = proposal.shipment

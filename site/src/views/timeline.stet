@@ -18,6 +18,7 @@ pub view Timeline() {
   live used = desk.plan.exposures.filter(it => it.peak > 0)
   live ports = @used.filter(it => it.limit.scope is :port(_))
   live vessels = @used.filter(it => it.limit.scope is :vessel(_))
+  live with_ships = @used.filter(it => it.limit.scope is :with_ships(_, _))
 
   <section class="timeline" aria-label="Value day by day">
     <Ruler afloat={total(@vessels, @day)} ashore={total(@ports, @day)}/>
@@ -25,6 +26,7 @@ pub view Timeline() {
       for shipment in desk.book.shipments { <CargoName shipment={shipment.id}/> }
     </div>
     <Places title="In port" exposures={@ports}/>
+    <Places title="With ships alongside" exposures={@with_ships}/>
     <Places title="Afloat" exposures={@vessels}/>
     <h2>
       "Proposed bookings"
@@ -90,6 +92,7 @@ view PlaceLane(exposure: Exposure) {
 
 view Stack(exposure: Exposure) {
   limit_level = chart.level(exposure, exposure.limit.amount)
+  has_ships = exposure.limit.scope is :with_ships(_, _)
 
   for breach in exposure.breaches key breach.period.span.from {
     <Shade class="over" span={breach.period.span}/>
@@ -101,11 +104,12 @@ view Stack(exposure: Exposure) {
   >
     for i, band in chart.bands(exposure, @axis) key i {
       stay = band.stay
+      place = if has_ships { " {wording.whereabouts(desk.book, stay.place)}" } else { "" }
       <path
         d={band.outline}
         class={cargo.color(stay.shipment)}
         class.dimmed={cargo.is_dimmed(stay.shipment)}
-        data-tip="{desk.shipment_name(stay.shipment)}, {desk.exact(stay.value)}, {desk.dates(stay.span)}"
+        data-tip="{desk.shipment_name(stay.shipment)}{place}, {desk.exact(stay.value)}, {desk.dates(stay.span)}"
       />
     }
     <line class="limit" x1="0" x2={@axis.span.length()} y1={limit_level} y2={limit_level}/>

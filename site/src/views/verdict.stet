@@ -4,6 +4,7 @@ import ../desk
 import ../rules/exposure { Breach, Exposure }
 import ../rules/money { Amount }
 import ../rules/plan { Plan }
+import ../rules/wording
 import ./cargo { CargoName }
 
 live broken = desk.plan.broken()
@@ -18,7 +19,7 @@ pub view Verdict() {
       <p>{explanation()}</p>
       <LeftOut plan={desk.plan}/>
     </div>
-    for exposure in @broken key exposure.limit.scope.id() { <BrokenLimit exposure={exposure}/> }
+    for exposure in @broken key exposure.limit.list_key() { <BrokenLimit exposure={exposure}/> }
   </section>
 }
 
@@ -67,7 +68,9 @@ view BrokenLimit(exposure: Exposure) {
       <strong class="raise danger">"+{desk.exact(exposure.raise())}"</strong>
     </header>
     <p>"The limit is {desk.exact(limit.amount)}."</p>
-    for breach in exposure.breaches key breach.period.span.from { <BreachDays breach={breach}/> }
+    for breach in exposure.breaches key breach.period.span.from {
+      <BreachDays breach={breach} has_ships={limit.scope is :with_ships(_, _)}/>
+    }
     if Amount.of(exposure.peak) is some(enough) {
       <button class="small" on.click={desk.change(book => limit.set_in(edit book, enough))}>
         "Raise {limit.name} to {desk.exact(enough)}"
@@ -76,7 +79,7 @@ view BrokenLimit(exposure: Exposure) {
   </article>
 }
 
-view BreachDays(breach: Breach) {
+view BreachDays(breach: Breach, has_ships: Bool) {
   period = breach.period
 
   <div class="breach">
@@ -84,7 +87,12 @@ view BreachDays(breach: Breach) {
       <div class="total"><dt>{desk.dates(period.span)}</dt><dd>{desk.exact(period.value)}</dd></div>
       for stay in period.cargo.sorted_by(it => -it.value) key stay.shipment {
         <div>
-          <dt><CargoName shipment={stay.shipment} is_pinned={stay.is_pinned}/></dt>
+          <dt>
+            <CargoName shipment={stay.shipment} is_pinned={stay.is_pinned}/>
+            if has_ships {
+              " " <small class="muted">{wording.whereabouts(desk.book, stay.place)}</small>
+            }
+          </dt>
           <dd>{desk.exact(stay.value)}</dd>
         </div>
       }

@@ -66,8 +66,9 @@ fn pounds(amount: Int) -> Text { "£{amount.with_commas()}" }
 
 test "a disrupted book shows each breach that the model finds, and no others" {
   set_time_limit(120s)
-  book =
-    fixtures.disrupted_book(each(0..12), :due_dates, extras: Extras { origins: each(false, true) })
+  is_all_counted = each(false, true)
+  extras = Extras { origins: is_all_counted, ships_alongside: is_all_counted }
+  book = fixtures.disrupted_book(each(0..12), :due_dates, extras: extras)
   (plan, tab) = (Plan.of(book), open_book(book))
   var cards = 0
   for cap in model.limits(book) {
@@ -79,8 +80,14 @@ test "a disrupted book shows each breach that the model finds, and no others" {
       highest = max(highest, total)
       lines += [span.dates(book.today), pounds(total)]
       for it in cargo.sorted_by(it => -it.shipment.value) {
-        lines += [it.shipment.name, pounds(it.shipment.value)]
-        if it.is_pinned { pinned_names.push(it.shipment.name) }
+        name = match it.place {
+          _ if not cap.has_ships => it.shipment.name
+          :vessel(id) => "{it.shipment.name} aboard {book.vessel_name(id)}"
+          :port(_) => "{it.shipment.name} ashore"
+        }
+
+        lines += [name, pounds(it.shipment.value)]
+        if it.is_pinned { pinned_names.push(name) }
       }
 
       if cargo.filter(it => it.is_pinned).sum(it => it.shipment.value) > limit {
