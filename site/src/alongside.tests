@@ -1,5 +1,5 @@
 // What the page shows for a port's second limit, with ships alongside.
-import test_tabs { css }
+import test_tabs { BrowserTab, css }
 import ./helpers { breach_lines, enter_delay, in_lane, open_book, pinned_alone, raises }
 import ./rules/book { Book, Vessel }
 import ./rules/fixtures {
@@ -24,6 +24,12 @@ fn meeting_at_colombo() -> Book {
 // A breach's lines for those two, with Tea in this place.
 fn both(dates: Str, tea: Str) -> List<Text> {
   [dates, "£19,000,000", "Chips aboard Early", "£12,000,000", tea, "£7,000,000", pinned_alone]
+}
+
+// Colombo's own limit and peak, and then those with ships alongside, from the Ports screen.
+fn colombo_figures(tab: BrowserTab) -> List<Text> {
+  tab.click("Ports")
+  helpers.cells(tab)[17..21]
 }
 
 test "cargo that only passes through a port breaks its second limit, and no other" {
@@ -111,4 +117,43 @@ test "a ship's cargo counts at each of her calls at a port, and not between them
   for dates in ["5–6 Mar", "11–12 Mar"] {
     expect tab.count(css("[data-tip='Chips aboard Shuttle, £12,000,000, {dates}']")) == 1
   }
+}
+
+test "the button raises only the second limit, which is kept in the browser and in a file" {
+  tab = open_book(meeting_at_colombo())
+  tab.click("Raise {at_colombo} to £19,000,000")
+  tab.reload()
+  for it in [tab, helpers.open_elsewhere(tab)] {
+    expect it.is_visible("Every limit holds")
+    expect colombo_figures(it) == ["£20,000,000", "£7,000,000", "£19,000,000", "£19,000,000"]
+  }
+}
+
+test "the planner keeps to a second limit, and the peak is still given once it's cleared" {
+  tab = open_book(meeting_at_colombo())
+  tab.click(css(".journey .cargo-name", text: "Chips"))
+  tab.click("Unpin Early, Singapore 11 Mar → Felixstowe 22 Mar")
+  tab.click("Close")
+  expect in_lane(tab, "Chips", ".aboard") == ["Late"] and tab.is_visible("Every limit holds")
+  expect colombo_figures(tab) == ["£20,000,000", "£7,000,000", "£15,000,000", "£7,000,000"]
+  tab.click("Edit Colombo")
+  tab.type("Most value with ships alongside", "")
+  tab.click("Save")
+  expect colombo_figures(tab) == ["£20,000,000", "£7,000,000", "None", "£19,000,000"]
+  tab.click("Plan")
+  expect in_lane(tab, "Chips", ".aboard") == ["Early"]
+  expect in_lane(tab, at_colombo, "strong").is_empty()
+  tab.click("Undo")
+  expect in_lane(tab, "Chips", ".aboard") == ["Late"]
+  expect in_lane(tab, at_colombo, "strong") == [at_colombo]
+}
+
+test "a new client that keeps the ports keeps their second limits" {
+  tab = open_book(meeting_at_colombo())
+  tab.click("Book")
+  tab.click("New client…")
+  tab.type("Client", "Acme")
+  tab.click("Keep the ports, sailings, delays and limits")
+  tab.click("Save")
+  expect colombo_figures(tab) == ["£20,000,000", "£0", "£15,000,000", "£0"]
 }

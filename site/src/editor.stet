@@ -97,13 +97,14 @@ pub view FormDialog(title: Str, accept: Str = "Save", on.save, children: view())
 }
 
 // Says how the text is being read, since a slip of one zero matters here.
-pub view AmountField(label: Str, edit text: Text) {
+pub view AmountField(label: Str, edit text: Text, is_optional: Bool = false) {
   <label>
     {label}
-    <input aria-label={label} required autocomplete="off" value={edit @text}/>
+    <input aria-label={label} required={not is_optional} autocomplete="off" value={edit @text}/>
     <small>
       match desk.book.currency.read_amount(@text) {
         some(amount) => "Read as {desk.exact(amount)}"
+        none if is_optional and @text.is_blank() => "Leave blank for no limit"
         none => "Such as 4.5m, 750k or 1,250,000"
       }
     </small>

@@ -37,6 +37,7 @@ table Form | screen: Str | opened_by: Str {
 // What the other tab does, and the form that would undo it.
 table Meanwhile    | undone_by: Form? {
   edits_port       | :port
+  limits_ships     | :port
   removes_port     | :port
   edits_vessel     | :vessel
   removes_vessel   | :vessel
@@ -53,6 +54,7 @@ table Meanwhile    | undone_by: Form? {
 fn Meanwhile.applied_to(self, take book: Book) -> Book {
   match self {
     :edits_port => book.ports[4].limit = 5
+    :limits_ships => book.ports[4].limit_with_ships = 5
     :removes_port => book.remove(book.ports[4].id)
     :edits_vessel => book.vessels[2].calls[1].departs = march(29)
     :removes_vessel => book.remove(fixtures.late)

@@ -11,7 +11,8 @@ test "a longer connection time is listed, and moves cargo to a later ship" {
   tab.type("Most value in port", "12.5m")
   expect tab.is_visible("Read as £12,500,000")
   tab.click("Save")
-  expect cells(tab)[5..10] == ["Singapore", "4", "1", "£12,500,000", "£12,000,000"]
+  expect cells(tab)[7..14]
+    == ["Singapore", "4", "1", "£12,500,000", "£12,000,000", "None", "£12,000,000"]
 
   // The broken limits are announced here too, and not only on the plan.
   tab.click("2 limits need raising")
@@ -31,7 +32,7 @@ test "a mistake is explained, and the form keeps what was typed" {
   expect tab.has_text(role(:dialog), "There's already a port called busan.")
   tab.type("Name", "Tilbury")
   tab.click("Save")
-  expect cells(tab)[20..] == ["Tilbury", "2", "2", "£1,500,000", "£0"]
+  expect cells(tab)[28..] == ["Tilbury", "2", "2", "£1,500,000", "£0", "None", "£0"]
 }
 
 test "a port that's in use can't be removed" {
@@ -39,4 +40,23 @@ test "a port that's in use can't be removed" {
   tab.click("Ports")
   tab.click("Remove Colombo")
   expect tab.has_text(css(".toast"), "Early calls at that port.") and tab.is_visible("Edit Colombo")
+}
+
+test "a second limit may be blank or 0, and a mistyped one isn't taken for blank" {
+  tab = open_book(chips_and_tea())
+  tab.click("Ports")
+  for (typed, listed, reopened) in [
+    ("0", "£0", "0"), ("30m", "£30,000,000", "30,000,000"), (" ", "None", ""),
+  ] {
+    tab.click("Edit Busan")
+    tab.type("Most value with ships alongside", "1,5m")
+    tab.click("Save")
+    expect tab.has_text(role(:dialog), "Enter a whole amount")
+    tab.type("Most value with ships alongside", typed)
+    tab.click("Save")
+    expect cells(tab)[3..7] == ["£10,000,000", "£0", listed, "£12,000,000"]
+    tab.click("Edit Busan")
+    expect tab.value("Most value with ships alongside") == reopened
+    tab.click("Cancel")
+  }
 }

@@ -6,17 +6,23 @@ import ../rules/book { Port, new_id }
 import ./buttons { AddButton, EntryButtons }
 import ./usage { Usage }
 
-data Row { port: Port, peak: Int }
+data Row { port: Port, peak: Int, peak_with_ships: Int }
 Row is fields.Fields
 
 pub view PortsScreen() {
-  live rows = desk.book.ports.map(port => Row { port, peak: desk.plan.peak_at(:port(port.id)) })
+  live rows = desk.book.ports.map(port => Row {
+    port,
+    peak: desk.plan.peak_at(:port(port.id)),
+    peak_with_ships: desk.plan.peak_with_ships(desk.book, port),
+  })
   live columns = [
     column("port.name", "Port"),
     column("port.connection_days", "Connection days"),
     column("port.clearance_days", "Delivery days"),
     column("port.limit", "Limit"),
     column("peak", "Planned peak"),
+    column("port.limit_with_ships", "Limit with ships alongside"),
+    column("peak_with_ships", "Peak with ships alongside"),
     data_table.actions_column("Actions", width: 88),
   ]
   live table = data_table.table(@rows, row => "{row.port.id}", @columns, is_paged: false)
@@ -40,6 +46,11 @@ pub view PortsScreen() {
         match field {
           "port.limit" => "{desk.exact(port.limit)}"
           "peak" => <Usage peak={row.peak} limit={port.limit}/>
+          "port.limit_with_ships" => "{port.limit_with_ships.map(it => desk.exact(it)) else "None"}"
+          "peak_with_ships" => match port.limit_with_ships {
+            some(limit) => <Usage peak={row.peak_with_ships} limit={limit}/>
+            none => "{desk.exact(row.peak_with_ships)}"
+          }
           "actions" => <EntryButtons
             id={port.id}
             name={port.name}
