@@ -16,13 +16,13 @@ pub view PortsScreen() {
     peak_with_ships: desk.plan.peak_with_ships(desk.book, port),
   })
   live columns = [
-    column("port.name", "Port"),
-    column("port.connection_days", "Connection days"),
-    column("port.clearance_days", "Delivery days"),
-    column("port.limit", "Limit"),
-    column("peak", "Planned peak"),
-    column("port.limit_with_ships", "Limit with ships alongside"),
-    column("peak_with_ships", "Peak with ships alongside"),
+    column("port.name", "Port", width: 140),
+    column("port.connection_days", "Connection days", width: 150),
+    column("port.clearance_days", "Delivery days", width: 130),
+    column("port.limit", "Limit", width: 125),
+    column("peak", "Planned peak", width: 190),
+    column("port.limit_with_ships", "Limit with ships", width: 150),
+    column("peak_with_ships", "Peak with ships alongside", width: 210),
     data_table.actions_column("Actions", width: 88),
   ]
   live table = data_table.table(@rows, row => "{row.port.id}", @columns, is_paged: false)
