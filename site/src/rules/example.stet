@@ -77,12 +77,14 @@ const voyages: List<Voyage> = [
 fn Harbour.id(self) -> Id { Int(self) + 1 }
 
 pub fn example_book(today: EnteredDay) -> Book {
-  var book = Book { client: "Harrow & Finch (example)", today }
+  var book = Book { client: "Harrow & Finch (example)", today, counts_at_origin: true }
   for it in Harbour.all {
     (connection_days, clearance_days) = (it.connection, it.clearance)
     book.put_port(Port { name: it.title, limit: it.limit, connection_days, clearance_days })
   }
 
+  book.set_limit_with_ships(Harbour.singapore.id(), 24_000_000)
+  book.set_limit_with_ships(Harbour.colombo.id(), 16_000_000)
   for it in voyages {
     calls = it.calls.map(((port, arrives, departs)) => {
       Call { port: port.id(), arrives: today + arrives, departs: today + departs }

@@ -5,12 +5,14 @@ import ./plan { Plan }
 test "the example is within its limits until its delay" {
   var book = example_book(march(1))
   checks.check(book)
+  expect book.counts_at_origin
   delayed = Plan.of(book)
   expect delayed.is_best and delayed.proposals.all(it => it.outlook() == :on_time)
 
-  // Singapore holds 6.2 + 4.8 + 3.2 + 1.6 = 15.8 million, and the Tern 6.2 + 5.5 + 3.9 = 15.6.
+  // Singapore holds 6.2 + 4.8 + 3.2 + 1.6 = 15.8 million, and the Tern 6.2 + 5.5 + 3.9 = 15.6. She
+  // comes alongside with the last two of those, which makes 25.2.
   expect delayed.broken().map(it => "{it.limit.name} {it.raise()}")
-    == ["Singapore 800000", "Northern Tern 600000"]
+    == ["Singapore with ships alongside 1200000", "Singapore 800000", "Northern Tern 600000"]
 
   book.delays.clear()
   expect Plan.of(book).broken().is_empty()
