@@ -21,6 +21,8 @@ pub data Port {
   clearance_days: ClearanceDays,
 }
 
+pub fn Port.name_with_ships(self) -> Text { "{@name} with ships alongside" }
+
 // A vessel's visit to a port, as it's timetabled.
 pub data Call { key id: Id = new_id, port: Id, arrives: EnteredDay, departs: EnteredDay }
 

@@ -47,9 +47,15 @@ pub spec fn is_call_at(book: Book, call: Id, port: Id) -> Bool {
   }
 }
 
+pub spec fn has_port(book: Book, id: Id) -> Bool {
+  any port in book.ports { port.id == id }
+}
+
 // What the claims on a plan need of a book, beyond its types.
 pub spec fn is_sound(book: Book) -> Bool {
-  has_distinct_ids(book) and every it in book.shipments { is_pinned_from_origin(it, book) }
+  has_distinct_ids(book) and every it in book.shipments {
+    has_port(book, it.origin) and is_pinned_from_origin(it, book)
+  }
 }
 
 pub fn check(book: Book) {
@@ -137,6 +143,7 @@ fn check_vessel(book: Book, vessel: Vessel) {
 }
 
 fn check_shipment(book: Book, shipment: Shipment) {
+  claim if succeeds { has_port(book, shipment.origin) }
   claim if succeeds and are_distinct(book.vessels) { is_pinned_from_origin(shipment, book) }
 
   name = shipment.name

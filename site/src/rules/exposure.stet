@@ -27,7 +27,11 @@ pub fn Limit.set_in(self, edit book: Book, amount: Amount) {
 }
 
 pub spec fn cargo_at(stays: [Stay], scope: Scope, day: Int) -> [Stay] {
-  stays.filter(stay => stay.span.from <= day < stay.span.until and scope.takes_in(stay.place, day))
+  opaque
+
+  stays
+    .filter(stay => stay.span.from <= day < stay.span.until)
+    .filter(stay => scope.takes_in(stay.place, day))
 }
 
 pub spec fn value_at(stays: [Stay], scope: Scope, day: Int) -> Int {
@@ -94,8 +98,7 @@ pub fn measure(limit: Limit, stays: [Stay]) -> Exposure {
   claim result.peak == 0
     or any day in 0..forever { value_at(stays, limit.scope, day) == result.peak }
 
-  counted = stays.filter(stay => not limit.scope.spans_of(stay).is_empty())
-  periods = split_into_periods(counted, limit.scope)
+  periods = split_into_periods(ever_counted(stays, limit.scope), limit.scope)
   breaches = find_breaches(periods, limit.amount)
   peak = peak_of(periods)
 
@@ -103,6 +106,14 @@ pub fn measure(limit: Limit, stays: [Stay]) -> Exposure {
   prove every period in periods {
     every day in period.span.from..period.span.until {
       period.cargo == cargo_at(stays, limit.scope, day)
+        and period.value == value_at(stays, limit.scope, day)
+        and period.pinned_value == pinned_value_at(stays, limit.scope, day)
+    }
+  }
+
+  prove every day in 0..forever {
+    any period in periods {
+      period.span.covers(day)
         and period.value == value_at(stays, limit.scope, day)
         and period.pinned_value == pinned_value_at(stays, limit.scope, day)
     }
@@ -130,6 +141,12 @@ pub fn Exposure.on(self, day: Day) -> read Period {
   claim @periods.has(result) and result.span.from <= day < result.span.until
 
   @periods.first_where(period => period.span.covers(day)) else panic("periods cover every day")
+}
+
+fn ever_counted(stays: [Stay], scope: Scope) -> List<Stay> {
+  claim every day: Int { cargo_at(result, scope, day) == cargo_at(stays, scope, day) }
+
+  stays.filter(stay => not scope.spans_of(stay).is_empty())
 }
 
 // Cuts all of time wherever cargo comes, goes or changes its place.
@@ -164,18 +181,23 @@ fn period_from(from: Day, stays: [Stay], scope: Scope) -> Period {
   require from < forever
   claim result.span.from == from and is_true_to(result, stays, scope)
 
-  var until: Day = forever
-  for stay in stays {
-    for span in scope.spans_of(stay) {
-      if from < span.from < until { until = span.from }
-      if from < span.until < until { until = span.until }
-    }
+  until = stays.map(stay => scope.next_change(stay, from)).min() else forever
+  cargo = stays.filter(stay => scope.counts(stay, from))
+  prove every day in from..until { cargo == cargo_at(stays, scope, day) } by {
+    prove every stay in stays { scope.counts(stay, day) == scope.counts(stay, from) }
+    filter_same(stays, it => scope.counts(it, day), it => scope.counts(it, from))
+    counted_on(stays, scope, day)
   }
 
-  cargo = stays.filter(stay => stay.span.covers(from) and scope.takes_in(stay.place, from))
   value = cargo.sum(stay => stay.value)
   pinned_value = cargo.sum(stay => if stay.is_pinned { stay.value } else { 0 })
   Period { span: Span { from, until }, cargo, value, pinned_value }
+}
+
+proof fn counted_on(stays: [Stay], scope: Scope, day: Int) {
+  claim cargo_at(stays, scope, day) == stays.filter(it => scope.counts(it, day))
+
+  if not stays.is_empty() { counted_on(stays[..stays.size - 1], scope, day) }
 }
 
 fn find_breaches(periods: [Period], limit: Amount) -> List<Breach> {

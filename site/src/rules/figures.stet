@@ -21,7 +21,7 @@ pub spec fn own_limits(book: Book) -> [Limit] {
 spec fn second_limits(book: Book) -> [Limit] {
   book.ports.filter_map(it => Limit {
     scope: with_ships(book, it.id),
-    name: "{it.name} with ships alongside",
+    name: it.name_with_ships(),
     amount: try it.limit_with_ships,
   })
 }
@@ -39,6 +39,38 @@ pub spec fn is_in_one_place(booking: Booking, limits: [Limit]) -> Bool {
   every day: Int {
     limits.count(it => is_within(booking, it.scope, day))
       == if is_at_risk(booking, day) { 1 } else { 0 }
+  }
+}
+
+// On each day from the shipment's ready date until it's delivered, its booking has it somewhere.
+// Until its first ship leaves, that's its origin.
+pub spec fn is_counted_once_ready(proposal: Proposal) -> Bool {
+  (shipment, booking) = (proposal.shipment, proposal.booking)
+  every day in shipment.ready..=(booking.delivery() else (forever - 1)) {
+    has_sailed = any it in booking.route.sailings { it.departs <= day }
+    is_at_risk(booking, day) and (has_sailed or place_on(booking, day) == :port(shipment.origin))
+  }
+}
+
+// The cargo is in this port, or aboard a ship that the book's timetable has alongside there.
+spec fn is_in_or_alongside(booking: Booking, book: Book, port: Id, day: Int) -> Bool {
+  place = place_on(booking, day) else return false
+  match place {
+    :port(id) => id == port
+    :vessel(id) => timetable.is_alongside(book, id, port, day)
+  }
+}
+
+// A figure with ships alongside lists each shipment that one fire could take, once, and no other.
+pub spec fn has_all_alongside(exposure: Exposure, proposals: [Proposal], book: Book) -> Bool {
+  :with_ships(port, _) = exposure.limit.scope else return true
+  every period in exposure.periods {
+    every day in period.span.from..period.span.until {
+      exposed =
+        proposals.map(it => it.booking).filter(it => is_in_or_alongside(it, book, port, day))
+      period.cargo.map(it => it.shipment) == exposed.map(it => it.shipment)
+        and period.value == exposed.sum(it => it.value)
+    }
   }
 }
 
@@ -170,7 +202,7 @@ proof fn one_booking(own: [Stay], next: Proposal, scope: Scope, day: Day) {
 }
 
 pub proof fn in_one_place(booking: Booking, book: Book) {
-  require checks.has_distinct_ids(book)
+  require checks.has_distinct_ids(book) and checks.has_port(book, booking.origin)
   require every it in booking.route.sailings { timetable.is_timetabled(it, book) }
   claim is_in_one_place(booking, own_limits(book))
 
@@ -178,6 +210,7 @@ pub proof fn in_one_place(booking: Booking, book: Book) {
 
   // Each place on the route is listed, and no place is listed twice.
   prove limits.all_distinct(it => it.scope)
+  prove any limit in limits { limit.scope == :port(booking.origin) }
   prove every it in booking.route.sailings {
     any limit in limits { limit.scope == :vessel(it.vessel) }
   }
@@ -207,4 +240,36 @@ proof fn listed_once(limits: [Limit], scope: Scope?) {
     == if any it in limits { scope == it.scope } { 1 } else { 0 }
 
   if not limits.is_empty() { listed_once(limits[..limits.size - 1], scope) }
+}
+
+pub proof fn all_alongside(exposure: Exposure, proposals: [Proposal], book: Book) {
+  require has_true_periods(exposure, proposals) and has_true_berths(exposure.limit.scope, book)
+  claim has_all_alongside(exposure, proposals, book)
+
+  scope = exposure.limit.scope
+  :with_ships(port, _) = scope else return
+  prove every period in exposure.periods {
+    every day in period.span.from..period.span.until {
+      exposed =
+        proposals.map(it => it.booking).filter(it => is_in_or_alongside(it, book, port, day))
+      period.cargo.map(it => it.shipment) == exposed.map(it => it.shipment)
+        and period.value == exposed.sum(it => it.value)
+    }
+  } by {
+    filter_same(
+      proposals.map(it => it.booking),
+      it => is_within(it, scope, day),
+      it => is_in_or_alongside(it, book, port, day),
+    )
+    prove period.cargo.map(it => it.shipment) == as_held(period.cargo).map(it => it.shipment)
+  }
+}
+
+pub spec fn has_true_berths(scope: Scope, book: Book) -> Bool {
+  :with_ships(port, _) = scope else return true
+  every vessel: Id {
+    every day: Int {
+      scope.takes_in(:vessel(vessel), day) == timetable.is_alongside(book, vessel, port, day)
+    }
+  }
 }

@@ -70,8 +70,16 @@ pub fn Plan.of(book: Book) -> Plan {
     }
   }
 
+  // If the book counts cargo at its origin, none is left out on any day once it's ready.
+  claim if book.counts_at_origin {
+    every it in result.proposals { figures.is_counted_once_ready(it) }
+  }
+
   // Each limit has one figure for each day, made of just the cargo that the bookings put there.
   claim every it in result.exposures { figures.has_true_periods(it, result.proposals) }
+
+  // With ships alongside, that's the cargo in the port and on the ships that are there that day.
+  claim every it in result.exposures { figures.has_all_alongside(it, result.proposals, book) }
 
   // No day over a limit goes unreported, whether or not pinned cargo alone is to blame.
   claim every it in result.exposures { figures.has_true_breaches(it, result.proposals) }
@@ -95,7 +103,12 @@ pub fn Plan.of(book: Book) -> Plan {
   }
 
   stays = stays_of(proposals)
-  Plan { exposures: limits_of(book).map(it => measure(it, stays)), proposals, is_best }
+  exposures = limits_of(book).map(it => measure(it, stays))
+  prove every it in exposures { figures.has_all_alongside(it, proposals, book) } by {
+    figures.all_alongside(it, proposals, book)
+  }
+
+  Plan { exposures, proposals, is_best }
 }
 
 spec fn is_one_each(proposals: [Proposal], book: Book) -> Bool {
@@ -123,6 +136,7 @@ spec fn misses_no_direct_ship(proposal: Proposal, book: Book) -> Bool {
 
 fn limits_of(book: Book) -> List<Limit> {
   claim result == figures.entered_limits(book)
+  claim every it in result { figures.has_true_berths(it.scope, book) }
 
   book.vessels.map(it => Limit { scope: :vessel(it.id), name: it.name, amount: it.limit })
     + book.ports.map(it => Limit { scope: :port(it.id), name: it.name, amount: it.limit })
@@ -131,7 +145,7 @@ fn limits_of(book: Book) -> List<Limit> {
 
 fn limit_with_ships(book: Book, port: Port, amount: Amount) -> Limit {
   scope = Scope.with_ships(port.id, timetable.berths(book, port.id))
-  Limit { scope, name: "{port.name} with ships alongside", amount }
+  Limit { scope, name: port.name_with_ships(), amount }
 }
 
 fn stays_of(proposals: [Proposal]) -> List<Stay> {

@@ -60,14 +60,16 @@ pub fn visits(vessel: Vessel, delays: [Delay]) -> List<Visit> {
 
 // A ship is alongside from the day that she arrives through the day that she departs, at every
 // call.
+spec fn is_in_port(calls: [Call], port: Id, day: Int, delays: [Delay]) -> Bool {
+  any at in 0..calls.size {
+    calls[at].port == port
+      and arrival_day(calls, at, delays) <= day <= departure_day(calls, at, delays)
+  }
+}
+
 pub spec fn is_alongside(book: Book, vessel: Id, port: Id, day: Int) -> Bool {
   any it in book.vessels {
-    it.id == vessel and any at in 0..it.calls.size {
-      it.calls[at].port == port
-        and arrival_day(it.calls, at, book.delays)
-          <= day
-          <= departure_day(it.calls, at, book.delays)
-    }
+    it.id == vessel and is_in_port(it.calls, port, day, book.delays)
   }
 }
 
@@ -80,16 +82,20 @@ pub fn berths(book: Book, port: Id) -> List<Berth> {
     }
   }
 
-  var found = List<Berth>()
-  for vessel in book.vessels {
-    for visit in visits(vessel, book.delays) {
-      if visit.call.port != port { continue }
-      span = Span { from: visit.arrives, until: visit.departs + 1 }
-      found.push(Berth { vessel: vessel.id, span })
-    }
+  book.vessels.flat_map(vessel => berths_of(vessel, port, book.delays))
+}
+
+fn berths_of(vessel: Vessel, port: Id, delays: [Delay]) -> List<Berth> {
+  claim every it in result { it.vessel == vessel.id }
+  claim every day: Int {
+    (any it in result { it.span.covers(day) }) == is_in_port(vessel.calls, port, day, delays)
   }
 
-  found
+  here = visits(vessel, delays).filter(it => it.call.port == port)
+  here.map(it => Berth {
+    vessel: vessel.id,
+    span: Span { from: it.arrives, until: it.departs + 1 },
+  })
 }
 
 // An arrival or a departure, which is what a delay can happen to.

@@ -15,6 +15,7 @@ pub view PortsScreen() {
     peak: desk.plan.peak_at(:port(port.id)),
     peak_with_ships: desk.plan.peak_with_ships(desk.book, port),
   })
+
   live columns = [
     column("port.name", "Port", width: 140),
     column("port.connection_days", "Connection days", width: 150),
