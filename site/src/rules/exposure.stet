@@ -185,7 +185,6 @@ fn period_from(from: Day, stays: [Stay], scope: Scope) -> Period {
   cargo = stays.filter(stay => scope.counts(stay, from))
   prove every day in from..until { cargo == cargo_at(stays, scope, day) } by {
     prove every stay in stays { scope.counts(stay, day) == scope.counts(stay, from) }
-    filter_same(stays, it => scope.counts(it, day), it => scope.counts(it, from))
     counted_on(stays, scope, day)
   }
 

@@ -261,7 +261,6 @@ pub proof fn all_alongside(exposure: Exposure, proposals: [Proposal], book: Book
       it => is_within(it, scope, day),
       it => is_in_or_alongside(it, book, port, day),
     )
-    prove period.cargo.map(it => it.shipment) == as_held(period.cargo).map(it => it.shipment)
   }
 }
 
