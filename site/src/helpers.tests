@@ -44,6 +44,12 @@ pub fn toggle_origins(tab: BrowserTab) {
   tab.click("Save")
 }
 
+pub fn move_date(tab: BrowserTab, date: Str) {
+  tab.click(css(".toolbar .row button:first-child"))
+  tab.type("Planning date", date)
+  tab.click("Replan")
+}
+
 // Fills in the form for a new delay, and leaves it open.
 pub fn enter_delay(tab: BrowserTab, vessel: Str, movement: Str, days: Int) {
   tab.click("Add a delay")

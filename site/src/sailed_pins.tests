@@ -1,6 +1,6 @@
 // What the page shows for cargo that's pinned to a ship that has left.
 import test_tabs { BrowserTab, css }
-import ./helpers { in_lane, open_book, raises }
+import ./helpers { in_lane, move_date, open_book, raises }
 import ./rules/book { Book }
 import ./rules/example { example_book }
 import ./rules/fixtures { book_with, cargo, feeder_late_by, march, million, on_early, on_feeder }
@@ -32,12 +32,6 @@ fn chips_on_feeder_only(days_at_singapore: ConnectionDays) -> Book {
   book.ports[1].connection_days = days_at_singapore
   book.shipments[0].pins = [on_feeder]
   book
-}
-
-fn move_date(tab: BrowserTab, date: Str) {
-  tab.click(css(".toolbar .row button:first-child"))
-  tab.type("Planning date", date)
-  tab.click("Replan")
 }
 
 fn set_connection(tab: BrowserTab, port: Str, days: Int) {

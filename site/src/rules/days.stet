@@ -45,6 +45,9 @@ pub fn Span.covers(self, day: Int) -> Bool {
   @from <= day < @until
 }
 
+// Whether it lasts until this day or later.
+pub fn Span.reaches(self, day: Int) -> Bool { day < @until }
+
 pub fn Span.length(self) -> Int { @until - @from }
 
 // The days that both cover, or none if there aren't any.

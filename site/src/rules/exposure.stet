@@ -10,10 +10,18 @@ pub data Limit { scope: Scope, name: Text, amount: Amount }
 // A run of days on which the same cargo counts, and none of it changes its place.
 pub data Period { span: Span, cargo: List<Stay>, value: Int, pinned_value: Int }
 
-// A period over the limit. If `is_pinned`, the pinned cargo alone is over it.
-pub data Breach { period: Period, is_pinned: Bool }
+// A period over the limit. If `is_pinned`, the pinned cargo alone is over it. If `is_ahead`, it
+// lasts until the planning date or later.
+pub data Breach { period: Period, is_pinned: Bool, is_ahead: Bool }
 
-pub data Exposure { limit: Limit, periods: List<Period>, breaches: List<Breach>, peak: Int }
+pub data Exposure {
+  limit: Limit,
+  periods: List<Period>,
+  breaches: List<Breach>,
+  peak: Int,
+  // The highest figure on the planning date or after it.
+  peak_ahead: Int,
+}
 
 // Tells limits apart in a list. A port's two share an id, and a vessel may share a port's name.
 pub fn Limit.list_key(self) -> Text { "{@scope.id()} {@name}" }
@@ -50,7 +58,7 @@ pub spec fn are_end_to_end(periods: [Period], until: Int) -> Bool {
   }
 }
 
-pub fn measure(limit: Limit, stays: [Stay]) -> Exposure {
+pub fn measure(limit: Limit, stays: [Stay], today: Day) -> Exposure {
   claim result.limit == limit
 
   // The charts are drawn from the periods, which have every day once, with the cargo that's there.
@@ -93,14 +101,22 @@ pub fn measure(limit: Limit, stays: [Stay]) -> Exposure {
     }
   }
 
+  claim every breach in result.breaches { breach.is_ahead == (breach.period.span.until > today) }
+
   // The peak is the lowest limit that would do.
   claim every day in 0..forever { value_at(stays, limit.scope, day) <= result.peak }
   claim result.peak == 0
     or any day in 0..forever { value_at(stays, limit.scope, day) == result.peak }
 
+  // The peak ahead is the lowest that would do from the planning date on.
+  claim every day in today..forever { value_at(stays, limit.scope, day) <= result.peak_ahead }
+  claim result.peak_ahead == 0
+    or any day in today..forever { value_at(stays, limit.scope, day) == result.peak_ahead }
+
   periods = split_into_periods(ever_counted(stays, limit.scope), limit.scope)
-  breaches = find_breaches(periods, limit.amount)
+  breaches = find_breaches(periods, limit.amount, today)
   peak = peak_of(periods)
+  peak_ahead = peak_of(periods.filter(period => period.span.reaches(today)))
 
   // What's true of a period is true of each of its days.
   prove every period in periods {
@@ -123,19 +139,25 @@ pub fn measure(limit: Limit, stays: [Stay]) -> Exposure {
     period.span.from < forever and period.value == value_at(stays, limit.scope, period.span.from)
   }
 
-  Exposure { limit, periods, breaches, peak }
+  Exposure { limit, periods, breaches, peak, peak_ahead }
 }
 
-// How much the limit has to rise, which is 0 if it holds.
+// How much the limit has to rise, which is 0 if it holds on the days ahead.
 pub fn Exposure.raise(self) -> Int {
   // It's enough, and nothing less would be.
-  claim result >= 0 and @limit.amount + result >= @peak
-  claim result == 0 or @limit.amount + result - 1 < @peak
+  claim result >= 0 and @limit.amount + result >= @peak_ahead
+  claim result == 0 or @limit.amount + result - 1 < @peak_ahead
 
-  max(0, @peak - @limit.amount)
+  max(0, @peak_ahead - @limit.amount)
 }
 
-pub fn Exposure.is_broken_by_pins(self) -> Bool { @breaches.any(breach => breach.is_pinned) }
+pub fn Exposure.breaches_ahead(self) -> List<Breach> { @breaches.filter(it => it.is_ahead) }
+
+pub fn Exposure.earlier_breaches(self) -> List<Breach> { @breaches.filter(it => not it.is_ahead) }
+
+pub fn Exposure.is_broken_by_pins(self) -> Bool {
+  @breaches.any(it => it.is_ahead and it.is_pinned)
+}
 
 pub fn Exposure.on(self, day: Day) -> read Period {
   claim @periods.has(result) and result.span.from <= day < result.span.until
@@ -199,7 +221,7 @@ proof fn counted_on(stays: [Stay], scope: Scope, day: Int) {
   if not stays.is_empty() { counted_on(stays[..stays.size - 1], scope, day) }
 }
 
-fn find_breaches(periods: [Period], limit: Amount) -> List<Breach> {
+fn find_breaches(periods: [Period], limit: Amount, today: Day) -> List<Breach> {
   claim every period in periods {
     if period.value > limit {
       any breach in result { breach.period == period }
@@ -210,10 +232,15 @@ fn find_breaches(periods: [Period], limit: Amount) -> List<Breach> {
     periods.has(breach.period)
       and breach.period.value > limit
       and breach.is_pinned == (breach.period.pinned_value > limit)
+      and breach.is_ahead == (breach.period.span.until > today)
   }
 
   over = periods.filter(period => period.value > limit)
-  over.map(period => Breach { period, is_pinned: period.pinned_value > limit })
+  over.map(period => Breach {
+    period,
+    is_pinned: period.pinned_value > limit,
+    is_ahead: period.span.reaches(today),
+  })
 }
 
 fn peak_of(periods: [Period]) -> Int {

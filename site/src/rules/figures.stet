@@ -144,10 +144,10 @@ pub spec fn is_peak(peak: Int, scope: Scope, proposals: [Proposal]) -> Bool {
   is_enough and (peak == 0 or any day in 0..forever { total_at(proposals, scope, day) == peak })
 }
 
-pub spec fn is_least_raise(raise: Int, limit: Limit, proposals: [Proposal]) -> Bool {
+pub spec fn is_least_raise(raise: Int, limit: Limit, proposals: [Proposal], today: Day) -> Bool {
   raised = limit.amount + raise
-  is_enough = every day in 0..forever { total_at(proposals, limit.scope, day) <= raised }
-  is_reached = any day in 0..forever { total_at(proposals, limit.scope, day) == raised }
+  is_enough = every day in today..forever { total_at(proposals, limit.scope, day) <= raised }
+  is_reached = any day in today..forever { total_at(proposals, limit.scope, day) == raised }
   is_enough and (raise == 0 or raise > 0 and is_reached)
 }
 

@@ -2,7 +2,7 @@
 import ./book { Book, Port, Priority, Shipment }
 import ./booking { Booking, Stay }
 import ./checks
-import ./days { Day, EnteredDay }
+import ./days { Day, EnteredDay, Span, forever }
 import ./exposure { Exposure, Limit, measure }
 import ./figures
 import ./ledger { Cost }
@@ -87,10 +87,12 @@ pub fn Plan.of(book: Book) -> Plan {
   // The harm in the brief's third rule: pinned cargo is over a limit, and she isn't told so.
   claim every it in result.exposures { figures.owns_up_to_pins(it, result.proposals) }
 
-  // Each peak is the highest day's total. Each raise is enough for it, and no smaller one would be.
+  // Each peak is the highest day's total.
   claim every it in result.exposures { figures.is_peak(it.peak, it.limit.scope, result.proposals) }
+
+  // Each raise is enough for the planning date and every day after it, and no smaller one would be.
   claim every it in result.exposures {
-    figures.is_least_raise(it.raise(), it.limit, result.proposals)
+    figures.is_least_raise(it.raise(), it.limit, result.proposals, book.today)
   }
 
   (proposals, is_best) = propose(book)
@@ -103,7 +105,7 @@ pub fn Plan.of(book: Book) -> Plan {
   }
 
   stays = stays_of(proposals)
-  exposures = limits_of(book).map(it => measure(it, stays))
+  exposures = limits_of(book).map(it => measure(it, stays, book.today))
   prove every it in exposures { figures.has_all_alongside(it, proposals, book) } by {
     figures.all_alongside(it, proposals, book)
   }
@@ -216,10 +218,12 @@ fn shortlist(shipment: Shipment, sailings: [Sailing], book: Book) -> routing.Opt
   options
 }
 
+// The search is only given the days ahead, so a peak that has passed makes no room for new cargo.
 fn as_choice(booking: Booking, due: Day, book: Book) -> Choice {
+  ahead = Span { from: book.today, until: forever }
   slowness = (booking.delivery() else 0) + days_per_change * booking.route.sailings.size
   Choice {
-    stays: booking.stays(),
+    stays: booking.stays().filter_map(it => Stay { ..it, span: try it.span.overlap(ahead) }),
     own_cost: Cost { days_late: days_late(booking, due), slowness },
     is_current: book.last_routes.get(booking.shipment) == booking.route.legs(),
   }
@@ -258,17 +262,29 @@ pub fn Plan.peak_at(self, scope: Scope) -> Int {
 pub fn Plan.peak_with_ships(self, book: Book, port: Port) -> Int {
   claim figures.is_peak(result, figures.with_ships(book, port.id), @proposals)
 
-  measure(limit_with_ships(book, port, 0), stays_of(@proposals)).peak
+  measure(limit_with_ships(book, port, 0), stays_of(@proposals), book.today).peak
 }
 
-// The limits that are broken. Those that pinned cargo breaks come first, then the worst.
+// The limits that are broken on a day ahead, and so need raising. Those that pinned cargo breaks
+// then come first, then the worst.
 pub fn Plan.broken(self) -> List<Exposure> {
-  claim every it in @exposures { it.breaches.is_empty() or result.has(it) }
-  claim every it in result { not it.breaches.is_empty() and @exposures.has(it) }
-  claim result.size == @exposures.count(it => not it.breaches.is_empty())
+  claim every it in @exposures { it.raise() == 0 or result.has(it) }
+  claim every it in result { it.raise() > 0 and @exposures.has(it) }
+  claim result.size == @exposures.count(it => it.raise() > 0)
 
-  over = @exposures.filter(it => not it.breaches.is_empty())
+  over = @exposures.filter(it => it.raise() > 0)
   over.sorted_by(it => (not it.is_broken_by_pins(), -it.raise()))
+}
+
+// The limits with a breach that ended before the planning date. Some may need raising too.
+pub fn Plan.broken_earlier(self) -> List<Exposure> {
+  claim every it in @exposures {
+    result.has(it) == any breach in it.breaches { not breach.is_ahead }
+  }
+
+  claim every it in result { @exposures.has(it) }
+
+  @exposures.filter(it => not it.earlier_breaches().is_empty())
 }
 
 // Has the book's next plan start from this one. Otherwise, once a large book's limits were raised,

@@ -132,6 +132,9 @@ test "disrupted books have every kind of trouble, so the tests that draw them me
   expect proposals.count(it => it.booking.pinned >= 2) >= 10
   expect proposals.count(it => it.booking.route.sailings.size >= it.booking.pinned + 2) >= 10
   expect proposals.count(it => it.outlook() == :unbooked) >= 10
+  passed = plans.flat_map(it => it.broken_earlier())
+  expect passed.count(it => it.raise() == 0) >= 10
+  expect passed.count(it => it.raise() > 0 and it.peak_ahead < it.peak) >= 10
 }
 
 test "those that count origins have every kind of wait there" {
@@ -149,8 +152,8 @@ test "those with second limits have every kind of breach of them" {
   extras = Extras { ships_alongside: true }
   plans = List.filled_by(100, seed => Plan.of(disrupted_book(seed, :due_dates, extras: extras)))
   expect plans.count(it => it.is_best) >= 90
-  broken = plans.flat_map(plan => plan.broken().filter(it => it.limit.scope is :with_ships(_, _)))
-  breaches = broken.flat_map(it => it.breaches)
+  second = plans.flat_map(plan => plan.exposures.filter(it => it.limit.scope is :with_ships(_, _)))
+  breaches = second.flat_map(it => it.breaches)
   expect breaches.count(it => it.is_pinned) >= 10 and breaches.count(it => not it.is_pinned) >= 10
   expect breaches.count(it => Set.of(it.period.cargo.map(stay => stay.place)).size >= 3) >= 10
 }
@@ -239,7 +242,7 @@ test "a disrupted plan's daily cargo, breaches and raises are the model's" (
   expect plan.exposures.map(it => (it.limit.name, Int(it.limit.amount)))
     == caps.map(it => (it.name, it.amount))
   for i, exposure in plan.exposures {
-    var highest = 0
+    var highest = 0, highest_ahead = 0
     for day, all in positions {
       here = all.filter(it => model.counts(book, caps[i], it.place, march(day)))
       value = here.sum(it => it.shipment.value)
@@ -254,11 +257,18 @@ test "a disrupted plan's daily cargo, breaches and raises are the model's" (
       expect breaches.all(
         it => it.period == shown and it.is_pinned == (pinned_value > exposure.limit.amount)
       )
+      expect breaches.all(it => it.is_ahead == (shown.span.until - 1 >= book.today))
+      expect breaches.all(it => {
+        (if it.is_ahead { plan.broken() } else { plan.broken_earlier() }).has(exposure)
+      })
+
       highest = max(highest, value)
+      if march(day) >= book.today { highest_ahead = max(highest_ahead, value) }
     }
 
-    expect exposure.peak == highest and exposure.raise() == max(0, highest - exposure.limit.amount)
-    expect plan.broken().has(exposure) == (highest > exposure.limit.amount)
+    expect exposure.peak == highest and exposure.peak_ahead == highest_ahead
+    expect exposure.raise() == max(0, highest_ahead - exposure.limit.amount)
+    expect plan.broken().has(exposure) == (highest_ahead > exposure.limit.amount)
   }
 }
 
@@ -292,8 +302,8 @@ test "a second limit moves no cargo, so the same bookings give each place the sa
   expect Plan.of(book).exposures[..before.exposures.size] == before.exposures
 }
 
-// The limits and days that a shipment counts against on one of its routes. A limit is given by its
-// position among the model's.
+// The limits and days ahead that a shipment counts against on one of its routes. A limit is given
+// by its position among the model's.
 type Footprint { value: Int, filled: List<(Int, Int)> }
 
 fn footprints(book: Book, shipment: Shipment) -> List<Footprint> {
@@ -301,7 +311,7 @@ fn footprints(book: Book, shipment: Shipment) -> List<Footprint> {
   model.routes(book, shipment).map(route => {
     legs = route.map(it => it.leg)
     var filled = List<(Int, Int)>()
-    for day in march(0)..march(100) {
+    for day in book.today..march(100) {
       position = model.position(book, shipment, legs, day) else continue
       for i, cap in caps {
         if model.counts(book, cap, position.place, day) { filled.push((i, day)) }
@@ -312,13 +322,19 @@ fn footprints(book: Book, shipment: Shipment) -> List<Footprint> {
   })
 }
 
-// Tries every way of booking the `rest`, on top of the cargo that's `held`.
-fn least_raises(book: Book, held: Map<(Int, Int), Int>, rest: [List<Footprint>]) -> Int {
+// Tries every way of booking the `rest`, on top of the cargo that's `held`. Returns the least sum
+// of raises, and the least value over a limit that goes with it.
+fn least_raises(book: Book, held: Map<(Int, Int), Int>, rest: [List<Footprint>]) -> (Int, Int) {
   ways = rest.first() else {
     caps = model.limits(book)
-    var needed = List.filled(caps.size, 0)
-    for at, value in held { needed[at.0] = max(needed[at.0], value - caps[at.0].amount) }
-    return needed.sum()
+    var needed = List.filled(caps.size, 0), excess = 0
+    for at, value in held {
+      over = max(0, value - caps[at.0].amount)
+      needed[at.0] = max(needed[at.0], over)
+      excess += over
+    }
+
+    return (needed.sum(), excess)
   }
 
   totals = ways.map(way => {
@@ -350,7 +366,12 @@ test "when the page says that no plan needs less, none does" (
   book.shipments.truncate(choices.size)
   plan = Plan.of(book)
   if plan.is_best {
-    expect plan.broken().sum(it => it.raise()) == least_raises(book, Map(), choices)
+    var excess = 0
+    for day in book.today..march(100) {
+      excess += plan.exposures.sum(it => max(0, it.on(day).value - it.limit.amount))
+    }
+
+    expect (plan.broken().sum(it => it.raise()), excess) == least_raises(book, Map(), choices)
   }
 }
 
@@ -365,6 +386,14 @@ test "making the raises that are asked for leaves no limit broken" (
   expect raises(book).is_empty()
 }
 
+test "they're enough in mid-voyage too" (seed: u16, priority: Priority, extras: Extras) {
+  var book = disrupted_book(seed, priority, extras: extras)
+  plan = Plan.of(book)
+  plan.remember(edit book)
+  for it in plan.broken() { it.limit.set_in(edit book, it.limit.amount + it.raise()) }
+  expect raises(book).is_empty()
+}
+
 test "the raises are enough even when a book is too large to search in full" {
   set_time_limit(120s)
   (seed, is_all_counted) = (each(1, 2, 3), each(false, true))
@@ -373,7 +402,7 @@ test "the raises are enough even when a book is too large to search in full" {
   plan = Plan.of(book)
   expect not plan.is_best
   plan.remember(edit book)
-  for it in plan.broken() { it.limit.set_in(edit book, it.peak) }
+  for it in plan.broken() { it.limit.set_in(edit book, it.peak_ahead) }
   expect raises(book).is_empty()
 }
 

@@ -7,11 +7,13 @@ import ../rules/wording
 import ./cargo { CargoName }
 import ./delays { Delays }
 import ./timeline { Timeline }
-import ./verdict { Verdict }
+import ./verdict { EarlierBreaches, Verdict }
 
 pub view PlanScreen() {
   <div class="plan">
-    <div class="findings"><OldDate/><Delays/><Verdict/><PriorityChoice/><Troubles/><Changes/></div>
+    <div class="findings">
+      <OldDate/><Delays/><Verdict/><EarlierBreaches/><PriorityChoice/><Troubles/><Changes/>
+    </div>
     <Timeline/>
   </div>
 }

@@ -79,7 +79,7 @@ view PlaceLane(exposure: Exposure) {
   <div class="lane place" role="group" aria-label={limit.name}>
     <div class="name">
       <strong>{limit.name}</strong>
-      <small class.danger={exposure.raise() > 0}>
+      <small class.danger={exposure.peak > limit.amount}>
         "Peak {desk.brief(exposure.peak)} of {desk.brief(limit.amount)}"
       </small>
     </div>

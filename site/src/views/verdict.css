@@ -1,6 +1,6 @@
 .verdict { --tone: var(--success); border-top: 4px solid var(--tone); }
 .verdict.broken { --tone: var(--destructive); }
-h2 { display: flex; align-items: center; gap: 0.5rem; color: var(--tone); font-size: 1.35rem; }
+.verdict h2 { display: flex; align-items: center; gap: 0.5rem; color: var(--tone); font-size: 1.35rem; }
 p { margin: 0.2rem 0 0; font-size: 0.87rem; }
 p:not(.danger) { color: var(--muted-foreground); }
 

@@ -1,7 +1,7 @@
 // Whether the limits hold, and for each one that doesn't, when, by how much and because of what.
 import icons { Icon }
 import ../desk
-import ../rules/exposure { Breach, Exposure }
+import ../rules/exposure { Breach, Exposure, Limit }
 import ../rules/money { Amount }
 import ../rules/plan { Plan }
 import ../rules/wording
@@ -67,16 +67,37 @@ view BrokenLimit(exposure: Exposure) {
       <h3>{limit.name}</h3>
       <strong class="raise danger">"+{desk.exact(exposure.raise())}"</strong>
     </header>
-    <p>"The limit is {desk.exact(limit.amount)}."</p>
-    for breach in exposure.breaches key breach.period.span.from {
-      <BreachDays breach={breach} has_ships={limit.scope is :with_ships(_, _)}/>
-    }
-    if Amount.of(exposure.peak) is some(enough) {
+    <Breaches limit={limit} breaches={exposure.breaches_ahead()}/>
+    if Amount.of(exposure.peak_ahead) is some(enough) {
       <button class="small" on.click={desk.change(book => limit.set_in(edit book, enough))}>
         "Raise {limit.name} to {desk.exact(enough)}"
       </button>
     }
   </article>
+}
+
+// No raise can help with these, but she still has to know when a limit was over and why.
+pub view EarlierBreaches() {
+  live exposures = desk.plan.broken_earlier()
+
+  if @exposures.is_empty() { return }
+  <section class="card earlier">
+    <h2>"Over on earlier days"</h2>
+    <p>"These are before the planning date, so they need no raise."</p>
+    for it in @exposures key it.limit.list_key() {
+      <article aria-label="{it.limit.name} on earlier days">
+        <h3>{it.limit.name}</h3>
+        <Breaches limit={it.limit} breaches={it.earlier_breaches()}/>
+      </article>
+    }
+  </section>
+}
+
+view Breaches(limit: Limit, breaches: [Breach]) {
+  <p>"The limit is {desk.exact(limit.amount)}."</p>
+  for breach in breaches key breach.period.span.from {
+    <BreachDays breach={breach} has_ships={limit.scope is :with_ships(_, _)}/>
+  }
 }
 
 view BreachDays(breach: Breach, has_ships: Bool) {

@@ -1,4 +1,4 @@
-import test_tabs { css }
+import test_tabs { BrowserTab, css }
 import ../helpers { chips_and_tea, open_book }
 import ../rules/book { Book }
 import ../rules/days { Span, forever }
@@ -64,46 +64,58 @@ fn runs_at(book: Book, plan: Plan, cap: Cap) -> List<(Span, List<Position>)> {
 
 fn pounds(amount: Int) -> Text { "£{amount.with_commas()}" }
 
+// The card has these runs of days, and no others.
+fn expect_card(tab: BrowserTab, card: Str, book: Book, cap: Cap, runs: [(Span, List<Position>)]) {
+  var lines = List<Text>(), pinned_names = List<Text>()
+  for (span, cargo) in runs {
+    lines += [span.dates(book.today), pounds(total_of(cargo))]
+    for it in cargo.sorted_by(it => -it.shipment.value) {
+      name = match it.place {
+        _ if not cap.has_ships => it.shipment.name
+        :vessel(id) => "{it.shipment.name} aboard {book.vessel_name(id)}"
+        :port(_) => "{it.shipment.name} ashore"
+      }
+
+      lines += [name, pounds(it.shipment.value)]
+      if it.is_pinned { pinned_names.push(name) }
+    }
+
+    if total_of(cargo.filter(it => it.is_pinned)) > cap.amount {
+      lines.push("Broken by pinned cargo alone")
+    }
+  }
+
+  expect tab.texts(css("{card} :is(dt, dd, .badge)")) == lines
+  expect tab.texts(css("{card} dt:has([aria-label=Pinned])")) == pinned_names
+}
+
+fn total_of(cargo: [Position]) -> Int { cargo.sum(it => it.shipment.value) }
+
 test "a disrupted book shows each breach that the model finds, and no others" {
   set_time_limit(120s)
   is_all_counted = each(false, true)
   extras = Extras { origins: is_all_counted, ships_alongside: is_all_counted }
   book = fixtures.disrupted_book(each(0..12), :due_dates, extras: extras)
   (plan, tab) = (Plan.of(book), open_book(book))
-  var cards = 0
+  var cards = 0, earlier_cards = 0
   for cap in model.limits(book) {
-    limit = cap.amount
-    var lines = List<Text>(), pinned_names = List<Text>(), highest = 0
-    for (span, cargo) in runs_at(book, plan, cap) {
-      total = cargo.sum(it => it.shipment.value)
-      if total <= limit { continue }
-      highest = max(highest, total)
-      lines += [span.dates(book.today), pounds(total)]
-      for it in cargo.sorted_by(it => -it.shipment.value) {
-        name = match it.place {
-          _ if not cap.has_ships => it.shipment.name
-          :vessel(id) => "{it.shipment.name} aboard {book.vessel_name(id)}"
-          :port(_) => "{it.shipment.name} ashore"
-        }
+    over = runs_at(book, plan, cap).filter(it => total_of(it.1) > cap.amount)
+    earlier = over.filter(it => it.0.until <= book.today)
+    expect_card(tab, "[aria-label='{cap.name} on earlier days']", book, cap, earlier)
+    if not earlier.is_empty() { earlier_cards += 1 }
 
-        lines += [name, pounds(it.shipment.value)]
-        if it.is_pinned { pinned_names.push(name) }
-      }
-
-      if cargo.filter(it => it.is_pinned).sum(it => it.shipment.value) > limit {
-        lines.push("Broken by pinned cargo alone")
-      }
-    }
-
-    if lines.is_empty() { continue }
+    ahead = over[earlier.size..]
+    highest = ahead.map(it => total_of(it.1)).max() else continue
     cards += 1
     card = "[aria-label='{cap.name} limit']"
-    expect tab.texts(css("{card} .raise")) == ["+{pounds(highest - limit)}"]
-    expect tab.texts(css("{card} :is(dt, dd, .badge)")) == lines
-    expect tab.texts(css("{card} dt:has([aria-label=Pinned])")) == pinned_names
+    expect_card(tab, card, book, cap, ahead)
+    expect tab.texts(css("{card} :is(.raise, button.small)"))
+      == ["+{pounds(highest - cap.amount)}", "Raise {cap.name} to {pounds(highest)}"]
   }
 
   expect tab.count(css(".verdict article")) == cards
+  expect tab.count(css(".earlier article")) == earlier_cards
+  expect tab.count(css(".earlier :is(.raise, button.small)")) == 0
 }
 
 test "a breach in another year doesn't pass for one in this" {

@@ -1,0 +1,126 @@
+// What the page asks for once some of the days over a limit have passed.
+import test_tabs { BrowserTab, css }
+import ./helpers { breach_lines, in_lane, move_date, open_book, pinned_alone, raises }
+import ./rules/book { Book, Shipment }
+import ./rules/fixtures {
+  busan, cargo_from, colombo, early, march, million, on_early, roomy_book, singapore,
+}
+
+with test_tabs
+
+// It's 11 March. Singapore held both Chips and Tea from the 5th to the 10th, and Early leaves
+// today.
+fn after_the_peak(more: List<Shipment> = []) -> Book {
+  both = [cargo_from(singapore, "Chips", 9, 1), cargo_from(singapore, "Tea", 19, 5)]
+  var book = Book { ..roomy_book(both + more), today: march(11) }
+  book.remove(fixtures.feeder)
+  book.set_limit(early, 18 * million)
+  book
+}
+
+fn with_silk() -> Book { after_the_peak(more: [cargo_from(singapore, "Silk", 4, 13)]) }
+
+const the_peak: List<Text> = [
+  "5–10 Mar", "£28,000,000", "Tea", "£19,000,000", "Chips", "£9,000,000",
+]
+
+// Each shipment's ship, in the order that they were entered.
+fn ships(tab: BrowserTab) -> List<Text> { tab.texts(css(".journey .aboard")) }
+
+fn summary(tab: BrowserTab) -> List<Text> { tab.texts(css(".verdict [role=status] > *")) }
+
+fn raise_buttons(tab: BrowserTab) -> List<Text> { tab.texts(css(".findings article > button")) }
+
+fn earlier_lines(tab: BrowserTab, name: Str) -> List<Text> {
+  tab.texts(css("[aria-label='{name} on earlier days'] :is(dt, dd, .badge)"))
+}
+
+test "a limit that was only over on earlier days is still shown, but has no raise and no button" {
+  tab = open_book(after_the_peak())
+  expect ships(tab) == ["Early", "Late"]
+  expect raises(tab).is_empty() and raise_buttons(tab).is_empty()
+  expect earlier_lines(tab, "Singapore") == the_peak
+  expect in_lane(tab, "Singapore", "small.danger") == ["Peak £28m of £20m"]
+  expect tab.count(css("[aria-label=Singapore] .over")) == 1
+  tab.click("Ports")
+  expect helpers.cells(tab)[7..12] == ["Singapore", "2", "1", "£20,000,000", "£28,000,000"]
+  expect tab.count(css(".toolbar .link")) == 0
+}
+
+test "moving the planning date either way applies at once" {
+  tab = open_book(after_the_peak())
+  move_date(tab, "2027-03-10")
+  expect raises(tab) == ["Singapore", "+£8,000,000"] and breach_lines(tab, "Singapore") == the_peak
+  expect tab.count(css(".earlier")) == 0
+  if each(false, true) { tab.click("Undo") } else { move_date(tab, "2027-03-11") }
+  expect raises(tab).is_empty() and earlier_lines(tab, "Singapore") == the_peak
+}
+
+test "a peak that has passed makes no room for new cargo" {
+  tab = open_book(with_silk())
+  expect ships(tab) == ["Late", "Early", "Late"]
+  expect summary(tab)
+    == ["1 limit needs raising", "By £1,000,000 in all. No plan needs less without more late days."]
+  expect raises(tab) == ["Early", "+£1,000,000"]
+  expect breach_lines(tab, "Early") == ["11–21 Mar", "£19,000,000", "Tea", "£19,000,000"]
+  tab.click("Ports")
+  expect tab.texts(css(".toolbar .link")) == ["1 limit needs raising"]
+}
+
+test "a raise and its button are for the highest day ahead" {
+  var book = with_silk()
+  book.set_limit(early, 15 * million)
+  tab = open_book(book)
+  expect ships(tab) == ["Early", "Late", "Late"]
+  expect raises(tab) == ["Singapore", "+£3,000,000"]
+  expect breach_lines(tab, "Singapore")
+    == ["13–17 Mar", "£23,000,000", "Tea", "£19,000,000", "Silk", "£4,000,000"]
+  expect earlier_lines(tab, "Singapore") == the_peak
+  tab.click("Raise Singapore to £23,000,000")
+  expect raises(tab).is_empty() and earlier_lines(tab, "Singapore") == the_peak
+  expect in_lane(tab, "Singapore", "small") == ["Peak £28m of £23m"]
+}
+
+test "a second limit needs raising while the ship is still alongside" {
+  var book = after_the_peak()
+  book.set_limit_with_ships(singapore, 25 * million)
+  tab = open_book(book)
+  name = "Singapore with ships alongside"
+  expect raises(tab) == [name, "+£3,000,000"]
+  expect breach_lines(tab, name)
+    == ["11 Mar", "£28,000,000", "Tea ashore", "£19,000,000", "Chips aboard Early", "£9,000,000"]
+  move_date(tab, "2027-03-12")
+  expect raises(tab).is_empty()
+  expect tab.texts(css(".earlier :is(h3, .total dt)"))
+    == ["Singapore", "5–10 Mar", name, "5–10 Mar", "11 Mar"]
+}
+
+test "a breach with no end always needs its raise, and keeps the day that it began" {
+  wool = Shipment { ..cargo_from(colombo, "Wool", 21, 5), destination: busan }
+  tab = open_book(after_the_peak(more: [wool]))
+  if each(false, true) { move_date(tab, "2027-12-31") }
+  expect summary(tab)
+    == ["1 limit needs raising", "By £1,000,000 in all. No plan needs less without more late days."]
+  expect raises(tab) == ["Colombo", "+£1,000,000"]
+  expect breach_lines(tab, "Colombo") == ["5 Mar onward", "£21,000,000", "Wool", "£21,000,000"]
+}
+
+test "a vessel that pinned cargo put over her limit is still shown once it has landed" {
+  var book = Book { ..after_the_peak(), today: march(21) }
+  book.shipments.remove(0)
+  book.shipments[0].pins = [on_early]
+  tab = open_book(book)
+  aboard: List<Text> = ["11–21 Mar", "£19,000,000", "Tea", "£19,000,000", pinned_alone]
+  expect raises(tab) == ["Early", "+£1,000,000"] and breach_lines(tab, "Early") == aboard
+  move_date(tab, "2027-03-22")
+  expect raise_buttons(tab).is_empty() and earlier_lines(tab, "Early") == aboard
+}
+
+test "pinned cargo that has left doesn't put a smaller raise first" {
+  var book = Book { ..with_silk(), today: march(12) }
+  for edit it in book.shipments[..2] { it.pins = [on_early] }
+  book.set_limit(early, 28 * million)
+  book.set_limit(singapore, 3 * million)
+  book.set_limit(fixtures.late, 2 * million)
+  expect raises(open_book(book)) == ["Late", "+£2,000,000", "Singapore", "+£1,000,000"]
+}
