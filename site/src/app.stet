@@ -82,7 +82,7 @@ view Toolbar() {
       view label(it) { {it.label} }
     </tabs.Tabs>
     if @broken > 0 and @screen != :plan {
-      <button class="link danger" on.click={@screen = :plan}>{verdict.headline(@broken)}</button>
+      <button class="link danger" on.click={@screen = :plan}>{verdict.headline(desk.plan)}</button>
     }
     <PlanningButtons/>
   </div>

@@ -1,6 +1,6 @@
 // What the page asks for once some of the days over a limit have passed.
 import test_tabs { BrowserTab, css }
-import ./helpers { breach_lines, in_lane, move_date, open_book, pinned_alone, raises }
+import ./helpers { breach_lines, enter_delay, in_lane, move_date, open_book, pinned_alone, raises }
 import ./rules/book { Book, Shipment }
 import ./rules/fixtures {
   busan, cargo_from, colombo, early, march, million, on_early, roomy_book, singapore,
@@ -38,6 +38,8 @@ fn earlier_lines(tab: BrowserTab, name: Str) -> List<Text> {
 test "a limit that was only over on earlier days is still shown, but has no raise and no button" {
   tab = open_book(after_the_peak())
   expect ships(tab) == ["Early", "Late"]
+  expect summary(tab)
+    == ["No limit needs raising", "The tightest is Singapore, with £1,000,000 to spare."]
   expect raises(tab).is_empty() and raise_buttons(tab).is_empty()
   expect earlier_lines(tab, "Singapore") == the_peak
   expect in_lane(tab, "Singapore", "small.danger") == ["Peak £28m of £20m"]
@@ -53,7 +55,7 @@ test "moving the planning date either way applies at once" {
   expect raises(tab) == ["Singapore", "+£8,000,000"] and breach_lines(tab, "Singapore") == the_peak
   expect tab.count(css(".earlier")) == 0
   if each(false, true) { tab.click("Undo") } else { move_date(tab, "2027-03-11") }
-  expect raises(tab).is_empty() and earlier_lines(tab, "Singapore") == the_peak
+  expect tab.is_visible("No limit needs raising") and earlier_lines(tab, "Singapore") == the_peak
 }
 
 test "a peak that has passed makes no room for new cargo" {
@@ -77,6 +79,7 @@ test "a raise and its button are for the highest day ahead" {
     == ["13–17 Mar", "£23,000,000", "Tea", "£19,000,000", "Silk", "£4,000,000"]
   expect earlier_lines(tab, "Singapore") == the_peak
   tab.click("Raise Singapore to £23,000,000")
+  expect summary(tab) == ["No limit needs raising", "The tightest is Singapore, with £0 to spare."]
   expect raises(tab).is_empty() and earlier_lines(tab, "Singapore") == the_peak
   expect in_lane(tab, "Singapore", "small") == ["Peak £28m of £23m"]
 }
@@ -93,6 +96,16 @@ test "a second limit needs raising while the ship is still alongside" {
   expect raises(tab).is_empty()
   expect tab.texts(css(".earlier :is(h3, .total dt)"))
     == ["Singapore", "5–10 Mar", name, "5–10 Mar", "11 Mar"]
+}
+
+test "a delay's preview only asks for a raise if the peak would reach the planning date" {
+  tab = open_book(after_the_peak())
+  enter_delay(tab, "Early", "Departure from Singapore, 11 Mar", 1)
+  expect tab.texts(css(".preview > *"))
+    == ["With this delay: 1 limit needs raising", "Singapore, by £8,000,000"]
+  tab.click("Cancel")
+  enter_delay(tab, "Late", "Arrival at Felixstowe, 29 Mar", 1)
+  expect tab.texts(css(".preview > *")) == ["With this delay: no limit needs raising"]
 }
 
 test "a breach with no end always needs its raise, and keeps the day that it began" {
@@ -114,6 +127,24 @@ test "a vessel that pinned cargo put over her limit is still shown once it has l
   expect raises(tab) == ["Early", "+£1,000,000"] and breach_lines(tab, "Early") == aboard
   move_date(tab, "2027-03-22")
   expect raise_buttons(tab).is_empty() and earlier_lines(tab, "Early") == aboard
+}
+
+test "the tightest limit goes by the days ahead, until nothing counts on any" {
+  (headline, early_limit) = each(("Every limit holds", 18), ("No limit needs raising", 8))
+  var book = Book { ..after_the_peak(), today: march(23) }
+  book.shipments.remove(1)
+  book.shipments[0].pins = [on_early]
+  book.set_limit(early, early_limit * million)
+  tab = open_book(book)
+  expect summary(tab) == [headline, "The tightest is Felixstowe, with £31,000,000 to spare."]
+  move_date(tab, "2027-03-24")
+  expect summary(tab) == [headline, "Nothing counts from the planning date on."]
+}
+
+test "a book whose cargo never counts still says that nothing is booked" {
+  tab = open_book(Book { ..after_the_peak(), today: march(19), counts_at_origin: false })
+  expect summary(tab)
+    == ["Every limit holds", "Nothing is booked yet.", "That leaves out 2 shipments with no route."]
 }
 
 test "pinned cargo that has left doesn't put a smaller raise first" {

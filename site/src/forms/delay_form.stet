@@ -55,7 +55,7 @@ view Preview(plan: Plan) {
   behind = plan.proposals.count(it => it.outlook() != :on_time)
 
   <div class="preview" class.broken={not broken.is_empty()} role="status">
-    <strong>"With this delay: {verdict.headline(broken.size).lower_ascii()}"</strong>
+    <strong>"With this delay: {verdict.headline(plan).lower_ascii()}"</strong>
     <verdict.LeftOut plan={plan}/>
     for it in broken key it.limit.list_key() {
       <p>"{it.limit.name}, by {desk.exact(it.raise())}"</p>

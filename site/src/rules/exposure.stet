@@ -151,6 +151,9 @@ pub fn Exposure.raise(self) -> Int {
   max(0, @peak_ahead - @limit.amount)
 }
 
+// What's left of the limit on its highest day ahead.
+pub fn Exposure.spare(self) -> Int { @limit.amount - @peak_ahead }
+
 pub fn Exposure.breaches_ahead(self) -> List<Breach> { @breaches.filter(it => it.is_ahead) }
 
 pub fn Exposure.earlier_breaches(self) -> List<Breach> { @breaches.filter(it => not it.is_ahead) }

@@ -287,6 +287,11 @@ pub fn Plan.broken_earlier(self) -> List<Exposure> {
   @exposures.filter(it => not it.earlier_breaches().is_empty())
 }
 
+// The limit with the least to spare, of those that any cargo counts against on a day ahead.
+pub fn Plan.tightest(self) -> Exposure? {
+  @exposures.filter(it => it.peak_ahead > 0).min_by(it => it.spare())
+}
+
 // Has the book's next plan start from this one. Otherwise, once a large book's limits were raised,
 // the search might not find its way back to the plan that they were raised for.
 pub fn Plan.remember(self, edit book: Book) {

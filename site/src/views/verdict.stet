@@ -14,7 +14,7 @@ pub view Verdict() {
     <div role="status">
       <h2>
         <Icon name={if @broken.is_empty() { icons.shield_check } else { icons.triangle_alert }}/>
-        {headline(@broken.size)}
+        {headline(desk.plan)}
       </h2>
       <p>{explanation()}</p>
       <LeftOut plan={desk.plan}/>
@@ -35,17 +35,20 @@ pub view LeftOut(plan: Plan) {
   </p>
 }
 
-pub fn headline(broken_limits: Int) -> Text {
-  if broken_limits == 0 { return "Every limit holds" }
-  "{broken_limits.with_noun("limit needs", "limits need")} raising"
+pub fn headline(plan: Plan) -> Text {
+  count = plan.broken().size
+  if count > 0 {
+    return "{count.with_noun("limit needs", "limits need")} raising"
+  }
+
+  if plan.broken_earlier().is_empty() { "Every limit holds" } else { "No limit needs raising" }
 }
 
 fn explanation() -> Text {
   if @broken.is_empty() {
-    used = desk.plan.exposures.filter(it => it.peak > 0)
-    tightest = used.min_by(it => it.limit.amount - it.peak) else return "Nothing is booked yet."
-    spare = desk.exact(tightest.limit.amount - tightest.peak)
-    return "The tightest is {tightest.limit.name}, with {spare} to spare."
+    if desk.plan.exposures.all(it => it.peak == 0) { return "Nothing is booked yet." }
+    tightest = desk.plan.tightest() else return "Nothing counts from the planning date on."
+    return "The tightest is {tightest.limit.name}, with {desk.exact(tightest.spare())} to spare."
   }
 
   total = "By {desk.exact(@broken.sum(it => it.raise()))} in all."
