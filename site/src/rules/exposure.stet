@@ -113,6 +113,15 @@ pub fn measure(limit: Limit, stays: [Stay], today: Day) -> Exposure {
   claim result.peak_ahead == 0
     or any day in today..forever { value_at(stays, limit.scope, day) == result.peak_ahead }
 
+  // It's at least as high as each breach ahead, and if it's over the limit, it's one of them.
+  claim every breach in result.breaches {
+    not breach.is_ahead or limit.amount < breach.period.value <= result.peak_ahead
+  }
+
+  claim result.peak_ahead <= limit.amount or any breach in result.breaches {
+    breach.is_ahead and breach.period.value == result.peak_ahead
+  }
+
   periods = split_into_periods(ever_counted(stays, limit.scope), limit.scope)
   breaches = find_breaches(periods, limit.amount, today)
   peak = peak_of(periods)
@@ -139,6 +148,11 @@ pub fn measure(limit: Limit, stays: [Stay], today: Day) -> Exposure {
     period.span.from < forever and period.value == value_at(stays, limit.scope, period.span.from)
   }
 
+  prove every period in periods {
+    first = max(period.span.from, today)
+    period.span.until <= today or period.value == value_at(stays, limit.scope, first)
+  }
+
   Exposure { limit, periods, breaches, peak, peak_ahead }
 }
 
@@ -152,11 +166,26 @@ pub fn Exposure.raise(self) -> Int {
 }
 
 // What's left of the limit on its highest day ahead.
-pub fn Exposure.spare(self) -> Int { @limit.amount - @peak_ahead }
+pub fn Exposure.spare(self) -> Int {
+  claim @peak_ahead + result == @limit.amount
 
-pub fn Exposure.breaches_ahead(self) -> List<Breach> { @breaches.filter(it => it.is_ahead) }
+  @limit.amount - @peak_ahead
+}
 
-pub fn Exposure.earlier_breaches(self) -> List<Breach> { @breaches.filter(it => not it.is_ahead) }
+pub fn Exposure.breaches_ahead(self) -> List<Breach> {
+  claim every it in @breaches { result.has(it) == it.is_ahead }
+  claim every it in result { @breaches.has(it) }
+
+  @breaches.filter(it => it.is_ahead)
+}
+
+pub fn Exposure.earlier_breaches(self) -> List<Breach> {
+  // No breach is left out of both lists, or is in both.
+  claim every it in @breaches { result.has(it) != @breaches_ahead().has(it) }
+  claim every it in result { @breaches.has(it) }
+
+  @breaches.filter(it => not it.is_ahead)
+}
 
 pub fn Exposure.is_broken_by_pins(self) -> Bool {
   @breaches.any(it => it.is_ahead and it.is_pinned)

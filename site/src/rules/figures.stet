@@ -139,9 +139,10 @@ pub spec fn owns_up_to_pins(exposure: Exposure, proposals: [Proposal]) -> Bool {
   }
 }
 
-pub spec fn is_peak(peak: Int, scope: Scope, proposals: [Proposal]) -> Bool {
-  is_enough = every day in 0..forever { total_at(proposals, scope, day) <= peak }
-  is_enough and (peak == 0 or any day in 0..forever { total_at(proposals, scope, day) == peak })
+// The highest total on the `first` day or after it.
+pub spec fn is_peak(peak: Int, scope: Scope, proposals: [Proposal], first: Day) -> Bool {
+  is_enough = every day in first..forever { total_at(proposals, scope, day) <= peak }
+  is_enough and (peak == 0 or any day in first..forever { total_at(proposals, scope, day) == peak })
 }
 
 pub spec fn is_least_raise(raise: Int, limit: Limit, proposals: [Proposal], today: Day) -> Bool {
@@ -149,6 +150,23 @@ pub spec fn is_least_raise(raise: Int, limit: Limit, proposals: [Proposal], toda
   is_enough = every day in today..forever { total_at(proposals, limit.scope, day) <= raised }
   is_reached = any day in today..forever { total_at(proposals, limit.scope, day) == raised }
   is_enough and (raise == 0 or raise > 0 and is_reached)
+}
+
+// A breach is marked as ahead just if it has such a day, and then its limit has a raise to show it
+// under.
+pub spec fn has_true_days_ahead(exposure: Exposure, today: Day) -> Bool {
+  every breach in exposure.breaches {
+    last_day = breach.period.span.until - 1
+    breach.is_ahead == (last_day >= today) and (last_day < today or exposure.raise() > 0)
+  }
+}
+
+// She's only asked for a raise if a breach shows her a day ahead that it's for.
+pub spec fn has_cause_for_raise(exposure: Exposure, today: Day) -> Bool {
+  exposure.raise() == 0 or any breach in exposure.breaches {
+    breach.period.span.until > today
+      and breach.period.value == exposure.limit.amount + exposure.raise()
+  }
 }
 
 // The rest of this file is proof.

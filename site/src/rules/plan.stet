@@ -87,13 +87,24 @@ pub fn Plan.of(book: Book) -> Plan {
   // The harm in the brief's third rule: pinned cargo is over a limit, and she isn't told so.
   claim every it in result.exposures { figures.owns_up_to_pins(it, result.proposals) }
 
-  // Each peak is the highest day's total.
-  claim every it in result.exposures { figures.is_peak(it.peak, it.limit.scope, result.proposals) }
+  // Each peak is the highest day's total, among all days or among the days ahead.
+  claim every it in result.exposures {
+    figures.is_peak(it.peak, it.limit.scope, result.proposals, 0)
+  }
+
+  claim every it in result.exposures {
+    figures.is_peak(it.peak_ahead, it.limit.scope, result.proposals, book.today)
+  }
 
   // Each raise is enough for the planning date and every day after it, and no smaller one would be.
   claim every it in result.exposures {
     figures.is_least_raise(it.raise(), it.limit, result.proposals, book.today)
   }
+
+  // The harms: a breach that's still to come is passed off as over, or she's asked for a raise that
+  // no day ahead needs.
+  claim every it in result.exposures { figures.has_true_days_ahead(it, book.today) }
+  claim every it in result.exposures { figures.has_cause_for_raise(it, book.today) }
 
   (proposals, is_best) = propose(book)
   prove every it in proposals {
@@ -260,7 +271,7 @@ pub fn Plan.peak_at(self, scope: Scope) -> Int {
 
 // This is measured on request, since a port that has no second limit has no such exposure.
 pub fn Plan.peak_with_ships(self, book: Book, port: Port) -> Int {
-  claim figures.is_peak(result, figures.with_ships(book, port.id), @proposals)
+  claim figures.is_peak(result, figures.with_ships(book, port.id), @proposals, 0)
 
   measure(limit_with_ships(book, port, 0), stays_of(@proposals), book.today).peak
 }
@@ -289,6 +300,13 @@ pub fn Plan.broken_earlier(self) -> List<Exposure> {
 
 // The limit with the least to spare, of those that any cargo counts against on a day ahead.
 pub fn Plan.tightest(self) -> Exposure? {
+  claim (result is none) == every it in @exposures { it.peak_ahead <= 0 }
+  claim if result is some(tightest) {
+    @exposures.has(tightest) and tightest.peak_ahead > 0 and every it in @exposures {
+      it.peak_ahead <= 0 or tightest.spare() <= it.limit.amount - it.peak_ahead
+    }
+  }
+
   @exposures.filter(it => it.peak_ahead > 0).min_by(it => it.spare())
 }
 
