@@ -209,6 +209,7 @@ fn complete(start: Route, from: Id, to: Id, open: [Sailing]) -> (List<Route>, Bo
   var reached = Map<Id, List<Route>>()
   reached[from] = [start]
   while not reached.is_empty() {
+    // Each route found so far follows the pins, and then leads to the destination.
     invariant every route in found {
       is_onward_from(route, start, open) and leads(route, start, from, to)
     }
