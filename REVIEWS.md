@@ -42,3 +42,56 @@ Dates are in March 2027, and cargo is counted at its origin. Unless a case says 
    - Tea (£21m, Busan to Felixstowe) is pinned to Feeder (Busan 2, Singapore 6). On the 12th, change that call to Colombo.
    - Singapore's breach by pinned cargo becomes Colombo's, from 6 March. Only "Moved by your last change" says that the cargo has moved.
    - Should the edit be refused once the cargo has landed?
+
+## 8 January 2027, a second look, at b6a5f41
+
+**Three small bugs found:** one in pasting, and two in "Moved by your last change". No figure was wrong for the book that the page held. Six more questions for the owner follow them.
+
+### What was tried
+
+This review looked where the one above didn't. All of it was on the built page, in Chromium.
+
+- 143 random books, each with six random steps, which included editing ports, calls and shipments, removing vessels, and changing the tick or the priority. After each, a model written for this review worked out every day's cargo from the exported bookings. It was compared with the charts' layers, limit lines and red days, the cursor's figures on every day, and the peaks on Ports and Sailings (1,001 times). Nothing differed.
+- Ctrl+Z inside forms, odd numbers of days, adding and removing calls beside a half-typed date, and quotation marks in pasted rows.
+- Two books of one client, odd client names in a saved file's name, blocked storage, restarting the browser, and time zones on both sides of the date line.
+- Printing the plan and a table of 120 shipments, scrolling that table, and the vessel form on a dark phone screen.
+- Long voyages. With 60 shipments and 24 vessels of 70 calls, the page takes 7 to 14 seconds to open.
+
+### Bugs, worst first
+
+Each case starts from the book in TICKET.md, with the planning date on 11 March 2027.
+
+1. **Two pasted rows with ditto marks become one shipment, and the other's value is lost.** Paste these rows, with a tab between the cells:
+
+       Silk   1m   Singapore   Felixstowe   13/3/2027   31/3/2027
+       "      2m   Singapore   Felixstowe   13/3/2027   31/3/2027
+       "      3m   Singapore   Felixstowe   13/3/2027   31/3/2027
+
+   - **Right:** the paste is refused, as other repeated names and stray quotation marks are. If it's taken, there should be 5 shipments, for £34,000,000.
+   - **The page** takes it with no warning, and has "4 shipments, insured for £32,000,000 in all". The £2m is counted nowhere, and the £3m shipment is named "2m Singapore Felixstowe 13/3/2027 31/3/2027". The same happens when one name starts with `"` and a later one ends with it.
+2. **Opening another book of the same client gives a shipment a past booking that it never had.** Add Wool (£4m, Colombo to Felixstowe, ready on the 12th, due on the 31st), and save to a file. Undo, and add Silk as in the ticket's case 3. Then open the file.
+   - **Right:** Wool isn't listed as moved, since it wasn't in the book that was replaced.
+   - **The page** lists Wool under "Moved by your last change", with "Was: Late (18–29 Mar), delivered 30 Mar." That was Silk's booking, and Late doesn't call at Colombo. Two books of one client that have no shipment in common also give such lines.
+3. **Bookings move without being listed, if the client's name is changed in the same form.** Add Silk as in the ticket's case 3. In **Client and currency**, add "Ltd" to the name, untick "Count cargo at its origin", and save.
+   - **Right:** Chips and Tea are listed as moved, as they are when the name is left alone. README.md says that every change "lists what moved".
+   - **The page** moves Chips from Late to Early and Tea from Early to Late, and lists nothing.
+
+### For the owner to decide
+
+These are numbered on from the six above. The first three are gaps that README.md names.
+
+7. **Cargo can count aboard a ship that left before it was ready, with no warning.**
+   - In the ticket's book, pin Chips to Early as far as Felixstowe, and change its ready date to the 14th. The page warns that the ship leaves too soon.
+   - Move the planning date to the 12th. The form says nothing of Chips, and the warning goes. The page says "Every limit holds", with Chips aboard from the 11th. Unpin it, and two limits need raising by £11,000,000.
+   - Should the warning stay, or the pin be removed as a missed one is?
+8. **Looking at an earlier date and coming back can move cargo that's afloat to another ship.**
+   - With the ticket's ships, Tea (£19m, from Busan) is pinned to Feeder (Busan 2, Singapore 10) and then Early, which it caught in one day. On the 20th, Early needs +£1,000,000.
+   - Move the date to the 10th, and then to the 20th. The form warns that Tea is unpinned from Early, but doesn't say that it will be pinned to Late. The page then says "Every limit holds", with nothing to watch.
+   - Should a connection that was made survive a look back?
+9. **"Broken by pinned cargo alone" can be said of a wait that the planner chose.**
+   - Plan on the 3rd, with Keep to limits. Chips (£9m) and Tea (£12m) go from Busan to Felixstowe, and are pinned to feeders that land them at Singapore on the 6th and the 13th. A ship with a limit of £5m goes on to Felixstowe on the 11th, and one of £40m on the 18th.
+   - The planner holds Chips for the second ship, which needs the smaller raise. Singapore is then marked as broken by pinned cargo alone on 13–17 March, though Chips could have left on the 11th with no pin changed.
+   - Should that mark be kept for breaches that no replan can avoid?
+10. **A delay's preview doesn't say that not every plan was tried.** In the book of question 5, previewing a delay to the second ship asks for £8,000,000 on the first, with no such caution. Should it have the plan's?
+11. **A plan that's left open isn't told that its date has passed.** With the clock moved on 70 days, the warning didn't appear, even after a change, until the Plan screen was left and opened again. Should it appear by itself?
+12. **An inch mark in a pasted name refuses the whole paste.** A row with tabs and the name `Pipes 12" steel` gets "Line 1 has a quotation mark or a line break out of place." Should it be taken as it is?
