@@ -1,22 +1,14 @@
 // What the page asks for once some of the days over a limit have passed.
 import test_tabs { BrowserTab, css }
-import ./helpers { breach_lines, enter_delay, in_lane, move_date, open_book, pinned_alone, raises }
+import ./helpers {
+  after_the_peak, breach_lines, enter_delay, in_lane, move_date, open_book, pinned_alone, raises,
+}
 import ./rules/book { Book, Shipment }
 import ./rules/fixtures {
-  busan, cargo_from, colombo, early, march, million, on_early, roomy_book, singapore,
+  busan, cargo_from, colombo, early, march, million, on_early, singapore,
 }
 
 with test_tabs
-
-// It's 11 March. Singapore held both Chips and Tea from the 5th to the 10th, and Early leaves
-// today.
-fn after_the_peak(more: List<Shipment> = []) -> Book {
-  both = [cargo_from(singapore, "Chips", 9, 1), cargo_from(singapore, "Tea", 19, 5)]
-  var book = Book { ..roomy_book(both + more), today: march(11) }
-  book.remove(fixtures.feeder)
-  book.set_limit(early, 18 * million)
-  book
-}
 
 fn with_silk() -> Book { after_the_peak(more: [cargo_from(singapore, "Silk", 4, 13)]) }
 

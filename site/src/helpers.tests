@@ -1,14 +1,24 @@
 // Helpers for the page tests, which use the small timetable in rules/fixtures.tests.
 import json
 import test_tabs { BrowserTab, css, open_tab }
-import ./rules/book { Book }
-import ./rules/fixtures { book_with, cargo, million }
+import ./rules/book { Book, Shipment }
+import ./rules/fixtures { book_with, cargo, cargo_from, march, million, roomy_book, singapore }
 
 // Chips take Early to be on time, so Tea has to wait at Singapore for Late. No limit is broken.
 pub fn chips_and_tea() -> Book {
   var book = book_with([cargo("Chips", 7 * million, due: 22), cargo("Tea", 5 * million)])
   book.set_limit(fixtures.feeder, 15 * million)
   book.set_limit(fixtures.singapore, 12 * million)
+  book
+}
+
+// It's 11 March. Singapore held both Chips and Tea from the 5th to the 10th, and Early leaves
+// today.
+pub fn after_the_peak(more: List<Shipment> = []) -> Book {
+  both = [cargo_from(singapore, "Chips", 9, 1), cargo_from(singapore, "Tea", 19, 5)]
+  var book = Book { ..roomy_book(both + more), today: march(11) }
+  book.remove(fixtures.feeder)
+  book.set_limit(fixtures.early, 18 * million)
   book
 }
 
