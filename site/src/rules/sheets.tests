@@ -56,3 +56,43 @@ test "a row that names one of the book's ports is added or refused, wherever it 
   add_shipments(edit book, each("{row}\n{silk}", "{silk}\n{row}")) catch _ { return }
   expect book.shipments.size == 2
 }
+
+// The line, with a quotation mark before, after or in place of any one of its cells.
+fn misquoted(line: Str) -> List<Text> {
+  cells = line.split(',').list().map(it => Text(it))
+  var lines = List<Text>()
+  for i, cell in cells {
+    for marked in ["\"{cell}", "{cell}\"", "\""] {
+      lines.push((cells[..i] + [marked] + cells[i + 1..]).join(","))
+    }
+  }
+
+  lines
+}
+
+test "wherever two quotation marks fall, each row is added at its value or the paste is refused" {
+  set_time_limit(120s)
+  (heading, journey) = ("Name,Value,From,To,Ready,Due", "Busan,Colombo,1/3/2027,9/3/2027")
+  (silk, tea, gold) = ("Silk,1,{journey}", "Tea,2,{journey}", "Gold,3,{journey}")
+  (unfinished, dittos) = ("Wool,TBC,Busan,Colombo,TBC,TBC", List.filled(6, "\"").join(","))
+
+  // A row that gives no value has none here, so its sheet can only be refused.
+  sheets: List<(List<Text>, List<Int?>)> = [
+    ([silk, tea, gold], [1, 2, 3]),
+    ([heading, silk, tea], [1, 2]),
+    ([heading, unfinished, tea], [none, 2]),
+    ([silk, dittos, gold], [1, none, 3]),
+  ]
+  (lines, values) = sheets[each(0..sheets.size)]
+  (first, second, separator) = (each(0..3), each(0..3), each(",", "\t"))
+  for one in misquoted(lines[first]) + [lines[first]] {
+    var sheet = copy lines
+    sheet[first] = one
+    for other in misquoted(sheet[second]) + [sheet[second]] {
+      sheet[second] = other
+      var book = book_with([])
+      add_shipments(edit book, sheet.join("\n").replace(",", separator)) catch _ { continue }
+      expect book.shipments.map(it => some(Int(it.value))) == values
+    }
+  }
+}
