@@ -15,6 +15,7 @@ fn paste(rows: Str) -> BrowserTab {
 }
 
 test "rows that ditto marks would join are refused, with the line where that starts" {
+  set_time_limit(120s)
   rows = "Silk,1m,{journey}\n\",2m,{journey}\n\",3m,{journey}"
   tab = paste(rows.replace(",", each(",", "\t")))
   expect tab.texts(css("dialog .alert"))

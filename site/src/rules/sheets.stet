@@ -7,18 +7,26 @@ import ./days { EnteredDay }
 import ./plan { Plan }
 import ./route { Id }
 
-// Adds a shipment for each row of name, value, origin, destination, ready and due.
+// Adds a shipment for each row of name, value, origin, destination, ready and due. Only a
+// heading may take more than one line.
 pub fn add_shipments(edit book: Book, text: Str) {
-  rows = csv.rows(text, if text.has('\t') { '\t' } else { ',' }) catch e {
-    fail Refusal { reason: "Line {e.line} has a quotation mark or a line break out of place." }
-  }
-
+  separator: csv.Separator = if text.has('\t') { '\t' } else { ',' }
+  var reader = csv.reader(text, separator), number = 0
   count_before = book.shipments.size
-  for i, row in rows {
-    is_heading = i == 0 and row.all(cell => could_be_heading(book, cell))
-    if is_heading or row.all(cell => cell.is_blank()) { continue }
+  while next_row(edit reader) {
+    number += 1
+    row = reader.row
+    if number == 1 and row.all(cell => could_be_heading(book, cell, separator)) { continue }
+    if row.any(cell => cell.has('\n') or cell.has('\r')) {
+      fail Refusal {
+        reason: "Line {reader.line} has a quotation mark that joins it to the next. Keep each shipment to one line.",
+      }
+    }
+
+    // A row of ditto marks is read as quoted tabs, and isn't an empty row.
+    if row.all(cell => cell.is_blank() and not cell.has(separator)) { continue }
     shipment = read_shipment(book, row.map(cell => cell.trim())) catch refusal {
-      fail Refusal { reason: "Row {i + 1}: {refusal.reason}" }
+      fail Refusal { reason: "Row {number}: {refusal.reason}" }
     }
 
     book.put_shipment(shipment)
@@ -29,9 +37,18 @@ pub fn add_shipments(edit book: Book, text: Str) {
   }
 }
 
-fn could_be_heading(book: Book, cell: Str) -> Bool {
+// This names the line where the row starts, since a stray mark may only be noticed further on.
+fn next_row(edit reader: csv.Reader) -> Bool {
+  reader.next() catch _ {
+    fail Refusal { reason: "Line {reader.line} has a quotation mark or a line break out of place." }
+  }
+}
+
+// A heading's quotation marks may have taken in a shipment's row, so this looks inside the cell.
+fn could_be_heading(book: Book, cell: Str, separator: csv.Separator) -> Bool {
+  parts = cell.split(separator).list()
   not cell.bytes.any(it => it.is_digit())
-    and not book.ports.any(it => is_same_name(it.name, cell.trim()))
+    and not book.ports.any(port => parts.any(it => is_same_name(port.name, it.trim())))
 }
 
 fn read_shipment(book: Book, cells: [Str]) -> Shipment {

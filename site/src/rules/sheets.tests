@@ -25,6 +25,13 @@ test "a row that can't be read is named" {
   expect refusal("Silk,5,Busan,Colombo,1/3/2027,3/19/2027") == "Row 1: “3/19/2027” isn't a date."
 }
 
+test "a stray quotation mark is reported at its own line, wherever it's closed" {
+  row = "5,Busan,Colombo,1/3/2027,9/3/2027"
+  above = "Name,\"Insured\nvalue\"\n\nSilk,{row}"
+  rest = each("", "\",{row}", "\",{row}\n\",{row}", "\"Tea, green\",{row}", "Pipes 12\",{row}")
+  expect refusal("{above}\n\",{row}\n{rest}").starts_with("Line 5 has a quotation mark")
+}
+
 test "the export marks every pinned sailing, and gives a shipment's value once" {
   var book = book_with([cargo("Tea", 500, pins: [on_feeder, to_colombo])])
   book.put_vessel(fixtures.vessel("Relay", [
