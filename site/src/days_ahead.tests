@@ -1,7 +1,8 @@
 // What the page asks for once some of the days over a limit have passed.
 import test_tabs { BrowserTab, css }
 import ./helpers {
-  after_the_peak, breach_lines, enter_delay, in_lane, move_date, open_book, pinned_alone, raises,
+  after_the_peak, breach_lines, earlier_lines, enter_delay, in_lane, move_date, open_book,
+  pinned_alone, raises, summary,
 }
 import ./rules/book { Book, Shipment }
 import ./rules/fixtures {
@@ -19,13 +20,7 @@ const the_peak: List<Text> = [
 // Each shipment's ship, in the order that they were entered.
 fn ships(tab: BrowserTab) -> List<Text> { tab.texts(css(".journey .aboard")) }
 
-fn summary(tab: BrowserTab) -> List<Text> { tab.texts(css(".verdict [role=status] > *")) }
-
 fn raise_buttons(tab: BrowserTab) -> List<Text> { tab.texts(css(".findings article > button")) }
-
-fn earlier_lines(tab: BrowserTab, name: Str) -> List<Text> {
-  tab.texts(css("[aria-label='{name} on earlier days'] :is(dt, dd, .badge)"))
-}
 
 test "a limit that was only over on earlier days is still shown, but has no raise and no button" {
   tab = open_book(after_the_peak())

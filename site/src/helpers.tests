@@ -45,6 +45,12 @@ pub fn breach_lines(tab: BrowserTab, name: Str) -> List<Text> {
   tab.texts(css("[aria-label='{name} limit'] :is(dt, dd, .badge)"))
 }
 
+pub fn summary(tab: BrowserTab) -> List<Text> { tab.texts(css(".verdict [role=status] > *")) }
+
+pub fn earlier_lines(tab: BrowserTab, name: Str) -> List<Text> {
+  tab.texts(css("[aria-label='{name} on earlier days'] :is(dt, dd, .badge)"))
+}
+
 pub const pinned_alone = "Broken by pinned cargo alone"
 
 pub fn toggle_origins(tab: BrowserTab) {
