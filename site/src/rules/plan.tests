@@ -406,6 +406,41 @@ test "the raises are enough even when a book is too large to search in full" {
   expect raises(book).is_empty()
 }
 
+// Each day before `today` that's shown as over a limit, with the cargo there and whether it's
+// marked as pinned.
+fn days_over(plan: Plan, today: Day) -> List<(Text, Int, List<Id>, Bool)> {
+  var found = List<(Text, Int, List<Id>, Bool)>()
+  for exposure in plan.exposures {
+    for it in exposure.breaches {
+      shipments = it.period.cargo.map(stay => stay.shipment)
+      for day in it.period.span.from..min(it.period.span.until, today) {
+        found.push((exposure.limit.name, day, shipments, it.is_pinned))
+      }
+    }
+  }
+
+  found
+}
+
+type DayOfMarch = Int where 1 <= it <= 31
+
+test "no raise changes what was over a limit before the planning date" (
+  seed: u16,
+  extras: Extras,
+  dates: (DayOfMarch, DayOfMarch, DayOfMarch),
+) {
+  var book = disrupted_book(seed, :limits, extras: extras)
+  for day in [dates.0, dates.1, dates.2] {
+    book.today = march(day)
+    plan = Plan.of(book)
+    for it in plan.broken() { it.limit.set_in(edit book, it.peak_ahead) }
+    expect days_over(Plan.of(book), book.today) == days_over(plan, book.today)
+
+    // More cargo, so that the same limits need raising again.
+    for edit it in book.shipments { it.value += million }
+  }
+}
+
 // The vessels' pinned cargo on `day`, and the limits that it breaks.
 fn pinned_aboard(plan: Plan, day: Day) -> List<(List<Id>, Bool)> {
   plan.exposures
