@@ -5,9 +5,7 @@ import ./helpers {
   pinned_alone, raises, summary,
 }
 import ./rules/book { Book, Shipment }
-import ./rules/fixtures {
-  busan, cargo_from, colombo, early, march, million, on_early, singapore,
-}
+import ./rules/fixtures { busan, cargo_from, colombo, early, march, million, on_early, singapore }
 
 with test_tabs
 

@@ -66,6 +66,15 @@ pub fn move_date(tab: BrowserTab, date: Str) {
   tab.click("Replan")
 }
 
+// Adds a £4m shipment for Felixstowe that's ready on this day of March, and goes back to the plan.
+pub fn add_shipment(tab: BrowserTab, name: Str, origin: Str, ready: Int) {
+  tab.click("Shipments")
+  tab.click("Paste rows")
+  tab.type("Rows", "{name},4m,{origin},Felixstowe,{ready}/3/2027,31/3/2027")
+  tab.click("Add them")
+  tab.click("Plan")
+}
+
 // Fills in the form for a new delay, and leaves it open.
 pub fn enter_delay(tab: BrowserTab, vessel: Str, movement: Str, days: Int) {
   tab.click("Add a delay")

@@ -1,6 +1,8 @@
 // What becomes of the days before the planning date when a limit is raised.
 import test_tabs { BrowserTab, css }
-import ./helpers { after_the_peak, earlier_lines, open_book, pinned_alone, summary }
+import ./helpers {
+  after_the_peak, breach_lines, earlier_lines, move_date, open_book, pinned_alone, raises, summary,
+}
 import ./rules/book { Book }
 import ./rules/fixtures { cargo_from, early, late, march, million, on_early, singapore }
 
@@ -44,4 +46,53 @@ test "a raise leaves an earlier breach as it was, here and in a saved file" {
     expect earlier_lines(it, "Singapore") == chips_and_tea_on("5–10 Mar")
     expect earlier_limits(it) == broke_twenty
   }
+}
+
+test "the days ahead have the latest figure, and each earlier day keeps its own" {
+  set_time_limit(120s)
+  tab = raised_for_gold()
+  move_date(tab, "2027-03-08")
+  expect tab.is_visible("No limit needs raising")
+  expect earlier_lines(tab, "Singapore") == chips_and_tea_on("5–7 Mar")
+  move_date(tab, "2027-03-15")
+  expect earlier_limits(tab) == broke_twenty
+  helpers.add_shipment(tab, "Silk", "Singapore", 15)
+  expect raises(tab) == ["Singapore", "+£4,000,000"]
+  expect breach_lines(tab, "Singapore")[..2] == ["15–17 Mar", "£33,000,000"]
+  tab.click("Raise Singapore to £33,000,000")
+  expect tab.is_visible("No limit needs raising") and earlier_limits(tab) == broke_twenty
+}
+
+// It's 13 March, and Tea has been aboard Early, who is £1m short, since the 11th.
+fn tea_on_early() -> Book {
+  var book = Book { ..after_the_peak(), today: march(13) }
+  book.shipments[1].pins = [on_early]
+  book
+}
+
+test "a vessel's breach ends where her raise begins" {
+  tab = open_book(tea_on_early())
+  expect raises(tab) == ["Early", "+£1,000,000"] and breach_lines(tab, "Early")[0] == "11–21 Mar"
+  tab.click("Raise Early to £19,000,000")
+  expect tab.is_visible("No limit needs raising")
+  expect earlier_lines(tab, "Early")
+    == ["11–12 Mar", "£19,000,000", "Tea", "£19,000,000", pinned_alone]
+  expect earlier_limits(tab) == [
+    "Early", "The limit was £18,000,000.", "11–12 Mar",
+    "Singapore", "The limit is £20,000,000.", "5–10 Mar",
+  ]
+}
+
+test "a second limit keeps its own earlier figures, and a breach splits at each" {
+  var book = Book { ..after_the_peak(), today: march(7) }
+  book.set_limit(singapore, 30 * million)
+  book.set_limit_with_ships(singapore, 25 * million)
+  book.raise_limit_with_ships(singapore, 27 * million)
+  book.today = march(9)
+  tab = open_book(book)
+  name = "Singapore with ships alongside"
+  expect tab.texts(css(".verdict .total dt")) == ["7–10 Mar", "11 Mar"]
+  tab.click("Raise {name} to £28,000,000")
+  expect earlier_limits(tab)
+    == [name, "The limit was £25,000,000.", "5–6 Mar", "The limit was £27,000,000.", "7–8 Mar"]
 }

@@ -1,6 +1,7 @@
 // All that the underwriter has entered for one client. The plan is worked out from this alone.
 import json { Json }
 import ./days { EnteredDay }
+import ./history { EarlierLimit }
 import ./money { Amount, Currency }
 import ./route { ClearanceDays, ConnectionDays, Id, Leg }
 
@@ -15,8 +16,10 @@ pub data Port {
   key id: Id = new_id,
   name: Text,
   limit: Amount,
+  earlier_limits: List<EarlierLimit> = [],
   // The second limit, on the cargo in the port and on the ships alongside together.
   limit_with_ships: Amount? = none,
+  earlier_limits_with_ships: List<EarlierLimit> = [],
   connection_days: ConnectionDays,
   clearance_days: ClearanceDays,
 }
@@ -26,7 +29,13 @@ pub fn Port.name_with_ships(self) -> Text { "{@name} with ships alongside" }
 // A vessel's visit to a port, as it's timetabled.
 pub data Call { key id: Id = new_id, port: Id, arrives: EnteredDay, departs: EnteredDay }
 
-pub data Vessel { key id: Id = new_id, name: Text, limit: Amount, calls: List<Call> }
+pub data Vessel {
+  key id: Id = new_id,
+  name: Text,
+  limit: Amount,
+  earlier_limits: List<EarlierLimit> = [],
+  calls: List<Call>,
+}
 
 pub table Stage | label: Str       | verb: Str {
   arrival       | "Arrival at"     | "reaches"
@@ -160,7 +169,7 @@ fn Book.drop_orphaned_delays(edit self) {
   @delays = @delays.filter(delay => @vessel_making(delay.call) is not none)
 }
 
-// Sets the limit of the port or the vessel that has this id.
+// Sets the latest figure for the port or the vessel that has this id.
 pub fn Book.set_limit(edit self, id: Id, limit: Amount) {
   for edit port in @ports {
     if port.id == id { port.limit = limit }
@@ -175,6 +184,33 @@ pub fn Book.set_limit_with_ships(edit self, id: Id, limit: Amount) {
   for edit port in @ports {
     if port.id == id { port.limit_with_ships = limit }
   }
+}
+
+// Raises the limit of the port or the vessel that has this id, from the planning date.
+pub fn Book.raise_limit(edit self, id: Id, limit: Amount) {
+  for edit it in @ports {
+    if it.id == id {
+      it.earlier_limits = history.after_raise(it.limit, it.earlier_limits, @today)
+    }
+  }
+
+  for edit it in @vessels {
+    if it.id == id {
+      it.earlier_limits = history.after_raise(it.limit, it.earlier_limits, @today)
+    }
+  }
+
+  @set_limit(id, limit)
+}
+
+pub fn Book.raise_limit_with_ships(edit self, id: Id, limit: Amount) {
+  for edit it in @ports {
+    if it.id == id and it.limit_with_ships is some(was) {
+      it.earlier_limits_with_ships = history.after_raise(was, it.earlier_limits_with_ships, @today)
+    }
+  }
+
+  @set_limit_with_ships(id, limit)
 }
 
 pub fn Book.set_pins(edit self, id: Id, pins: [Leg]) {

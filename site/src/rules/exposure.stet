@@ -2,15 +2,18 @@
 import ./book { Book }
 import ./booking { Stay }
 import ./days { Day, Span, forever }
+import ./history { EarlierLimit }
 import ./money { Amount }
 import ./scope { Scope }
 
-pub data Limit { scope: Scope, name: Text, amount: Amount }
+// `amount` is the latest figure, which is the one for the days ahead.
+pub data Limit { scope: Scope, name: Text, amount: Amount, earlier: List<EarlierLimit> = [] }
 
-// A run of days on which the same cargo counts, and none of it changes its place.
-pub data Period { span: Span, cargo: List<Stay>, value: Int, pinned_value: Int }
+// A run of days on which the same cargo counts against the same figure, and none of it changes its
+// place.
+pub data Period { span: Span, limit: Amount, cargo: List<Stay>, value: Int, pinned_value: Int }
 
-// A period over the limit. If `is_pinned`, the pinned cargo alone is over it. If `is_ahead`, it
+// A period over its limit. If `is_pinned`, the pinned cargo alone is over it. If `is_ahead`, it
 // lasts until the planning date or later.
 pub data Breach { period: Period, is_pinned: Bool, is_ahead: Bool }
 
@@ -26,11 +29,15 @@ pub data Exposure {
 // Tells limits apart in a list. A port's two share an id, and a vessel may share a port's name.
 pub fn Limit.list_key(self) -> Text { "{@scope.id()} {@name}" }
 
-// Enters a new amount for this limit, and for no other.
-pub fn Limit.set_in(self, edit book: Book, amount: Amount) {
+pub fn Limit.on(self, day: Int, today: Day) -> Amount {
+  history.limit_on(@amount, @earlier, day, today)
+}
+
+// Raises this limit, and no other, from the book's planning date.
+pub fn Limit.raise_in(self, edit book: Book, amount: Amount) {
   match @scope {
-    :vessel(id) | :port(id) => book.set_limit(id, amount)
-    :with_ships(id, _) => book.set_limit_with_ships(id, amount)
+    :vessel(id) | :port(id) => book.raise_limit(id, amount)
+    :with_ships(id, _) => book.raise_limit_with_ships(id, amount)
   }
 }
 
@@ -75,19 +82,24 @@ pub fn measure(limit: Limit, stays: [Stay], today: Day) -> Exposure {
     }
   }
 
+  // Each of a period's days has the limit that it gives.
+  claim every period in result.periods {
+    every day in period.span.from..period.span.until { period.limit == limit.on(day, today) }
+  }
+
   // A breach is one of those periods, so it has some days, and the right total.
   claim every breach in result.breaches { result.periods.has(breach.period) }
 
   // A day on which pinned cargo breaks the limit is always in a breach that's marked as pinned.
   claim every day in 0..forever {
-    if pinned_value_at(stays, limit.scope, day) > limit.amount {
+    if pinned_value_at(stays, limit.scope, day) > limit.on(day, today) {
       any breach in result.breaches { breach.is_pinned and breach.period.span.covers(day) }
     }
   }
 
   // Any other day over the limit is in a breach too.
   claim every day in 0..forever {
-    if value_at(stays, limit.scope, day) > limit.amount {
+    if value_at(stays, limit.scope, day) > limit.on(day, today) {
       any breach in result.breaches { breach.period.span.covers(day) }
     }
   }
@@ -96,8 +108,8 @@ pub fn measure(limit: Limit, stays: [Stay], today: Day) -> Exposure {
   claim every breach in result.breaches {
     every day in breach.period.span.from..breach.period.span.until {
       breach.period.cargo == cargo_at(stays, limit.scope, day)
-        and value_at(stays, limit.scope, day) > limit.amount
-        and breach.is_pinned == (pinned_value_at(stays, limit.scope, day) > limit.amount)
+        and value_at(stays, limit.scope, day) > limit.on(day, today)
+        and breach.is_pinned == (pinned_value_at(stays, limit.scope, day) > limit.on(day, today))
     }
   }
 
@@ -122,8 +134,8 @@ pub fn measure(limit: Limit, stays: [Stay], today: Day) -> Exposure {
     breach.is_ahead and breach.period.value == result.peak_ahead
   }
 
-  periods = split_into_periods(ever_counted(stays, limit.scope), limit.scope)
-  breaches = find_breaches(periods, limit.amount, today)
+  periods = split_into_periods(ever_counted(stays, limit.scope), limit, today)
+  breaches = find_breaches(periods, today)
   peak = peak_of(periods)
   peak_ahead = peak_of(periods.filter(period => period.span.reaches(today)))
 
@@ -139,6 +151,7 @@ pub fn measure(limit: Limit, stays: [Stay], today: Day) -> Exposure {
   prove every day in 0..forever {
     any period in periods {
       period.span.covers(day)
+        and period.limit == limit.on(day, today)
         and period.value == value_at(stays, limit.scope, day)
         and period.pinned_value == pinned_value_at(stays, limit.scope, day)
     }
@@ -203,18 +216,18 @@ fn ever_counted(stays: [Stay], scope: Scope) -> List<Stay> {
   stays.filter(stay => not scope.spans_of(stay).is_empty())
 }
 
-// Cuts all of time wherever cargo comes, goes or changes its place.
-fn split_into_periods(stays: [Stay], scope: Scope) -> List<Period> {
+// Cuts all of time wherever cargo comes, goes or changes its place, and wherever the limit changes.
+fn split_into_periods(stays: [Stay], limit: Limit, today: Day) -> List<Period> {
   claim every day in 0..forever {
     any period in result { period.span.covers(day) }
   }
 
-  claim every period in result { is_true_to(period, stays, scope) }
+  claim every period in result { is_true_to(period, stays, limit, today) }
   claim are_end_to_end(result, forever)
 
   var periods = List<Period>(), from: Day = 0
   while from < forever {
-    period = period_from(from, stays, scope)
+    period = period_from(from, stays, limit, today)
     from = period.span.until
     periods.push(period)
   }
@@ -222,20 +235,22 @@ fn split_into_periods(stays: [Stay], scope: Scope) -> List<Period> {
   periods
 }
 
-spec fn is_true_to(period: Period, stays: [Stay], scope: Scope) -> Bool {
+spec fn is_true_to(period: Period, stays: [Stay], limit: Limit, today: Day) -> Bool {
   period.span.from < period.span.until
     and period.value == period.cargo.sum(stay => stay.value)
     and period.pinned_value == period.cargo.sum(stay => if stay.is_pinned { stay.value } else { 0 })
     and every day in period.span.from..period.span.until {
-      period.cargo == cargo_at(stays, scope, day)
+      period.cargo == cargo_at(stays, limit.scope, day) and period.limit == limit.on(day, today)
     }
 }
 
-fn period_from(from: Day, stays: [Stay], scope: Scope) -> Period {
+fn period_from(from: Day, stays: [Stay], limit: Limit, today: Day) -> Period {
   require from < forever
-  claim result.span.from == from and is_true_to(result, stays, scope)
+  claim result.span.from == from and is_true_to(result, stays, limit, today)
 
-  until = stays.map(stay => scope.next_change(stay, from)).min() else forever
+  scope = limit.scope
+  cargo_changes = stays.map(stay => scope.next_change(stay, from)).min() else forever
+  until = min(cargo_changes, history.next_change(limit.earlier, from, today))
   cargo = stays.filter(stay => scope.counts(stay, from))
   prove every day in from..until { cargo == cargo_at(stays, scope, day) } by {
     prove every stay in stays { scope.counts(stay, day) == scope.counts(stay, from) }
@@ -244,7 +259,7 @@ fn period_from(from: Day, stays: [Stay], scope: Scope) -> Period {
 
   value = cargo.sum(stay => stay.value)
   pinned_value = cargo.sum(stay => if stay.is_pinned { stay.value } else { 0 })
-  Period { span: Span { from, until }, cargo, value, pinned_value }
+  Period { span: Span { from, until }, limit: limit.on(from, today), cargo, value, pinned_value }
 }
 
 proof fn counted_on(stays: [Stay], scope: Scope, day: Int) {
@@ -253,24 +268,24 @@ proof fn counted_on(stays: [Stay], scope: Scope, day: Int) {
   if not stays.is_empty() { counted_on(stays[..stays.size - 1], scope, day) }
 }
 
-fn find_breaches(periods: [Period], limit: Amount, today: Day) -> List<Breach> {
+fn find_breaches(periods: [Period], today: Day) -> List<Breach> {
   claim every period in periods {
-    if period.value > limit {
+    if period.value > period.limit {
       any breach in result { breach.period == period }
     }
   }
 
   claim every breach in result {
     periods.has(breach.period)
-      and breach.period.value > limit
-      and breach.is_pinned == (breach.period.pinned_value > limit)
+      and breach.period.value > breach.period.limit
+      and breach.is_pinned == (breach.period.pinned_value > breach.period.limit)
       and breach.is_ahead == (breach.period.span.until > today)
   }
 
-  over = periods.filter(period => period.value > limit)
+  over = periods.filter(period => period.value > period.limit)
   over.map(period => Breach {
     period,
-    is_pinned: period.pinned_value > limit,
+    is_pinned: period.pinned_value > period.limit,
     is_ahead: period.span.reaches(today),
   })
 }

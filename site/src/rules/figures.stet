@@ -14,8 +14,21 @@ pub spec fn entered_limits(book: Book) -> [Limit] { own_limits(book) + second_li
 
 // There's one of these for each place.
 pub spec fn own_limits(book: Book) -> [Limit] {
-  book.vessels.map(it => Limit { scope: :vessel(it.id), name: it.name, amount: it.limit })
-    + book.ports.map(it => Limit { scope: :port(it.id), name: it.name, amount: it.limit })
+  vessels = book.vessels.map(it => Limit {
+    scope: :vessel(it.id),
+    name: it.name,
+    amount: it.limit,
+    earlier: it.earlier_limits,
+  })
+
+  ports = book.ports.map(it => Limit {
+    scope: :port(it.id),
+    name: it.name,
+    amount: it.limit,
+    earlier: it.earlier_limits,
+  })
+
+  vessels + ports
 }
 
 spec fn second_limits(book: Book) -> [Limit] {
@@ -23,6 +36,7 @@ spec fn second_limits(book: Book) -> [Limit] {
     scope: with_ships(book, it.id),
     name: it.name_with_ships(),
     amount: try it.limit_with_ships,
+    earlier: it.earlier_limits_with_ships,
   })
 }
 
@@ -115,26 +129,28 @@ pub spec fn has_true_periods(exposure: Exposure, proposals: [Proposal]) -> Bool 
   }
 }
 
-// The breaches are the periods over the limit. Each is marked just if its pinned cargo is over too.
-pub spec fn has_true_breaches(exposure: Exposure, proposals: [Proposal]) -> Bool {
-  (scope, limit) = (exposure.limit.scope, exposure.limit.amount)
+// The breaches are the periods over their days' limit, which each gives. Each is marked just if its
+// pinned cargo is over too.
+pub spec fn has_true_breaches(exposure: Exposure, proposals: [Proposal], today: Day) -> Bool {
+  (scope, limit) = (exposure.limit.scope, exposure.limit)
   are_all_reported = every day in 0..forever {
-    total_at(proposals, scope, day) <= limit
+    total_at(proposals, scope, day) <= limit.on(day, today)
       or any breach in exposure.breaches { breach.period.span.covers(day) }
   }
 
   are_all_reported and every breach in exposure.breaches {
     exposure.periods.has(breach.period)
       and every day in breach.period.span.from..breach.period.span.until {
-        total_at(proposals, scope, day) > limit
-          and breach.is_pinned == (pinned_total_at(proposals, scope, day) > limit)
+        breach.period.limit == limit.on(day, today)
+          and total_at(proposals, scope, day) > limit.on(day, today)
+          and breach.is_pinned == (pinned_total_at(proposals, scope, day) > limit.on(day, today))
       }
   }
 }
 
-pub spec fn owns_up_to_pins(exposure: Exposure, proposals: [Proposal]) -> Bool {
+pub spec fn owns_up_to_pins(exposure: Exposure, proposals: [Proposal], today: Day) -> Bool {
   every day in 0..forever {
-    pinned_total_at(proposals, exposure.limit.scope, day) <= exposure.limit.amount
+    pinned_total_at(proposals, exposure.limit.scope, day) <= exposure.limit.on(day, today)
       or any breach in exposure.breaches { breach.is_pinned and breach.period.span.covers(day) }
   }
 }

@@ -176,8 +176,8 @@ pub fn random_delayed_book(seed: Int) -> Book {
   book
 }
 
-// What a generated book counts, beyond the cargo that's on its way in each place.
-pub data Extras { origins: Bool = false, ships_alongside: Bool = false }
+// What a generated book has, beyond the cargo that's on its way in each place.
+pub data Extras { origins: Bool = false, ships_alongside: Bool = false, raises: Bool = false }
 
 // Cargo that's counted at its origin is ready on various days, some after its pinned ship has left.
 // Most ports get a second limit, which may be 0, and may be higher or lower than the first.
@@ -194,7 +194,28 @@ pub fn with_extras(take book: Book, seed: Int, extras: Extras) -> Book {
     }
   }
 
+  if extras.raises { raise_at_random(edit book, edit dice) }
   book
+}
+
+// Raises some limits on each of three dates, which may be before or after the planning date.
+fn raise_at_random(edit book: Book, edit dice: random.Rng) {
+  today = book.today
+  for _ in 0..3 {
+    book.today = march(dice.below(30))
+    for it in copy book.vessels {
+      if dice.below(2) == 0 { book.raise_limit(it.id, it.limit + million) }
+    }
+
+    for it in copy book.ports {
+      if dice.below(2) == 0 { book.raise_limit(it.id, it.limit + 2 * million) }
+      if it.limit_with_ships is some(limit) and dice.below(2) == 0 {
+        book.raise_limit_with_ships(it.id, limit + 3 * million)
+      }
+    }
+  }
+
+  book.today = today
 }
 
 // A delayed book, with one more shipment that isn't pinned and may not be ready yet.

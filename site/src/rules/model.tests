@@ -2,6 +2,7 @@
 // reads only what was entered in the book, and has to call none of the code that it checks.
 import ./book { Book, Call, Shipment, Vessel }
 import ./booking { Place }
+import ./history { EarlierLimit }
 import ./route { Id, Leg, Sailing }
 
 // Takes one delay at a time, and moves every date from there to the end of the voyage.
@@ -110,16 +111,42 @@ pub fn position(book: Book, shipment: Shipment, legs: [Leg], day: Int) -> Positi
 }
 
 // A limit on one place, or on a port with its ships alongside.
-pub data Cap { name: Text, amount: Int, place: Place, has_ships: Bool = false }
+pub data Cap {
+  name: Text,
+  amount: Int,
+  earlier: List<EarlierLimit> = [],
+  place: Place,
+  has_ships: Bool = false,
+}
+
+// Starts from the latest figure, and for a day that has passed, takes back each raise since.
+pub fn limit_on(book: Book, cap: Cap, day: Int) -> Int {
+  var amount = cap.amount
+  for it in reverse cap.earlier {
+    if day < book.today and day < it.until { amount = it.amount }
+  }
+
+  amount
+}
 
 pub fn limits(book: Book) -> List<Cap> {
   var all = List<Cap>()
   for it in book.vessels {
-    all.push(Cap { name: it.name, amount: it.limit, place: :vessel(it.id) })
+    all.push(Cap {
+      name: it.name,
+      amount: it.limit,
+      earlier: it.earlier_limits,
+      place: :vessel(it.id),
+    })
   }
 
   for it in book.ports {
-    all.push(Cap { name: it.name, amount: it.limit, place: :port(it.id) })
+    all.push(Cap {
+      name: it.name,
+      amount: it.limit,
+      earlier: it.earlier_limits,
+      place: :port(it.id),
+    })
   }
 
   for it in book.ports {
@@ -127,6 +154,7 @@ pub fn limits(book: Book) -> List<Cap> {
     all.push(Cap {
       name: "{it.name} with ships alongside",
       amount,
+      earlier: it.earlier_limits_with_ships,
       place: :port(it.id),
       has_ships: true,
     })

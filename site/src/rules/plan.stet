@@ -81,11 +81,11 @@ pub fn Plan.of(book: Book) -> Plan {
   // With ships alongside, that's the cargo in the port and on the ships that are there that day.
   claim every it in result.exposures { figures.has_all_alongside(it, result.proposals, book) }
 
-  // No day over a limit goes unreported, whether or not pinned cargo alone is to blame.
-  claim every it in result.exposures { figures.has_true_breaches(it, result.proposals) }
+  // No day over its limit goes unreported, whether or not pinned cargo alone is to blame.
+  claim every it in result.exposures { figures.has_true_breaches(it, result.proposals, book.today) }
 
   // The harm in the brief's third rule: pinned cargo is over a limit, and she isn't told so.
-  claim every it in result.exposures { figures.owns_up_to_pins(it, result.proposals) }
+  claim every it in result.exposures { figures.owns_up_to_pins(it, result.proposals, book.today) }
 
   // Each peak is the highest day's total, among all days or among the days ahead.
   claim every it in result.exposures {
@@ -151,14 +151,26 @@ fn limits_of(book: Book) -> List<Limit> {
   claim result == figures.entered_limits(book)
   claim every it in result { figures.has_true_berths(it.scope, book) }
 
-  book.vessels.map(it => Limit { scope: :vessel(it.id), name: it.name, amount: it.limit })
-    + book.ports.map(it => Limit { scope: :port(it.id), name: it.name, amount: it.limit })
-    + book.ports.filter_map(it => limit_with_ships(book, it, try it.limit_with_ships))
+  vessels = book.vessels.map(it => Limit {
+    scope: :vessel(it.id),
+    name: it.name,
+    amount: it.limit,
+    earlier: it.earlier_limits,
+  })
+
+  ports = book.ports.map(it => Limit {
+    scope: :port(it.id),
+    name: it.name,
+    amount: it.limit,
+    earlier: it.earlier_limits,
+  })
+
+  vessels + ports + book.ports.filter_map(it => limit_with_ships(book, it, try it.limit_with_ships))
 }
 
 fn limit_with_ships(book: Book, port: Port, amount: Amount) -> Limit {
   scope = Scope.with_ships(port.id, timetable.berths(book, port.id))
-  Limit { scope, name: port.name_with_ships(), amount }
+  Limit { scope, name: port.name_with_ships(), amount, earlier: port.earlier_limits_with_ships }
 }
 
 fn stays_of(proposals: [Proposal]) -> List<Stay> {

@@ -158,6 +158,16 @@ test "those with second limits have every kind of breach of them" {
   expect breaches.count(it => Set.of(it.period.cargo.map(stay => stay.place)).size >= 3) >= 10
 }
 
+test "those with raises have breaches of earlier figures, and breaches that a raise splits" {
+  extras = Extras { origins: true, ships_alongside: true, raises: true }
+  plans = List.filled_by(100, seed => Plan.of(disrupted_book(seed, :due_dates, extras: extras)))
+  exposures = plans.flat_map(it => it.exposures)
+  expect exposures.count(it => it.breaches.any(one => one.period.value <= it.limit.amount)) >= 10
+  expect exposures.count(it => it.breaches.any(one => it.breaches.any(next => {
+    one.period.span.until == next.period.span.from and one.period.cargo == next.period.cargo
+  }))) >= 10
+}
+
 fn has_tight_connection(route: [Sailing]) -> Bool {
   for i in 1..route.size {
     if route[i].departs - route[i - 1].arrives < route[i - 1].connection_days { return true }
@@ -250,13 +260,12 @@ test "a disrupted plan's daily cargo, breaches and raises are the model's" (
       shown = exposure.on(march(day))
       expect shown.cargo.map(it => (it.shipment, it.value, it.place, it.is_pinned))
         == here.map(it => (it.shipment.id, it.shipment.value, it.place, it.is_pinned))
-      expect shown.value == value
+      limit = model.limit_on(book, caps[i], march(day))
+      expect shown.value == value and shown.limit == limit
       breaches =
         exposure.breaches.filter(it => it.period.span.from <= march(day) < it.period.span.until)
-      expect breaches.size == if value > exposure.limit.amount { 1 } else { 0 }
-      expect breaches.all(
-        it => it.period == shown and it.is_pinned == (pinned_value > exposure.limit.amount)
-      )
+      expect breaches.size == if value > limit { 1 } else { 0 }
+      expect breaches.all(it => it.period == shown and it.is_pinned == (pinned_value > limit))
       expect breaches.all(it => it.is_ahead == (shown.span.until - 1 >= book.today))
       expect breaches.all(it => {
         (if it.is_ahead { plan.broken() } else { plan.broken_earlier() }).has(exposure)
@@ -381,7 +390,7 @@ test "making the raises that are asked for leaves no limit broken" (
   extras: Extras,
 ) {
   var book = small_book(seed, priority, extras: extras)
-  for it in Plan.of(book).broken() { it.limit.set_in(edit book, it.limit.amount + it.raise()) }
+  for it in Plan.of(book).broken() { it.limit.raise_in(edit book, it.limit.amount + it.raise()) }
 
   expect raises(book).is_empty()
 }
@@ -390,7 +399,7 @@ test "they're enough in mid-voyage too" (seed: u16, priority: Priority, extras: 
   var book = disrupted_book(seed, priority, extras: extras)
   plan = Plan.of(book)
   plan.remember(edit book)
-  for it in plan.broken() { it.limit.set_in(edit book, it.limit.amount + it.raise()) }
+  for it in plan.broken() { it.limit.raise_in(edit book, it.limit.amount + it.raise()) }
   expect raises(book).is_empty()
 }
 
@@ -402,7 +411,7 @@ test "the raises are enough even when a book is too large to search in full" {
   plan = Plan.of(book)
   expect not plan.is_best
   plan.remember(edit book)
-  for it in plan.broken() { it.limit.set_in(edit book, it.peak_ahead) }
+  for it in plan.broken() { it.limit.raise_in(edit book, it.peak_ahead) }
   expect raises(book).is_empty()
 }
 
@@ -433,7 +442,7 @@ test "no raise changes what was over a limit before the planning date" (
   for day in [dates.0, dates.1, dates.2] {
     book.today = march(day)
     plan = Plan.of(book)
-    for it in plan.broken() { it.limit.set_in(edit book, it.peak_ahead) }
+    for it in plan.broken() { it.limit.raise_in(edit book, it.peak_ahead) }
     expect days_over(Plan.of(book), book.today) == days_over(plan, book.today)
 
     // More cargo, so that the same limits need raising again.

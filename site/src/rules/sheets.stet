@@ -1,7 +1,7 @@
 // Shipments in from a spreadsheet, and bookings out to one.
 import csv
 import time { Date }
-import ./book { Book, Shipment }
+import ./book { Book, Port, Shipment }
 import ./checks { Refusal, is_same_name, needed }
 import ./days { EnteredDay }
 import ./plan { Plan }
@@ -68,7 +68,7 @@ fn read_shipment(book: Book, cells: [Str]) -> Shipment {
 }
 
 fn port_called(book: Book, name: Str) -> Id {
-  found = book.ports.first_where(it => is_same_name(it.name, name))
+  found: read Port? = book.ports.first_where(it => is_same_name(it.name, name))
   needed(found?.id, "there's no port called “{name}”.")
 }
 

@@ -6,6 +6,7 @@ p:not(.danger) { color: var(--muted-foreground); }
 
 article { display: grid; gap: 0.45rem; margin-top: 0.8rem; padding-top: 0.7rem; border-top: 1px solid var(--border); }
 article p { margin-top: -0.45rem; }
+.breach + p { margin-top: 0; }
 header, dl > div { display: flex; justify-content: space-between; align-items: baseline; gap: 0.75rem; }
 h3 { margin: 0; font-size: 1rem; }
 article > button { height: auto; min-height: 1.9rem; padding-block: 0.25rem; white-space: normal; }

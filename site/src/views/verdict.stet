@@ -72,7 +72,7 @@ view BrokenLimit(exposure: Exposure) {
     </header>
     <Breaches limit={limit} breaches={exposure.breaches_ahead()}/>
     if Amount.of(exposure.peak_ahead) is some(enough) {
-      <button class="small" on.click={desk.change(book => limit.set_in(edit book, enough))}>
+      <button class="small" on.click={desk.change(book => limit.raise_in(edit book, enough))}>
         "Raise {limit.name} to {desk.exact(enough)}"
       </button>
     }
@@ -96,9 +96,13 @@ pub view EarlierBreaches() {
   </section>
 }
 
+// Each figure is given once, above the breaches of it.
 view Breaches(limit: Limit, breaches: [Breach]) {
-  <p>"The limit is {desk.exact(limit.amount)}."</p>
-  for breach in breaches key breach.period.span.from {
+  for i, breach in breaches key breach.period.span.from {
+    figure = breach.period.limit
+    if i == 0 or figure != breaches[i - 1].period.limit {
+      <p>"The limit {if figure == limit.amount { "is" } else { "was" }} {desk.exact(figure)}."</p>
+    }
     <BreachDays breach={breach} has_ships={limit.scope is :with_ships(_, _)}/>
   }
 }

@@ -45,18 +45,21 @@ test "stranded cargo breaks a limit with no end, and cargo with no route is owne
   expect tab.texts(css(".journey .badge")) == ["Stranded", "No route"]
 }
 
-// The runs of days on which the model has the same cargo against this limit. Every voyage is over
-// within 100 days, so the last run has no end.
-fn runs_at(book: Book, plan: Plan, cap: Cap) -> List<(Span, List<Position>)> {
-  var runs = List<(Span, List<Position>)>()
+type Run { span: Span, cargo: List<Position>, limit: Int }
+
+// The runs of days on which the model has the same cargo against the same figure for this limit.
+// Every voyage is over within 100 days, so the last run has no end.
+fn runs_at(book: Book, plan: Plan, cap: Cap) -> List<Run> {
+  var runs = List<Run>()
   for day in march(0)..march(100) {
     all = plan.proposals.filter_map(
       it => model.position(book, it.shipment, it.booking.route.legs(), day)
     )
     here = all.filter(it => model.counts(book, cap, it.place, day))
-    if runs.last()?.1 == here { continue }
-    if not runs.is_empty() { runs[runs.size - 1].0.until = day }
-    runs.push((Span { from: day, until: forever }, here))
+    limit = model.limit_on(book, cap, day)
+    if runs.last() is some(last) and last.cargo == here and last.limit == limit { continue }
+    if not runs.is_empty() { runs[runs.size - 1].span.until = day }
+    runs.push(Run { span: Span { from: day, until: forever }, cargo: here, limit })
   }
 
   runs
@@ -65,11 +68,13 @@ fn runs_at(book: Book, plan: Plan, cap: Cap) -> List<(Span, List<Position>)> {
 fn pounds(amount: Int) -> Text { "£{amount.with_commas()}" }
 
 // The card has these runs of days, and no others.
-fn expect_card(tab: BrowserTab, card: Str, book: Book, cap: Cap, runs: [(Span, List<Position>)]) {
+fn expect_card(tab: BrowserTab, card: Str, book: Book, cap: Cap, runs: [Run]) {
   var lines = List<Text>(), pinned_names = List<Text>()
-  for (span, cargo) in runs {
-    lines += [span.dates(book.today), pounds(total_of(cargo))]
-    for it in cargo.sorted_by(it => -it.shipment.value) {
+  for run in runs {
+    heading = "The limit {if run.limit < cap.amount { "was" } else { "is" }} {pounds(run.limit)}."
+    if not lines.has(heading) { lines.push(heading) }
+    lines += [run.span.dates(book.today), pounds(total_of(run.cargo))]
+    for it in run.cargo.sorted_by(it => -it.shipment.value) {
       name = match it.place {
         _ if not cap.has_ships => it.shipment.name
         :vessel(id) => "{it.shipment.name} aboard {book.vessel_name(id)}"
@@ -80,12 +85,12 @@ fn expect_card(tab: BrowserTab, card: Str, book: Book, cap: Cap, runs: [(Span, L
       if it.is_pinned { pinned_names.push(name) }
     }
 
-    if total_of(cargo.filter(it => it.is_pinned)) > cap.amount {
+    if total_of(run.cargo.filter(it => it.is_pinned)) > run.limit {
       lines.push("Broken by pinned cargo alone")
     }
   }
 
-  expect tab.texts(css("{card} :is(dt, dd, .badge)")) == lines
+  expect tab.texts(css("{card} :is(p, dt, dd, .badge)")) == lines
   expect tab.texts(css("{card} dt:has([aria-label=Pinned])")) == pinned_names
 }
 
@@ -93,19 +98,19 @@ fn total_of(cargo: [Position]) -> Int { cargo.sum(it => it.shipment.value) }
 
 test "a disrupted book shows each breach that the model finds, and no others" {
   set_time_limit(120s)
-  is_all_counted = each(false, true)
-  extras = Extras { origins: is_all_counted, ships_alongside: is_all_counted }
+  (is_all_counted, raises) = each((false, false), (true, false), (true, true))
+  extras = Extras { origins: is_all_counted, ships_alongside: is_all_counted, raises }
   book = fixtures.disrupted_book(each(0..12), :due_dates, extras: extras)
   (plan, tab) = (Plan.of(book), open_book(book))
   var cards = 0, earlier_cards = 0
   for cap in model.limits(book) {
-    over = runs_at(book, plan, cap).filter(it => total_of(it.1) > cap.amount)
-    earlier = over.filter(it => it.0.until <= book.today)
+    over = runs_at(book, plan, cap).filter(it => total_of(it.cargo) > it.limit)
+    earlier = over.filter(it => it.span.until <= book.today)
     expect_card(tab, "[aria-label='{cap.name} on earlier days']", book, cap, earlier)
     if not earlier.is_empty() { earlier_cards += 1 }
 
     ahead = over[earlier.size..]
-    highest = ahead.map(it => total_of(it.1)).max() else continue
+    highest = ahead.map(it => total_of(it.cargo)).max() else continue
     cards += 1
     card = "[aria-label='{cap.name} limit']"
     expect_card(tab, card, book, cap, ahead)
