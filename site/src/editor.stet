@@ -111,6 +111,13 @@ pub view AmountField(label: Str, edit text: Text, is_optional: Bool = false) {
   </label>
 }
 
+pub view CorrectionNote() {
+  <small class="muted">
+    "Typing a different limit is a correction, which applies to every day, past ones too. "
+    "A raise made by its button on the plan applies from the planning date."
+  </small>
+}
+
 pub fn entered_amount(text: Str) -> Amount {
   reason = "Enter a whole amount of up to 10,000m, such as 4.5m, 750k or 1,250,000."
   needed(desk.book.currency.read_amount(text), reason)

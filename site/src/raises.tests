@@ -4,7 +4,9 @@ import ./helpers {
   after_the_peak, breach_lines, earlier_lines, move_date, open_book, pinned_alone, raises, summary,
 }
 import ./rules/book { Book }
+import ./rules/checks
 import ./rules/fixtures { cargo_from, early, late, march, million, on_early, singapore }
+import ./rules/model
 
 with test_tabs
 
@@ -95,4 +97,59 @@ test "a second limit keeps its own earlier figures, and a breach splits at each"
   tab.click("Raise {name} to £28,000,000")
   expect earlier_limits(tab)
     == [name, "The limit was £25,000,000.", "5–6 Mar", "The limit was £27,000,000.", "7–8 Mar"]
+}
+
+const correction = "Typing a different limit is a correction, which applies to every day"
+
+test "a port's form keeps the earlier figures, unless another limit is typed" {
+  set_time_limit(120s)
+  tab = raised_for_gold()
+  tab.click("Ports")
+  expect helpers.cells(tab)[10] == "£29,000,000"
+  tab.click("Edit Singapore")
+  expect tab.value("Most value in port") == "29,000,000" and tab.has_text(css("dialog"), correction)
+  tab.type("Days from landing to delivery", "2")
+  tab.click("Save")
+  tab.click("Plan")
+  expect earlier_limits(tab) == broke_twenty
+  tab.click("Ports")
+  tab.click("Edit Singapore")
+  tab.type("Most value in port", "30m")
+  tab.click("Save")
+  tab.click("Plan")
+  expect tab.is_visible("Every limit holds")
+  tab.click("Undo")
+  expect earlier_limits(tab) == broke_twenty
+}
+
+test "so does a vessel's, however the same figure is written" {
+  set_time_limit(120s)
+  (typed, is_kept) = each(("19m", true), ("20m", false))
+  tab = open_book(tea_on_early())
+  tab.click("Raise Early to £19,000,000")
+  tab.click("Sailings")
+  tab.click("Edit Early")
+  expect tab.value("Most value aboard") == "19,000,000" and tab.has_text(css("dialog"), correction)
+  tab.type("Name", "Early II")
+  tab.type("Most value aboard", typed)
+  tab.click("Save")
+  tab.click("Plan")
+  expect earlier_lines(tab, "Early II").has("11–12 Mar") == is_kept
+}
+
+test "a new client that keeps the limits has the latest figures on every day" {
+  var book = tea_on_early()
+  book.set_limit_with_ships(singapore, 25 * million)
+  for id in [early, singapore] { book.raise_limit(id, 30 * million) }
+  book.raise_limit_with_ships(singapore, 35 * million)
+  tab = open_book(book)
+  tab.click("Book")
+  tab.click("New client…")
+  tab.type("Client", "Acme")
+  tab.click("Keep the ports, sailings, delays and limits")
+  tab.click("Save")
+  saved = checks.read_book(tab.stored(:local, "book") else "") else panic("it was just saved")
+  caps = model.limits(saved)
+  expect caps.map(it => it.amount / million) == [30, 25, 20, 30, 20, 40, 35]
+  expect caps.all(it => it.earlier.is_empty())
 }

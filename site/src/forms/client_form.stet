@@ -14,6 +14,7 @@ pub view ClientForm(is_new: Bool) {
     editor.submit(book => {
       if is_new {
         book.shipments.clear()
+        book.forget_earlier_limits()
         book.today = desk.calendar_day()
         if not @keeps_timetable { book = Book { client: "", today: book.today } }
       }

@@ -1,5 +1,5 @@
 import ../desk
-import ../editor { AmountField, FormDialog }
+import ../editor { AmountField, CorrectionNote, FormDialog }
 import ../rules/book { Port, new_id }
 import ../rules/checks { needed }
 import ../rules/route { ClearanceDays, ConnectionDays, Id }
@@ -47,5 +47,6 @@ pub view PortForm(id: Id) {
         <input type="number" min="0" required value={edit @clearance}/>
       </label>
     </div>
+    if id != new_id { <CorrectionNote/> }
   </FormDialog>
 }

@@ -2,7 +2,7 @@
 import icons { Icon }
 import time { Date }
 import ../desk
-import ../editor { AmountField, FormDialog }
+import ../editor { AmountField, CorrectionNote, FormDialog }
 import ../rules/book { Call, Vessel, new_id }
 import ../rules/checks { needed }
 import ../rules/days
@@ -45,6 +45,7 @@ pub view VesselForm(id: Id) {
       <label>"Name" <input required value={edit @name}/></label>
       <AmountField label="Most value aboard" text={edit @limit}/>
     </div>
+    if id != new_id { <CorrectionNote/> }
     <div class="calls">
       <div class="call" aria-hidden="true"><b>"Calls at"</b><b>"Arrives"</b><b>"Departs"</b></div>
       for i in 0..@rows.size {

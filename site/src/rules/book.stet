@@ -118,16 +118,31 @@ fn put<T>(edit entries: List<T>, take entry: T, id_of: fn(T) -> Id) -> Id {
   id
 }
 
+// A limit that's unchanged keeps its earlier figures. Any other is a correction, for every day.
 pub fn Book.put_port(edit self, take port: Port) -> ignorable Id {
   port.id = @id_for(port.id)
+  if @port(port.id) is some(saved) {
+    port.earlier_limits = if port.limit == saved.limit { saved.earlier_limits } else { [] }
+    port.earlier_limits_with_ships = if port.limit_with_ships == saved.limit_with_ships {
+      saved.earlier_limits_with_ships
+    } else {
+      []
+    }
+  }
+
   put(edit @ports, port, it => it.id)
 }
 
-// If this takes away a call that has a delay or a pin, the book won't pass its checks.
+// The limit is treated as a port's is. If this takes away a call that has a delay or a pin, the
+// book won't pass its checks.
 pub fn Book.put_vessel(edit self, take vessel: Vessel) -> ignorable Id {
   claim @delays == old @delays and @shipments == old @shipments
 
   vessel.id = @id_for(vessel.id)
+  if @vessel(vessel.id) is some(saved) {
+    vessel.earlier_limits = if vessel.limit == saved.limit { saved.earlier_limits } else { [] }
+  }
+
   for edit call in vessel.calls { call.id = @id_for(call.id) }
   put(edit @vessels, vessel, it => it.id)
 }
@@ -211,6 +226,15 @@ pub fn Book.raise_limit_with_ships(edit self, id: Id, limit: Amount) {
   }
 
   @set_limit_with_ships(id, limit)
+}
+
+// Gives every day the latest figures.
+pub fn Book.forget_earlier_limits(edit self) {
+  for edit it in @vessels { it.earlier_limits.clear() }
+  for edit it in @ports {
+    it.earlier_limits.clear()
+    it.earlier_limits_with_ships.clear()
+  }
 }
 
 pub fn Book.set_pins(edit self, id: Id, pins: [Leg]) {
