@@ -66,7 +66,7 @@ test "a raise and its button are for the highest day ahead" {
   tab.click("Raise Singapore to £23,000,000")
   expect summary(tab) == ["No limit needs raising", "The tightest is Singapore, with £0 to spare."]
   expect raises(tab).is_empty() and earlier_lines(tab, "Singapore") == the_peak
-  expect in_lane(tab, "Singapore", "small") == ["Peak £28m of £23m"]
+  expect in_lane(tab, "Singapore", "small") == ["Peak £28m of £20m", "Raised to £23m"]
 }
 
 test "a second limit needs raising while the ship is still alongside" {

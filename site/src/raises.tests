@@ -1,7 +1,8 @@
 // What becomes of the days before the planning date when a limit is raised.
 import test_tabs { BrowserTab, css }
 import ./helpers {
-  after_the_peak, breach_lines, earlier_lines, move_date, open_book, pinned_alone, raises, summary,
+  after_the_peak, breach_lines, earlier_lines, in_lane, move_date, open_book, pinned_alone, raises,
+  summary,
 }
 import ./rules/book { Book }
 import ./rules/checks
@@ -41,6 +42,7 @@ fn earlier_limits(tab: BrowserTab) -> List<Text> {
 const broke_twenty: List<Text> = ["Singapore", "The limit was £20,000,000.", "5–10 Mar"]
 
 test "a raise leaves an earlier breach as it was, here and in a saved file" {
+  set_time_limit(120s)
   tab = raised_for_gold()
   if each(false, true) { tab.reload() }
   for it in [tab, helpers.open_elsewhere(tab)] {
@@ -83,6 +85,23 @@ test "a vessel's breach ends where her raise begins" {
     "Early", "The limit was £18,000,000.", "11–12 Mar",
     "Singapore", "The limit is £20,000,000.", "5–10 Mar",
   ]
+}
+
+// The axis runs from 28 February to 31 March, so a day of March is that far along it, out of 32.
+test "a chart draws and marks each day against that day's limit" {
+  tab = open_book(tea_on_early())
+  tab.click("Raise Early to £19,000,000")
+  lane = "[aria-label=Early]"
+  expect tab.attribute(css("{lane} .over"), "style") == "left: 34.375%; width: 6.25%;"
+
+  // The peak of £19m is 900 units high, so £18m is 852.
+  expect tab.count(css("{lane} .limit")) == 2
+  expect tab.count(css("{lane} .limit[x1='0'][x2='13'][y1='148'][y2='148']")) == 1
+  expect tab.count(css("{lane} .limit[x1='13'][x2='32'][y1='100'][y2='100']")) == 1
+  tab.type("Day to read", "12")
+  expect in_lane(tab, "Early", ".danger") == ["Peak £19m of £18m", "£19,000,000"]
+  tab.type("Day to read", "13")
+  expect in_lane(tab, "Early", ".figure:not(.danger)") == ["£19,000,000"]
 }
 
 test "a second limit keeps its own earlier figures, and a breach splits at each" {

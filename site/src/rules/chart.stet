@@ -49,8 +49,23 @@ pub fn Axis.ticks(self) -> List<Day> {
 }
 
 // How far down a limit's chart this value is. The top is just above both the limit and the peak.
-pub fn level(exposure: Exposure, value: Int) -> Int {
+fn level(exposure: Exposure, value: Int) -> Int {
   height - value * (height * 9 / 10) / max(1, max(exposure.limit.amount, exposure.peak))
+}
+
+// One figure of a limit, with the days that have it. A limit only rises, so those are in one run.
+pub data LimitLine { left: Int, right: Int, level: Int }
+
+pub fn limit_lines(exposure: Exposure, axis: Axis) -> List<LimitLine> {
+  var lines = Map<Int, LimitLine>()
+  for period in exposure.periods {
+    span = period.span.overlap(axis.span) else continue
+    (left, right) = (axis.offset(span.from), axis.offset(span.until))
+    line = LimitLine { left, right, level: level(exposure, period.limit) }
+    lines.get_or_insert(period.limit, line).right = right
+  }
+
+  lines.values()
 }
 
 // One stay's layer in a stacked chart. Its span has just the days that count there. `outline` is

@@ -185,6 +185,12 @@ pub fn Exposure.spare(self) -> Int {
   @limit.amount - @peak_ahead
 }
 
+// The limit on the day of the peak, or the lowest if several such days differ.
+pub fn Exposure.limit_at_peak(self) -> Amount {
+  at_peak = @periods.filter(it => it.value == @peak)
+  at_peak.map(it => it.limit).min() else panic("some period has the peak")
+}
+
 pub fn Exposure.breaches_ahead(self) -> List<Breach> {
   claim every it in @breaches { result.has(it) == it.is_ahead }
   claim every it in result { @breaches.has(it) }

@@ -74,24 +74,24 @@ view Places(title: Str, exposures: [Exposure]) {
 
 view PlaceLane(exposure: Exposure) {
   limit = exposure.limit
-  held = exposure.on(@day).value
+  (held, at_peak) = (exposure.on(@day), exposure.limit_at_peak())
 
   <div class="lane place" role="group" aria-label={limit.name}>
     <div class="name">
       <strong>{limit.name}</strong>
-      <small class.danger={exposure.peak > limit.amount}>
-        "Peak {desk.brief(exposure.peak)} of {desk.brief(limit.amount)}"
+      <small class.danger={exposure.peak > at_peak}>
+        "Peak {desk.brief(exposure.peak)} of {desk.brief(at_peak)}"
       </small>
+      if at_peak != limit.amount { <small>"Raised to {desk.brief(limit.amount)}"</small> }
     </div>
     <Track><Stack exposure={exposure}/></Track>
-    <div class="figure" class.danger={held > limit.amount}>
-      if held > 0 { {desk.exact(held)} } else { "–" }
+    <div class="figure" class.danger={held.value > held.limit}>
+      if held.value > 0 { {desk.exact(held.value)} } else { "–" }
     </div>
   </div>
 }
 
 view Stack(exposure: Exposure) {
-  limit_level = chart.level(exposure, exposure.limit.amount)
   has_ships = exposure.limit.scope is :with_ships(_, _)
 
   for breach in exposure.breaches key breach.period.span.from {
@@ -112,7 +112,9 @@ view Stack(exposure: Exposure) {
         data-tip="{desk.shipment_name(stay.shipment)}{place}, {desk.exact(stay.value)}, {desk.dates(stay.span)}"
       />
     }
-    <line class="limit" x1="0" x2={@axis.span.length()} y1={limit_level} y2={limit_level}/>
+    for it in chart.limit_lines(exposure, @axis) key it.left {
+      <line class="limit" x1={it.left} x2={it.right} y1={it.level} y2={it.level}/>
+    }
   </svg>
 }
 
