@@ -1,6 +1,6 @@
 // What the page shows for cargo that's pinned to a ship that has left.
 import test_tabs { BrowserTab, css }
-import ./helpers { in_lane, move_date, open_book, raises }
+import ./helpers { after_the_peak, in_lane, move_date, open_book, raises }
 import ./rules/book { Book }
 import ./rules/example { example_book }
 import ./rules/fixtures { book_with, cargo, feeder_late_by, march, million, on_early, on_feeder }
@@ -163,4 +163,39 @@ test "moving the date past a missed ship doesn't put the cargo aboard" {
   expect ships(tab) == [["Feeder", "Late"], ["Feeder", "Late"]]
   expect in_lane(tab, "Singapore", ".figure") == ["£12,000,000"]
   expect in_lane(tab, "Early", ".figure").is_empty()
+}
+
+const left_too_soon = "Pinned to a ship that left before it was ready. Unpin it if it missed the ship, or correct its ready date."
+
+// Chips are pinned to Early, which leaves on the 11th, but aren't ready until the 14th.
+fn chips_not_ready() -> BrowserTab {
+  var book = after_the_peak()
+  (book.shipments[0].pins, book.shipments[0].ready) = ([on_early], march(14))
+  open_book(book)
+}
+
+test "cargo that wasn't ready for its pinned ship is still flagged once she has left" {
+  tab = chips_not_ready()
+  expect watched(tab) == ["Chips", "Pinned to a ship that leaves before it's ready."]
+  move_date(tab, "2027-03-12")
+  expect tab.is_visible("Every limit holds") and ships(tab) == [["Early"], ["Late"]]
+  expect watched(tab) == ["Chips", left_too_soon]
+  tab.click(css(".journey .cargo-name", text: "Chips"))
+  expect tab.texts(css("dialog .alert")) == [left_too_soon]
+  tab.click("Unpin Early, Singapore 11 Mar → Felixstowe 22 Mar")
+  tab.click("Close")
+  expect raises(tab) == ["Singapore", "+£8,000,000", "Late", "+£3,000,000"]
+  expect watched(tab).is_empty()
+}
+
+test "that warning goes when the ready date is corrected" {
+  set_time_limit(120s)
+  tab = chips_not_ready()
+  move_date(tab, "2027-03-12")
+  tab.click("Shipments")
+  tab.click("Edit Chips")
+  tab.type("Ready to sail", "2027-03-11")
+  tab.click("Save")
+  tab.click("Plan")
+  expect watched(tab).is_empty() and ships(tab) == [["Early"], ["Late"]]
 }
