@@ -30,9 +30,13 @@ pub fn troubles(book: Book, proposal: Proposal) -> Text {
     sentences.push("Misses its pinned connection with {vessel} at {port}.")
   }
 
-  if proposal.booking.route.sailings.first() is some(first)
-      and book.today <= first.departs < shipment.ready {
-    sentences.push("Pinned to a ship that leaves before it's ready.")
+  if proposal.booking.route.sailings.first() is some(first) and first.departs < shipment.ready {
+    if first.departs < book.today {
+      sentences.push("Pinned to a ship that left before it was ready.")
+      sentences.push("Unpin it if it missed the ship, or correct its ready date.")
+    } else {
+      sentences.push("Pinned to a ship that leaves before it's ready.")
+    }
   }
 
   port = book.port_name(routing.end_of(proposal.booking.route, shipment))
