@@ -12,8 +12,14 @@ import ./rules/plan { Plan }
 import ./rules/route { Id }
 import ./rules/wording
 
+// `openings` counts the files and examples that were opened on the way to this book. Versions that
+// differ in it are of different books, whose ids mean other things, even for the same client. A new
+// client needs no count, since it starts with no shipments to compare.
+type Version { book: Book, openings: Int }
+
 var first_book = example_book(calendar_day())
-var history = undo.History<Book>.new(max_steps: 200)
+var openings = 0
+var history = undo.History<Version>.new(max_steps: 200)
 
 // How each shipment was booked before the latest change.
 var earlier = Map<Id, wording.Summary>()
@@ -37,48 +43,60 @@ pub fn draft() -> Book {
 
 // Makes one step that can be undone. If the book wouldn't pass its checks, this fails with the
 // reason, and nothing changes.
-pub fn save(next: Book) {
+pub fn save(next: Book, is_other_book: Bool = false) {
   if catch_up() {
     fail Refusal { reason: "Another tab has just changed the book. Try again." }
   }
 
   checks.check(next)
-  if next == draft() { return }
-  @history.record(@book)
-  show(next)
+  if next != draft() {
+    @history.record(current())
+    show(Version { book: next, openings: @openings + if is_other_book { 1 } else { 0 } })
+  } else if is_other_book {
+    @earlier.clear()
+  }
 }
 
 // Like `save`, for a change that has no form to show a refusal in.
 pub fn change(make_change: fn(edit Book)) {
   var next = draft()
   make_change(edit next)
-  save(next) catch refusal {
+  save_or_tell(next, is_other_book: false)
+}
+
+// Replaces the book with a file's, or with the example.
+pub fn open(other: Book) { save_or_tell(other, is_other_book: true) }
+
+fn save_or_tell(next: Book, is_other_book: Bool) {
+  save(next, is_other_book: is_other_book) catch refusal {
     toasts.show("Nothing was changed. {refusal.reason}", kind: :error)
   }
 }
 
 pub fn step_back() {
   if catch_up() { return }
-  var next = copy @book
+  var next = current()
   if @history.undo(edit next) { show(next) }
 }
 
 pub fn step_forward() {
   if catch_up() { return }
-  var next = copy @book
+  var next = current()
   if @history.redo(edit next) { show(next) }
 }
 
-fn show(next: Book) {
-  // Another client's ids mean other things, so that plan isn't compared with this one.
+fn current() -> Version { Version { book: @book, openings: @openings } }
+
+fn show(next: Version) {
   // The summaries will be read on the new planning date, so they leave out only its year.
-  @earlier = if next.client == @book.client {
-    wording.summaries(Book { ..@book, today: next.today }, @plan)
+  @earlier = if next.openings == @openings {
+    wording.summaries(Book { ..@book, today: next.book.today }, @plan)
   } else {
     Map()
   }
 
-  @store.set(next)
+  @openings = next.openings
+  @store.set(next.book)
 }
 
 // A tab that the browser has frozen isn't told what others save. Returns true if there was news.

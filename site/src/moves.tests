@@ -33,6 +33,17 @@ test "opening another book of the same client lists nothing, nor does Undo or Re
   }
 }
 
+test "opening a file that's the same as the book clears the list too" {
+  var book = with_silk()
+  Plan.of(with_silk()).remember(edit book)
+  tab = open_book(book)
+  helpers.toggle_origins(tab)
+  tab.click("Undo")
+  expect not moved(tab).is_empty()
+  open_file(tab, book)
+  expect moved(tab).is_empty()
+}
+
 test "bookings that move are listed even if the client's name changes in the same save" {
   tab = open_book(with_silk())
   tab.click("Book")

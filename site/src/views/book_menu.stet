@@ -51,6 +51,6 @@ action offer(other: Book) {
 
   detail = "It replaces the book for {desk.book.client}. To keep that, save it to a file first."
   if await dialog.confirm("Open {other.client}?", detail: detail, accept: "Open") {
-    desk.change(book => book = other)
+    desk.open(other)
   }
 }
