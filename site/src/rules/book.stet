@@ -184,7 +184,8 @@ fn Book.drop_orphaned_delays(edit self) {
   @delays = @delays.filter(delay => @vessel_making(delay.call) is not none)
 }
 
-// Sets the latest figure for the port or the vessel that has this id.
+// Sets the limit of the port or the vessel that has this id. This and the next are for building a
+// book, as the example and the tests do, and take no account of earlier figures.
 pub fn Book.set_limit(edit self, id: Id, limit: Amount) {
   for edit port in @ports {
     if port.id == id { port.limit = limit }
@@ -201,31 +202,60 @@ pub fn Book.set_limit_with_ships(edit self, id: Id, limit: Amount) {
   }
 }
 
+spec fn Vessel.is_raised(self, was: Vessel, limit: Amount, today: EnteredDay) -> Bool {
+  self == Vessel { ..was, limit, earlier_limits: @earlier_limits }
+    and history.is_raised(was.limit, was.earlier_limits, limit, @earlier_limits, today)
+}
+
+spec fn Port.is_raised(self, was: Port, limit: Amount, today: EnteredDay) -> Bool {
+  self == Port { ..was, limit, earlier_limits: @earlier_limits }
+    and history.is_raised(was.limit, was.earlier_limits, limit, @earlier_limits, today)
+}
+
+spec fn Port.is_raised_with_ships(self, was: Port, limit: Amount, today: EnteredDay) -> Bool {
+  latest = was.limit_with_ships else return self == was
+  earlier = @earlier_limits_with_ships
+  self == Port { ..was, limit_with_ships: limit, earlier_limits_with_ships: earlier }
+    and history.is_raised(latest, was.earlier_limits_with_ships, limit, earlier, today)
+}
+
 // Raises the limit of the port or the vessel that has this id, from the planning date.
 pub fn Book.raise_limit(edit self, id: Id, limit: Amount) {
+  claim identical(self, Book { ..old self, ports: @ports, vessels: @vessels })
+  claim @ports.size == old @ports.size and every i, was in old @ports {
+    if was.id == id { @ports[i].is_raised(was, limit, @today) } else { @ports[i] == was }
+  }
+
+  claim @vessels.size == old @vessels.size and every i, was in old @vessels {
+    if was.id == id { @vessels[i].is_raised(was, limit, @today) } else { @vessels[i] == was }
+  }
+
   for edit it in @ports {
-    if it.id == id {
-      it.earlier_limits = history.after_raise(it.limit, it.earlier_limits, @today)
-    }
+    if it.id != id { continue }
+    it.earlier_limits = history.after_raise(it.limit, it.earlier_limits, @today)
+    it.limit = limit
   }
 
   for edit it in @vessels {
-    if it.id == id {
-      it.earlier_limits = history.after_raise(it.limit, it.earlier_limits, @today)
-    }
+    if it.id != id { continue }
+    it.earlier_limits = history.after_raise(it.limit, it.earlier_limits, @today)
+    it.limit = limit
   }
-
-  @set_limit(id, limit)
 }
 
 pub fn Book.raise_limit_with_ships(edit self, id: Id, limit: Amount) {
-  for edit it in @ports {
-    if it.id == id and it.limit_with_ships is some(was) {
-      it.earlier_limits_with_ships = history.after_raise(was, it.earlier_limits_with_ships, @today)
-    }
+  claim identical(self, Book { ..old self, ports: @ports })
+  claim @ports.size == old @ports.size and every i, was in old @ports {
+    if was.id == id { @ports[i].is_raised_with_ships(was, limit, @today) } else { @ports[i] == was }
   }
 
-  @set_limit_with_ships(id, limit)
+  for edit it in @ports {
+    if it.id == id and it.limit_with_ships is some(latest) {
+      it.earlier_limits_with_ships =
+        history.after_raise(latest, it.earlier_limits_with_ships, @today)
+      it.limit_with_ships = limit
+    }
+  }
 }
 
 // Gives every day the latest figures.

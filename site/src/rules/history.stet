@@ -28,12 +28,32 @@ pub fn next_change(earlier: [EarlierLimit], from: Day, today: Day) -> Day {
   earlier_on(earlier, from, today).map(it => min(it.until, today)) else forever
 }
 
+// Each day before `from` has the limit that it had, and each other has the `raised` figure. That's
+// so on every planning date, except that its days ahead always have the raised figure.
+pub spec fn is_raised(
+  was: Amount,
+  was_earlier: [EarlierLimit],
+  raised: Amount,
+  earlier: [EarlierLimit],
+  from: Day,
+) -> Bool {
+  every today: Day {
+    every day: Int {
+      is_kept = day < from and day < today
+      limit_on(raised, earlier, day, today)
+        == if is_kept { limit_on(was, was_earlier, day, from) } else { raised }
+    }
+  }
+}
+
 // The earlier figures once a raise is made today. It replaces any made for today or a later date.
 pub fn after_raise(
   latest: Amount,
   earlier: [EarlierLimit],
   today: EnteredDay,
 ) -> List<EarlierLimit> {
+  claim every raised: Amount { is_raised(latest, earlier, raised, result, today) }
+
   kept = earlier.find_where(it => it.until >= today) else earlier.size
   earlier[..kept] + [EarlierLimit { amount: earlier.get(kept)?.amount else latest, until: today }]
 }
