@@ -30,6 +30,9 @@ pub data Exposure {
 pub fn Limit.list_key(self) -> Text { "{@scope.id()} {@name}" }
 
 pub fn Limit.on(self, day: Int, today: Day) -> Amount {
+  // The claims on breaches use this, so a slip here would part them from those on a raise.
+  claim result == history.limit_on(@amount, @earlier, day, today)
+
   history.limit_on(@amount, @earlier, day, today)
 }
 
