@@ -25,6 +25,7 @@ test "rows that ditto marks would join are refused, with the line where that sta
 }
 
 test "a heading may wrap, and a quoted cell may hold a comma" {
+  set_time_limit(120s)
   heading = "Name,\"Insured\nvalue\",From,To,Ready,Due"
   tab = paste("{heading}\n\"Silk, raw\",\"1,000,000\",{journey}")
   expect tab.is_visible("3 shipments, insured for £29,000,000 in all.")

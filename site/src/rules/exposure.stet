@@ -30,8 +30,13 @@ pub data Exposure {
 pub fn Limit.list_key(self) -> Text { "{@scope.id()} {@name}" }
 
 pub fn Limit.on(self, day: Int, today: Day) -> Amount {
-  // The claims on breaches use this, so a slip here would part them from those on a raise.
-  claim result == history.limit_on(@amount, @earlier, day, today)
+  // The claims on breaches are written in terms of this. A day that has passed has the figure that
+  // the first raise after it replaced, and any other day has the latest.
+  claim if day >= today or every it in @earlier { it.until <= day } { result == @amount }
+  claim every i, raise in @earlier {
+    is_first_after = day < raise.until and every it in @earlier[..i] { it.until <= day }
+    if day < today and is_first_after { result == raise.amount }
+  }
 
   history.limit_on(@amount, @earlier, day, today)
 }
