@@ -151,6 +151,24 @@ pub spec fn is_timetabled(sailing: Sailing, book: Book) -> Bool {
   }
 }
 
+spec fn has_passage(
+  found: [Sailing],
+  vessel: Vessel,
+  start: Int,
+  end: Int,
+  delays: [Delay],
+) -> Bool {
+  vessel.calls[start].port == vessel.calls[end].port
+    or any it in found { is_passage(it, vessel, start, end, delays) }
+}
+
+// Every passage from one of the vessel's first `count` calls has been found.
+spec fn has_passages(found: [Sailing], vessel: Vessel, count: Int, delays: [Delay]) -> Bool {
+  every start in 0..count {
+    every end in start + 1..vessel.calls.size { has_passage(found, vessel, start, end, delays) }
+  }
+}
+
 // Cargo can be loaded at any call and stay aboard until any later one. The first to arrive is
 // first.
 pub fn sailings(book: Book) -> List<Sailing> {
@@ -168,10 +186,19 @@ pub fn sailings(book: Book) -> List<Sailing> {
   }
 
   var found = List<Sailing>()
-  for vessel in book.vessels {
+  for done, vessel in book.vessels {
+    // Without these three, the proof that no passage is left out needs the longest search.
+    invariant every it in book.vessels[..done] {
+      has_passages(found, it, it.calls.size, book.delays)
+    }
+
     voyage = visits(vessel, book.delays)
     for i, start in voyage {
+      invariant has_passages(found, vessel, i, book.delays)
+
       for j in i + 1..voyage.size {
+        invariant every end in i + 1..j { has_passage(found, vessel, i, end, book.delays) }
+
         if start.call.port == voyage[j].call.port { continue }
         next = sailing(book, vessel.id, start, voyage[j])
         prove is_passage(next, vessel, i, j, book.delays)
