@@ -29,7 +29,8 @@ fn both(dates: Str, tea: Str) -> List<Text> {
 // Colombo's own limit and peak, and then those with ships alongside, from the Ports screen.
 fn colombo_figures(tab: BrowserTab) -> List<Text> {
   tab.click("Ports")
-  helpers.cells(tab)[17..21]
+  headings = ["Limit", "Planned peak", "Limit with ships", "Peak with ships alongside"]
+  headings.map(heading => helpers.cell(tab, "Colombo", heading))
 }
 
 test "cargo that only passes through a port breaks its second limit, and no other" {

@@ -30,7 +30,11 @@ test "a limit that was only over on earlier days is still shown, but has no rais
   expect in_lane(tab, "Singapore", "small.danger") == ["Peak £28m of £20m"]
   expect tab.count(css("[aria-label=Singapore] .over")) == 1
   tab.click("Ports")
-  expect helpers.cells(tab)[7..12] == ["Singapore", "2", "1", "£20,000,000", "£28,000,000"]
+  expect helpers.row(tab, "Singapore") == [
+    "Connection days: 2", "Delivery days: 1", "Limit: £20,000,000", "Planned peak: £28,000,000",
+    "Limit with ships: None", "Peak with ships alongside: £28,000,000",
+  ]
+
   expect tab.count(css(".toolbar .link")) == 0
 }
 

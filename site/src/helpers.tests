@@ -37,9 +37,6 @@ pub fn in_lane(tab: BrowserTab, name: Str, part: Str) -> List<Text> {
 // Each broken limit's name, followed by the raise that it needs.
 pub fn raises(tab: BrowserTab) -> List<Text> { tab.texts(css(".verdict h3, .verdict .raise")) }
 
-// The table's cells, a row after another, without the buttons at the end of each.
-pub fn cells(tab: BrowserTab) -> List<Text> { tab.texts(css("tbody tr > :not(:last-child)")) }
-
 // Each breach of this limit: its dates and total, each shipment with its value, and any badge.
 pub fn breach_lines(tab: BrowserTab, name: Str) -> List<Text> {
   tab.texts(css("[aria-label='{name} limit'] :is(dt, dd, .badge)"))
@@ -97,3 +94,22 @@ pub fn open_file(contents: [u8]) -> BrowserTab {
   tab.click("Open")
   tab
 }
+
+// The cells under this heading, in the table that's on the screen.
+pub fn column(tab: BrowserTab, heading: Str) -> List<Text> {
+  at = headings(tab).find(heading) else panic("the table has no column called {heading}")
+  tab.texts(css("tbody tr > :nth-child({at + 1})"))
+}
+
+// The cell under this heading, in the row for the port, vessel or shipment that has this name.
+pub fn cell(tab: BrowserTab, name: Str, heading: Str) -> Text {
+  names = tab.texts(css("tbody tr > :first-child"))
+  column(tab, heading)[names.find(name) else panic("the table has no row for {name}")]
+}
+
+// Each cell between the name and the buttons, as in "Limit: £5,000,000".
+pub fn row(tab: BrowserTab, name: Str) -> List<Text> {
+  headings(tab)[1..].filter(it => it != "Actions").map(it => "{it}: {cell(tab, name, it)}")
+}
+
+fn headings(tab: BrowserTab) -> List<Text> { tab.texts(css("thead th")) }

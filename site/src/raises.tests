@@ -124,7 +124,7 @@ test "a port's form keeps the earlier figures, unless another limit is typed" {
   set_time_limit(120s)
   tab = raised_for_gold()
   tab.click("Ports")
-  expect helpers.cells(tab)[10] == "£29,000,000"
+  expect helpers.cell(tab, "Singapore", "Limit") == "£29,000,000"
   tab.click("Edit Singapore")
   expect tab.value("Most value in port") == "29,000,000" and tab.has_text(css("dialog"), correction)
   tab.type("Days from landing to delivery", "2")

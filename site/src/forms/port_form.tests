@@ -1,5 +1,5 @@
 import test_tabs { css, role }
-import ../helpers { cells, chips_and_tea, in_lane, open_book }
+import ../helpers { chips_and_tea, column, in_lane, open_book, row }
 
 with test_tabs
 
@@ -11,8 +11,11 @@ test "a longer connection time is listed, and moves cargo to a later ship" {
   tab.type("Most value in port", "12.5m")
   expect tab.is_visible("Read as £12,500,000")
   tab.click("Save")
-  expect cells(tab)[7..14]
-    == ["Singapore", "4", "1", "£12,500,000", "£12,000,000", "None", "£12,000,000"]
+  expect column(tab, "Port") == ["Busan", "Singapore", "Colombo", "Felixstowe"]
+  expect row(tab, "Singapore") == [
+    "Connection days: 4", "Delivery days: 1", "Limit: £12,500,000", "Planned peak: £12,000,000",
+    "Limit with ships: None", "Peak with ships alongside: £12,000,000",
+  ]
 
   // The broken limits are announced here too, and not only on the plan.
   tab.click("2 limits need raising")
@@ -32,7 +35,11 @@ test "a mistake is explained, and the form keeps what was typed" {
   expect tab.has_text(role(:dialog), "There's already a port called busan.")
   tab.type("Name", "Tilbury")
   tab.click("Save")
-  expect cells(tab)[28..] == ["Tilbury", "2", "2", "£1,500,000", "£0", "None", "£0"]
+  expect column(tab, "Port") == ["Busan", "Singapore", "Colombo", "Felixstowe", "Tilbury"]
+  expect row(tab, "Tilbury") == [
+    "Connection days: 2", "Delivery days: 2", "Limit: £1,500,000", "Planned peak: £0",
+    "Limit with ships: None", "Peak with ships alongside: £0",
+  ]
 }
 
 test "a port that's in use can't be removed" {
@@ -54,7 +61,11 @@ test "a second limit may be blank or 0, and a mistyped one isn't taken for blank
     expect tab.has_text(role(:dialog), "Enter a whole amount")
     tab.type("Most value with ships alongside", typed)
     tab.click("Save")
-    expect cells(tab)[3..7] == ["£10,000,000", "£0", listed, "£12,000,000"]
+    expect row(tab, "Busan") == [
+      "Connection days: 2", "Delivery days: 1", "Limit: £10,000,000", "Planned peak: £0",
+      "Limit with ships: {listed}", "Peak with ships alongside: £12,000,000",
+    ]
+
     tab.click("Edit Busan")
     expect tab.value("Most value with ships alongside") == reopened
     tab.click("Cancel")

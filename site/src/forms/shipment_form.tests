@@ -1,5 +1,5 @@
 import test_tabs { BrowserTab, css, open_tab, role }
-import ../helpers { cells, chips_and_tea, open_book }
+import ../helpers { cell, chips_and_tea, column, open_book, row }
 import ../rules/fixtures { on_feeder }
 
 with test_tabs
@@ -18,8 +18,16 @@ test "a new shipment is booked and listed, and a double click removes only one" 
   tab.click("Shipments")
   fill_in_silk(tab)
   tab.click("Save")
-  expect cells(tab)[14..]
-    == ["Silk", "£250,000", "Singapore", "Colombo", "Early", "12 Mar", "2 days late"]
+  expect column(tab, "Shipment") == ["Chips", "Tea", "Silk"]
+  expect row(tab, "Silk") == [
+    "Value: £250,000",
+    "From: Singapore",
+    "To: Colombo",
+    "Proposed booking: Early",
+    "Due: 12 Mar",
+    "Outlook: 2 days late",
+  ]
+
   expect tab.is_visible("3 shipments, insured for £12,250,000 in all.")
   tab.double_click("Remove Chips")
   expect tab.is_visible("2 shipments, insured for £5,250,000 in all.")
@@ -36,7 +44,8 @@ test "an edit keeps the pin, and leaves nothing behind in the next form" {
   expect tab.has_text(role(:dialog), "Chips can't be due before it's ready.")
   tab.type("Deliver by", "2027-03-23")
   tab.click("Save")
-  expect cells(tab)[..2] == ["Chips", "£7,000,000"] and tab.count(css("[aria-label=Pinned]")) == 1
+  expect column(tab, "Shipment") == ["Chips", "Tea"] and cell(tab, "Chips", "Value") == "£7,000,000"
+  expect tab.count(css("[aria-label=Pinned]")) == 1
   tab.click("Add a shipment")
   expect tab.value("Name") == ""
 }

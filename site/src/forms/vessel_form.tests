@@ -1,9 +1,13 @@
-import test_tabs { css, in_row, role }
-import ../helpers { cells, chips_and_tea, in_lane, open_book }
+import test_tabs { BrowserTab, css, in_row, role }
+import ../helpers { cell, chips_and_tea, column, in_lane, open_book }
 import ../rules/book { Delay }
 import ../rules/fixtures { feeder_late_by, on_feeder }
 
 with test_tabs
+
+fn call_dates(tab: BrowserTab, vessel: Str) -> List<Text> {
+  tab.texts(in_row(vessel, css(".voyage small")))
+}
 
 test "a new vessel is used at once" {
   tab = open_book(chips_and_tea())
@@ -18,8 +22,9 @@ test "a new vessel is used at once" {
   tab.type("Port of call 2", "Felixstowe")
   tab.type("Arrival 2", "2027-03-15")
   tab.click("Save")
-  expect tab.texts(css(".usage")) == ["£7,000,000", "£7,000,000", "£0", "£5,000,000"]
-  expect cells(tab)[14..] == ["£6,000,000", "£5,000,000"]
+  expect column(tab, "Ship") == ["Feeder", "Early", "Late", "Express"]
+  expect column(tab, "Planned peak") == ["£7,000,000", "£7,000,000", "£0", "£5,000,000"]
+  expect cell(tab, "Express", "Limit") == "£6,000,000"
   expect tab.attribute(in_row("Express", css(".bar span")), "style") == "width: 83%;"
   tab.click("Plan")
   expect in_lane(tab, "Tea", ".aboard") == ["Express"]
@@ -36,7 +41,7 @@ test "pins and delays stay with their calls as a voyage is edited" {
   tab.type("Port of call 2", "Colombo")
   tab.type("Arrival 2", "2027-03-04")
   tab.click("Save")
-  expect tab.texts(css(".voyage small"))[..3] == ["1–2 Mar", "4 Mar", "7 Mar, 1 day late"]
+  expect call_dates(tab, "Feeder") == ["1–2 Mar", "4 Mar", "7 Mar, 1 day late"]
 
   tab.click("Edit Feeder")
   tab.click("Remove call 3")
@@ -52,7 +57,6 @@ test "removing a call doesn't quietly put a late ship back on time" {
   tab.click("Edit Early")
   tab.click("Remove call 2")
   tab.click("Save")
-  expect tab.texts(css(".voyage small"))[2..5]
-    == ["8–9 Mar", "18–19 Mar, 5 days late", "25 Mar, 5 days late"]
+  expect call_dates(tab, "Early") == ["8–9 Mar", "18–19 Mar, 5 days late", "25 Mar, 5 days late"]
   expect tab.has_text(role(:dialog), "A call that has a delay can't be removed.")
 }
