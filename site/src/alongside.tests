@@ -1,6 +1,9 @@
 // What the page shows for a port's second limit, with ships alongside.
 import test_tabs { BrowserTab, css }
-import ./helpers { breach_lines, enter_delay, in_lane, open_book, pinned_alone, raises }
+import ./helpers {
+  breach_lines, cell, enter_delay, enter_new_client, in_lane, open_book, open_booking,
+  open_elsewhere, pinned_alone, raises, toggle_origins,
+}
 import ./rules/book { Book, Vessel }
 import ./rules/fixtures {
   busan, cargo_from, colombo, from_colombo, million, on_early, on_feeder, roomy_book, singapore,
@@ -30,7 +33,7 @@ fn both(dates: Str, tea: Str) -> List<Text> {
 fn colombo_figures(tab: BrowserTab) -> List<Text> {
   tab.click("Ports")
   headings = ["Limit", "Planned peak", "Limit with ships", "Peak with ships alongside"]
-  headings.map(heading => helpers.cell(tab, "Colombo", heading))
+  headings.map(heading => cell(tab, "Colombo", heading))
 }
 
 test "cargo that only passes through a port breaks its second limit, and no other" {
@@ -39,7 +42,7 @@ test "cargo that only passes through a port breaks its second limit, and no othe
   expect breach_lines(tab, at_colombo)
     == both("15 Mar", "Tea ashore") + both("16 Mar", "Tea aboard Early")
   expect in_lane(tab, "Colombo", "small") == ["Peak £7m of £20m"]
-  helpers.toggle_origins(tab)
+  toggle_origins(tab)
   expect breach_lines(tab, at_colombo) == both("16 Mar", "Tea aboard Early")
 }
 
@@ -124,7 +127,7 @@ test "the button raises only the second limit, which is kept in the browser and 
   tab = open_book(meeting_at_colombo())
   tab.click("Raise {at_colombo} to £19,000,000")
   tab.reload()
-  for it in [tab, helpers.open_elsewhere(tab)] {
+  for it in [tab, open_elsewhere(tab)] {
     expect it.is_visible("Every limit holds")
     expect colombo_figures(it) == ["£20,000,000", "£7,000,000", "£19,000,000", "£19,000,000"]
   }
@@ -132,7 +135,7 @@ test "the button raises only the second limit, which is kept in the browser and 
 
 test "the planner keeps to a second limit, and the peak is still given once it's cleared" {
   tab = open_book(meeting_at_colombo())
-  tab.click(css(".journey .cargo-name", text: "Chips"))
+  open_booking(tab, "Chips")
   tab.click("Unpin Early, Singapore 11 Mar → Felixstowe 22 Mar")
   tab.click("Close")
   expect in_lane(tab, "Chips", ".aboard") == ["Late"] and tab.is_visible("Every limit holds")
@@ -151,10 +154,7 @@ test "the planner keeps to a second limit, and the peak is still given once it's
 
 test "a new client that keeps the ports keeps their second limits" {
   tab = open_book(meeting_at_colombo())
-  tab.click("Book")
-  tab.click("New client…")
-  tab.type("Client", "Acme")
-  tab.click("Keep the ports, sailings, delays and limits")
+  enter_new_client(tab, "Acme", keeps_timetable: true)
   tab.click("Save")
   expect colombo_figures(tab) == ["£20,000,000", "£0", "£15,000,000", "£0"]
 }

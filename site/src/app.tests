@@ -1,5 +1,5 @@
 import test_tabs { css, open_tab, role }
-import ./helpers { chips_and_tea, open_book, raises }
+import ./helpers { chips_and_tea, in_lane, moved, open_book, open_booking, raises }
 import ./rules/book { Book, Delay, Vessel }
 import ./rules/fixtures { march, million }
 
@@ -31,7 +31,7 @@ test "keeping to limits makes a shipment late, and the page says what moved" {
   tab = open_book(both_in_a_hurry())
   tab.click("Keep to limits")
   expect raises(tab).is_empty() and tab.is_visible("Due 25 Mar, and 3 days late.")
-  expect tab.texts(css(".changes .cargo-name, .changes p")) == [
+  expect moved(tab) == [
     "Tea",
     "Now: Feeder to Singapore (2–6 Mar), then Late (16–27 Mar), delivered 28 Mar.",
     "Was: Feeder to Singapore (2–6 Mar), then Early (9–20 Mar), delivered 21 Mar.",
@@ -74,7 +74,7 @@ test "a booking doesn't move back for a plan that's no better" {
   book.put_delay(Delay { call: fixtures.on_late.load, stage: :departure, days: 1 })
   tab = open_book(book)
   tab.click("Remove the delay: Late leaves Singapore 1 day late")
-  expect helpers.in_lane(tab, "Tea", ".aboard") == ["Feeder", "Twin"]
+  expect in_lane(tab, "Tea", ".aboard") == ["Feeder", "Twin"]
 }
 
 test "clicking and typing at random breaks nothing" {
@@ -92,7 +92,7 @@ test "cargo that moves to a later voyage of the same ship is listed as moved" {
   tab.type("Planning date", "2027-03-05")
   tab.click("Pin the cargo that has sailed as proposed")
   tab.click("Replan")
-  expect tab.texts(css(".changes .cargo-name, .changes p")) == [
+  expect moved(tab) == [
     "Tea",
     "Now: Feeder to Singapore (9–13 Mar), then Late (16–27 Mar), delivered 28 Mar.",
     "Was: Feeder to Singapore (2–6 Mar), then Late (16–27 Mar), delivered 28 Mar.",
@@ -111,7 +111,7 @@ test "when the planning date is in another year, every date on every screen has 
   }
 
   expect tab.count(css("[data-tip$=' Mar']")) == 0 and tab.count(css("[data-tip$=' Mar 2027']")) > 0
-  tab.click(css(".journey .cargo-name", text: "Tea"))
+  open_booking(tab, "Tea")
   expect_years(tab.texts(css("dialog")))
   tab.click("Close")
   tab.click("Add a delay")

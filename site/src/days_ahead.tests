@@ -2,27 +2,22 @@
 import test_tabs { BrowserTab, css }
 import ./helpers {
   after_the_peak, breach_lines, earlier_lines, enter_delay, in_lane, move_date, open_book,
-  pinned_alone, raises, summary,
+  pinned_alone, raises, row, ships, summary, with_silk,
 }
 import ./rules/book { Book, Shipment }
 import ./rules/fixtures { busan, cargo_from, colombo, early, march, million, on_early, singapore }
 
 with test_tabs
 
-fn with_silk() -> Book { after_the_peak(more: [cargo_from(singapore, "Silk", 4, 13)]) }
-
 const the_peak: List<Text> = [
   "5–10 Mar", "£28,000,000", "Tea", "£19,000,000", "Chips", "£9,000,000",
 ]
-
-// Each shipment's ship, in the order that they were entered.
-fn ships(tab: BrowserTab) -> List<Text> { tab.texts(css(".journey .aboard")) }
 
 fn raise_buttons(tab: BrowserTab) -> List<Text> { tab.texts(css(".findings article > button")) }
 
 test "a limit that was only over on earlier days is still shown, but has no raise and no button" {
   tab = open_book(after_the_peak())
-  expect ships(tab) == ["Early", "Late"]
+  expect ships(tab) == [["Early"], ["Late"]]
   expect summary(tab)
     == ["No limit needs raising", "The tightest is Singapore, with £1,000,000 to spare."]
   expect raises(tab).is_empty() and raise_buttons(tab).is_empty()
@@ -30,7 +25,7 @@ test "a limit that was only over on earlier days is still shown, but has no rais
   expect in_lane(tab, "Singapore", "small.danger") == ["Peak £28m of £20m"]
   expect tab.count(css("[aria-label=Singapore] .over")) == 1
   tab.click("Ports")
-  expect helpers.row(tab, "Singapore") == [
+  expect row(tab, "Singapore") == [
     "Connection days: 2", "Delivery days: 1", "Limit: £20,000,000", "Planned peak: £28,000,000",
     "Limit with ships: None", "Peak with ships alongside: £28,000,000",
   ]
@@ -49,7 +44,7 @@ test "moving the planning date either way applies at once" {
 
 test "a peak that has passed makes no room for new cargo" {
   tab = open_book(with_silk())
-  expect ships(tab) == ["Late", "Early", "Late"]
+  expect ships(tab) == [["Late"], ["Early"], ["Late"]]
   expect summary(tab)
     == ["1 limit needs raising", "By £1,000,000 in all. No plan needs less without more late days."]
   expect raises(tab) == ["Early", "+£1,000,000"]
@@ -62,7 +57,7 @@ test "a raise and its button are for the highest day ahead" {
   var book = with_silk()
   book.set_limit(early, 15 * million)
   tab = open_book(book)
-  expect ships(tab) == ["Early", "Late", "Late"]
+  expect ships(tab) == [["Early"], ["Late"], ["Late"]]
   expect raises(tab) == ["Singapore", "+£3,000,000"]
   expect breach_lines(tab, "Singapore")
     == ["13–17 Mar", "£23,000,000", "Tea", "£19,000,000", "Silk", "£4,000,000"]

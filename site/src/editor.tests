@@ -1,8 +1,6 @@
 // What happens to a change when another tab has changed the book first.
-import json
 import test_tabs { css, open_tab, role }
-import ./helpers { chips_and_tea, open_book, raises }
-import ./rules/checks
+import ./helpers { chips_and_tea, edit_entry, open_book, raises, store_book, stored_book }
 import ./rules/book { Port, new_id }
 import ./rules/fixtures { feeder_late_by, march, on_feeder }
 
@@ -14,11 +12,7 @@ test "renaming a vessel doesn't put back a limit that another tab has lowered" {
   first.click("Sailings")
   first.click("Edit Feeder")
   second = open_tab("/")
-  second.click("Sailings")
-  second.click("Edit Feeder")
-  second.type("Most value aboard", "3m")
-  second.click("Save")
-  second.click("Plan")
+  edit_entry(second, "Sailings", "Feeder", "Most value aboard", "3m")
   first.type("Name", "Feeder II")
   first.click("Save")
   expect raises(second) == ["Feeder", "+£9,000,000"]
@@ -79,13 +73,13 @@ test "saving a form never undoes another tab's change, and is only refused if it
   (tab, form) = (open_book(book), Form.all[each(0..Form.all.size)])
   tab.click(form.screen)
   for meanwhile in Meanwhile.all {
-    tab.store(:local, "book", json.encode(book))
+    store_book(tab, book)
     if form == :client { tab.click("Book") }
     tab.click(form.opened_by)
     changed = meanwhile.applied_to(book)
-    tab.store(:local, "book", json.encode(changed))
+    store_book(tab, changed)
     tab.click(css("dialog .primary"))
-    expect checks.read_book(tab.stored(:local, "book") else "") == changed
+    expect stored_book(tab) == changed
     is_refused = tab.count(css("dialog .alert")) == 1
     expect is_refused == (meanwhile.undone_by == form)
     if is_refused { tab.click("Cancel") }
@@ -101,9 +95,9 @@ test "no kind of change overwrites a save that this tab wasn't told of" {
   button = each("Keep to due dates", "Undo", "Redo", "Replan")
   if button == "Replan" { tab.click("Add a delay") }
   newer = Book { ..chips_and_tea(), client: "Acme" }
-  tab.store(:local, "book", json.encode(newer), is_heard: false)
+  store_book(tab, newer, is_heard: false)
   tab.click(button)
-  expect checks.read_book(tab.stored(:local, "book") else "") == newer
+  expect stored_book(tab) == newer
   expect tab.texts(css("h1")) == ["Acme"]
 }
 

@@ -1,7 +1,8 @@
-// Helpers for the page tests, which use the small timetable in rules/fixtures.tests.
+// What the page tests share: books to start from, then steps to take, then ways to read the page.
 import json
 import test_tabs { BrowserTab, css, open_tab }
 import ./rules/book { Book, Shipment }
+import ./rules/checks
 import ./rules/fixtures { book_with, cargo, cargo_from, march, million, roomy_book, singapore }
 
 // Chips take Early to be on time, so Tea has to wait at Singapore for Late. No limit is broken.
@@ -22,37 +23,50 @@ pub fn after_the_peak(more: List<Shipment> = []) -> Book {
   book
 }
 
+// With Silk to come as well, Chips and Tea swap ships, and Early is £1m short.
+pub fn with_silk() -> Book { after_the_peak(more: [cargo_from(singapore, "Silk", 4, 13)]) }
+
 pub fn open_book(book: Book) -> BrowserTab {
   tab = open_tab("/")
-  tab.store(:local, "book", json.encode(book))
+  store_book(tab, book)
   tab.reload()
   tab
 }
 
-// The texts of the elements that match `part`, in the timeline's lane of this name.
-pub fn in_lane(tab: BrowserTab, name: Str, part: Str) -> List<Text> {
-  tab.texts(css(".lane[aria-label='{name}'] {part}"))
+// The page takes this for another tab's save.
+pub fn store_book(tab: BrowserTab, book: Book, is_heard: Bool = true) {
+  tab.store(:local, "book", json.encode(book), is_heard: is_heard)
 }
 
-// Each broken limit's name, followed by the raise that it needs.
-pub fn raises(tab: BrowserTab) -> List<Text> { tab.texts(css(".verdict h3, .verdict .raise")) }
-
-// Each breach of this limit: its dates and total, each shipment with its value, and any badge.
-pub fn breach_lines(tab: BrowserTab, name: Str) -> List<Text> {
-  tab.texts(css("[aria-label='{name} limit'] :is(dt, dd, .badge)"))
+pub fn choose_from_menu(tab: BrowserTab, item: Str) {
+  tab.click("Book")
+  tab.click(item)
 }
 
-pub fn summary(tab: BrowserTab) -> List<Text> { tab.texts(css(".verdict [role=status] > *")) }
-
-pub fn earlier_lines(tab: BrowserTab, name: Str) -> List<Text> {
-  tab.texts(css("[aria-label='{name} on earlier days'] :is(dt, dd, .badge)"))
+// Replaces this tab's book with the one in a file.
+pub fn open_file(tab: BrowserTab, contents: [u8]) {
+  tab.add_file("book.json", "application/json", contents)
+  tab.type(css("input[type=file]"), "book.json")
+  tab.click("Open")
 }
 
-pub const pinned_alone = "Broken by pinned cargo alone"
+// Saves the book to a file, and opens that in another browser.
+pub fn open_elsewhere(tab: BrowserTab) -> BrowserTab {
+  choose_from_menu(tab, "Save to a file")
+  other = open_tab("/", browser: "laptop")
+  open_file(other, tab.downloads()[0].body)
+  other
+}
+
+// Fills in the form for a new client, and leaves it open.
+pub fn enter_new_client(tab: BrowserTab, name: Str, keeps_timetable: Bool = false) {
+  choose_from_menu(tab, "New client…")
+  tab.type("Client", name)
+  if keeps_timetable { tab.click("Keep the ports, sailings, delays and limits") }
+}
 
 pub fn toggle_origins(tab: BrowserTab) {
-  tab.click("Book")
-  tab.click("Client and currency…")
+  choose_from_menu(tab, "Client and currency…")
   tab.click("Count cargo at its origin")
   tab.click("Save")
 }
@@ -63,15 +77,6 @@ pub fn move_date(tab: BrowserTab, date: Str) {
   tab.click("Replan")
 }
 
-// Adds a £4m shipment for Felixstowe that's ready on this day of March, and goes back to the plan.
-pub fn add_shipment(tab: BrowserTab, name: Str, origin: Str, ready: Int) {
-  tab.click("Shipments")
-  tab.click("Paste rows")
-  tab.type("Rows", "{name},4m,{origin},Felixstowe,{ready}/3/2027,31/3/2027")
-  tab.click("Add them")
-  tab.click("Plan")
-}
-
 // Fills in the form for a new delay, and leaves it open.
 pub fn enter_delay(tab: BrowserTab, vessel: Str, movement: Str, days: Int) {
   tab.click("Add a delay")
@@ -80,19 +85,64 @@ pub fn enter_delay(tab: BrowserTab, vessel: Str, movement: Str, days: Int) {
   tab.type("Days late", "{days}")
 }
 
-// Saves the book to a file, and opens that in another browser.
-pub fn open_elsewhere(tab: BrowserTab) -> BrowserTab {
-  tab.click("Book")
-  tab.click("Save to a file")
-  open_file(tab.downloads()[0].body)
+pub fn open_booking(tab: BrowserTab, shipment: Str) {
+  tab.click(css(".journey .cargo-name", text: shipment))
 }
 
-pub fn open_file(contents: [u8]) -> BrowserTab {
-  tab = open_tab("/", browser: "laptop")
-  tab.add_file("book.json", "application/json", contents)
-  tab.type(css("input[type=file]"), "book.json")
-  tab.click("Open")
-  tab
+// Changes one field of a port, a vessel or a shipment, and goes back to the plan.
+pub fn edit_entry(tab: BrowserTab, screen: Str, name: Str, field: Str, typed: Str) {
+  tab.click(screen)
+  tab.click("Edit {name}")
+  tab.type(field, typed)
+  tab.click("Save")
+  tab.click("Plan")
+}
+
+// The form stays open if the rows are refused.
+pub fn paste(tab: BrowserTab, rows: Str) {
+  tab.click("Shipments")
+  tab.click("Paste rows")
+  tab.type("Rows", rows)
+  tab.click("Add them")
+}
+
+// Adds a £4m shipment for Felixstowe that's ready on this day of March, and goes back to the plan.
+pub fn add_shipment(tab: BrowserTab, name: Str, origin: Str, ready: Int) {
+  paste(tab, "{name},4m,{origin},Felixstowe,{ready}/3/2027,31/3/2027")
+  tab.click("Plan")
+}
+
+pub fn stored_book(tab: BrowserTab) -> Book {
+  checks.read_book(tab.stored(:local, "book") else "") else panic("the browser has a good book")
+}
+
+pub fn summary(tab: BrowserTab) -> List<Text> { tab.texts(css(".verdict [role=status] > *")) }
+
+// Each broken limit's name, followed by the raise that it needs.
+pub fn raises(tab: BrowserTab) -> List<Text> { tab.texts(css(".verdict h3, .verdict .raise")) }
+
+// Each breach of this limit: its dates and total, each shipment with its value, and any badge.
+pub fn breach_lines(tab: BrowserTab, name: Str) -> List<Text> {
+  tab.texts(css("[aria-label='{name} limit'] :is(dt, dd, .badge)"))
+}
+
+pub fn earlier_lines(tab: BrowserTab, name: Str) -> List<Text> {
+  tab.texts(css("[aria-label='{name} on earlier days'] :is(dt, dd, .badge)"))
+}
+
+pub const pinned_alone = "Broken by pinned cargo alone"
+
+// Each shipment that's listed as moved, followed by how it's booked now and how it was.
+pub fn moved(tab: BrowserTab) -> List<Text> { tab.texts(css(".changes .cargo-name, .changes p")) }
+
+// The texts of the elements that match `part`, in the timeline's lane of this name.
+pub fn in_lane(tab: BrowserTab, name: Str, part: Str) -> List<Text> {
+  tab.texts(css(".lane[aria-label='{name}'] {part}"))
+}
+
+// The ships that each shipment takes, in the order that the shipments were entered.
+pub fn ships(tab: BrowserTab) -> List<List<Text>> {
+  tab.texts(css(".journey .cargo-name")).map(name => in_lane(tab, name, ".aboard"))
 }
 
 // The cells under this heading, in the table that's on the screen.

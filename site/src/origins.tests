@@ -1,6 +1,9 @@
 // What the page shows when a book counts cargo at its origin.
 import test_tabs { BrowserTab, css, open_tab }
-import ./helpers { breach_lines, in_lane, open_book, pinned_alone, raises, toggle_origins }
+import ./helpers {
+  breach_lines, choose_from_menu, enter_delay, enter_new_client, in_lane, open_book, open_booking,
+  open_elsewhere, open_file, pinned_alone, raises, ships, toggle_origins,
+}
 import ./rules/book { Book, Shipment }
 import ./rules/checks
 import ./rules/fixtures { cargo_from, million, on_early, on_late, roomy_book, singapore }
@@ -19,18 +22,15 @@ fn chips_and_silk() -> Book {
 }
 
 fn is_ticked(tab: BrowserTab) -> Bool {
-  tab.click("Book")
-  tab.click("Client and currency…")
+  choose_from_menu(tab, "Client and currency…")
   answer = tab.is_checked("Count cargo at its origin")
   tab.click("Cancel")
   answer
 }
 
-fn open_booking(tab: BrowserTab, name: Str) { tab.click(css(".journey .cargo-name", text: name)) }
-
 test "cargo that's waiting to load breaks its port's limit, until the tick is taken off" {
   tab = open_book(crowded_origin())
-  expect tab.texts(css(".aboard")).sorted() == ["Early", "Late"]
+  expect ships(tab).flatten().sorted() == ["Early", "Late"]
   expect raises(tab) == ["Singapore", "+£8,000,000"]
   lines: List<Text> = ["5–10 Mar", "£28,000,000", "Tea", "£19,000,000", "Chips", "£9,000,000"]
   expect breach_lines(tab, "Singapore") == lines
@@ -46,7 +46,9 @@ test "a book that was saved before the tick opens without it, from the browser o
   stored = open_tab("/")
   stored.store(:local, "book", text)
   stored.reload()
-  for tab in [stored, helpers.open_file(old_book)] {
+  from_file = open_tab("/", browser: "laptop")
+  open_file(from_file, old_book)
+  for tab in [stored, from_file] {
     expect tab.texts(css("h1, .verdict h2")) == ["Test client", "Every limit holds"]
     expect not is_ticked(tab)
   }
@@ -57,7 +59,7 @@ test "the tick is kept in the browser and in a file, on or off" {
   tab = open_book(Book { ..crowded_origin(), counts_at_origin: was_ticked })
   toggle_origins(tab)
   tab.reload()
-  for it in [tab, helpers.open_elsewhere(tab)] {
+  for it in [tab, open_elsewhere(tab)] {
     expect is_ticked(it) != was_ticked and raises(it).is_empty() == was_ticked
   }
 }
@@ -65,10 +67,7 @@ test "the tick is kept in the browser and in a file, on or off" {
 test "a new client starts with the tick, whatever the last one had" {
   (keeps_ports, unticks) = (each(false, true), each(false, true))
   tab = open_book(Book { ..crowded_origin(), counts_at_origin: false })
-  tab.click("Book")
-  tab.click("New client…")
-  tab.type("Client", "Acme")
-  if keeps_ports { tab.click("Keep the ports, sailings, delays and limits") }
+  enter_new_client(tab, "Acme", keeps_timetable: keeps_ports)
   if unticks { tab.click("Count cargo at its origin") }
   tab.click("Save")
   expect is_ticked(tab) != unticks
@@ -78,9 +77,9 @@ test "the planner takes a smaller raise on a ship over a larger one at the origi
   var book = Book { ..chips_and_silk(), counts_at_origin: false }
   book.set_limit(fixtures.early, 11 * million)
   tab = open_book(book)
-  expect tab.texts(css(".aboard")) == ["Late", "Late"] and tab.is_visible("Every limit holds")
+  expect ships(tab) == [["Late"], ["Late"]] and tab.is_visible("Every limit holds")
   toggle_origins(tab)
-  expect tab.texts(css(".aboard")) == ["Early", "Late"]
+  expect ships(tab) == [["Early"], ["Late"]]
   expect raises(tab) == ["Early", "+£1,000,000"]
   expect breach_lines(tab, "Early") == ["11–21 Mar", "£12,000,000", "Chips", "£12,000,000"]
 }
@@ -89,7 +88,7 @@ test "a late departure lengthens the wait, which is pinned if the sailing is" {
   var book = chips_and_silk()
   (book.shipments[0].pins, book.shipments[1].pins) = ([on_early], [on_late])
   tab = open_book(book)
-  helpers.enter_delay(tab, "Early", "Departure from Singapore, 11 Mar", 2)
+  enter_delay(tab, "Early", "Departure from Singapore, 11 Mar", 2)
   tab.click("Replan")
   expect tab.is_visible("Every limit holds")
   tab.click("Edit the delay: Early leaves Singapore 2 days late")

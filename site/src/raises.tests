@@ -1,11 +1,10 @@
 // What becomes of the days before the planning date when a limit is raised.
 import test_tabs { BrowserTab, css }
 import ./helpers {
-  after_the_peak, breach_lines, earlier_lines, in_lane, move_date, open_book, pinned_alone, raises,
-  summary,
+  add_shipment, after_the_peak, breach_lines, cell, earlier_lines, edit_entry, enter_new_client,
+  in_lane, move_date, open_book, open_elsewhere, pinned_alone, raises, stored_book, summary,
 }
 import ./rules/book { Book }
-import ./rules/checks
 import ./rules/fixtures { cargo_from, early, late, march, million, on_early, singapore }
 import ./rules/model
 
@@ -45,7 +44,7 @@ test "a raise leaves an earlier breach as it was, here and in a saved file" {
   set_time_limit(120s)
   tab = raised_for_gold()
   if each(false, true) { tab.reload() }
-  for it in [tab, helpers.open_elsewhere(tab)] {
+  for it in [tab, open_elsewhere(tab)] {
     expect summary(it) == ["No limit needs raising", "The tightest is Singapore, with £0 to spare."]
     expect earlier_lines(it, "Singapore") == chips_and_tea_on("5–10 Mar")
     expect earlier_limits(it) == broke_twenty
@@ -60,7 +59,7 @@ test "the days ahead have the latest figure, and each earlier day keeps its own"
   expect earlier_lines(tab, "Singapore") == chips_and_tea_on("5–7 Mar")
   move_date(tab, "2027-03-15")
   expect earlier_limits(tab) == broke_twenty
-  helpers.add_shipment(tab, "Silk", "Singapore", 15)
+  add_shipment(tab, "Silk", "Singapore", 15)
   expect raises(tab) == ["Singapore", "+£4,000,000"]
   expect breach_lines(tab, "Singapore")[..2] == ["15–17 Mar", "£33,000,000"]
   tab.click("Raise Singapore to £33,000,000")
@@ -124,18 +123,14 @@ test "a port's form keeps the earlier figures, unless another limit is typed" {
   set_time_limit(120s)
   tab = raised_for_gold()
   tab.click("Ports")
-  expect helpers.cell(tab, "Singapore", "Limit") == "£29,000,000"
+  expect cell(tab, "Singapore", "Limit") == "£29,000,000"
   tab.click("Edit Singapore")
   expect tab.value("Most value in port") == "29,000,000" and tab.has_text(css("dialog"), correction)
   tab.type("Days from landing to delivery", "2")
   tab.click("Save")
   tab.click("Plan")
   expect earlier_limits(tab) == broke_twenty
-  tab.click("Ports")
-  tab.click("Edit Singapore")
-  tab.type("Most value in port", "30m")
-  tab.click("Save")
-  tab.click("Plan")
+  edit_entry(tab, "Ports", "Singapore", "Most value in port", "30m")
   expect tab.is_visible("Every limit holds")
   tab.click("Undo")
   expect earlier_limits(tab) == broke_twenty
@@ -162,13 +157,9 @@ test "a new client that keeps the limits has the latest figures on every day" {
   for id in [early, singapore] { book.raise_limit(id, 30 * million) }
   book.raise_limit_with_ships(singapore, 35 * million)
   tab = open_book(book)
-  tab.click("Book")
-  tab.click("New client…")
-  tab.type("Client", "Acme")
-  tab.click("Keep the ports, sailings, delays and limits")
+  enter_new_client(tab, "Acme", keeps_timetable: true)
   tab.click("Save")
-  saved = checks.read_book(tab.stored(:local, "book") else "") else panic("it was just saved")
-  caps = model.limits(saved)
+  caps = model.limits(stored_book(tab))
   expect caps.map(it => it.amount / million) == [30, 25, 20, 30, 20, 40, 35]
   expect caps.all(it => it.earlier.is_empty())
 }

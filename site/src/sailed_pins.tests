@@ -1,6 +1,9 @@
 // What the page shows for cargo that's pinned to a ship that has left.
 import test_tabs { BrowserTab, css }
-import ./helpers { after_the_peak, in_lane, move_date, open_book, raises }
+import ./helpers {
+  after_the_peak, breach_lines, edit_entry, in_lane, move_date, open_book, open_booking,
+  pinned_alone, raises, ships,
+}
 import ./rules/book { Book }
 import ./rules/example { example_book }
 import ./rules/fixtures { book_with, cargo, feeder_late_by, march, million, on_early, on_feeder }
@@ -35,20 +38,7 @@ fn chips_on_feeder_only(days_at_singapore: ConnectionDays) -> Book {
 }
 
 fn set_connection(tab: BrowserTab, port: Str, days: Int) {
-  tab.click("Ports")
-  tab.click("Edit {port}")
-  tab.type("Days to change ships", "{days}")
-  tab.click("Save")
-  tab.click("Plan")
-}
-
-fn ships(tab: BrowserTab) -> List<List<Text>> {
-  ["Chips", "Tea"].map(name => in_lane(tab, name, ".aboard"))
-}
-
-// The raise that a limit needs, and then each breach's dates, shipments and badge.
-fn breaches(tab: BrowserTab, name: Str) -> List<Text> {
-  tab.texts(css("[aria-label='{name} limit'] :is(.raise, dt, .badge)"))
+  edit_entry(tab, "Ports", port, "Days to change ships", "{days}")
 }
 
 // Each shipment to watch, followed by what's said of it.
@@ -57,8 +47,8 @@ fn watched(tab: BrowserTab) -> List<Text> { tab.texts(css(".troubles .cargo-name
 fn expect_both_on_early(tab: BrowserTab) {
   expect ships(tab) == [["Feeder", "Early"], ["Feeder", "Early"]]
   expect raises(tab) == ["Early", "+£2,000,000"]
-  expect breaches(tab, "Early")
-    == ["+£2,000,000", "9–19 Mar", "Chips", "Tea", "Broken by pinned cargo alone"]
+  expect breach_lines(tab, "Early")
+    == ["9–19 Mar", "£12,000,000", "Chips", "£7,000,000", "Tea", "£5,000,000", pinned_alone]
   expect watched(tab) == ["Chips", three_of_four, "Tea", three_of_four]
 }
 
@@ -66,13 +56,10 @@ test "congestion at Shanghai doesn't hide the example's breach on Northern Tern"
   tab = open_book(example_book(march(1)))
   move_date(tab, "2027-03-20")
   set_connection(tab, "Shanghai", 4)
-  expect breaches(tab, "Northern Tern") == [
-    "+£600,000",
-    "17 Mar – 10 Apr",
-    "Semiconductors",
-    "EV batteries",
-    "Phone displays",
-    "Broken by pinned cargo alone",
+  expect raises(tab) == ["Northern Tern", "+£600,000"]
+  expect breach_lines(tab, "Northern Tern") == [
+    "17 Mar – 10 Apr", "£15,600,000", "Semiconductors", "£6,200,000", "EV batteries", "£5,500,000",
+    "Phone displays", "£3,900,000", pinned_alone,
   ]
   expect watched(tab) == [
     "EV batteries",
@@ -92,7 +79,7 @@ test "a ship that was caught in less than the port's time can be pinned, but isn
   tab = open_book(chips_on_feeder_only(4))
   expect ships(tab) == [["Feeder", "Late"], ["Feeder", "Early"]]
   expect tab.is_visible("Every limit holds")
-  tab.click(css(".journey .cargo-name", text: "Chips"))
+  open_booking(tab, "Chips")
   tab.click("Pin {early}")
   tab.click("Close")
   expect_both_on_early(tab)
@@ -103,7 +90,7 @@ test "a ship that's still to leave is neither proposed nor offered without the p
   expect ships(tab) == [["Feeder"], ["Feeder", "Early"]]
   expect tab.texts(css(".journey .badge")) == ["Stranded", "On time"]
   expect tab.count(css("[aria-label=Singapore] [data-tip='Chips, £7,000,000, 6 Mar onward']")) == 1
-  tab.click(css(".journey .cargo-name", text: "Chips"))
+  open_booking(tab, "Chips")
   expect tab.texts(css("dialog ul strong")) == ["Early"]
 }
 
@@ -136,7 +123,7 @@ test "a day in port is enough for a ship that has left, and none isn't" {
 
 test "a booking warns of a tight connection, and unpinning it rebooks the cargo" {
   tab = open_book(chips_on_feeder_only(4))
-  tab.click(css(".journey .cargo-name", text: "Tea"))
+  open_booking(tab, "Tea")
   expect tab.texts(css("dialog .alert")) == [three_of_four]
   tab.click("Unpin {early}")
   expect tab.count(css("dialog .alert")) == 0
@@ -180,7 +167,7 @@ test "cargo that wasn't ready for its pinned ship is still flagged once she has 
   move_date(tab, "2027-03-12")
   expect tab.is_visible("Every limit holds") and ships(tab) == [["Early"], ["Late"]]
   expect watched(tab) == ["Chips", left_too_soon]
-  tab.click(css(".journey .cargo-name", text: "Chips"))
+  open_booking(tab, "Chips")
   expect tab.texts(css("dialog .alert")) == [left_too_soon]
   tab.click("Unpin Early, Singapore 11 Mar → Felixstowe 22 Mar")
   tab.click("Close")
@@ -192,10 +179,6 @@ test "that warning goes when the ready date is corrected" {
   set_time_limit(120s)
   tab = chips_not_ready()
   move_date(tab, "2027-03-12")
-  tab.click("Shipments")
-  tab.click("Edit Chips")
-  tab.type("Ready to sail", "2027-03-11")
-  tab.click("Save")
-  tab.click("Plan")
+  edit_entry(tab, "Shipments", "Chips", "Ready to sail", "2027-03-11")
   expect watched(tab).is_empty() and ships(tab) == [["Early"], ["Late"]]
 }

@@ -1,5 +1,5 @@
 import test_tabs { css }
-import ../helpers { chips_and_tea, in_lane, open_book, raises }
+import ../helpers { chips_and_tea, in_lane, open_book, open_booking, raises }
 import ../rules/book { Book }
 import ../rules/fixtures { feeder_late_by, march, on_early, on_feeder }
 
@@ -8,13 +8,11 @@ with test_tabs
 const feeder = "Feeder, Busan 2 Mar → Singapore 6 Mar"
 const early = "Early, Singapore 9 Mar → Felixstowe 20 Mar"
 
-fn name_of(shipment: Str) -> Text { css(".journey .cargo-name", text: shipment) }
-
 test "a pin is kept even though it breaks a limit, and unpinning mends that" {
   var book = chips_and_tea()
   book.shipments[0].pins = [on_feeder, on_early]
   tab = open_book(book)
-  tab.click(name_of("Tea"))
+  open_booking(tab, "Tea")
   expect tab.is_visible("£5,000,000 from Busan to Felixstowe. Ready 1 Mar, due 31 Mar.")
   expect tab.texts(css(".wait")) == [
     "Waits 10 days at Singapore, where a connection needs 2.",
@@ -27,7 +25,7 @@ test "a pin is kept even though it breaks a limit, and unpinning mends that" {
   expect raises(tab) == ["Early", "+£2,000,000", "Felixstowe", "+£2,000,000"]
   expect tab.texts(css(".breach:has(.badge) .total dt")) == ["9–19 Mar", "20–21 Mar"]
 
-  tab.click(name_of("Tea"))
+  open_booking(tab, "Tea")
   tab.click("Unpin {early}")
   expect tab.is_visible("Unpin {feeder}")
   tab.press("escape")
@@ -36,7 +34,7 @@ test "a pin is kept even though it breaks a limit, and unpinning mends that" {
 
 test "cargo that's already afloat is pinned to a ship that has left" {
   tab = open_book(Book { ..chips_and_tea(), today: march(4) })
-  tab.click(name_of("Chips"))
+  open_booking(tab, "Chips")
   tab.click("Pin {feeder}")
   tab.click("Close")
   expect tab.texts(css(".journey .badge")) == ["On time", "No route"]
@@ -51,7 +49,7 @@ test "a pinned connection that a delay has broken isn't used" {
   expect in_lane(tab, "Tea", ".aboard") == ["Feeder", "Late"]
   missed = "Misses its pinned connection with Early at Singapore."
   expect tab.is_visible(missed)
-  tab.click(name_of("Tea"))
+  open_booking(tab, "Tea")
   tab.click("Unpin the missed sailing")
   expect tab.is_visible("Unpin Feeder, Busan 2 Mar → Singapore 8 Mar")
   expect not tab.is_visible(missed)
@@ -61,7 +59,7 @@ test "a pin on a ship that leaves too early is kept, with a warning" {
   var book = chips_and_tea()
   book.shipments[0].ready = march(3)
   tab = open_book(book)
-  tab.click(name_of("Chips"))
+  open_booking(tab, "Chips")
   tab.click("Pin {feeder}")
   expect tab.texts(css("dialog .alert")) == ["Pinned to a ship that leaves before it's ready."]
 }

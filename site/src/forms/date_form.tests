@@ -1,7 +1,5 @@
-import json
 import test_tabs { css, open_tab, role }
-import ../helpers { chips_and_tea, open_book }
-import ../rules/checks
+import ../helpers { chips_and_tea, open_book, store_book, stored_book }
 import ../rules/fixtures { march, on_early, on_feeder }
 import ../rules/book { Book }
 
@@ -65,7 +63,7 @@ test "the form names just the shipments that lose a pin" {
   var losses = 0
   for seed in 0..25 {
     book = Book { ..fixtures.random_delayed_book(seed), today: march(1) }
-    tab.store(:local, "book", json.encode(book))
+    store_book(tab, book)
     tab.click("Planning on 1 Mar 2027")
     tab.type("Planning date", "2027-03-{15 + seed % 15}")
     if not pins_sailed and tab.count(css("dialog [type=checkbox]")) == 1 {
@@ -74,9 +72,9 @@ test "the form names just the shipments that lose a pin" {
 
     named = tab.texts(css("dialog .warning li")).map(line => Text(line.cut(',').0))
     tab.click("Replan")
-    moved = checks.read_book(tab.stored(:local, "book") else "") else panic("it was just saved")
+    replanned = stored_book(tab)
     unpinned = book.shipments.filter(was => {
-      was.pins.any(pin => moved.shipment(was.id)?.pins.has(pin) != true)
+      was.pins.any(pin => replanned.shipment(was.id)?.pins.has(pin) != true)
     })
 
     expect named == unpinned.map(it => it.name)

@@ -1,15 +1,12 @@
 import test_tabs { css, role }
-import ../helpers { chips_and_tea, in_lane, open_book, raises }
+import ../helpers { chips_and_tea, enter_delay, in_lane, open_book, raises }
 import ../rules/fixtures { feeder_late_by }
 
 with test_tabs
 
 test "a delay is previewed, replans around the missed connection, and can be removed" {
   tab = open_book(chips_and_tea())
-  tab.click("Add a delay")
-  tab.type("Vessel", "Feeder")
-  tab.type("What's late", "Arrival at Singapore, 6 Mar")
-  tab.type("Days late", "1")
+  enter_delay(tab, "Feeder", "Arrival at Singapore, 6 Mar", 1)
   expect tab.texts(css(".preview > *")) == ["With this delay: every limit holds"]
   tab.type("Days late", "2")
   expect tab.texts(css(".preview p"))
@@ -54,10 +51,7 @@ test "a preview doesn't say that the limits hold without saying what it leaves o
   var book = chips_and_tea()
   book.set_limit(fixtures.feeder, 5)
   tab = open_book(book)
-  tab.click("Add a delay")
-  tab.type("Vessel", "Feeder")
-  tab.type("What's late", "Arrival at Singapore, 6 Mar")
-  tab.type("Days late", "12")
+  enter_delay(tab, "Feeder", "Arrival at Singapore, 6 Mar", 12)
   expect tab.texts(css(".preview > *")) == [
     "With this delay: every limit holds",
     "That leaves out 2 shipments with no route.",

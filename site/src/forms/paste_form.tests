@@ -1,23 +1,15 @@
-import test_tabs { BrowserTab, css }
-import ../helpers { after_the_peak, open_book }
+import test_tabs { css }
+import ../helpers { after_the_peak, open_book, paste }
 
 with test_tabs
 
 const journey = "Singapore,Felixstowe,13/3/2027,31/3/2027"
 
-fn paste(rows: Str) -> BrowserTab {
-  tab = open_book(after_the_peak())
-  tab.click("Shipments")
-  tab.click("Paste rows")
-  tab.type("Rows", rows)
-  tab.click("Add them")
-  tab
-}
-
 test "rows that ditto marks would join are refused, with the line where that starts" {
   set_time_limit(120s)
   rows = "Silk,1m,{journey}\n\",2m,{journey}\n\",3m,{journey}"
-  tab = paste(rows.replace(",", each(",", "\t")))
+  tab = open_book(after_the_peak())
+  paste(tab, rows.replace(",", each(",", "\t")))
   expect tab.texts(css("dialog .alert"))
     == ["Line 2 has a quotation mark that joins it to the next. Keep each shipment to one line."]
   tab.click("Cancel")
@@ -27,7 +19,8 @@ test "rows that ditto marks would join are refused, with the line where that sta
 test "a heading may wrap, and a quoted cell may hold a comma" {
   set_time_limit(120s)
   heading = "Name,\"Insured\nvalue\",From,To,Ready,Due"
-  tab = paste("{heading}\n\"Silk, raw\",\"1,000,000\",{journey}")
+  tab = open_book(after_the_peak())
+  paste(tab, "{heading}\n\"Silk, raw\",\"1,000,000\",{journey}")
   expect tab.is_visible("3 shipments, insured for £29,000,000 in all.")
   expect tab.is_visible("Edit Silk, raw")
 }

@@ -1,5 +1,5 @@
 import test_tabs { BrowserTab, css, open_tab, role }
-import ../helpers { cell, chips_and_tea, column, open_book, row }
+import ../helpers { cell, chips_and_tea, column, enter_new_client, open_book, row }
 import ../rules/fixtures { on_feeder }
 
 with test_tabs
@@ -53,11 +53,8 @@ test "an edit keeps the pin, and leaves nothing behind in the next form" {
 test "a new client starts with nothing, or with the same timetable" {
   keeps = each(true, false)
   tab = open_book(chips_and_tea())
-  tab.click("Book")
-  tab.click("New client…")
-  tab.type("Client", "Acme")
+  enter_new_client(tab, "Acme", keeps_timetable: keeps)
   tab.type("Currency", "US dollars ($)")
-  if keeps { tab.click("Keep the ports, sailings, delays and limits") }
   tab.click("Save")
   if keeps {
     fill_in_silk(tab)
@@ -72,9 +69,7 @@ test "a form isn't saved into a book that another tab has opened since" {
   first = open_book(chips_and_tea())
   first.click("Add a delay")
   second = open_tab("/")
-  second.click("Book")
-  second.click("New client…")
-  second.type("Client", "Acme")
+  enter_new_client(second, "Acme")
   second.click("Save")
   first.click("Replan")
   expect first.has_text(role(:dialog), "Another tab has changed the client.")

@@ -1,17 +1,11 @@
-import test_tabs { css, open_tab, role }
-import ../helpers { chips_and_tea, open_book }
+import test_tabs { css, role }
+import ../helpers { chips_and_tea, choose_from_menu, open_book, open_elsewhere, paste }
 import ../rules/fixtures { on_feeder }
 
 with test_tabs
 
 test "a saved file opens in another browser, and Undo brings back what it replaced" {
-  tab = open_book(chips_and_tea())
-  tab.click("Book")
-  tab.click("Save to a file")
-  other = open_tab("/", browser: "laptop")
-  other.add_file("book.json", "application/json", tab.downloads()[0].body)
-  other.type(css("input[type=file]"), "book.json")
-  other.click("Open")
+  other = open_elsewhere(open_book(chips_and_tea()))
   expect other.texts(css("h1, .legend .cargo-name")) == ["Test client", "Chips", "Tea"]
   other.click("Undo")
   expect other.is_visible("Harrow & Finch (example)")
@@ -28,8 +22,7 @@ test "the export has each sailing, and each value once" {
   var book = chips_and_tea()
   book.shipments[0].pins = [on_feeder]
   tab = open_book(book)
-  tab.click("Book")
-  tab.click("Export bookings as CSV")
+  choose_from_menu(tab, "Export bookings as CSV")
   expect tab.downloads()[0].body.utf8_lossy().lines()[1..] == [
     "Chips,7000000,On time,Feeder,Busan,2027-03-02,Singapore,2027-03-06,Yes",
     "Chips,,On time,Early,Singapore,2027-03-09,Felixstowe,2027-03-20,No",
@@ -40,11 +33,8 @@ test "the export has each sailing, and each value once" {
 
 test "pasted shipments are added all together or not at all" {
   tab = open_book(chips_and_tea())
-  tab.click("Shipments")
-  tab.click("Paste rows")
   silk = "Silk,250k,Busan,Colombo,1/3/2027,20/3/2027"
-  tab.type("Rows", "{silk}\nWool,1m,Hull,Colombo,1/3/2027,20/3/2027")
-  tab.click("Add them")
+  paste(tab, "{silk}\nWool,1m,Hull,Colombo,1/3/2027,20/3/2027")
   expect tab.has_text(role(:dialog), "Row 2: there's no port called “Hull”.")
   tab.type("Rows", silk)
   tab.click("Add them")
