@@ -123,7 +123,7 @@ test "a ship's cargo counts at each of her calls at a port, and not between them
   }
 }
 
-test "the button raises only the second limit, which is kept in the browser and in a file" {
+test "a second limit's button raises only that limit, which is kept in the browser and in a file" {
   tab = open_book(meeting_at_colombo())
   tab.click("Raise {at_colombo} to £19,000,000")
   tab.reload()

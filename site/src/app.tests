@@ -1,17 +1,9 @@
 import test_tabs { css, open_tab, role }
-import ./helpers { chips_and_tea, in_lane, moved, open_book, open_booking, raises }
-import ./rules/book { Book, Delay, Vessel }
-import ./rules/fixtures { march, million }
+import ./helpers { both_in_a_hurry, chips_and_tea, open_book, open_booking, raises }
+import ./rules/book { Book }
+import ./rules/fixtures { march }
 
 with test_tabs
-
-// Both shipments have to take Early to be on time, which puts £12m on it and then in Felixstowe.
-fn both_in_a_hurry() -> Book {
-  var book = chips_and_tea()
-  book.shipments[1].due = march(25)
-  book.set_limit(fixtures.felixstowe, 11 * million)
-  book
-}
 
 const both_raises: List<Text> = ["Early", "+£2,000,000", "Felixstowe", "+£1,000,000"]
 
@@ -25,25 +17,6 @@ test "a raise is just enough, can be undone, and outlasts a reload" {
   tab.click("Raise Felixstowe to £12,000,000")
   tab.reload()
   expect tab.is_visible("Every limit holds")
-}
-
-test "keeping to limits makes a shipment late, and the page says what moved" {
-  tab = open_book(both_in_a_hurry())
-  tab.click("Keep to limits")
-  expect raises(tab).is_empty() and tab.is_visible("Due 25 Mar, and 3 days late.")
-  expect moved(tab) == [
-    "Tea",
-    "Now: Feeder to Singapore (2–6 Mar), then Late (16–27 Mar), delivered 28 Mar.",
-    "Was: Feeder to Singapore (2–6 Mar), then Early (9–20 Mar), delivered 21 Mar.",
-  ]
-}
-
-test "two tabs build on each other's changes, and neither undoes the other's" {
-  first = open_book(both_in_a_hurry())
-  second = open_tab("/")
-  first.click("Raise Early to £12,000,000")
-  second.click("Raise Felixstowe to £12,000,000")
-  expect first.is_visible("Every limit holds") and first.is_disabled("Undo")
 }
 
 test "a saved book that's damaged is reported" {
@@ -67,36 +40,9 @@ test "a large book is planned, and the page doesn't call that plan the best" {
   expect tab.has_text(css(".verdict"), "not every plan was tried")
 }
 
-test "a booking doesn't move back for a plan that's no better" {
-  var book = chips_and_tea()
-  calls = [fixtures.call(fixtures.singapore, 15, 16), fixtures.call(fixtures.felixstowe, 27, 27)]
-  book.put_vessel(fixtures.vessel("Twin", calls))
-  book.put_delay(Delay { call: fixtures.on_late.load, stage: :departure, days: 1 })
-  tab = open_book(book)
-  tab.click("Remove the delay: Late leaves Singapore 1 day late")
-  expect in_lane(tab, "Tea", ".aboard") == ["Feeder", "Twin"]
-}
-
 test "clicking and typing at random breaks nothing" {
   set_time_limit(120s)
   open_tab("/").run_random_steps(120)
-}
-
-test "cargo that moves to a later voyage of the same ship is listed as moved" {
-  var book = fixtures.book_with([fixtures.cargo("Tea", million)])
-  book.remove(fixtures.early)
-  again = [fixtures.call(fixtures.busan, 8, 9), fixtures.call(fixtures.singapore, 13, 13)]
-  book.put_vessel(Vessel { ..book.vessels[0], calls: book.vessels[0].calls + again })
-  tab = open_book(book)
-  tab.click("Planning on 1 Mar 2027")
-  tab.type("Planning date", "2027-03-05")
-  tab.click("Pin the cargo that has sailed as proposed")
-  tab.click("Replan")
-  expect moved(tab) == [
-    "Tea",
-    "Now: Feeder to Singapore (9–13 Mar), then Late (16–27 Mar), delivered 28 Mar.",
-    "Was: Feeder to Singapore (2–6 Mar), then Late (16–27 Mar), delivered 28 Mar.",
-  ]
 }
 
 // The charts' ticks are left out. They are a scale, and the cursor beside them gives the year.

@@ -1,6 +1,9 @@
-// What happens to a change when another tab has changed the book first.
+// What happens to a change when another tab has changed the book first, or it can't be saved.
 import test_tabs { css, open_tab, role }
-import ./helpers { chips_and_tea, edit_entry, open_book, raises, store_book, stored_book }
+import ./helpers {
+  both_in_a_hurry, chips_and_tea, edit_entry, enter_new_client, open_book, raises, store_book,
+  stored_book,
+}
 import ./rules/book { Port, new_id }
 import ./rules/fixtures { feeder_late_by, march, on_feeder }
 
@@ -111,4 +114,22 @@ test "changes that the browser has no room to save still build on each other" {
   tab.click("Undo")
   expect tab.count(css(".delays li")) == 0
   expect tab.texts(css("[aria-pressed=true]")) == ["Keep to limits"]
+}
+
+test "a form isn't saved into a book that another tab has opened since" {
+  first = open_book(chips_and_tea())
+  first.click("Add a delay")
+  second = open_tab("/")
+  enter_new_client(second, "Acme")
+  second.click("Save")
+  first.click("Replan")
+  expect first.has_text(role(:dialog), "Another tab has changed the client.")
+}
+
+test "two tabs build on each other's changes, and neither undoes the other's" {
+  first = open_book(both_in_a_hurry())
+  second = open_tab("/")
+  first.click("Raise Early to £12,000,000")
+  second.click("Raise Felixstowe to £12,000,000")
+  expect first.is_visible("Every limit holds") and first.is_disabled("Undo")
 }

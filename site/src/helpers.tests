@@ -13,6 +13,14 @@ pub fn chips_and_tea() -> Book {
   book
 }
 
+// Both shipments have to take Early to be on time, which puts £12m on it and then in Felixstowe.
+pub fn both_in_a_hurry() -> Book {
+  var book = chips_and_tea()
+  book.shipments[1].due = march(25)
+  book.set_limit(fixtures.felixstowe, 11 * million)
+  book
+}
+
 // It's 11 March. Singapore held both Chips and Tea from the 5th to the 10th, and Early leaves
 // today.
 pub fn after_the_peak(more: List<Shipment> = []) -> Book {
@@ -96,6 +104,16 @@ pub fn edit_entry(tab: BrowserTab, screen: Str, name: Str, field: Str, typed: St
   tab.type(field, typed)
   tab.click("Save")
   tab.click("Plan")
+}
+
+// Fills in the form for £250k of Silk from Singapore to Colombo, and leaves it open.
+pub fn enter_silk(tab: BrowserTab) {
+  tab.click("Add a shipment")
+  tab.type("Name", "Silk")
+  tab.type("Insured value", "250k")
+  tab.type("Origin", "Singapore")
+  tab.type("Destination", "Colombo")
+  tab.type("Deliver by", "2027-03-12")
 }
 
 // The form stays open if the rows are refused.

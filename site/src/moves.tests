@@ -3,11 +3,11 @@ import json
 import random
 import test_tabs { BrowserTab, css }
 import ./helpers {
-  after_the_peak, choose_from_menu, moved, open_book, open_file, stored_book, toggle_origins,
-  with_silk,
+  after_the_peak, both_in_a_hurry, chips_and_tea, choose_from_menu, in_lane, moved, open_book,
+  open_file, raises, stored_book, toggle_origins, with_silk,
 }
-import ./rules/book { Book }
-import ./rules/fixtures { cargo_from, colombo }
+import ./rules/book { Book, Delay, Vessel }
+import ./rules/fixtures { cargo_from, colombo, million }
 import ./rules/plan { Plan }
 
 with test_tabs
@@ -17,7 +17,7 @@ fn with_wool() -> Book { after_the_peak(more: [cargo_from(colombo, "Wool", 4, 12
 
 fn open_as_file(tab: BrowserTab, book: Book) { open_file(tab, json.encode(book).bytes) }
 
-test "opening another book of the same client lists nothing, nor does Undo or Redo" {
+test "opening another book of the same client lists no moves, nor does Undo or Redo" {
   tab = open_book(with_silk())
   open_as_file(tab, with_wool())
   expect moved(tab).is_empty() and tab.texts(css(".legend .cargo-name")).has("Wool")
@@ -27,7 +27,7 @@ test "opening another book of the same client lists nothing, nor does Undo or Re
   }
 }
 
-test "opening a file that's the same as the book clears the list too" {
+test "opening a file that's the same as the book clears the list of moves" {
   var book = with_silk()
   Plan.of(with_silk()).remember(edit book)
   tab = open_book(book)
@@ -98,7 +98,7 @@ fn rebooked(before: Book, after: Book) -> List<Text> {
   now.filter(it => was.get(it.shipment.name) != it.booking.route.legs()).map(it => it.shipment.name)
 }
 
-test "after any steps, undone or redone, the list has what moved within one book, and no more" {
+test "after any steps, undone or redone, the list has just what moved within one book" {
   set_time_limit(120s)
   (tab, books) = (open_book(with_silk()), [with_silk(), with_wool()])
   var dice = random.new(each(0..4)), done = List<Step>(), undone = List<Step>(), listed = 0
@@ -128,4 +128,42 @@ test "after any steps, undone or redone, the list has what moved within one book
   }
 
   expect listed > 0
+}
+
+test "keeping to limits makes a shipment late, and the page says what moved" {
+  tab = open_book(both_in_a_hurry())
+  tab.click("Keep to limits")
+  expect raises(tab).is_empty() and tab.is_visible("Due 25 Mar, and 3 days late.")
+  expect moved(tab) == [
+    "Tea",
+    "Now: Feeder to Singapore (2–6 Mar), then Late (16–27 Mar), delivered 28 Mar.",
+    "Was: Feeder to Singapore (2–6 Mar), then Early (9–20 Mar), delivered 21 Mar.",
+  ]
+}
+
+test "cargo that moves to a later voyage of the same ship is listed as moved" {
+  var book = fixtures.book_with([fixtures.cargo("Tea", million)])
+  book.remove(fixtures.early)
+  again = [fixtures.call(fixtures.busan, 8, 9), fixtures.call(fixtures.singapore, 13, 13)]
+  book.put_vessel(Vessel { ..book.vessels[0], calls: book.vessels[0].calls + again })
+  tab = open_book(book)
+  tab.click("Planning on 1 Mar 2027")
+  tab.type("Planning date", "2027-03-05")
+  tab.click("Pin the cargo that has sailed as proposed")
+  tab.click("Replan")
+  expect moved(tab) == [
+    "Tea",
+    "Now: Feeder to Singapore (9–13 Mar), then Late (16–27 Mar), delivered 28 Mar.",
+    "Was: Feeder to Singapore (2–6 Mar), then Late (16–27 Mar), delivered 28 Mar.",
+  ]
+}
+
+test "a booking doesn't move back for a plan that's no better" {
+  var book = chips_and_tea()
+  calls = [fixtures.call(fixtures.singapore, 15, 16), fixtures.call(fixtures.felixstowe, 27, 27)]
+  book.put_vessel(fixtures.vessel("Twin", calls))
+  book.put_delay(Delay { call: fixtures.on_late.load, stage: :departure, days: 1 })
+  tab = open_book(book)
+  tab.click("Remove the delay: Late leaves Singapore 1 day late")
+  expect in_lane(tab, "Tea", ".aboard") == ["Feeder", "Twin"]
 }

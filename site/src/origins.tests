@@ -40,7 +40,7 @@ test "cargo that's waiting to load breaks its port's limit, until the tick is ta
   expect breach_lines(tab, "Singapore") == lines
 }
 
-test "a book that was saved before the tick opens without it, from the browser or a file" {
+test "a book that was saved before the tick for origins opens without it, from the browser or a file" {
   text = old_book.utf8_lossy()
   expect checks.read_book(text) == Book { ..crowded_origin(), counts_at_origin: false }
   stored = open_tab("/")
@@ -54,7 +54,7 @@ test "a book that was saved before the tick opens without it, from the browser o
   }
 }
 
-test "the tick is kept in the browser and in a file, on or off" {
+test "the tick for origins is kept in the browser and in a file, on or off" {
   was_ticked = each(false, true)
   tab = open_book(Book { ..crowded_origin(), counts_at_origin: was_ticked })
   toggle_origins(tab)
@@ -64,7 +64,7 @@ test "the tick is kept in the browser and in a file, on or off" {
   }
 }
 
-test "a new client starts with the tick, whatever the last one had" {
+test "a new client starts with the tick for origins, whatever the last one had" {
   (keeps_ports, unticks) = (each(false, true), each(false, true))
   tab = open_book(Book { ..crowded_origin(), counts_at_origin: false })
   enter_new_client(tab, "Acme", keeps_timetable: keeps_ports)
@@ -84,7 +84,7 @@ test "the planner takes a smaller raise on a ship over a larger one at the origi
   expect breach_lines(tab, "Early") == ["11–21 Mar", "£12,000,000", "Chips", "£12,000,000"]
 }
 
-test "a late departure lengthens the wait, which is pinned if the sailing is" {
+test "a late departure lengthens the wait at the origin, which is pinned if the sailing is" {
   var book = chips_and_silk()
   (book.shipments[0].pins, book.shipments[1].pins) = ([on_early], [on_late])
   tab = open_book(book)
@@ -123,7 +123,7 @@ test "cargo with no route counts at its origin with no end, and nothing says tha
   expect tab.screen().contains("isn't counted")
 }
 
-test "the wait shows in the port's chart, on the shipment's bar and in its booking" {
+test "the wait at the origin shows in the port's chart, on the shipment's bar and in its booking" {
   tab = open_book(roomy_book([cargo_from(singapore, "Chips", 12, 1)]))
   expect tab.count(css("[aria-label=Singapore] [data-tip='Chips, £12,000,000, 1–10 Mar']")) == 1
   expect tab.texts(css(".cursor-totals")) == ["£0 afloat, £12m in port"]
@@ -134,7 +134,7 @@ test "the wait shows in the port's chart, on the shipment's bar and in its booki
     == ["Waits 10 days at Singapore, 1–10 Mar.", "Delivered from Felixstowe on 23 Mar."]
 }
 
-test "there's no wait if the ship leaves on or before the ready date" {
+test "there's no wait at the origin if the ship leaves on or before the ready date" {
   tab = open_book(roomy_book([cargo_from(singapore, "Chips", 12, each(11, 12), pins: [on_early])]))
   expect tab.texts(css(".place strong")) == ["Felixstowe", "Early"]
   expect in_lane(tab, "Chips", "[data-tip='Early, 11–21 Mar']") == ["Early"]

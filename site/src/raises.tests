@@ -136,7 +136,7 @@ test "a port's form keeps the earlier figures, unless another limit is typed" {
   expect earlier_limits(tab) == broke_twenty
 }
 
-test "so does a vessel's, however the same figure is written" {
+test "a vessel's form keeps her earlier figures, however the same limit is written" {
   set_time_limit(120s)
   (typed, is_kept) = each(("19m", true), ("20m", false))
   tab = open_book(tea_on_early())

@@ -175,7 +175,7 @@ test "cargo that wasn't ready for its pinned ship is still flagged once she has 
   expect watched(tab).is_empty()
 }
 
-test "that warning goes when the ready date is corrected" {
+test "the warning that cargo wasn't ready goes when its ready date is corrected" {
   set_time_limit(120s)
   tab = chips_not_ready()
   move_date(tab, "2027-03-12")

@@ -57,7 +57,7 @@ test "looking at an earlier date and coming back doesn't unpin cargo without a w
   expect tab.texts(css("dialog .warning li")) == ["Chips, from Early at Singapore"]
 }
 
-test "the form names just the shipments that lose a pin" {
+test "the date form names just the shipments that lose a pin" {
   set_time_limit(120s)
   (tab, pins_sailed) = (open_tab("/"), each(true, false))
   var losses = 0

@@ -1,5 +1,5 @@
-import test_tabs { css }
-import ../helpers { after_the_peak, open_book, paste }
+import test_tabs { css, role }
+import ../helpers { after_the_peak, chips_and_tea, open_book, paste }
 
 with test_tabs
 
@@ -23,4 +23,14 @@ test "a heading may wrap, and a quoted cell may hold a comma" {
   paste(tab, "{heading}\n\"Silk, raw\",\"1,000,000\",{journey}")
   expect tab.is_visible("3 shipments, insured for £29,000,000 in all.")
   expect tab.is_visible("Edit Silk, raw")
+}
+
+test "pasted shipments are added all together or not at all" {
+  tab = open_book(chips_and_tea())
+  silk = "Silk,250k,Busan,Colombo,1/3/2027,20/3/2027"
+  paste(tab, "{silk}\nWool,1m,Hull,Colombo,1/3/2027,20/3/2027")
+  expect tab.has_text(role(:dialog), "Row 2: there's no port called “Hull”.")
+  tab.type("Rows", silk)
+  tab.click("Add them")
+  expect tab.is_visible("3 shipments, insured for £12,250,000 in all.")
 }

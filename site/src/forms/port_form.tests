@@ -22,7 +22,7 @@ test "a longer connection time is listed, and moves cargo to a later ship" {
   expect in_lane(tab, "Chips", ".aboard") == ["Feeder", "Late"]
 }
 
-test "a mistake is explained, and the form keeps what was typed" {
+test "a mistake in a port is explained, and the form keeps what was typed" {
   tab = open_book(chips_and_tea())
   tab.click("Ports")
   tab.click("Add a port")

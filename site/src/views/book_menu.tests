@@ -1,5 +1,5 @@
-import test_tabs { css, role }
-import ../helpers { chips_and_tea, choose_from_menu, open_book, open_elsewhere, paste }
+import test_tabs { css }
+import ../helpers { chips_and_tea, choose_from_menu, open_book, open_elsewhere }
 import ../rules/fixtures { on_feeder }
 
 with test_tabs
@@ -29,14 +29,4 @@ test "the export has each sailing, and each value once" {
     "Tea,5000000,On time,Feeder,Busan,2027-03-02,Singapore,2027-03-06,No",
     "Tea,,On time,Late,Singapore,2027-03-16,Felixstowe,2027-03-27,No",
   ]
-}
-
-test "pasted shipments are added all together or not at all" {
-  tab = open_book(chips_and_tea())
-  silk = "Silk,250k,Busan,Colombo,1/3/2027,20/3/2027"
-  paste(tab, "{silk}\nWool,1m,Hull,Colombo,1/3/2027,20/3/2027")
-  expect tab.has_text(role(:dialog), "Row 2: there's no port called “Hull”.")
-  tab.type("Rows", silk)
-  tab.click("Add them")
-  expect tab.is_visible("3 shipments, insured for £12,250,000 in all.")
 }

@@ -70,7 +70,7 @@ test "the ticks are Mondays, and a click on a chart reads that day" {
   expect tab.texts(css(".cursor-date")) == ["12 Mar 2027"]
 }
 
-test "the keyboard can pick out a shipment too" {
+test "the keyboard can pick out a shipment in the charts" {
   tab = open_book(chips_and_tea())
   tab.focus("Day to read")
   for other in ["Tea", "Chips"] {
