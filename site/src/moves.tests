@@ -3,8 +3,8 @@ import json
 import random
 import test_tabs { BrowserTab, css }
 import ./helpers {
-  after_the_peak, both_in_a_hurry, chips_and_tea, choose_from_menu, in_lane, moved, open_book,
-  open_file, raises, stored_book, toggle_origins, with_silk,
+  add_shipment, after_the_peak, both_in_a_hurry, chips_and_tea, choose_from_menu, in_lane, moved,
+  open_book, open_file, raises, stored_book, toggle_origins, with_silk,
 }
 import ./rules/book { Book, Delay, Vessel }
 import ./rules/fixtures { cargo_from, colombo, million }
@@ -16,6 +16,14 @@ with test_tabs
 fn with_wool() -> Book { after_the_peak(more: [cargo_from(colombo, "Wool", 4, 12)]) }
 
 fn open_as_file(tab: BrowserTab, book: Book) { open_file(tab, json.encode(book).bytes) }
+
+const on_early = "Early (11–22 Mar), delivered 23 Mar."
+const on_late = "Late (18–29 Mar), delivered 30 Mar."
+
+// What's listed when Chips and Tea have swapped ships, and are now booked like this.
+fn swapped(chips: Str, tea: Str) -> List<Text> {
+  ["Chips", "Now: {chips}", "Was: {tea}", "Tea", "Now: {tea}", "Was: {chips}"]
+}
 
 test "opening another book of the same client lists no moves, nor does Undo or Redo" {
   tab = open_book(with_silk())
@@ -44,21 +52,11 @@ test "bookings that move are listed even if the client's name changes in the sam
   tab.type("Client", "Test client Ltd")
   tab.click("Count cargo at its origin")
   tab.click("Save")
-  (early, late) = ("Early (11–22 Mar), delivered 23 Mar.", "Late (18–29 Mar), delivered 30 Mar.")
-  swapped: List<Text> = [
-    "Chips",
-    "Now: {early}",
-    "Was: {late}",
-    "Tea",
-    "Now: {late}",
-    "Was: {early}",
-  ]
-  expect moved(tab) == swapped
+  expect moved(tab) == swapped(on_early, on_late)
   tab.click("Undo")
-  expect moved(tab)
-    == ["Chips", "Now: {late}", "Was: {early}", "Tea", "Now: {early}", "Was: {late}"]
+  expect moved(tab) == swapped(on_late, on_early)
   tab.click("Redo")
-  expect moved(tab) == swapped
+  expect moved(tab) == swapped(on_early, on_late)
 }
 
 table Step       | replaces_book: Bool {
@@ -166,4 +164,14 @@ test "a booking doesn't move back for a plan that's no better" {
   tab = open_book(book)
   tab.click("Remove the delay: Late leaves Singapore 1 day late")
   expect in_lane(tab, "Tea", ".aboard") == ["Feeder", "Twin"]
+}
+
+test "removing a shipment lists the others that move, until the page is reloaded" {
+  set_time_limit(120s)
+  tab = open_book(after_the_peak())
+  add_shipment(tab, "Silk", "Singapore", 13)
+  for it in ["Shipments", "Remove Silk", "Plan"] { tab.click(it) }
+  expect moved(tab) == swapped(on_early, on_late)
+  tab.reload()
+  expect moved(tab).is_empty()
 }

@@ -1,8 +1,9 @@
 // What becomes of the days before the planning date when a limit is raised.
-import test_tabs { BrowserTab, css }
+import test_tabs { BrowserTab, css, in_row }
 import ./helpers {
   add_shipment, after_the_peak, breach_lines, cell, earlier_lines, edit_entry, enter_new_client,
-  in_lane, move_date, open_book, open_elsewhere, pinned_alone, raises, stored_book, summary,
+  in_lane, move_date, open_book, open_booking, open_elsewhere, pinned_alone, raises, stored_book,
+  summary,
 }
 import ./rules/book { Book }
 import ./rules/fixtures { cargo_from, early, late, march, million, on_early, singapore }
@@ -162,4 +163,50 @@ test "a new client that keeps the limits has the latest figures on every day" {
   caps = model.limits(stored_book(tab))
   expect caps.map(it => it.amount / million) == [30, 25, 20, 30, 20, 40, 35]
   expect caps.all(it => it.earlier.is_empty())
+}
+
+test "a raise that's made with the date moved back replaces the later one, and no earlier figure" {
+  set_time_limit(120s)
+  tab = open_book(after_the_peak())
+  open_booking(tab, "Tea")
+  tab.click("Pin Early, Singapore 11 Mar → Felixstowe 22 Mar")
+  tab.click("Close")
+  move_date(tab, "2027-03-13")
+  tab.click("Raise Early to £19,000,000")
+  expect in_lane(tab, "Early", "small") == ["Peak £19m of £18m", "Raised to £19m"]
+  tab.click("Sailings")
+  expect cell(tab, "Early", "Planned peak") == "£19,000,000"
+  expect tab.count(in_row("Early", css(".usage:not(.danger)"))) == 1
+
+  move_date(tab, "2027-03-12")
+  edit_entry(tab, "Shipments", "Tea", "Insured value", "20m")
+  tab.click("Raise Early to £20,000,000")
+  move_date(tab, "2027-03-15")
+  expect tab.is_visible("No limit needs raising")
+  expect tab.texts(css("[aria-label='Early on earlier days'] :is(p, .total > *)"))
+    == ["The limit was £18,000,000.", "11 Mar", "£20,000,000"]
+}
+
+test "a port's two limits keep their earlier figures under a new name, and are corrected apart" {
+  set_time_limit(120s)
+  (own, second) = ("Most value in port", "Most value with ships alongside")
+  tab = open_book(after_the_peak())
+  move_date(tab, "2027-03-08")
+  edit_entry(tab, "Ports", "Singapore", second, "25m")
+  expect summary(tab) == [
+    "2 limits need raising",
+    "By £11,000,000 in all. No plan needs less without more late days.",
+  ]
+  tab.click("Raise Singapore to £28,000,000")
+  tab.click("Raise Singapore with ships alongside to £28,000,000")
+  edit_entry(tab, "Ports", "Singapore", "Name", "Tuas")
+  in_port: List<Text> = ["Tuas", "The limit was £20,000,000.", "5–7 Mar"]
+  with_ships: List<Text> = ["Tuas with ships alongside", "The limit was £25,000,000.", "5–7 Mar"]
+  expect earlier_limits(tab) == in_port + with_ships
+
+  edit_entry(tab, "Ports", "Tuas", own, "30m")
+  expect earlier_limits(tab) == with_ships
+  tab.click("Undo")
+  for typed in ["", "28m"] { edit_entry(tab, "Ports", "Tuas", second, typed) }
+  expect earlier_limits(tab) == in_port
 }

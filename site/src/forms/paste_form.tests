@@ -3,6 +3,7 @@ import ../helpers { after_the_peak, chips_and_tea, open_book, paste }
 
 with test_tabs
 
+const wrapped_heading = "Name,\"Insured\nvalue\",From,To,Ready,Due"
 const journey = "Singapore,Felixstowe,13/3/2027,31/3/2027"
 
 test "rows that ditto marks would join are refused, with the line where that starts" {
@@ -18,9 +19,8 @@ test "rows that ditto marks would join are refused, with the line where that sta
 
 test "a heading may wrap, and a quoted cell may hold a comma" {
   set_time_limit(120s)
-  heading = "Name,\"Insured\nvalue\",From,To,Ready,Due"
   tab = open_book(after_the_peak())
-  paste(tab, "{heading}\n\"Silk, raw\",\"1,000,000\",{journey}")
+  paste(tab, "{wrapped_heading}\n\"Silk, raw\",\"1,000,000\",{journey}")
   expect tab.is_visible("3 shipments, insured for £29,000,000 in all.")
   expect tab.is_visible("Edit Silk, raw")
 }
@@ -33,4 +33,11 @@ test "pasted shipments are added all together or not at all" {
   tab.type("Rows", silk)
   tab.click("Add them")
   expect tab.is_visible("3 shipments, insured for £12,250,000 in all.")
+}
+
+test "a refusal counts a wrapped heading as one row, and an empty row as another" {
+  set_time_limit(120s)
+  tab = open_book(after_the_peak())
+  paste(tab, "{wrapped_heading}\n,,,,,\nSilk,1m,Hull,Felixstowe,13/3/2027,31/3/2027")
+  expect tab.texts(css("dialog .alert")) == ["Row 3: there's no port called “Hull”."]
 }

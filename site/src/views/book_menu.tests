@@ -1,5 +1,7 @@
 import test_tabs { css }
-import ../helpers { chips_and_tea, choose_from_menu, open_book, open_elsewhere }
+import ../helpers {
+  after_the_peak, chips_and_tea, choose_from_menu, open_book, open_elsewhere, paste,
+}
 import ../rules/fixtures { on_feeder }
 
 with test_tabs
@@ -29,4 +31,12 @@ test "the export has each sailing, and each value once" {
     "Tea,5000000,On time,Feeder,Busan,2027-03-02,Singapore,2027-03-06,No",
     "Tea,,On time,Late,Singapore,2027-03-16,Felixstowe,2027-03-27,No",
   ]
+}
+
+test "the export has a row for a shipment with no route" {
+  set_time_limit(120s)
+  tab = open_book(after_the_peak())
+  paste(tab, "Wool,4m,Colombo,Busan,12/3/2027,31/3/2027")
+  choose_from_menu(tab, "Export bookings as CSV")
+  expect tab.downloads()[0].body.utf8_lossy().lines().last() == "Wool,4000000,No route,,,,,,"
 }
