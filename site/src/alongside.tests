@@ -6,7 +6,8 @@ import ./helpers {
 }
 import ./rules/book { Book, Vessel }
 import ./rules/fixtures {
-  busan, cargo_from, colombo, from_colombo, million, on_early, on_feeder, roomy_book, singapore,
+  busan, cargo_from, colombo, from_colombo, million, on_early, on_feeder, roomy_book, set_limit,
+  set_limit_with_ships, singapore,
 }
 
 with test_tabs
@@ -20,7 +21,7 @@ fn meeting_at_colombo() -> Book {
     cargo_from(singapore, "Chips", 12, 1, pins: [on_early]),
     cargo_from(colombo, "Tea", 7, 12, pins: [from_colombo]),
   ])
-  book.set_limit_with_ships(colombo, 15 * million)
+  set_limit_with_ships(edit book, colombo, 15 * million)
   book
 }
 
@@ -80,7 +81,7 @@ test "a late arrival moves the days alongside, and a late departure adds to them
 
 test "a port's two limits are raised apart, and both raises go into the sum" {
   var book = meeting_at_colombo()
-  book.set_limit(colombo, 6 * million)
+  set_limit(edit book, colombo, 6 * million)
   tab = open_book(book)
   expect raises(tab) == [at_colombo, "+£4,000,000", "Colombo", "+£1,000,000"]
   expect tab.has_text(css(".verdict"), "By £5,000,000 in all.")
@@ -96,11 +97,11 @@ test "a port's two limits are raised apart, and both raises go into the sum" {
 
 test "cargo that changes ships in a port is counted there once, and 0 is a limit" {
   var book = roomy_book([cargo_from(busan, "Chips", 12, 1, pins: [on_feeder, on_early])])
-  book.set_limit_with_ships(singapore, 12 * million)
+  set_limit_with_ships(edit book, singapore, 12 * million)
   tab = open_book(book)
   expect tab.is_visible("Every limit holds")
   expect in_lane(tab, at_singapore, "small") == ["Peak £12m of £12m"]
-  book.set_limit_with_ships(singapore, 0)
+  set_limit_with_ships(edit book, singapore, 0)
   strict = open_book(book)
   expect raises(strict) == [at_singapore, "+£12,000,000"]
   expect breach_lines(strict, at_singapore) == [
@@ -115,7 +116,7 @@ test "a ship's cargo counts at each of her calls at a port, and not between them
   calls = List.filled_by(ports.size, i => fixtures.call(ports[i], 2 + 3 * i, 3 + 3 * i))
   book.vessels.clear()
   book.put_vessel(Vessel { ..fixtures.vessel("Shuttle", calls), limit: 25 * million })
-  book.set_limit_with_ships(colombo, 11 * million)
+  set_limit_with_ships(edit book, colombo, 11 * million)
   tab = open_book(book)
   expect tab.texts(css(".breach .total dt")) == ["5–6 Mar", "11–12 Mar"]
   for dates in ["5–6 Mar", "11–12 Mar"] {

@@ -5,7 +5,10 @@ import ./helpers {
   pinned_alone, raises, row, ships, summary, with_silk,
 }
 import ./rules/book { Book, Shipment }
-import ./rules/fixtures { busan, cargo_from, colombo, early, march, million, on_early, singapore }
+import ./rules/fixtures {
+  busan, cargo_from, colombo, early, march, million, on_early, set_limit, set_limit_with_ships,
+  singapore,
+}
 
 with test_tabs
 
@@ -55,7 +58,7 @@ test "a peak that has passed makes no room for new cargo" {
 
 test "a raise and its button are for the highest day ahead" {
   var book = with_silk()
-  book.set_limit(early, 15 * million)
+  set_limit(edit book, early, 15 * million)
   tab = open_book(book)
   expect ships(tab) == [["Early"], ["Late"], ["Late"]]
   expect raises(tab) == ["Singapore", "+£3,000,000"]
@@ -70,7 +73,7 @@ test "a raise and its button are for the highest day ahead" {
 
 test "a second limit needs raising while the ship is still alongside" {
   var book = after_the_peak()
-  book.set_limit_with_ships(singapore, 25 * million)
+  set_limit_with_ships(edit book, singapore, 25 * million)
   tab = open_book(book)
   name = "Singapore with ships alongside"
   expect raises(tab) == [name, "+£3,000,000"]
@@ -118,7 +121,7 @@ test "the tightest limit goes by the days ahead, until nothing counts on any" {
   var book = Book { ..after_the_peak(), today: march(23) }
   book.shipments.remove(1)
   book.shipments[0].pins = [on_early]
-  book.set_limit(early, early_limit * million)
+  set_limit(edit book, early, early_limit * million)
   tab = open_book(book)
   expect summary(tab) == [headline, "The tightest is Felixstowe, with £31,000,000 to spare."]
   move_date(tab, "2027-03-24")
@@ -134,8 +137,8 @@ test "a book whose cargo never counts still says that nothing is booked" {
 test "pinned cargo that has left doesn't put a smaller raise first" {
   var book = Book { ..with_silk(), today: march(12) }
   for edit it in book.shipments[..2] { it.pins = [on_early] }
-  book.set_limit(early, 28 * million)
-  book.set_limit(singapore, 3 * million)
-  book.set_limit(fixtures.late, 2 * million)
+  set_limit(edit book, early, 28 * million)
+  set_limit(edit book, singapore, 3 * million)
+  set_limit(edit book, fixtures.late, 2 * million)
   expect raises(open_book(book)) == ["Late", "+£2,000,000", "Singapore", "+£1,000,000"]
 }

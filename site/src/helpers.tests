@@ -3,13 +3,15 @@ import json
 import test_tabs { BrowserTab, css, open_tab }
 import ./rules/book { Book, Shipment }
 import ./rules/checks
-import ./rules/fixtures { book_with, cargo, cargo_from, march, million, roomy_book, singapore }
+import ./rules/fixtures {
+  book_with, cargo, cargo_from, march, million, roomy_book, set_limit, singapore,
+}
 
 // Chips take Early to be on time, so Tea has to wait at Singapore for Late. No limit is broken.
 pub fn chips_and_tea() -> Book {
   var book = book_with([cargo("Chips", 7 * million, due: 22), cargo("Tea", 5 * million)])
-  book.set_limit(fixtures.feeder, 15 * million)
-  book.set_limit(fixtures.singapore, 12 * million)
+  set_limit(edit book, fixtures.feeder, 15 * million)
+  set_limit(edit book, fixtures.singapore, 12 * million)
   book
 }
 
@@ -17,7 +19,7 @@ pub fn chips_and_tea() -> Book {
 pub fn both_in_a_hurry() -> Book {
   var book = chips_and_tea()
   book.shipments[1].due = march(25)
-  book.set_limit(fixtures.felixstowe, 11 * million)
+  set_limit(edit book, fixtures.felixstowe, 11 * million)
   book
 }
 
@@ -27,7 +29,7 @@ pub fn after_the_peak(more: List<Shipment> = []) -> Book {
   both = [cargo_from(singapore, "Chips", 9, 1), cargo_from(singapore, "Tea", 19, 5)]
   var book = Book { ..roomy_book(both + more), today: march(11) }
   book.remove(fixtures.feeder)
-  book.set_limit(fixtures.early, 18 * million)
+  set_limit(edit book, fixtures.early, 18 * million)
   book
 }
 

@@ -6,7 +6,7 @@ import ./helpers {
 }
 import ./rules/book { Book, Shipment }
 import ./rules/checks
-import ./rules/fixtures { cargo_from, million, on_early, on_late, roomy_book, singapore }
+import ./rules/fixtures { cargo_from, million, on_early, on_late, roomy_book, set_limit, singapore }
 
 with test_tabs
 
@@ -75,7 +75,7 @@ test "a new client starts with the tick for origins, whatever the last one had" 
 
 test "the planner takes a smaller raise on a ship over a larger one at the origin" {
   var book = Book { ..chips_and_silk(), counts_at_origin: false }
-  book.set_limit(fixtures.early, 11 * million)
+  set_limit(edit book, fixtures.early, 11 * million)
   tab = open_book(book)
   expect ships(tab) == [["Late"], ["Late"]] and tab.is_visible("Every limit holds")
   toggle_origins(tab)

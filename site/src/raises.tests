@@ -6,7 +6,9 @@ import ./helpers {
   summary,
 }
 import ./rules/book { Book }
-import ./rules/fixtures { cargo_from, early, late, march, million, on_early, singapore }
+import ./rules/fixtures {
+  cargo_from, early, late, march, million, on_early, set_limit, set_limit_with_ships, singapore,
+}
 import ./rules/model
 
 with test_tabs
@@ -19,8 +21,8 @@ fn with_gold() -> Book {
   }
 
   for edit it in book.shipments[..2] { it.pins = [on_early] }
-  book.set_limit(early, 30 * million)
-  book.set_limit(late, 40 * million)
+  set_limit(edit book, early, 30 * million)
+  set_limit(edit book, late, 40 * million)
   book
 }
 
@@ -106,8 +108,8 @@ test "a chart draws and marks each day against that day's limit" {
 
 test "a second limit keeps its own earlier figures, and a breach splits at each" {
   var book = Book { ..after_the_peak(), today: march(7) }
-  book.set_limit(singapore, 30 * million)
-  book.set_limit_with_ships(singapore, 25 * million)
+  set_limit(edit book, singapore, 30 * million)
+  set_limit_with_ships(edit book, singapore, 25 * million)
   book.raise_limit_with_ships(singapore, 27 * million)
   book.today = march(9)
   tab = open_book(book)
@@ -154,7 +156,7 @@ test "a vessel's form keeps her earlier figures, however the same limit is writt
 
 test "a new client that keeps the limits has the latest figures on every day" {
   var book = tea_on_early()
-  book.set_limit_with_ships(singapore, 25 * million)
+  set_limit_with_ships(edit book, singapore, 25 * million)
   for id in [early, singapore] { book.raise_limit(id, 30 * million) }
   book.raise_limit_with_ships(singapore, 35 * million)
   tab = open_book(book)

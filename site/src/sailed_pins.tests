@@ -6,7 +6,9 @@ import ./helpers {
 }
 import ./rules/book { Book }
 import ./rules/example { example_book }
-import ./rules/fixtures { book_with, cargo, feeder_late_by, march, million, on_early, on_feeder }
+import ./rules/fixtures {
+  book_with, cargo, feeder_late_by, march, million, on_early, on_feeder, set_limit,
+}
 import ./rules/route { ConnectionDays }
 
 with test_tabs
@@ -26,7 +28,7 @@ fn both_on_early() -> Book {
   book.today = march(12)
   book.vessels[1].calls.retain(it => it.port != fixtures.colombo)
   for edit port in book.ports { port.limit = 20 * million }
-  for id in [fixtures.feeder, fixtures.late] { book.set_limit(id, 20 * million) }
+  for id in [fixtures.feeder, fixtures.late] { set_limit(edit book, id, 20 * million) }
   book
 }
 

@@ -1,6 +1,6 @@
 import test_tabs { css, role }
 import ../helpers { chips_and_tea, enter_delay, in_lane, open_book, raises }
-import ../rules/fixtures { feeder_late_by }
+import ../rules/fixtures { feeder_late_by, set_limit }
 
 with test_tabs
 
@@ -49,7 +49,7 @@ test "a delay that's refused or canceled changes nothing" {
 
 test "a preview doesn't say that the limits hold without saying what it leaves out" {
   var book = chips_and_tea()
-  book.set_limit(fixtures.feeder, 5)
+  set_limit(edit book, fixtures.feeder, 5)
   tab = open_book(book)
   enter_delay(tab, "Feeder", "Arrival at Singapore, 6 Mar", 12)
   expect tab.texts(css(".preview > *")) == [

@@ -184,24 +184,6 @@ fn Book.drop_orphaned_delays(edit self) {
   @delays = @delays.filter(delay => @vessel_making(delay.call) is not none)
 }
 
-// Sets the limit of the port or the vessel that has this id. This and the next are for building a
-// book, as the example and the tests do, and take no account of earlier figures.
-pub fn Book.set_limit(edit self, id: Id, limit: Amount) {
-  for edit port in @ports {
-    if port.id == id { port.limit = limit }
-  }
-
-  for edit vessel in @vessels {
-    if vessel.id == id { vessel.limit = limit }
-  }
-}
-
-pub fn Book.set_limit_with_ships(edit self, id: Id, limit: Amount) {
-  for edit port in @ports {
-    if port.id == id { port.limit_with_ships = limit }
-  }
-}
-
 spec fn Vessel.is_raised(self, was: Vessel, limit: Amount, today: EnteredDay) -> Bool {
   self == Vessel { ..was, limit, earlier_limits: @earlier_limits }
     and history.is_raised(was.limit, was.earlier_limits, limit, @earlier_limits, today)

@@ -5,15 +5,16 @@ import ./days { EnteredDay }
 import ./money { Amount }
 import ./route { ClearanceDays, ConnectionDays, Id, Leg }
 
-table Harbour | title: Str         | limit: Amount | connection: ConnectionDays | clearance: ClearanceDays {
-  busan       | "Busan"            | 15_000_000    | 2                          | 2
-  shanghai    | "Shanghai"         | 15_000_000    | 3                          | 3
-  saigon      | "Ho Chi Minh City" | 8_000_000     | 3                          | 3
-  chattogram  | "Chattogram"       | 5_000_000     | 4                          | 5
-  singapore   | "Singapore"        | 15_000_000    | 2                          | 2
-  colombo     | "Colombo"          | 8_000_000     | 3                          | 3
-  felixstowe  | "Felixstowe"       | 18_000_000    | 2                          | 3
-  rotterdam   | "Rotterdam"        | 15_000_000    | 2                          | 2
+table Harbour | title: Str | limit: Amount | second: Amount? | connection: ConnectionDays
+    | clearance: ClearanceDays {
+  busan      | "Busan"            | 15_000_000 | none       | 2 | 2
+  shanghai   | "Shanghai"         | 15_000_000 | none       | 3 | 3
+  saigon     | "Ho Chi Minh City" | 8_000_000  | none       | 3 | 3
+  chattogram | "Chattogram"       | 5_000_000  | none       | 4 | 5
+  singapore  | "Singapore"        | 15_000_000 | 24_000_000 | 2 | 2
+  colombo    | "Colombo"          | 8_000_000  | 16_000_000 | 3 | 3
+  felixstowe | "Felixstowe"       | 18_000_000 | none       | 2 | 3
+  rotterdam  | "Rotterdam"        | 15_000_000 | none       | 2 | 2
 }
 
 table Cargo | title: Str        | value: Amount | from: Harbour | to: Harbour | ready: Int | due: Int {
@@ -79,12 +80,15 @@ fn Harbour.id(self) -> Id { Int(self) + 1 }
 pub fn example_book(today: EnteredDay) -> Book {
   var book = Book { client: "Harrow & Finch (example)", today, counts_at_origin: true }
   for it in Harbour.all {
-    (connection_days, clearance_days) = (it.connection, it.clearance)
-    book.put_port(Port { name: it.title, limit: it.limit, connection_days, clearance_days })
+    book.put_port(Port {
+      name: it.title,
+      limit: it.limit,
+      limit_with_ships: it.second,
+      connection_days: it.connection,
+      clearance_days: it.clearance,
+    })
   }
 
-  book.set_limit_with_ships(Harbour.singapore.id(), 24_000_000)
-  book.set_limit_with_ships(Harbour.colombo.id(), 16_000_000)
   for it in voyages {
     calls = it.calls.map(((port, arrives, departs)) => {
       Call { port: port.id(), arrives: today + arrives, departs: today + departs }

@@ -65,6 +65,20 @@ pub fn book_with(shipments: [Shipment]) -> Book {
   book
 }
 
+// Types a figure for the port or the vessel that has this id, so it applies to every day.
+pub fn set_limit(edit book: Book, id: Id, limit: Amount) {
+  match book.vessel(id) {
+    some(ship) => book.put_vessel(Vessel { ..ship, limit })
+    none => book.put_port(Port { ..port_of(book, id), limit })
+  }
+}
+
+pub fn set_limit_with_ships(edit book: Book, id: Id, limit: Amount) {
+  book.put_port(Port { ..port_of(book, id), limit_with_ships: limit })
+}
+
+fn port_of(book: Book, id: Id) -> Port { book.port(id) else panic("the book has this port") }
+
 // The same voyages on other dates, in a book that counts cargo at its origin.
 //
 //   Feeder   Busan 3–4 → Singapore 8
@@ -75,7 +89,7 @@ pub fn book_with(shipments: [Shipment]) -> Book {
 pub fn roomy_book(shipments: [Shipment]) -> Book {
   var book = Book { ..book_with(shipments), counts_at_origin: true }
   for edit port in book.ports { port.limit = 20 * million }
-  book.set_limit(felixstowe, 40 * million)
+  set_limit(edit book, felixstowe, 40 * million)
   dates: List<List<(Int, Int)>> = [
     [(3, 4), (8, 8)],
     [(10, 11), (15, 16), (22, 22)],

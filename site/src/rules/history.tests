@@ -2,7 +2,7 @@ import json
 import ./book { Book, Port, Vessel }
 import ./checks
 import ./exposure { Exposure }
-import ./fixtures { book_with, feeder, march, singapore }
+import ./fixtures { book_with, feeder, march, set_limit_with_ships, singapore }
 import ./plan { Plan }
 
 table Which  | title: Str {
@@ -39,7 +39,7 @@ test "each day's limit is the one in a plain table, through any raises, correcti
   steps: List<Step>,
 ) {
   var book = Book { ..book_with([]), today: march(3) }
-  book.set_limit_with_ships(singapore, 10 * fixtures.million)
+  set_limit_with_ships(edit book, singapore, 10 * fixtures.million)
   var figures = List.filled(Which.all.size, List<Int>.filled(7, 10 * fixtures.million))
   for step in steps {
     match step {

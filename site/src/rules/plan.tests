@@ -2,7 +2,7 @@ import ./book { Port }
 import ./checks
 import ./fixtures {
   Extras, book_with, cargo, disrupted_book, feeder_late_by, march, million, on_early, on_feeder,
-  on_late,
+  on_late, set_limit,
 }
 import ./model
 import ./route { ConnectionDays, Leg }
@@ -10,7 +10,7 @@ import ./route { ConnectionDays, Leg }
 // The feeder and Singapore have room for both of these, but neither ship from there has.
 fn two_large(due: Int = 31) -> Book {
   var book = book_with([cargo("Chips", 7 * million, due: 22), cargo("Tea", 6 * million, due: due)])
-  for id in [fixtures.feeder, fixtures.singapore] { book.set_limit(id, 13 * million) }
+  for id in [fixtures.feeder, fixtures.singapore] { set_limit(edit book, id, 13 * million) }
   book
 }
 

@@ -1,5 +1,5 @@
 import test_tabs { css }
-import ../rules/fixtures { million }
+import ../rules/fixtures { million, set_limit }
 import ../helpers { chips_and_tea, in_lane, open_book }
 
 with test_tabs
@@ -31,7 +31,7 @@ test "the cursor finds each value in one place, even on the days that it moves" 
 
 test "a chart stacks the cargo to scale, and marks the days over the limit" {
   var book = chips_and_tea()
-  book.set_limit(fixtures.singapore, 8 * million)
+  set_limit(edit book, fixtures.singapore, 8 * million)
   tab = open_book(book)
   lane = "[aria-label=Singapore]"
 

@@ -2,7 +2,7 @@ import test_tabs { BrowserTab, css }
 import ../helpers { chips_and_tea, open_book }
 import ../rules/book { Book }
 import ../rules/days { Span, forever }
-import ../rules/fixtures { Extras, feeder_late_by, march, million, on_feeder }
+import ../rules/fixtures { Extras, feeder_late_by, march, million, on_feeder, set_limit }
 import ../rules/model { Cap, Position }
 import ../rules/plan { Plan }
 
@@ -10,7 +10,7 @@ with test_tabs
 
 test "a plan within its limits names the tightest" {
   var book = chips_and_tea()
-  book.set_limit(fixtures.singapore, 13 * million)
+  set_limit(edit book, fixtures.singapore, 13 * million)
   tab = open_book(book)
   expect tab.texts(css(".verdict h2, .verdict p"))
     == ["Every limit holds", "The tightest is Singapore, with £1,000,000 to spare."]
@@ -19,8 +19,8 @@ test "a plan within its limits names the tightest" {
 test "a limit that pinned cargo breaks comes first, with its dates and its shipments" {
   var book = chips_and_tea()
   book.shipments[0].pins = [on_feeder]
-  book.set_limit(fixtures.singapore, 6 * million)
-  book.set_limit(fixtures.early, 500_000)
+  set_limit(edit book, fixtures.singapore, 6 * million)
+  set_limit(edit book, fixtures.early, 500_000)
   tab = open_book(book)
   expect tab.texts(css(".verdict h3, .raise"))
     == ["Singapore", "+£6,000,000", "Early", "+£6,500,000"]
@@ -35,7 +35,7 @@ test "a limit that pinned cargo breaks comes first, with its dates and its shipm
 test "stranded cargo breaks a limit with no end, and cargo with no route is owned up to" {
   var book = chips_and_tea()
   book.shipments[0].pins = [on_feeder]
-  book.set_limit(fixtures.singapore, 6 * million)
+  set_limit(edit book, fixtures.singapore, 6 * million)
   book.put_delay(feeder_late_by(9))
   tab = open_book(book)
   expect tab.texts(css(".breach dt")) == ["15 Mar onward", "Chips"]
@@ -126,7 +126,7 @@ test "a disrupted book shows each breach that the model finds, and no others" {
 test "a breach in another year doesn't pass for one in this" {
   var book = chips_and_tea()
   book.shipments[1].pins = [on_feeder, fixtures.on_late]
-  book.set_limit(fixtures.late, million)
+  set_limit(edit book, fixtures.late, million)
   for edit call in book.vessels[2].calls {
     call.arrives += 366
     call.departs += 366
