@@ -110,7 +110,7 @@ test "a second limit keeps its own earlier figures, and a breach splits at each"
   var book = Book { ..after_the_peak(), today: march(7) }
   set_limit(edit book, singapore, 30 * million)
   set_limit_with_ships(edit book, singapore, 25 * million)
-  book.raise_limit_with_ships(singapore, 27 * million)
+  book.raise_limit(:with_ships(singapore), 27 * million)
   book.today = march(9)
   tab = open_book(book)
   name = "Singapore with ships alongside"
@@ -157,8 +157,8 @@ test "a vessel's form keeps her earlier figures, however the same limit is writt
 test "a new client that keeps the limits has the latest figures on every day" {
   var book = tea_on_early()
   set_limit_with_ships(edit book, singapore, 25 * million)
-  for id in [early, singapore] { book.raise_limit(id, 30 * million) }
-  book.raise_limit_with_ships(singapore, 35 * million)
+  for id in [early, singapore] { book.raise_limit(:own(id), 30 * million) }
+  book.raise_limit(:with_ships(singapore), 35 * million)
   tab = open_book(book)
   enter_new_client(tab, "Acme", keeps_timetable: true)
   tab.click("Save")

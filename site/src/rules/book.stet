@@ -1,7 +1,7 @@
 // All that the underwriter has entered for one client. The plan is worked out from this alone.
 import json { Json }
 import ./days { EnteredDay }
-import ./history { EarlierLimit }
+import ./history { EarlierLimit, LimitHistory }
 import ./money { Amount, Currency }
 import ./route { ClearanceDays, ConnectionDays, Id, Leg }
 
@@ -12,6 +12,8 @@ pub const max_delay = 365
 
 pub type DelayDays = Int where 1 <= it <= max_delay, "Enter from 1 to 365 days."
 
+// A saved book has each limit as two fields, so a port and a vessel do too. Read and change the
+// pair as one LimitHistory, by the methods below.
 pub data Port {
   key id: Id = new_id,
   name: Text,
@@ -26,6 +28,22 @@ pub data Port {
 
 pub fn Port.name_with_ships(self) -> Text { "{@name} with ships alongside" }
 
+pub fn Port.history(self) -> LimitHistory {
+  LimitHistory { latest: @limit, earlier: @earlier_limits }
+}
+
+fn Port.set_history(edit self, take it: LimitHistory) {
+  (@limit, @earlier_limits) = (it.latest, it.earlier)
+}
+
+pub fn Port.history_with_ships(self) -> LimitHistory? {
+  LimitHistory { latest: try @limit_with_ships, earlier: @earlier_limits_with_ships }
+}
+
+fn Port.set_history_with_ships(edit self, take it: LimitHistory?) {
+  (@limit_with_ships, @earlier_limits_with_ships) = (it?.latest, it?.earlier else [])
+}
+
 // A vessel's visit to a port, as it's timetabled.
 pub data Call { key id: Id = new_id, port: Id, arrives: EnteredDay, departs: EnteredDay }
 
@@ -36,6 +54,17 @@ pub data Vessel {
   earlier_limits: List<EarlierLimit> = [],
   calls: List<Call>,
 }
+
+pub fn Vessel.history(self) -> LimitHistory {
+  LimitHistory { latest: @limit, earlier: @earlier_limits }
+}
+
+fn Vessel.set_history(edit self, take it: LimitHistory) {
+  (@limit, @earlier_limits) = (it.latest, it.earlier)
+}
+
+// A vessel's or a port's own limit, or else a port's second one.
+pub type LimitId = own(Id) | with_ships(Id)
 
 pub table Stage | label: Str       | verb: Str {
   arrival       | "Arrival at"     | "reaches"
@@ -118,29 +147,24 @@ fn put<T>(edit entries: List<T>, take entry: T, id_of: fn(T) -> Id) -> Id {
   id
 }
 
-// A limit that's unchanged keeps its earlier figures. Any other is a correction, for every day.
 pub fn Book.put_port(edit self, take port: Port) -> ignorable Id {
   port.id = @id_for(port.id)
   if @port(port.id) is some(saved) {
-    port.earlier_limits = if port.limit == saved.limit { saved.earlier_limits } else { [] }
-    port.earlier_limits_with_ships = if port.limit_with_ships == saved.limit_with_ships {
-      saved.earlier_limits_with_ships
-    } else {
-      []
-    }
+    port.set_history(history.after_typing(port.limit, saved.history()))
+    second = port.limit_with_ships.map(it => history.after_typing(it, saved.history_with_ships()))
+    port.set_history_with_ships(second)
   }
 
   put(edit @ports, port, it => it.id)
 }
 
-// The limit is treated as a port's is. If this takes away a call that has a delay or a pin, the
-// book won't pass its checks.
+// If this takes away a call that has a delay or a pin, the book won't pass its checks.
 pub fn Book.put_vessel(edit self, take vessel: Vessel) -> ignorable Id {
   claim @delays == old @delays and @shipments == old @shipments
 
   vessel.id = @id_for(vessel.id)
   if @vessel(vessel.id) is some(saved) {
-    vessel.earlier_limits = if vessel.limit == saved.limit { saved.earlier_limits } else { [] }
+    vessel.set_history(history.after_typing(vessel.limit, saved.history()))
   }
 
   for edit call in vessel.calls { call.id = @id_for(call.id) }
@@ -184,69 +208,67 @@ fn Book.drop_orphaned_delays(edit self) {
   @delays = @delays.filter(delay => @vessel_making(delay.call) is not none)
 }
 
-spec fn Vessel.is_raised(self, was: Vessel, limit: Amount, today: EnteredDay) -> Bool {
-  self == Vessel { ..was, limit, earlier_limits: @earlier_limits }
-    and history.is_raised(was.limit, was.earlier_limits, limit, @earlier_limits, today)
-}
-
-spec fn Port.is_raised(self, was: Port, limit: Amount, today: EnteredDay) -> Bool {
-  self == Port { ..was, limit, earlier_limits: @earlier_limits }
-    and history.is_raised(was.limit, was.earlier_limits, limit, @earlier_limits, today)
-}
-
-spec fn Port.is_raised_with_ships(self, was: Port, limit: Amount, today: EnteredDay) -> Bool {
-  latest = was.limit_with_ships else return self == was
-  earlier = @earlier_limits_with_ships
-  self == Port { ..was, limit_with_ships: limit, earlier_limits_with_ships: earlier }
-    and history.is_raised(latest, was.earlier_limits_with_ships, limit, earlier, today)
-}
-
-// Raises the limit of the port or the vessel that has this id, from the planning date.
-pub fn Book.raise_limit(edit self, id: Id, limit: Amount) {
-  claim identical(self, Book { ..old self, ports: @ports, vessels: @vessels })
-  claim @ports.size == old @ports.size and every i, was in old @ports {
-    if was.id == id { @ports[i].is_raised(was, limit, @today) } else { @ports[i] == was }
-  }
-
-  claim @vessels.size == old @vessels.size and every i, was in old @vessels {
-    if was.id == id { @vessels[i].is_raised(was, limit, @today) } else { @vessels[i] == was }
-  }
-
+// Replaces each of the book's limits with what `change` makes of it.
+fn Book.change_limits(edit self, change: fn(LimitId, LimitHistory) -> LimitHistory) {
+  for edit it in @vessels { it.set_history(change(:own(it.id), it.history())) }
   for edit it in @ports {
-    if it.id != id { continue }
-    it.earlier_limits = history.after_raise(it.limit, it.earlier_limits, @today)
-    it.limit = limit
-  }
-
-  for edit it in @vessels {
-    if it.id != id { continue }
-    it.earlier_limits = history.after_raise(it.limit, it.earlier_limits, @today)
-    it.limit = limit
-  }
-}
-
-pub fn Book.raise_limit_with_ships(edit self, id: Id, limit: Amount) {
-  claim identical(self, Book { ..old self, ports: @ports })
-  claim @ports.size == old @ports.size and every i, was in old @ports {
-    if was.id == id { @ports[i].is_raised_with_ships(was, limit, @today) } else { @ports[i] == was }
-  }
-
-  for edit it in @ports {
-    if it.id == id and it.limit_with_ships is some(latest) {
-      it.earlier_limits_with_ships =
-        history.after_raise(latest, it.earlier_limits_with_ships, @today)
-      it.limit_with_ships = limit
-    }
+    it.set_history(change(:own(it.id), it.history()))
+    second = it.history_with_ships() else continue
+    it.set_history_with_ships(change(:with_ships(it.id), second))
   }
 }
 
 // Gives every day the latest figures.
 pub fn Book.forget_earlier_limits(edit self) {
-  for edit it in @vessels { it.earlier_limits.clear() }
-  for edit it in @ports {
-    it.earlier_limits.clear()
-    it.earlier_limits_with_ships.clear()
+  @change_limits((_, was) => LimitHistory { latest: was.latest })
+}
+
+// Raises this limit, and no other, from the planning date.
+pub fn Book.raise_limit(edit self, which: LimitId, amount: Amount) {
+  claim identical(self, Book { ..old self, ports: @ports, vessels: @vessels })
+  claim @ports.size == old @ports.size and every i, was in old @ports {
+    if which == :own(was.id) {
+      @ports[i].is_raised(was, amount, @today)
+    } else if which == :with_ships(was.id) {
+      @ports[i].is_raised_with_ships(was, amount, @today)
+    } else {
+      @ports[i] == was
+    }
   }
+
+  claim @vessels.size == old @vessels.size and every i, was in old @vessels {
+    if which == :own(was.id) {
+      @vessels[i].is_raised(was, amount, @today)
+    } else {
+      @vessels[i] == was
+    }
+  }
+
+  today = @today
+  @change_limits((it, was) => if it == which { was.raised_to(amount, today) } else { was })
+}
+
+// These three read the saved fields themselves, so that a slip in a method above can't hide.
+spec fn Vessel.is_raised(self, was: Vessel, limit: Amount, today: EnteredDay) -> Bool {
+  before = LimitHistory { latest: was.limit, earlier: was.earlier_limits }
+  after = LimitHistory { latest: @limit, earlier: @earlier_limits }
+  self == Vessel { ..was, limit, earlier_limits: @earlier_limits }
+    and history.is_raised(after, before, limit, today)
+}
+
+spec fn Port.is_raised(self, was: Port, limit: Amount, today: EnteredDay) -> Bool {
+  before = LimitHistory { latest: was.limit, earlier: was.earlier_limits }
+  after = LimitHistory { latest: @limit, earlier: @earlier_limits }
+  self == Port { ..was, limit, earlier_limits: @earlier_limits }
+    and history.is_raised(after, before, limit, today)
+}
+
+spec fn Port.is_raised_with_ships(self, was: Port, limit: Amount, today: EnteredDay) -> Bool {
+  latest = was.limit_with_ships else return self == was
+  before = LimitHistory { latest, earlier: was.earlier_limits_with_ships }
+  earlier = @earlier_limits_with_ships
+  self == Port { ..was, limit_with_ships: limit, earlier_limits_with_ships: earlier }
+    and history.is_raised(LimitHistory { latest: limit, earlier }, before, limit, today)
 }
 
 pub fn Book.set_pins(edit self, id: Id, pins: [Leg]) {

@@ -50,7 +50,7 @@ pub fn Axis.ticks(self) -> List<Day> {
 
 // How far down a limit's chart this value is. The top is just above both the limit and the peak.
 fn level(exposure: Exposure, value: Int) -> Int {
-  height - value * (height * 9 / 10) / max(1, max(exposure.limit.amount, exposure.peak))
+  height - value * (height * 9 / 10) / max(1, max(exposure.limit.history.latest, exposure.peak))
 }
 
 // One figure of a limit, with the days that have it. A limit only rises, so those are in one run.

@@ -5,7 +5,7 @@ import ./days { EnteredDay }
 import ./money { Amount }
 import ./route { ClearanceDays, ConnectionDays, Id, Leg }
 
-table Harbour | title: Str | limit: Amount | second: Amount? | connection: ConnectionDays
+table Harbour | title: Str | limit: Amount | with_ships: Amount? | connection: ConnectionDays
     | clearance: ClearanceDays {
   busan      | "Busan"            | 15_000_000 | none       | 2 | 2
   shanghai   | "Shanghai"         | 15_000_000 | none       | 3 | 3
@@ -83,7 +83,7 @@ pub fn example_book(today: EnteredDay) -> Book {
     book.put_port(Port {
       name: it.title,
       limit: it.limit,
-      limit_with_ships: it.second,
+      limit_with_ships: it.with_ships,
       connection_days: it.connection,
       clearance_days: it.clearance,
     })

@@ -2,12 +2,11 @@
 import ./book { Book }
 import ./booking { Stay }
 import ./days { Day, Span, forever }
-import ./history { EarlierLimit }
+import ./history { LimitHistory }
 import ./money { Amount }
 import ./scope { Scope }
 
-// `amount` is the latest figure, which is the one for the days ahead.
-pub data Limit { scope: Scope, name: Text, amount: Amount, earlier: List<EarlierLimit> = [] }
+pub data Limit { scope: Scope, name: Text, history: LimitHistory }
 
 // A run of days on which the same cargo counts against the same figure, and none of it changes its
 // place.
@@ -29,23 +28,11 @@ pub data Exposure {
 // Tells limits apart in a list. A port's two share an id, and a vessel may share a port's name.
 pub fn Limit.list_key(self) -> Text { "{@scope.id()} {@name}" }
 
-pub fn Limit.on(self, day: Int, today: Day) -> Amount {
-  // The claims on breaches are written in terms of this. A day that has passed has the figure that
-  // the first raise after it replaced, and any other day has the latest.
-  claim if day >= today or every it in @earlier { it.until <= day } { result == @amount }
-  claim every i, raise in @earlier {
-    is_first_after = day < raise.until and every it in @earlier[..i] { it.until <= day }
-    if day < today and is_first_after { result == raise.amount }
-  }
-
-  history.limit_on(@amount, @earlier, day, today)
-}
-
 // Raises this limit, and no other, from the book's planning date.
 pub fn Limit.raise_in(self, edit book: Book, amount: Amount) {
   match @scope {
-    :vessel(id) | :port(id) => book.raise_limit(id, amount)
-    :with_ships(id, _) => book.raise_limit_with_ships(id, amount)
+    :vessel(id) | :port(id) => book.raise_limit(:own(id), amount)
+    :with_ships(id, _) => book.raise_limit(:with_ships(id), amount)
   }
 }
 
@@ -92,7 +79,9 @@ pub fn measure(limit: Limit, stays: [Stay], today: Day) -> Exposure {
 
   // Each of a period's days has the limit that it gives.
   claim every period in result.periods {
-    every day in period.span.from..period.span.until { period.limit == limit.on(day, today) }
+    every day in period.span.from..period.span.until {
+      period.limit == limit.history.on(day, today)
+    }
   }
 
   // A breach is one of those periods, so it has some days, and the right total.
@@ -100,14 +89,14 @@ pub fn measure(limit: Limit, stays: [Stay], today: Day) -> Exposure {
 
   // A day on which pinned cargo breaks the limit is always in a breach that's marked as pinned.
   claim every day in 0..forever {
-    if pinned_value_at(stays, limit.scope, day) > limit.on(day, today) {
+    if pinned_value_at(stays, limit.scope, day) > limit.history.on(day, today) {
       any breach in result.breaches { breach.is_pinned and breach.period.span.covers(day) }
     }
   }
 
   // Any other day over the limit is in a breach too.
   claim every day in 0..forever {
-    if value_at(stays, limit.scope, day) > limit.on(day, today) {
+    if value_at(stays, limit.scope, day) > limit.history.on(day, today) {
       any breach in result.breaches { breach.period.span.covers(day) }
     }
   }
@@ -116,8 +105,9 @@ pub fn measure(limit: Limit, stays: [Stay], today: Day) -> Exposure {
   claim every breach in result.breaches {
     every day in breach.period.span.from..breach.period.span.until {
       breach.period.cargo == cargo_at(stays, limit.scope, day)
-        and value_at(stays, limit.scope, day) > limit.on(day, today)
-        and breach.is_pinned == (pinned_value_at(stays, limit.scope, day) > limit.on(day, today))
+        and value_at(stays, limit.scope, day) > limit.history.on(day, today)
+        and breach.is_pinned
+          == (pinned_value_at(stays, limit.scope, day) > limit.history.on(day, today))
     }
   }
 
@@ -135,10 +125,10 @@ pub fn measure(limit: Limit, stays: [Stay], today: Day) -> Exposure {
 
   // It's at least as high as each breach ahead, and if it's over the limit, it's one of them.
   claim every breach in result.breaches {
-    not breach.is_ahead or limit.amount < breach.period.value <= result.peak_ahead
+    not breach.is_ahead or limit.history.latest < breach.period.value <= result.peak_ahead
   }
 
-  claim result.peak_ahead <= limit.amount or any breach in result.breaches {
+  claim result.peak_ahead <= limit.history.latest or any breach in result.breaches {
     breach.is_ahead and breach.period.value == result.peak_ahead
   }
 
@@ -159,7 +149,7 @@ pub fn measure(limit: Limit, stays: [Stay], today: Day) -> Exposure {
   prove every day in 0..forever {
     any period in periods {
       period.span.covers(day)
-        and period.limit == limit.on(day, today)
+        and period.limit == limit.history.on(day, today)
         and period.value == value_at(stays, limit.scope, day)
         and period.pinned_value == pinned_value_at(stays, limit.scope, day)
     }
@@ -180,17 +170,17 @@ pub fn measure(limit: Limit, stays: [Stay], today: Day) -> Exposure {
 // How much the limit has to rise, which is 0 if it holds on the days ahead.
 pub fn Exposure.raise(self) -> Int {
   // It's enough, and nothing less would be.
-  claim result >= 0 and @limit.amount + result >= @peak_ahead
-  claim result == 0 or @limit.amount + result - 1 < @peak_ahead
+  claim result >= 0 and @limit.history.latest + result >= @peak_ahead
+  claim result == 0 or @limit.history.latest + result - 1 < @peak_ahead
 
-  max(0, @peak_ahead - @limit.amount)
+  max(0, @peak_ahead - @limit.history.latest)
 }
 
 // What's left of the limit on its highest day ahead.
 pub fn Exposure.spare(self) -> Int {
-  claim @peak_ahead + result == @limit.amount
+  claim @peak_ahead + result == @limit.history.latest
 
-  @limit.amount - @peak_ahead
+  @limit.history.latest - @peak_ahead
 }
 
 // The limit on the day of the peak, or the lowest if several such days differ.
@@ -254,7 +244,8 @@ spec fn is_true_to(period: Period, stays: [Stay], limit: Limit, today: Day) -> B
     and period.value == period.cargo.sum(stay => stay.value)
     and period.pinned_value == period.cargo.sum(stay => if stay.is_pinned { stay.value } else { 0 })
     and every day in period.span.from..period.span.until {
-      period.cargo == cargo_at(stays, limit.scope, day) and period.limit == limit.on(day, today)
+      period.cargo == cargo_at(stays, limit.scope, day)
+        and period.limit == limit.history.on(day, today)
     }
 }
 
@@ -264,7 +255,7 @@ fn period_from(from: Day, stays: [Stay], limit: Limit, today: Day) -> Period {
 
   scope = limit.scope
   cargo_changes = stays.map(stay => scope.next_change(stay, from)).min() else forever
-  until = min(cargo_changes, history.next_change(limit.earlier, from, today))
+  until = min(cargo_changes, limit.history.next_change(from, today))
   cargo = stays.filter(stay => scope.counts(stay, from))
   prove every day in from..until { cargo == cargo_at(stays, scope, day) } by {
     prove every stay in stays { scope.counts(stay, day) == scope.counts(stay, from) }
@@ -273,7 +264,13 @@ fn period_from(from: Day, stays: [Stay], limit: Limit, today: Day) -> Period {
 
   value = cargo.sum(stay => stay.value)
   pinned_value = cargo.sum(stay => if stay.is_pinned { stay.value } else { 0 })
-  Period { span: Span { from, until }, limit: limit.on(from, today), cargo, value, pinned_value }
+  Period {
+    span: Span { from, until },
+    limit: limit.history.on(from, today),
+    cargo,
+    value,
+    pinned_value,
+  }
 }
 
 proof fn counted_on(stays: [Stay], scope: Scope, day: Int) {

@@ -1,6 +1,10 @@
 import ./route { Id }
 
-const singapore = Limit { scope: :port(1), name: "Singapore", amount: 100 }
+const singapore = Limit {
+  scope: :port(1),
+  name: "Singapore",
+  history: LimitHistory { latest: 100 },
+}
 
 fn stay(shipment: Id, value: Amount, from: Day, until: Day, is_pinned: Bool = false) -> Stay {
   Stay { shipment, value, place: :port(1), span: Span { from, until }, is_pinned }

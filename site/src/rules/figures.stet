@@ -5,6 +5,7 @@ import ./booking { Booking, Place, Stay, is_at_risk, is_pinned_on, is_true_to, p
 import ./checks
 import ./days { Day, forever }
 import ./exposure { Exposure, Limit, are_end_to_end, cargo_at, pinned_value_at, value_at }
+import ./history { LimitHistory }
 import ./plan { Proposal }
 import ./route { Id }
 import ./scope { Scope }
@@ -17,15 +18,13 @@ pub spec fn own_limits(book: Book) -> [Limit] {
   vessels = book.vessels.map(it => Limit {
     scope: :vessel(it.id),
     name: it.name,
-    amount: it.limit,
-    earlier: it.earlier_limits,
+    history: LimitHistory { latest: it.limit, earlier: it.earlier_limits },
   })
 
   ports = book.ports.map(it => Limit {
     scope: :port(it.id),
     name: it.name,
-    amount: it.limit,
-    earlier: it.earlier_limits,
+    history: LimitHistory { latest: it.limit, earlier: it.earlier_limits },
   })
 
   vessels + ports
@@ -35,8 +34,10 @@ spec fn second_limits(book: Book) -> [Limit] {
   book.ports.filter_map(it => Limit {
     scope: with_ships(book, it.id),
     name: it.name_with_ships(),
-    amount: try it.limit_with_ships,
-    earlier: it.earlier_limits_with_ships,
+    history: LimitHistory {
+      latest: try it.limit_with_ships,
+      earlier: it.earlier_limits_with_ships,
+    },
   })
 }
 
@@ -134,23 +135,24 @@ pub spec fn has_true_periods(exposure: Exposure, proposals: [Proposal]) -> Bool 
 pub spec fn has_true_breaches(exposure: Exposure, proposals: [Proposal], today: Day) -> Bool {
   (scope, limit) = (exposure.limit.scope, exposure.limit)
   are_all_reported = every day in 0..forever {
-    total_at(proposals, scope, day) <= limit.on(day, today)
+    total_at(proposals, scope, day) <= limit.history.on(day, today)
       or any breach in exposure.breaches { breach.period.span.covers(day) }
   }
 
   are_all_reported and every breach in exposure.breaches {
     exposure.periods.has(breach.period)
       and every day in breach.period.span.from..breach.period.span.until {
-        breach.period.limit == limit.on(day, today)
-          and total_at(proposals, scope, day) > limit.on(day, today)
-          and breach.is_pinned == (pinned_total_at(proposals, scope, day) > limit.on(day, today))
+        breach.period.limit == limit.history.on(day, today)
+          and total_at(proposals, scope, day) > limit.history.on(day, today)
+          and breach.is_pinned
+            == (pinned_total_at(proposals, scope, day) > limit.history.on(day, today))
       }
   }
 }
 
 pub spec fn owns_up_to_pins(exposure: Exposure, proposals: [Proposal], today: Day) -> Bool {
   every day in 0..forever {
-    pinned_total_at(proposals, exposure.limit.scope, day) <= exposure.limit.on(day, today)
+    pinned_total_at(proposals, exposure.limit.scope, day) <= exposure.limit.history.on(day, today)
       or any breach in exposure.breaches { breach.is_pinned and breach.period.span.covers(day) }
   }
 }
@@ -162,7 +164,7 @@ pub spec fn is_peak(peak: Int, scope: Scope, proposals: [Proposal], first: Day) 
 }
 
 pub spec fn is_least_raise(raise: Int, limit: Limit, proposals: [Proposal], today: Day) -> Bool {
-  raised = limit.amount + raise
+  raised = limit.history.latest + raise
   is_enough = every day in today..forever { total_at(proposals, limit.scope, day) <= raised }
   is_reached = any day in today..forever { total_at(proposals, limit.scope, day) == raised }
   is_enough and (raise == 0 or raise > 0 and is_reached)
@@ -181,7 +183,7 @@ pub spec fn has_true_days_ahead(exposure: Exposure, today: Day) -> Bool {
 pub spec fn has_cause_for_raise(exposure: Exposure, today: Day) -> Bool {
   exposure.raise() == 0 or any breach in exposure.breaches {
     breach.period.span.until > today
-      and breach.period.value == exposure.limit.amount + exposure.raise()
+      and breach.period.value == exposure.limit.history.latest + exposure.raise()
   }
 }
 

@@ -218,13 +218,13 @@ fn raise_at_random(edit book: Book, edit dice: random.Rng) {
   for _ in 0..3 {
     book.today = march(dice.below(30))
     for it in copy book.vessels {
-      if dice.below(2) == 0 { book.raise_limit(it.id, it.limit + million) }
+      if dice.below(2) == 0 { book.raise_limit(:own(it.id), it.limit + million) }
     }
 
     for it in copy book.ports {
-      if dice.below(2) == 0 { book.raise_limit(it.id, it.limit + 2 * million) }
+      if dice.below(2) == 0 { book.raise_limit(:own(it.id), it.limit + 2 * million) }
       if it.limit_with_ships is some(limit) and dice.below(2) == 0 {
-        book.raise_limit_with_ships(it.id, limit + 3 * million)
+        book.raise_limit(:with_ships(it.id), limit + 3 * million)
       }
     }
   }

@@ -68,7 +68,7 @@ pub fn Ledger.new(limits: [Limit], possible: [Stay]) -> Ledger {
 
     cuts = days.keys().sorted()
     values = List.filled(cuts.size, 0)
-    ledger.accounts.push(Account { scope: limit.scope, limit: limit.amount, cuts, values })
+    ledger.accounts.push(Account { scope: limit.scope, limit: limit.history.latest, cuts, values })
   }
 
   ledger

@@ -5,8 +5,8 @@ import ./checks
 import ./days { Day, EnteredDay, Span, forever }
 import ./exposure { Exposure, Limit, measure }
 import ./figures
+import ./history { LimitHistory }
 import ./ledger { Cost }
-import ./money { Amount }
 import ./route { Id, Sailing }
 import ./routing
 import ./scope { Scope }
@@ -151,26 +151,16 @@ fn limits_of(book: Book) -> List<Limit> {
   claim result == figures.entered_limits(book)
   claim every it in result { figures.has_true_berths(it.scope, book) }
 
-  vessels = book.vessels.map(it => Limit {
-    scope: :vessel(it.id),
-    name: it.name,
-    amount: it.limit,
-    earlier: it.earlier_limits,
-  })
-
-  ports = book.ports.map(it => Limit {
-    scope: :port(it.id),
-    name: it.name,
-    amount: it.limit,
-    earlier: it.earlier_limits,
-  })
-
-  vessels + ports + book.ports.filter_map(it => limit_with_ships(book, it, try it.limit_with_ships))
+  vessels =
+    book.vessels.map(it => Limit { scope: :vessel(it.id), name: it.name, history: it.history() })
+  ports = book.ports.map(it => Limit { scope: :port(it.id), name: it.name, history: it.history() })
+  seconds = book.ports.filter_map(it => limit_with_ships(book, it, try it.history_with_ships()))
+  vessels + ports + seconds
 }
 
-fn limit_with_ships(book: Book, port: Port, amount: Amount) -> Limit {
+fn limit_with_ships(book: Book, port: Port, history: LimitHistory) -> Limit {
   scope = Scope.with_ships(port.id, timetable.berths(book, port.id))
-  Limit { scope, name: port.name_with_ships(), amount, earlier: port.earlier_limits_with_ships }
+  Limit { scope, name: port.name_with_ships(), history }
 }
 
 fn stays_of(proposals: [Proposal]) -> List<Stay> {
@@ -285,7 +275,11 @@ pub fn Plan.peak_at(self, scope: Scope) -> Int {
 pub fn Plan.peak_with_ships(self, book: Book, port: Port) -> Int {
   claim figures.is_peak(result, figures.with_ships(book, port.id), @proposals, 0)
 
-  measure(limit_with_ships(book, port, 0), stays_of(@proposals), book.today).peak
+  measure(
+    limit_with_ships(book, port, LimitHistory { latest: 0 }),
+    stays_of(@proposals),
+    book.today,
+  ).peak
 }
 
 // The limits that are broken on a day ahead, and so need raising. Those that pinned cargo breaks
@@ -315,7 +309,7 @@ pub fn Plan.tightest(self) -> Exposure? {
   claim (result is none) == every it in @exposures { it.peak_ahead <= 0 }
   claim if result is some(tightest) {
     @exposures.has(tightest) and tightest.peak_ahead > 0 and every it in @exposures {
-      it.peak_ahead <= 0 or tightest.spare() <= it.limit.amount - it.peak_ahead
+      it.peak_ahead <= 0 or tightest.spare() <= it.limit.history.latest - it.peak_ahead
     }
   }
 

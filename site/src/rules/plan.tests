@@ -162,7 +162,8 @@ test "those with raises have breaches of earlier figures, and breaches that a ra
   extras = Extras { origins: true, ships_alongside: true, raises: true }
   plans = List.filled_by(100, seed => Plan.of(disrupted_book(seed, :due_dates, extras: extras)))
   exposures = plans.flat_map(it => it.exposures)
-  expect exposures.count(it => it.breaches.any(one => one.period.value <= it.limit.amount)) >= 10
+  expect exposures.count(it => it.breaches.any(one => one.period.value <= it.limit.history.latest))
+    >= 10
   expect exposures.count(it => it.breaches.any(one => it.breaches.any(next => {
     one.period.span.until == next.period.span.from and one.period.cargo == next.period.cargo
   }))) >= 10
@@ -249,7 +250,7 @@ test "a disrupted plan's daily cargo, breaches and raises are the model's" (
 
   positions = daily_positions(book, plan)
   caps = model.limits(book)
-  expect plan.exposures.map(it => (it.limit.name, Int(it.limit.amount)))
+  expect plan.exposures.map(it => (it.limit.name, Int(it.limit.history.latest)))
     == caps.map(it => (it.name, it.amount))
   for i, exposure in plan.exposures {
     var highest = 0, highest_ahead = 0
@@ -276,8 +277,8 @@ test "a disrupted plan's daily cargo, breaches and raises are the model's" (
     }
 
     expect exposure.peak == highest and exposure.peak_ahead == highest_ahead
-    expect exposure.raise() == max(0, highest_ahead - exposure.limit.amount)
-    expect plan.broken().has(exposure) == (highest_ahead > exposure.limit.amount)
+    expect exposure.raise() == max(0, highest_ahead - exposure.limit.history.latest)
+    expect plan.broken().has(exposure) == (highest_ahead > exposure.limit.history.latest)
   }
 }
 
@@ -377,7 +378,7 @@ test "when the page says that no plan needs less, none does" (
   if plan.is_best {
     var excess = 0
     for day in book.today..march(100) {
-      excess += plan.exposures.sum(it => max(0, it.on(day).value - it.limit.amount))
+      excess += plan.exposures.sum(it => max(0, it.on(day).value - it.limit.history.latest))
     }
 
     expect (plan.broken().sum(it => it.raise()), excess) == least_raises(book, Map(), choices)
@@ -390,7 +391,9 @@ test "making the raises that are asked for leaves no limit broken" (
   extras: Extras,
 ) {
   var book = small_book(seed, priority, extras: extras)
-  for it in Plan.of(book).broken() { it.limit.raise_in(edit book, it.limit.amount + it.raise()) }
+  for it in Plan.of(book).broken() {
+    it.limit.raise_in(edit book, it.limit.history.latest + it.raise())
+  }
 
   expect raises(book).is_empty()
 }
@@ -399,7 +402,10 @@ test "they're enough in mid-voyage too" (seed: u16, priority: Priority, extras: 
   var book = disrupted_book(seed, priority, extras: extras)
   plan = Plan.of(book)
   plan.remember(edit book)
-  for it in plan.broken() { it.limit.raise_in(edit book, it.limit.amount + it.raise()) }
+  for it in plan.broken() {
+    it.limit.raise_in(edit book, it.limit.history.latest + it.raise())
+  }
+
   expect raises(book).is_empty()
 }
 

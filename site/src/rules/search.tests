@@ -1,7 +1,12 @@
 import ./days { Span }
+import ./history { LimitHistory }
 
 fn limits_of(amount: Int) -> List<Limit> {
-  List.filled_by(3, id => Limit { scope: :port(id), name: "", amount })
+  List.filled_by(3, id => Limit {
+    scope: :port(id),
+    name: "",
+    history: LimitHistory { latest: amount },
+  })
 }
 
 // Each choice is two short stays in a row, among few places and days, so that cargo often meets.
@@ -36,7 +41,7 @@ fn plain_cost(chosen: [Choice], limits: [Limit]) -> Cost {
       here = stays.filter(
         it => it.place == :port(limit.scope.id()) and it.span.from <= day < it.span.until
       )
-      over = max(0, here.sum(it => it.value) - limit.amount)
+      over = max(0, here.sum(it => it.value) - limit.history.latest)
       worst = max(worst, over)
       excess += over
     }

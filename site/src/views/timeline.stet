@@ -82,7 +82,9 @@ view PlaceLane(exposure: Exposure) {
       <small class.danger={exposure.peak > at_peak}>
         "Peak {desk.brief(exposure.peak)} of {desk.brief(at_peak)}"
       </small>
-      if at_peak != limit.amount { <small>"Raised to {desk.brief(limit.amount)}"</small> }
+      if at_peak != limit.history.latest {
+        <small>"Raised to {desk.brief(limit.history.latest)}"</small>
+      }
     </div>
     <Track><Stack exposure={exposure}/></Track>
     <div class="figure" class.danger={held.value > held.limit}>

@@ -101,7 +101,9 @@ view Breaches(limit: Limit, breaches: [Breach]) {
   for i, breach in breaches key breach.period.span.from {
     figure = breach.period.limit
     if i == 0 or figure != breaches[i - 1].period.limit {
-      <p>"The limit {if figure == limit.amount { "is" } else { "was" }} {desk.exact(figure)}."</p>
+      <p>
+        "The limit {if figure == limit.history.latest { "is" } else { "was" }} {desk.exact(figure)}."
+      </p>
     }
     <BreachDays breach={breach} has_ships={limit.scope is :with_ships(_, _)}/>
   }
