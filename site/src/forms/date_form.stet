@@ -4,6 +4,7 @@ import ../desk
 import ../editor { FormDialog }
 import ../rules/days { EnteredDay }
 import ../rules/plan { Proposal }
+import ../rules/planning_date
 
 pub view DateForm() {
   var date: Date? = days.to_date(desk.book.today)
@@ -13,7 +14,9 @@ pub view DateForm() {
   live unpinned = unpinned_by_move(@day, @pins_sailed)
 
   fn save() {
-    editor.submit(book => desk.plan.move_date(edit book, editor.entered_day(@date), @pins_sailed))
+    editor.submit(book => {
+      planning_date.move_to(edit book, desk.plan, editor.entered_day(@date), @pins_sailed)
+    })
   }
 
   <FormDialog title="Move the planning date" accept="Replan" on.save={save()}>
@@ -54,9 +57,9 @@ view PinsLost(proposals: [Proposal]) {
 }
 
 fn names_sailing_before(day: EnteredDay?) -> List<Text> {
-  desk.plan.sailing_before(day else return []).map(it => it.shipment.name)
+  planning_date.sailing_before(desk.plan, day else return []).map(it => it.shipment.name)
 }
 
 fn unpinned_by_move(day: EnteredDay?, pins_sailed: Bool) -> List<Proposal> {
-  desk.plan.unpinned_by_move(desk.book, day else return [], pins_sailed)
+  planning_date.unpinned_by_move(desk.book, desk.plan, day else return [], pins_sailed)
 }

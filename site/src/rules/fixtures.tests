@@ -10,6 +10,7 @@ import ./book { Book, Call, Delay, DelayDays, Port, Priority, Shipment, Stage, V
 import ./checks
 import ./days { EnteredDay }
 import ./money { Amount }
+import ./plan { Plan }
 import ./route { Id, Leg }
 import ./timetable
 
@@ -62,6 +63,13 @@ pub fn book_with(shipments: [Shipment]) -> Book {
   ]))
   book.put_vessel(vessel("Late", [call(singapore, 15, 16), call(felixstowe, 27, 27)]))
   for shipment in shipments { book.put_shipment(shipment) }
+  book
+}
+
+// The feeder and Singapore have room for both of these, but neither ship from there has.
+pub fn two_large(due: Int = 31) -> Book {
+  var book = book_with([cargo("Chips", 7 * million, due: 22), cargo("Tea", 6 * million, due: due)])
+  for id in [feeder, singapore] { set_limit(edit book, id, 13 * million) }
   book
 }
 
@@ -262,4 +270,9 @@ fn random_calls(edit dice: random.Rng, ports: Size) -> List<Call> {
 
 fn another_port(edit dice: random.Rng, ports: Size, port: Id) -> Id {
   1 + (port + dice.below(ports - 1)) % ports
+}
+
+// The legs that each shipment is booked on.
+pub fn routes(book: Book) -> List<List<Leg>> {
+  Plan.of(book).proposals.map(it => it.booking.route.legs())
 }

@@ -2,7 +2,7 @@
 import ./book { Book, Port, Priority, Shipment }
 import ./booking { Booking, Stay }
 import ./checks
-import ./days { Day, EnteredDay, Span, forever }
+import ./days { Day, Span, forever }
 import ./exposure { Exposure, Limit, measure }
 import ./figures
 import ./history { LimitHistory }
@@ -320,46 +320,4 @@ pub fn Plan.tightest(self) -> Exposure? {
 // the search might not find its way back to the plan that they were raised for.
 pub fn Plan.remember(self, edit book: Book) {
   book.last_routes = Map.of(@proposals, it => (it.shipment.id, it.booking.route.legs()))
-}
-
-fn Proposal.legs_sailed_before(self, day: Day) -> Size {
-  @booking.route.sailings.count(it => it.departs < day)
-}
-
-// The proposals that would have left on an unpinned sailing before `day`.
-pub fn Plan.sailing_before(self, day: Day) -> List<Proposal> {
-  @proposals.filter(it => it.legs_sailed_before(day) > it.booking.pinned)
-}
-
-// Records that the cargo has sailed as this plan proposed, up to `day`.
-fn Plan.pin_sailed(self, edit book: Book, day: EnteredDay) {
-  for it in @sailing_before(day) {
-    book.set_pins(it.shipment.id, it.booking.route.legs()[..it.legs_sailed_before(day)])
-  }
-}
-
-// A pin to a ship that has left records that the cargo caught it. So a pin that this plan shows as
-// missed is removed, if the new date would make it stand.
-pub fn Plan.move_date(self, edit book: Book, day: EnteredDay, pins_sailed: Bool) {
-  for it in @proposals {
-    missed = it.missed else continue
-    kept = it.booking.pinned
-    if it.booking.route.sailings[kept - 1].arrives < missed.departs < day {
-      book.set_pins(it.shipment.id, it.shipment.pins[..kept])
-    }
-  }
-
-  if pins_sailed { @pin_sailed(edit book, day) }
-  book.today = day
-}
-
-// The proposals whose shipments would lose a pin if the date were moved.
-pub fn Plan.unpinned_by_move(
-  self,
-  take book: Book,
-  day: EnteredDay,
-  pins_sailed: Bool,
-) -> List<Proposal> {
-  @move_date(edit book, day, pins_sailed)
-  @proposals.filter(it => book.shipment(it.shipment.id)?.pins.starts_with(it.shipment.pins) != true)
 }

@@ -2,21 +2,10 @@ import ./book { Port }
 import ./checks
 import ./fixtures {
   Extras, book_with, cargo, disrupted_book, feeder_late_by, march, million, on_early, on_feeder,
-  on_late, set_limit,
+  on_late, routes, set_limit, two_large,
 }
 import ./model
 import ./route { ConnectionDays, Leg }
-
-// The feeder and Singapore have room for both of these, but neither ship from there has.
-fn two_large(due: Int = 31) -> Book {
-  var book = book_with([cargo("Chips", 7 * million, due: 22), cargo("Tea", 6 * million, due: due)])
-  for id in [fixtures.feeder, fixtures.singapore] { set_limit(edit book, id, 13 * million) }
-  book
-}
-
-fn routes(book: Book) -> List<List<Leg>> {
-  Plan.of(book).proposals.map(it => it.booking.route.legs())
-}
 
 fn outlooks(book: Book) -> List<Outlook> { Plan.of(book).proposals.map(it => it.outlook()) }
 
@@ -47,14 +36,6 @@ test "stranded cargo is still counted, and unbooked cargo isn't" {
   book.put_delay(feeder_late_by(20))
   expect outlooks(book) == [:stranded, :unbooked]
   expect raises(book) == ["Feeder 1", "Singapore 1"]
-}
-
-test "pinning what has sailed keeps the plan as the date moves on" {
-  var book = two_large()
-  day = march(each(1..=31))
-  Plan.of(two_large()).move_date(edit book, day, pins_sailed: true)
-  expect routes(book) == routes(two_large())
-  if day == march(16) { expect book.shipments.map(it => it.pins.size) == [2, 1] }
 }
 
 test "an empty book has an empty plan" {
@@ -483,39 +464,6 @@ test "no connection time changes what has sailed, or the limits that it breaks a
       expect pinned_aboard(replan, day) == pinned_aboard(plan, day)
     }
   }
-}
-
-fn sailed_before(plan: Plan, day: Day, only_pinned: Bool = false) -> List<List<Sailing>> {
-  plan.proposals.map(it => {
-    route = it.booking.route.sailings
-    count = if only_pinned { it.booking.pinned } else { route.size }
-    route[..count].filter(sailing => sailing.departs < day)
-  })
-}
-
-test "moving the date on only puts cargo aboard ships that it was shown as catching" (
-  seed: u16,
-  pins_sailed: Bool,
-) {
-  var book = fixtures.random_pinned_book(seed)
-  book.today = march(0)
-  while book.today < march(40) {
-    shown = Plan.of(book)
-    day = book.today + 1 + seed % 9
-    shown.move_date(edit book, day, pins_sailed)
-    checks.check(book)
-    expect sailed_before(Plan.of(book), day)
-      == sailed_before(shown, day, only_pinned: not pins_sailed)
-  }
-}
-
-test "a missed pin is kept while its ship is still to leave, or if it left by the landing day" {
-  (late_by, day, is_kept) = each((2, 9, true), (2, 10, false), (3, 10, true))
-  var book = book_with([cargo("Tea", million, pins: [on_feeder, on_early])])
-  book.put_delay(feeder_late_by(late_by))
-  Plan.of(book).move_date(edit book, march(day), pins_sailed: true)
-  expect routes(book) == [[on_feeder, on_late]]
-  expect book.shipments[0].pins.has(on_early) == is_kept
 }
 
 test "cargo that's pinned to land can go on by the same ship, if she's in port long enough" {

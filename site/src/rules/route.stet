@@ -51,12 +51,17 @@ pub fn Route.followed_by(self, next: Sailing) -> Route? {
   // No connection that's long enough is refused.
   claim (result is none) == (@sailings.last() is some(last) and is_missed(last, next, @today))
 
-  if @sailings.last() is some(last) {
-    needed = if next.departs < @today { 1 } else { last.connection_days }
-    if last.to != next.from or last.arrives + needed > next.departs { return none }
-  }
-
+  if @sailings.last() is some(last) and not can_connect(last, next, @today) { return none }
   Route { today: @today, sailings: @sailings + [next] }
+}
+
+// A ship that's still to leave has to allow the port's time. A day is enough for one that has left,
+// since only a pin puts cargo on her, and that records what happened.
+pub fn can_connect(landed: Sailing, next: Sailing, today: Day) -> Bool {
+  claim result == not is_missed(landed, next, today)
+
+  needed = if next.departs < today { 1 } else { landed.connection_days }
+  landed.to == next.from and landed.arrives + needed <= next.departs
 }
 
 // Once a ship has left, the port's connection time has no say in whether it was missed.
