@@ -9,6 +9,7 @@ import ./rules/checks { Refusal }
 import ./rules/days { Day, EnteredDay, Span }
 import ./rules/example { example_book }
 import ./rules/plan { Plan }
+import ./rules/proposing
 import ./rules/route { Id }
 import ./rules/wording
 
@@ -37,7 +38,7 @@ pub live is_unreadable = @store.is_unreadable
 // A copy of the book to make changes in.
 pub fn draft() -> Book {
   var next = copy @book
-  @plan.remember(edit next)
+  proposing.remember(edit next, @plan)
   next
 }
 

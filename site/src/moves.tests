@@ -9,6 +9,7 @@ import ./helpers {
 import ./rules/book { Book, Delay, Vessel }
 import ./rules/fixtures { cargo_from, colombo, million }
 import ./rules/plan { Plan }
+import ./rules/proposing
 
 with test_tabs
 
@@ -37,7 +38,7 @@ test "opening another book of the same client lists no moves, nor does Undo or R
 
 test "opening a file that's the same as the book clears the list of moves" {
   var book = with_silk()
-  Plan.of(with_silk()).remember(edit book)
+  proposing.remember(edit book, Plan.of(with_silk()))
   tab = open_book(book)
   toggle_origins(tab)
   tab.click("Undo")

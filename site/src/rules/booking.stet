@@ -34,6 +34,9 @@ pub fn Booking.delivery(self) -> Day? {
   last.arrives + last.clearance_days
 }
 
+// Cargo that's never delivered isn't called late.
+pub fn Booking.days_late(self, due: Day) -> Int { max(0, (@delivery() else due) - due) }
+
 // Cargo is at risk once it has begun to wait at its origin or has sailed, and until the day that
 // it's delivered, if it ever is.
 pub spec fn is_at_risk(booking: Booking, day: Int) -> Bool {

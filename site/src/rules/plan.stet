@@ -1,20 +1,16 @@
 // The plan for a book: a proposal for each shipment, and the exposure that results for each limit.
-import ./book { Book, Port, Priority, Shipment }
+import ./book { Book, Port, Shipment }
 import ./booking { Booking, Stay }
 import ./checks
-import ./days { Day, Span, forever }
+import ./days
 import ./exposure { Exposure, Limit, measure }
 import ./figures
 import ./history { LimitHistory }
-import ./ledger { Cost }
+import ./proposing
 import ./route { Id, Sailing }
 import ./routing
 import ./scope { Scope }
-import ./search { Choice }
 import ./timetable
-
-// Changing ships has its own risks, so it's only worth it if it saves more than this many days.
-const days_per_change = 2
 
 // `missed` is a pinned sailing that the cargo can no longer connect with.
 pub data Proposal { shipment: Shipment, booking: Booking, missed: Sailing? }
@@ -106,7 +102,8 @@ pub fn Plan.of(book: Book) -> Plan {
   claim every it in result.exposures { figures.has_true_days_ahead(it, book.today) }
   claim every it in result.exposures { figures.has_cause_for_raise(it, book.today) }
 
-  (proposals, is_best) = propose(book)
+  limits = limits_of(book)
+  (proposals, is_best) = proposing.propose(book, limits)
   prove every it in proposals {
     if checks.is_sound(book) {
       figures.is_in_one_place(it.booking, figures.own_limits(book))
@@ -116,7 +113,7 @@ pub fn Plan.of(book: Book) -> Plan {
   }
 
   stays = stays_of(proposals)
-  exposures = limits_of(book).map(it => measure(it, stays, book.today))
+  exposures = limits.map(it => measure(it, stays, book.today))
   prove every it in exposures { figures.has_all_alongside(it, proposals, book) } by {
     figures.all_alongside(it, proposals, book)
   }
@@ -124,25 +121,25 @@ pub fn Plan.of(book: Book) -> Plan {
   Plan { exposures, proposals, is_best }
 }
 
-spec fn is_one_each(proposals: [Proposal], book: Book) -> Bool {
+pub spec fn is_one_each(proposals: [Proposal], book: Book) -> Bool {
   proposals.size == book.shipments.size and every i, shipment in book.shipments {
     proposals[i].shipment == shipment
       and routing.is_for(proposals[i].booking, shipment, book.counts_at_origin)
   }
 }
 
-spec fn is_on_timetable(booking: Booking, book: Book) -> Bool {
+pub spec fn is_on_timetable(booking: Booking, book: Book) -> Bool {
   every sailing in booking.route.sailings { timetable.is_timetabled(sailing, book) }
 }
 
-spec fn are_pins_kept(proposals: [Proposal], book: Book) -> Bool {
+pub spec fn are_pins_kept(proposals: [Proposal], book: Book) -> Bool {
   proposals.size == book.shipments.size and every i in 0..book.shipments.size {
     (booking, pins) = (proposals[i].booking, book.shipments[i].pins)
     routing.keeps_pins(booking, pins, timetable.sailings(book), book.today)
   }
 }
 
-spec fn misses_no_direct_ship(proposal: Proposal, book: Book) -> Bool {
+pub spec fn misses_no_direct_ship(proposal: Proposal, book: Book) -> Bool {
   sailings = timetable.sailings(book)
   routing.misses_no_direct_ship(proposal.booking, proposal.shipment, sailings, book.today)
 }
@@ -179,71 +176,6 @@ fn stays_of(proposals: [Proposal]) -> List<Stay> {
   stays
 }
 
-fn propose(book: Book) -> (List<Proposal>, Bool) {
-  claim is_one_each(result.0, book)
-  claim every it in result.0 { routing.has_time_to_connect(it.booking, book.today) }
-  claim are_pins_kept(result.0, book)
-  claim every it in result.0 { misses_no_direct_ship(it, book) }
-  claim every it in result.0 { is_on_timetable(it.booking, book) }
-  claim every it in result.0 { routing.is_fit_to_book(it.booking, it.shipment, book.today) }
-  claim every it in result.0 {
-    routing.is_first_missed(it.missed, it.booking, it.shipment.pins)
-  }
-
-  sailings = timetable.sailings(book)
-  options = book.shipments.map(it => shortlist(it, sailings, book))
-  prove every it in options {
-    every booking in it.bookings { is_on_timetable(booking, book) }
-  }
-
-  choices = List.filled_by(options.size, i => {
-    options[i].bookings.map(booking => as_choice(booking, book.shipments[i].due, book))
-  })
-
-  outcome = search.choose(choices, limits_of(book))
-  proposals = List.filled_by(options.size, i => Proposal {
-    shipment: book.shipments[i],
-    booking: options[i].bookings[outcome.picks[i]],
-    missed: options[i].missed,
-  })
-
-  (proposals, outcome.is_best and options.all(it => it.is_complete))
-}
-
-// When due dates come first, a shipment may be no later than it has to be.
-fn shortlist(shipment: Shipment, sailings: [Sailing], book: Book) -> routing.Options {
-  claim every it in result.bookings {
-    routing.is_for(it, shipment, book.counts_at_origin)
-      and routing.is_fit_to_book(it, shipment, book.today)
-      and routing.keeps_pins(it, shipment.pins, sailings, book.today)
-      and routing.is_first_missed(result.missed, it, shipment.pins)
-      and routing.has_time_to_connect(it, book.today)
-      and routing.misses_no_direct_ship(it, shipment, sailings, book.today)
-      and every sailing in it.route.sailings { sailings.has(sailing) }
-  }
-
-  var options = routing.options(shipment, sailings, book.today, book.counts_at_origin)
-  if book.priority == :due_dates {
-    least = options.bookings.map(it => days_late(it, shipment.due)).min()
-    options.bookings.retain(it => days_late(it, shipment.due) == least)
-  }
-
-  options
-}
-
-// The search is only given the days ahead, so a peak that has passed makes no room for new cargo.
-fn as_choice(booking: Booking, due: Day, book: Book) -> Choice {
-  ahead = Span { from: book.today, until: forever }
-  slowness = (booking.delivery() else 0) + days_per_change * booking.route.sailings.size
-  Choice {
-    stays: booking.stays().filter_map(it => Stay { ..it, span: try it.span.overlap(ahead) }),
-    own_cost: Cost { days_late: days_late(booking, due), slowness },
-    is_current: book.last_routes.get(booking.shipment) == booking.route.legs(),
-  }
-}
-
-fn days_late(booking: Booking, due: Day) -> Int { max(0, (booking.delivery() else due) - due) }
-
 // Stranded cargo is pinned to a ship, but no sailing can take it the rest of the way.
 pub type Outlook = on_time | late(days: Int) | stranded | unbooked
 
@@ -259,7 +191,7 @@ pub fn Outlook.label(self) -> Text {
 pub fn Proposal.outlook(self) -> Outlook {
   if @booking.route.sailings.is_empty() { return :unbooked }
   if @booking.delivery() is none { return :stranded }
-  late = days_late(@booking, @shipment.due)
+  late = @booking.days_late(@shipment.due)
   if late > 0 { :late(late) } else { :on_time }
 }
 
@@ -314,10 +246,4 @@ pub fn Plan.tightest(self) -> Exposure? {
   }
 
   @exposures.filter(it => it.peak_ahead > 0).min_by(it => it.spare())
-}
-
-// Has the book's next plan start from this one. Otherwise, once a large book's limits were raised,
-// the search might not find its way back to the plan that they were raised for.
-pub fn Plan.remember(self, edit book: Book) {
-  book.last_routes = Map.of(@proposals, it => (it.shipment.id, it.booking.route.legs()))
 }

@@ -1,10 +1,11 @@
-import ./book { Port }
+import ./book { Port, Priority }
 import ./checks
 import ./fixtures {
   Extras, book_with, cargo, disrupted_book, feeder_late_by, march, million, on_early, on_feeder,
   on_late, routes, set_limit, two_large,
 }
 import ./model
+import ./proposing
 import ./route { ConnectionDays, Leg }
 
 fn outlooks(book: Book) -> List<Outlook> { Plan.of(book).proposals.map(it => it.outlook()) }
@@ -54,7 +55,7 @@ fn small_book(seed: Int, priority: Priority, extras: Extras = Extras {}) -> Book
 }
 
 // Where the cargo is, found by walking its route and with no use of stays.
-fn whereabouts(booking: Booking, day: Day) -> List<Scope> {
+fn whereabouts(booking: Booking, day: days.Day) -> List<Scope> {
   latest = booking.route.sailings.last_where(it => it.departs <= day) else return []
   if day < latest.arrives { return [:vessel(latest.vessel)] }
   if latest.to == booking.destination and day > latest.arrives + latest.clearance_days { return [] }
@@ -288,7 +289,7 @@ test "a second limit moves no cargo, so the same bookings give each place the sa
 ) {
   var book = disrupted_book(seed, :limits, extras: Extras { origins })
   before = Plan.of(book)
-  before.remember(edit book)
+  proposing.remember(edit book, before)
   for edit port in book.ports { port.limit_with_ships = 10_000 * million }
   expect Plan.of(book).exposures[..before.exposures.size] == before.exposures
 }
@@ -382,7 +383,7 @@ test "making the raises that are asked for leaves no limit broken" (
 test "they're enough in mid-voyage too" (seed: u16, priority: Priority, extras: Extras) {
   var book = disrupted_book(seed, priority, extras: extras)
   plan = Plan.of(book)
-  plan.remember(edit book)
+  proposing.remember(edit book, plan)
   for it in plan.broken() {
     it.limit.raise_in(edit book, it.limit.history.latest + it.raise())
   }
@@ -397,14 +398,14 @@ test "the raises are enough even when a book is too large to search in full" {
   var book = fixtures.with_extras(fixtures.random_book(seed, 8, 30, 80), seed, extras)
   plan = Plan.of(book)
   expect not plan.is_best
-  plan.remember(edit book)
+  proposing.remember(edit book, plan)
   for it in plan.broken() { it.limit.raise_in(edit book, it.peak_ahead) }
   expect raises(book).is_empty()
 }
 
 // Each day before `today` that's shown as over a limit, with the cargo there and whether it's
 // marked as pinned.
-fn days_over(plan: Plan, today: Day) -> List<(Text, Int, List<Id>, Bool)> {
+fn days_over(plan: Plan, today: days.Day) -> List<(Text, Int, List<Id>, Bool)> {
   var found = List<(Text, Int, List<Id>, Bool)>()
   for exposure in plan.exposures {
     for it in exposure.breaches {
@@ -438,7 +439,7 @@ test "no raise changes what was over a limit before the planning date" (
 }
 
 // The vessels' pinned cargo on `day`, and the limits that it breaks.
-fn pinned_aboard(plan: Plan, day: Day) -> List<(List<Id>, Bool)> {
+fn pinned_aboard(plan: Plan, day: days.Day) -> List<(List<Id>, Bool)> {
   plan.exposures
     .filter(it => it.limit.scope is :vessel(_))
     .map(

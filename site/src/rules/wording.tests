@@ -1,5 +1,6 @@
 import ./fixtures { Extras, disrupted_book, march }
 import ./model
+import ./proposing
 
 test "the changes are the bookings whose legs or delivery differ, and each reads differently" (
   seed: u16,
@@ -8,7 +9,7 @@ test "the changes are the bookings whose legs or delivery differ, and each reads
   book = disrupted_book(seed, :limits)
   before = Plan.of(book)
   var changed = copy book
-  before.remember(edit changed)
+  proposing.remember(edit changed, before)
   changed.today = march(seed % 11)
   if renames {
     for edit port in changed.ports { port.name += " Harbour" }
