@@ -9,6 +9,7 @@ import ./editor
 import ./forms/open_form { OpenForm }
 import ./rules/book { new_id }
 import ./rules/days
+import ./rules/findings
 import ./views/plan_screen { PlanScreen }
 import ./views/ports_screen { PortsScreen }
 import ./views/book_menu { BookMenu }
@@ -69,7 +70,7 @@ view Page() {
 }
 
 view Toolbar() {
-  live broken = desk.plan.broken().size
+  live to_raise = findings.broken_ahead(desk.plan).size
 
   <div class="toolbar">
     <tabs.Tabs
@@ -81,7 +82,7 @@ view Toolbar() {
     >
       view label(it) { {it.label} }
     </tabs.Tabs>
-    if @broken > 0 and @screen != :plan {
+    if @to_raise > 0 and @screen != :plan {
       <button class="link danger" on.click={@screen = :plan}>{verdict.headline(desk.plan)}</button>
     }
     <PlanningButtons/>

@@ -3,7 +3,7 @@ import icons { Icon }
 import widgets/dialog
 import ../desk
 import ../editor
-import ../rules/plan { Proposal }
+import ../rules/proposal { Proposal }
 import ../rules/route { Id, Leg, Sailing }
 import ../rules/routing
 import ../rules/timetable

@@ -3,8 +3,8 @@ import time { Date }
 import ../desk
 import ../editor { FormDialog }
 import ../rules/days { EnteredDay }
-import ../rules/plan { Proposal }
 import ../rules/planning_date
+import ../rules/proposal { Proposal }
 
 pub view DateForm() {
   var date: Date? = days.to_date(desk.book.today)

@@ -3,6 +3,7 @@ import ../desk
 import ../editor { FormDialog }
 import ../rules/book { Book, Delay, DelayDays, new_id }
 import ../rules/checks { needed }
+import ../rules/findings
 import ../rules/plan { Plan }
 import ../rules/route { Id }
 import ../rules/timetable { Movement }
@@ -51,13 +52,13 @@ pub view DelayForm(id: Id) {
 }
 
 view Preview(plan: Plan) {
-  broken = plan.broken()
+  to_raise = findings.broken_ahead(plan)
   behind = plan.proposals.count(it => it.outlook() != :on_time)
 
-  <div class="preview" class.broken={not broken.is_empty()} role="status">
+  <div class="preview" class.broken={not to_raise.is_empty()} role="status">
     <strong>"With this delay: {verdict.headline(plan).lower_ascii()}"</strong>
     <verdict.LeftOut plan={plan}/>
-    for it in broken key it.limit.list_key() {
+    for it in to_raise key it.limit.list_key() {
       <p>"{it.limit.name}, by {desk.exact(it.raise())}"</p>
     }
     if behind > 0 {

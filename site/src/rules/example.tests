@@ -1,4 +1,5 @@
 import ./checks
+import ./findings
 import ./fixtures { march }
 import ./plan { Plan }
 
@@ -11,9 +12,9 @@ test "the example is within its limits until its delay" {
 
   // Singapore holds 6.2 + 4.8 + 3.2 + 1.6 = 15.8 million, and the Tern 6.2 + 5.5 + 3.9 = 15.6. She
   // comes alongside with the last two of those, which makes 25.2.
-  expect delayed.broken().map(it => "{it.limit.name} {it.raise()}")
+  expect findings.broken_ahead(delayed).map(it => "{it.limit.name} {it.raise()}")
     == ["Singapore with ships alongside 1200000", "Singapore 800000", "Northern Tern 600000"]
 
   book.delays.clear()
-  expect Plan.of(book).broken().is_empty()
+  expect findings.broken_ahead(Plan.of(book)).is_empty()
 }

@@ -204,7 +204,7 @@ pub fn Exposure.earlier_breaches(self) -> List<Breach> {
   @breaches.filter(it => not it.is_ahead)
 }
 
-pub fn Exposure.is_broken_by_pins(self) -> Bool {
+pub fn Exposure.is_broken_ahead_by_pins(self) -> Bool {
   @breaches.any(it => it.is_ahead and it.is_pinned)
 }
 

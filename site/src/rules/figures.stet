@@ -6,7 +6,7 @@ import ./checks
 import ./days { Day, forever }
 import ./exposure { Exposure, Limit, are_end_to_end, cargo_at, pinned_value_at, value_at }
 import ./history { LimitHistory }
-import ./plan { Proposal }
+import ./proposal { Proposal }
 import ./route { Id }
 import ./scope { Scope }
 import ./timetable

@@ -1,19 +1,17 @@
 // The plan for a book: a proposal for each shipment, and the exposure that results for each limit.
-import ./book { Book, Port, Shipment }
+// The claims on Plan.of lead from the book as it was entered to the plan's figures.
+import ./book { Book, Port }
 import ./booking { Booking, Stay }
 import ./checks
-import ./days
 import ./exposure { Exposure, Limit, measure }
 import ./figures
 import ./history { LimitHistory }
+import ./proposal { Proposal }
 import ./proposing
-import ./route { Id, Sailing }
+import ./route { Id }
 import ./routing
 import ./scope { Scope }
 import ./timetable
-
-// `missed` is a pinned sailing that the cargo can no longer connect with.
-pub data Proposal { shipment: Shipment, booking: Booking, missed: Sailing? }
 
 pub data Plan {
   proposals: List<Proposal>,
@@ -155,12 +153,12 @@ fn limits_of(book: Book) -> List<Limit> {
   vessels + ports + seconds
 }
 
-fn limit_with_ships(book: Book, port: Port, history: LimitHistory) -> Limit {
+pub fn limit_with_ships(book: Book, port: Port, history: LimitHistory) -> Limit {
   scope = Scope.with_ships(port.id, timetable.berths(book, port.id))
   Limit { scope, name: port.name_with_ships(), history }
 }
 
-fn stays_of(proposals: [Proposal]) -> List<Stay> {
+pub fn stays_of(proposals: [Proposal]) -> List<Stay> {
   claim figures.are_stays_of(result, proposals)
 
   var stays = List<Stay>()
@@ -176,74 +174,6 @@ fn stays_of(proposals: [Proposal]) -> List<Stay> {
   stays
 }
 
-// Stranded cargo is pinned to a ship, but no sailing can take it the rest of the way.
-pub type Outlook = on_time | late(days: Int) | stranded | unbooked
-
-pub fn Outlook.label(self) -> Text {
-  match self {
-    :on_time => "On time"
-    :late(late) => "{days.count(late)} late"
-    :stranded => "Stranded"
-    :unbooked => "No route"
-  }
-}
-
-pub fn Proposal.outlook(self) -> Outlook {
-  if @booking.route.sailings.is_empty() { return :unbooked }
-  if @booking.delivery() is none { return :stranded }
-  late = @booking.days_late(@shipment.due)
-  if late > 0 { :late(late) } else { :on_time }
-}
-
 pub fn Plan.proposal(self, shipment: Id) -> read Proposal? {
   @proposals.first_where(it => it.shipment.id == shipment)
-}
-
-pub fn Plan.peak_at(self, scope: Scope) -> Int {
-  @exposures.first_where(it => it.limit.scope == scope)?.peak else panic("every place is measured")
-}
-
-// This is measured on request, since a port that has no second limit has no such exposure.
-pub fn Plan.peak_with_ships(self, book: Book, port: Port) -> Int {
-  claim figures.is_peak(result, figures.with_ships(book, port.id), @proposals, 0)
-
-  measure(
-    limit_with_ships(book, port, LimitHistory { latest: 0 }),
-    stays_of(@proposals),
-    book.today,
-  ).peak
-}
-
-// The limits that are broken on a day ahead, and so need raising. Those that pinned cargo breaks
-// then come first, then the worst.
-pub fn Plan.broken(self) -> List<Exposure> {
-  claim every it in @exposures { it.raise() == 0 or result.has(it) }
-  claim every it in result { it.raise() > 0 and @exposures.has(it) }
-  claim result.size == @exposures.count(it => it.raise() > 0)
-
-  over = @exposures.filter(it => it.raise() > 0)
-  over.sorted_by(it => (not it.is_broken_by_pins(), -it.raise()))
-}
-
-// The limits with a breach that ended before the planning date. Some may need raising too.
-pub fn Plan.broken_earlier(self) -> List<Exposure> {
-  claim every it in @exposures {
-    result.has(it) == any breach in it.breaches { not breach.is_ahead }
-  }
-
-  claim every it in result { @exposures.has(it) }
-
-  @exposures.filter(it => not it.earlier_breaches().is_empty())
-}
-
-// The limit with the least to spare, of those that any cargo counts against on a day ahead.
-pub fn Plan.tightest(self) -> Exposure? {
-  claim (result is none) == every it in @exposures { it.peak_ahead <= 0 }
-  claim if result is some(tightest) {
-    @exposures.has(tightest) and tightest.peak_ahead > 0 and every it in @exposures {
-      it.peak_ahead <= 0 or tightest.spare() <= it.limit.history.latest - it.peak_ahead
-    }
-  }
-
-  @exposures.filter(it => it.peak_ahead > 0).min_by(it => it.spare())
 }

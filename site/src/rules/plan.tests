@@ -1,17 +1,20 @@
-import ./book { Port, Priority }
+import ./book { Port, Priority, Shipment }
 import ./checks
+import ./days { Day }
+import ./findings
 import ./fixtures {
   Extras, book_with, cargo, disrupted_book, feeder_late_by, march, million, on_early, on_feeder,
   on_late, routes, set_limit, two_large,
 }
 import ./model
+import ./proposal { Outlook }
 import ./proposing
-import ./route { ConnectionDays, Leg }
+import ./route { ConnectionDays, Leg, Sailing }
 
 fn outlooks(book: Book) -> List<Outlook> { Plan.of(book).proposals.map(it => it.outlook()) }
 
 fn raises(book: Book) -> List<Text> {
-  Plan.of(book).broken().map(it => "{it.limit.name} {it.raise() / million}")
+  findings.broken_ahead(Plan.of(book)).map(it => "{it.limit.name} {it.raise() / million}")
 }
 
 test "cargo that has time waits for a later ship" {
@@ -55,7 +58,7 @@ fn small_book(seed: Int, priority: Priority, extras: Extras = Extras {}) -> Book
 }
 
 // Where the cargo is, found by walking its route and with no use of stays.
-fn whereabouts(booking: Booking, day: days.Day) -> List<Scope> {
+fn whereabouts(booking: Booking, day: Day) -> List<Scope> {
   latest = booking.route.sailings.last_where(it => it.departs <= day) else return []
   if day < latest.arrives { return [:vessel(latest.vessel)] }
   if latest.to == booking.destination and day > latest.arrives + latest.clearance_days { return [] }
@@ -104,7 +107,7 @@ test "open cargo is booked if it can be, and is no later than it has to be" (see
 test "disrupted books have every kind of trouble, so the tests that draw them meet it" {
   plans = List.filled_by(100, seed => Plan.of(disrupted_book(seed, :due_dates)))
   expect plans.count(it => it.is_best) >= 90
-  breaches = plans.flat_map(plan => plan.broken().flat_map(it => it.breaches))
+  breaches = plans.flat_map(plan => findings.broken_ahead(plan).flat_map(it => it.breaches))
   expect breaches.count(it => it.is_pinned) >= 10 and breaches.count(it => not it.is_pinned) >= 10
   proposals = plans.flat_map(it => it.proposals)
   missed = proposals.filter(it => it.missed is not none)
@@ -114,7 +117,7 @@ test "disrupted books have every kind of trouble, so the tests that draw them me
   expect proposals.count(it => it.booking.pinned >= 2) >= 10
   expect proposals.count(it => it.booking.route.sailings.size >= it.booking.pinned + 2) >= 10
   expect proposals.count(it => it.outlook() == :unbooked) >= 10
-  passed = plans.flat_map(it => it.broken_earlier())
+  passed = plans.flat_map(it => findings.broken_earlier(it))
   expect passed.count(it => it.raise() == 0) >= 10
   expect passed.count(it => it.raise() > 0 and it.peak_ahead < it.peak) >= 10
 }
@@ -251,7 +254,9 @@ test "a disrupted plan's daily cargo, breaches and raises are the model's" (
       expect breaches.all(it => it.period == shown and it.is_pinned == (pinned_value > limit))
       expect breaches.all(it => it.is_ahead == (shown.span.until - 1 >= book.today))
       expect breaches.all(it => {
-        (if it.is_ahead { plan.broken() } else { plan.broken_earlier() }).has(exposure)
+        (if it.is_ahead { findings.broken_ahead(plan) } else { findings.broken_earlier(plan) }).has(
+          exposure
+        )
       })
 
       highest = max(highest, value)
@@ -260,7 +265,8 @@ test "a disrupted plan's daily cargo, breaches and raises are the model's" (
 
     expect exposure.peak == highest and exposure.peak_ahead == highest_ahead
     expect exposure.raise() == max(0, highest_ahead - exposure.limit.history.latest)
-    expect plan.broken().has(exposure) == (highest_ahead > exposure.limit.history.latest)
+    expect findings.broken_ahead(plan).has(exposure)
+      == (highest_ahead > exposure.limit.history.latest)
   }
 }
 
@@ -279,7 +285,7 @@ test "a port's peak with ships alongside is the model's, with or without such a 
         .sum(it => it.shipment.value)
     })
 
-    expect plan.peak_with_ships(book, port) == totals.max()
+    expect findings.peak_with_ships(plan, book, port) == totals.max()
   }
 }
 
@@ -363,7 +369,8 @@ test "when the page says that no plan needs less, none does" (
       excess += plan.exposures.sum(it => max(0, it.on(day).value - it.limit.history.latest))
     }
 
-    expect (plan.broken().sum(it => it.raise()), excess) == least_raises(book, Map(), choices)
+    expect (findings.broken_ahead(plan).sum(it => it.raise()), excess)
+      == least_raises(book, Map(), choices)
   }
 }
 
@@ -373,7 +380,7 @@ test "making the raises that are asked for leaves no limit broken" (
   extras: Extras,
 ) {
   var book = small_book(seed, priority, extras: extras)
-  for it in Plan.of(book).broken() {
+  for it in findings.broken_ahead(Plan.of(book)) {
     it.limit.raise_in(edit book, it.limit.history.latest + it.raise())
   }
 
@@ -384,7 +391,7 @@ test "they're enough in mid-voyage too" (seed: u16, priority: Priority, extras: 
   var book = disrupted_book(seed, priority, extras: extras)
   plan = Plan.of(book)
   proposing.remember(edit book, plan)
-  for it in plan.broken() {
+  for it in findings.broken_ahead(plan) {
     it.limit.raise_in(edit book, it.limit.history.latest + it.raise())
   }
 
@@ -399,13 +406,13 @@ test "the raises are enough even when a book is too large to search in full" {
   plan = Plan.of(book)
   expect not plan.is_best
   proposing.remember(edit book, plan)
-  for it in plan.broken() { it.limit.raise_in(edit book, it.peak_ahead) }
+  for it in findings.broken_ahead(plan) { it.limit.raise_in(edit book, it.peak_ahead) }
   expect raises(book).is_empty()
 }
 
 // Each day before `today` that's shown as over a limit, with the cargo there and whether it's
 // marked as pinned.
-fn days_over(plan: Plan, today: days.Day) -> List<(Text, Int, List<Id>, Bool)> {
+fn days_over(plan: Plan, today: Day) -> List<(Text, Int, List<Id>, Bool)> {
   var found = List<(Text, Int, List<Id>, Bool)>()
   for exposure in plan.exposures {
     for it in exposure.breaches {
@@ -430,7 +437,7 @@ test "no raise changes what was over a limit before the planning date" (
   for day in [dates.0, dates.1, dates.2] {
     book.today = march(day)
     plan = Plan.of(book)
-    for it in plan.broken() { it.limit.raise_in(edit book, it.peak_ahead) }
+    for it in findings.broken_ahead(plan) { it.limit.raise_in(edit book, it.peak_ahead) }
     expect days_over(Plan.of(book), book.today) == days_over(plan, book.today)
 
     // More cargo, so that the same limits need raising again.
@@ -439,7 +446,7 @@ test "no raise changes what was over a limit before the planning date" (
 }
 
 // The vessels' pinned cargo on `day`, and the limits that it breaks.
-fn pinned_aboard(plan: Plan, day: days.Day) -> List<(List<Id>, Bool)> {
+fn pinned_aboard(plan: Plan, day: Day) -> List<(List<Id>, Bool)> {
   plan.exposures
     .filter(it => it.limit.scope is :vessel(_))
     .map(

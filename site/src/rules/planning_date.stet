@@ -2,7 +2,8 @@
 // move.
 import ./book { Book }
 import ./days { Day, EnteredDay }
-import ./plan { Plan, Proposal }
+import ./plan { Plan }
+import ./proposal { Proposal }
 import ./route
 
 // If `pins_sailed`, the cargo is taken to have sailed as proposed, up to `day`.

@@ -5,7 +5,8 @@ import ./booking { Booking, Stay }
 import ./days { Day, Span, forever }
 import ./exposure { Limit }
 import ./ledger { Cost }
-import ./plan { Plan, Proposal, are_pins_kept, is_on_timetable, is_one_each, misses_no_direct_ship }
+import ./plan { Plan, are_pins_kept, is_on_timetable, is_one_each, misses_no_direct_ship }
+import ./proposal { Proposal }
 import ./route { Sailing }
 import ./routing
 import ./search { Choice }

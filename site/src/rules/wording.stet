@@ -2,7 +2,8 @@
 import ./book { Book, Delay }
 import ./booking { Booking, Place }
 import ./days { Day, Span }
-import ./plan { Plan, Proposal }
+import ./plan { Plan }
+import ./proposal { Proposal }
 import ./route { Id, Leg }
 import ./routing
 

@@ -3,7 +3,7 @@
 import icons { Icon }
 import ../desk
 import ../editor
-import ../rules/plan { Outlook }
+import ../rules/proposal { Outlook }
 import ../rules/route { Id }
 
 const colors = 12

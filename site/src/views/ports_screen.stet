@@ -3,6 +3,7 @@ import extra/data_table { column }
 import ../desk
 import ../editor
 import ../rules/book { Port, new_id }
+import ../rules/findings
 import ./buttons { AddButton, EntryButtons }
 import ./usage { Usage }
 
@@ -12,8 +13,8 @@ Row is fields.Fields
 pub view PortsScreen() {
   live rows = desk.book.ports.map(port => Row {
     port,
-    peak: desk.plan.peak_at(:port(port.id)),
-    peak_with_ships: desk.plan.peak_with_ships(desk.book, port),
+    peak: findings.peak_at(desk.plan, :port(port.id)),
+    peak_with_ships: findings.peak_with_ships(desk.plan, desk.book, port),
   })
 
   live columns = [

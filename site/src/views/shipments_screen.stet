@@ -4,7 +4,7 @@ import ../desk
 import ../editor
 import ../rules/book { Book, new_id }
 import ../rules/days { Day }
-import ../rules/plan { Proposal }
+import ../rules/proposal { Proposal }
 import ../rules/route { Id }
 import ../rules/wording
 import ./buttons { AddButton, EntryButtons }

@@ -4,7 +4,7 @@ import ../desk
 import ../rules/chart { Axis }
 import ../rules/days { Day, Span }
 import ../rules/exposure { Exposure }
-import ../rules/plan { Proposal }
+import ../rules/proposal { Proposal }
 import ../rules/wording
 import ./cargo { CargoName, OutlookBadge }
 

@@ -2,24 +2,25 @@
 import icons { Icon }
 import ../desk
 import ../rules/exposure { Breach, Exposure, Limit }
+import ../rules/findings
 import ../rules/money { Amount }
 import ../rules/plan { Plan }
 import ../rules/wording
 import ./cargo { CargoName }
 
-live broken = desk.plan.broken()
+live to_raise = findings.broken_ahead(desk.plan)
 
 pub view Verdict() {
-  <section class="card verdict" class.broken={not @broken.is_empty()}>
+  <section class="card verdict" class.broken={not @to_raise.is_empty()}>
     <div role="status">
       <h2>
-        <Icon name={if @broken.is_empty() { icons.shield_check } else { icons.triangle_alert }}/>
+        <Icon name={if @to_raise.is_empty() { icons.shield_check } else { icons.triangle_alert }}/>
         {headline(desk.plan)}
       </h2>
       <p>{explanation()}</p>
       <LeftOut plan={desk.plan}/>
     </div>
-    for exposure in @broken key exposure.limit.list_key() { <BrokenLimit exposure={exposure}/> }
+    for exposure in @to_raise key exposure.limit.list_key() { <BrokenLimit exposure={exposure}/> }
   </section>
 }
 
@@ -36,22 +37,26 @@ pub view LeftOut(plan: Plan) {
 }
 
 pub fn headline(plan: Plan) -> Text {
-  count = plan.broken().size
+  count = findings.broken_ahead(plan).size
   if count > 0 {
     return "{count.with_noun("limit needs", "limits need")} raising"
   }
 
-  if plan.broken_earlier().is_empty() { "Every limit holds" } else { "No limit needs raising" }
+  if findings.broken_earlier(plan).is_empty() {
+    "Every limit holds"
+  } else {
+    "No limit needs raising"
+  }
 }
 
 fn explanation() -> Text {
-  if @broken.is_empty() {
+  if @to_raise.is_empty() {
     if desk.plan.exposures.all(it => it.peak == 0) { return "Nothing is booked yet." }
-    tightest = desk.plan.tightest() else return "Nothing counts from the planning date on."
+    tightest = findings.tightest(desk.plan) else return "Nothing counts from the planning date on."
     return "The tightest is {tightest.limit.name}, with {desk.exact(tightest.spare())} to spare."
   }
 
-  total = "By {desk.exact(@broken.sum(it => it.raise()))} in all."
+  total = "By {desk.exact(@to_raise.sum(it => it.raise()))} in all."
   if not desk.plan.is_best {
     return "{total} That's the least found, but not every plan was tried."
   }
@@ -81,7 +86,7 @@ view BrokenLimit(exposure: Exposure) {
 
 // No raise can help with these, but she still has to know when a limit was over and why.
 pub view EarlierBreaches() {
-  live exposures = desk.plan.broken_earlier()
+  live exposures = findings.broken_earlier(desk.plan)
 
   if @exposures.is_empty() { return }
   <section class="card earlier">

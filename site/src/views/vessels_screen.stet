@@ -4,6 +4,7 @@ import ../desk
 import ../editor
 import ../rules/book { Vessel, new_id }
 import ../rules/days { Span }
+import ../rules/findings
 import ../rules/timetable
 import ./buttons { AddButton, EntryButtons }
 import ./usage { Usage }
@@ -12,8 +13,11 @@ data Row { vessel: Vessel, peak: Int }
 Row is fields.Fields
 
 pub view VesselsScreen() {
-  live rows =
-    desk.book.vessels.map(it => Row { vessel: it, peak: desk.plan.peak_at(:vessel(it.id)) })
+  live rows = desk.book.vessels.map(it => Row {
+    vessel: it,
+    peak: findings.peak_at(desk.plan, :vessel(it.id)),
+  })
+
   live columns = [
     column("vessel.name", "Ship", width: 180),
     column("voyage", "Voyage", width: 560, cell_class: "wrap", has_data: false),
