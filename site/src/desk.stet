@@ -8,10 +8,10 @@ import ./rules/book { Book }
 import ./rules/checks { Refusal }
 import ./rules/days { Day, EnteredDay, Span }
 import ./rules/example { example_book }
+import ./rules/moves
 import ./rules/plan { Plan }
 import ./rules/proposing
 import ./rules/route { Id }
-import ./rules/wording
 
 // `openings` counts the files and examples that were opened on the way to this book. Versions that
 // differ in it are of different books, whose ids mean other things, even for the same client. A new
@@ -20,19 +20,19 @@ type Version { book: Book, openings: Int }
 
 var first_book = example_book(calendar_day())
 var openings = 0
-var history = undo.History<Version>.new(max_steps: 200)
+var undo_steps = undo.History<Version>.new(max_steps: 200)
 
 // How each shipment was booked before the latest change.
-var earlier = Map<Id, wording.Summary>()
+var last_bookings = Map<Id, moves.Snapshot>()
 
 live store =
   storage.slot("book", @first_book, from_text: checks.read_book, on.outside_change: forget())
 
 pub live book = @store.value
 pub live plan = Plan.of(@book)
-pub live changes = wording.changes(@earlier, @book, @plan)
-pub live can_undo = @history.can_undo()
-pub live can_redo = @history.can_redo()
+pub live moved = moves.since(@last_bookings, @book, @plan)
+pub live can_undo = @undo_steps.can_undo()
+pub live can_redo = @undo_steps.can_redo()
 pub live is_unreadable = @store.is_unreadable
 
 // A copy of the book to make changes in.
@@ -44,54 +44,55 @@ pub fn draft() -> Book {
 
 // Makes one step that can be undone. If the book wouldn't pass its checks, this fails with the
 // reason, and nothing changes.
-pub fn save(next: Book, is_other_book: Bool = false) {
-  if catch_up() {
-    fail Refusal { reason: "Another tab has just changed the book. Try again." }
-  }
-
-  checks.check(next)
-  if next != draft() {
-    @history.record(current())
-    show(Version { book: next, openings: @openings + if is_other_book { 1 } else { 0 } })
-  } else if is_other_book {
-    @earlier.clear()
-  }
-}
+pub fn save(next: Book) { step_to(Version { book: next, openings: @openings }) }
 
 // Like `save`, for a change that has no form to show a refusal in.
 pub fn change(make_change: fn(edit Book)) {
   var next = draft()
   make_change(edit next)
-  save_or_tell(next, is_other_book: false)
+  save(next) catch refusal { tell(refusal) }
 }
 
-// Replaces the book with a file's, or with the example.
-pub fn open(other: Book) { save_or_tell(other, is_other_book: true) }
+// Replaces the book with a file's, or with the example. That lists no moves, even if it's the same
+// book and so takes no step.
+pub fn open(other: Book) {
+  step_to(Version { book: other, openings: @openings + 1 }) catch refusal { return tell(refusal) }
+  @last_bookings.clear()
+}
 
-fn save_or_tell(next: Book, is_other_book: Bool) {
-  save(next, is_other_book: is_other_book) catch refusal {
-    toasts.show("Nothing was changed. {refusal.reason}", kind: :error)
+fn step_to(next: Version) {
+  if catch_up() {
+    fail Refusal { reason: "Another tab has just changed the book. Try again." }
   }
+
+  checks.check(next.book)
+  if next.book == draft() { return }
+  @undo_steps.record(current())
+  show(next)
+}
+
+fn tell(refusal: Refusal) {
+  toasts.show("Nothing was changed. {refusal.reason}", kind: :error)
 }
 
 pub fn step_back() {
   if catch_up() { return }
   var next = current()
-  if @history.undo(edit next) { show(next) }
+  if @undo_steps.undo(edit next) { show(next) }
 }
 
 pub fn step_forward() {
   if catch_up() { return }
   var next = current()
-  if @history.redo(edit next) { show(next) }
+  if @undo_steps.redo(edit next) { show(next) }
 }
 
 fn current() -> Version { Version { book: @book, openings: @openings } }
 
 fn show(next: Version) {
-  // The summaries will be read on the new planning date, so they leave out only its year.
-  @earlier = if next.openings == @openings {
-    wording.summaries(Book { ..@book, today: next.book.today }, @plan)
+  // The snapshots will be read on the new planning date, so they leave out only its year.
+  @last_bookings = if next.openings == @openings {
+    moves.snapshots(Book { ..@book, today: next.book.today }, @plan)
   } else {
     Map()
   }
@@ -109,8 +110,8 @@ fn catch_up() -> Bool {
 
 // After another tab's change, Undo would erase that tab's work.
 fn forget() {
-  @history.clear()
-  @earlier.clear()
+  @undo_steps.clear()
+  @last_bookings.clear()
 }
 
 // Today by the device's clock, held far enough inside this century for the example's dates to fit.

@@ -1,10 +1,8 @@
 // Puts a plan into words.
 import ./book { Book, Delay }
 import ./booking { Booking, Place }
-import ./days { Day, Span }
-import ./plan { Plan }
+import ./days { Span }
 import ./proposal { Proposal }
-import ./route { Id, Leg }
 import ./routing
 
 pub fn place_name(book: Book, place: Place) -> Text {
@@ -91,33 +89,10 @@ pub fn itinerary(book: Book, booking: Booking, has_dates: Bool = false) -> Text 
   steps.join(", then ")
 }
 
-// A booking has moved if its `course` differs: each leg with its two ports, and then the delivery.
-pub type Summary { course: (List<(Leg, Id, Id)>, Day?), line: Text }
-
-pub fn summaries(book: Book, plan: Plan) -> Map<Id, Summary> {
-  Map.of(plan.proposals, it => (it.shipment.id, summary(book, it.booking)))
-}
-
-fn summary(book: Book, booking: Booking) -> Summary {
+// Such as "Early (11–22 Mar), delivered 23 Mar".
+pub fn itinerary_and_delivery(book: Book, booking: Booking) -> Text {
   delivered = booking.delivery().map(day => ", delivered {days.short(day, book.today)}") else ""
-  Summary {
-    course: (booking.route.sailings.map(it => (it.leg, it.from, it.to)), booking.delivery()),
-    line: "{itinerary(book, booking, has_dates: true)}{delivered}",
-  }
-}
-
-pub data Change { key shipment: Id, was: Text, now: Text }
-
-// `earlier` has the summaries of another plan. Shipments that it lacks aren't listed.
-pub fn changes(earlier: Map<Id, Summary>, book: Book, plan: Plan) -> List<Change> {
-  var found = List<Change>()
-  for shipment, now in summaries(book, plan) {
-    if earlier.get(shipment) is some(was) and was.course != now.course {
-      found.push(Change { shipment, was: was.line, now: now.line })
-    }
-  }
-
-  found
+  "{itinerary(book, booking, has_dates: true)}{delivered}"
 }
 
 pub fn delay(book: Book, late: Delay) -> Text {

@@ -1,31 +1,6 @@
 import ./fixtures { Extras, disrupted_book, march }
 import ./model
-import ./proposing
-
-test "the changes are the bookings whose legs or delivery differ, and each reads differently" (
-  seed: u16,
-  renames: Bool,
-) {
-  book = disrupted_book(seed, :limits)
-  before = Plan.of(book)
-  var changed = copy book
-  proposing.remember(edit changed, before)
-  changed.today = march(seed % 11)
-  if renames {
-    for edit port in changed.ports { port.name += " Harbour" }
-    for edit vessel in changed.vessels { vessel.name += " II" }
-  }
-
-  after = Plan.of(changed)
-  moved = after.proposals.filter(now => {
-    was = before.proposal(now.shipment.id)?.booking else panic("no shipment was removed")
-    was.route.legs() != now.booking.route.legs() or was.delivery() != now.booking.delivery()
-  })
-
-  listed = changes(summaries(book, before), changed, after)
-  expect listed.map(it => it.shipment) == moved.map(it => it.shipment.id)
-  expect listed.all(it => it.was != it.now)
-}
+import ./plan { Plan }
 
 test "on any planning date, cargo is flagged just if it's on a ship that leaves before it's ready" (
   seed: u16,

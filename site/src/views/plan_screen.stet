@@ -12,7 +12,7 @@ import ./verdict { EarlierBreaches, Verdict }
 pub view PlanScreen() {
   <div class="plan">
     <div class="findings">
-      <OldDate/><Delays/><Verdict/><EarlierBreaches/><PriorityChoice/><Troubles/><Changes/>
+      <OldDate/><Delays/><Verdict/><EarlierBreaches/><PriorityChoice/><Troubles/><Moves/>
     </div>
     <Timeline/>
   </div>
@@ -65,16 +65,16 @@ view PriorityChoice() {
   </section>
 }
 
-view Changes() {
-  if desk.changes.is_empty() { return }
+view Moves() {
+  if desk.moved.is_empty() { return }
   <section class="card changes">
     <h2>"Moved by your last change"</h2>
     <ul class="notes">
-      for change in desk.changes {
+      for move in desk.moved {
         <li>
-          <CargoName shipment={change.shipment}/>
-          <p class="now">"Now: {change.now}."</p>
-          <p>"Was: {change.was}."</p>
+          <CargoName shipment={move.shipment}/>
+          <p class="now">"Now: {move.now}."</p>
+          <p>"Was: {move.was}."</p>
         </li>
       }
     </ul>
