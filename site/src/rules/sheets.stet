@@ -7,29 +7,26 @@ import ./days { EnteredDay }
 import ./plan { Plan }
 import ./route { Id }
 
-// Adds a shipment for each row of name, value, origin, destination, ready and due. Only a
-// heading may take more than one line.
+const joins_lines = "a quotation mark that joins it to the next. Keep each shipment to one line."
+
+type RowKind = heading | joined_lines | empty | shipment
+
+// Adds a shipment for each row of name, value, origin, destination, ready and due.
+//
+// A refusal names a "Row" if a cell is at fault. That count has a wrapped heading as one row, and
+// takes in a row of empty cells but not a blank line. A quotation mark that's out of place leaves
+// it unclear where the rows are, so that refusal names a "Line" of the text, counting every one.
 pub fn add_shipments(edit book: Book, text: Str) {
   separator: csv.Separator = if text.has('\t') { '\t' } else { ',' }
-  var reader = csv.reader(text, separator), number = 0
+  var reader = csv.reader(text, separator), row = 0
   count_before = book.shipments.size
   while next_row(edit reader) {
-    number += 1
-    row = reader.row
-    if number == 1 and row.all(cell => could_be_heading(book, cell, separator)) { continue }
-    if row.any(cell => cell.has('\n') or cell.has('\r')) {
-      fail Refusal {
-        reason: "Line {reader.line} has a quotation mark that joins it to the next. Keep each shipment to one line.",
-      }
+    row += 1
+    match kind_of(book, reader.row, separator, is_first: row == 1) {
+      :heading | :empty => {}
+      :joined_lines => fail at_line(reader, joins_lines)
+      :shipment => add_row(edit book, reader.row, row)
     }
-
-    // A row of ditto marks is read as quoted tabs, and isn't an empty row.
-    if row.all(cell => cell.is_blank() and not cell.has(separator)) { continue }
-    shipment = read_shipment(book, row.map(cell => cell.trim())) catch refusal {
-      fail Refusal { reason: "Row {number}: {refusal.reason}" }
-    }
-
-    book.put_shipment(shipment)
   }
 
   if book.shipments.size == count_before {
@@ -37,11 +34,23 @@ pub fn add_shipments(edit book: Book, text: Str) {
   }
 }
 
-// This names the line where the row starts, since a stray mark may only be noticed further on.
 fn next_row(edit reader: csv.Reader) -> Bool {
   reader.next() catch _ {
-    fail Refusal { reason: "Line {reader.line} has a quotation mark or a line break out of place." }
+    fail at_line(reader, "a quotation mark or a line break out of place.")
   }
+}
+
+// This names the line where the row starts, since a stray mark may only be noticed further on.
+fn at_line(reader: csv.Reader, fault: Str) -> Refusal {
+  Refusal { reason: "Line {reader.line} has {fault}" }
+}
+
+// A heading is looked for first, since it's the only row that may wrap. Joined lines come before an
+// empty row, since two lone ditto marks are read as one cell that has only a line break.
+fn kind_of(book: Book, cells: [Text], separator: csv.Separator, is_first: Bool) -> RowKind {
+  if is_first and cells.all(it => could_be_heading(book, it, separator)) { return :heading }
+  if cells.any(it => it.has('\n') or it.has('\r')) { return :joined_lines }
+  if cells.all(it => is_empty(it, separator)) { :empty } else { :shipment }
 }
 
 // A heading's quotation marks may have taken in a shipment's row, so this looks inside the cell.
@@ -49,6 +58,19 @@ fn could_be_heading(book: Book, cell: Str, separator: csv.Separator) -> Bool {
   parts = cell.split(separator).list()
   not cell.bytes.any(it => it.is_digit())
     and not book.ports.any(port => parts.any(it => is_same_name(port.name, it.trim())))
+}
+
+// Two ditto marks with a tab between them are read as a quoted tab, which only looks blank.
+fn is_empty(cell: Str, separator: csv.Separator) -> Bool {
+  cell.is_blank() and not cell.has(separator)
+}
+
+fn add_row(edit book: Book, cells: [Text], row: Int) {
+  shipment = read_shipment(book, cells.map(it => it.trim())) catch refusal {
+    fail Refusal { reason: "Row {row}: {refusal.reason}" }
+  }
+
+  book.put_shipment(shipment)
 }
 
 fn read_shipment(book: Book, cells: [Str]) -> Shipment {

@@ -32,6 +32,13 @@ test "a stray quotation mark is reported at its own line, wherever it's closed" 
   expect refusal("{above}\n\",{row}\n{rest}").starts_with("Line 5 has a quotation mark")
 }
 
+test "a blank line counts as a line but not as a row, and lone ditto marks aren't an empty row" {
+  above = "Silk,5,Busan,Colombo,1/3/2027,9/3/2027\n\n,,,,,"
+  expect refusal("{above}\nWool,5") == "Row 3: it needs 6 cells, and has 2."
+  expect refusal("{above}\n\"\n\"")
+    == "Line 4 has a quotation mark that joins it to the next. Keep each shipment to one line."
+}
+
 test "the export marks every pinned sailing, and gives a shipment's value once" {
   var book = book_with([cargo("Tea", 500, pins: [on_feeder, to_colombo])])
   book.put_vessel(fixtures.vessel("Relay", [
