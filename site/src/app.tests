@@ -2,6 +2,7 @@ import test_tabs { css, open_tab, role }
 import ./helpers { both_in_a_hurry, chips_and_tea, open_book, open_booking, raises }
 import ./rules/book { Book }
 import ./rules/fixtures { march }
+import ./rules/generators { fresh_book }
 
 with test_tabs
 
@@ -35,7 +36,7 @@ test "every screen fits a phone" {
 
 test "a large book is planned, and the page doesn't call that plan the best" {
   set_time_limit(120s)
-  tab = open_book(fixtures.random_book(1, 15, 60, 150))
+  tab = open_book(fresh_book(1, :due_dates, ports: 15, vessels: 60, shipments: 150))
   expect tab.count(css(".journey")) == 150
   expect tab.has_text(css(".verdict"), "not every plan was tried")
 }

@@ -2,6 +2,7 @@ import test_tabs { css, open_tab, role }
 import ../helpers { chips_and_tea, open_book, store_book, stored_book }
 import ../rules/fixtures { march, on_early, on_feeder }
 import ../rules/book { Book }
+import ../rules/generators { disrupted_book }
 
 with test_tabs
 
@@ -62,7 +63,7 @@ test "the date form names just the shipments that lose a pin" {
   (tab, pins_sailed) = (open_tab("/"), each(true, false))
   var losses = 0
   for seed in 0..25 {
-    book = Book { ..fixtures.random_delayed_book(seed), today: march(1) }
+    book = Book { ..disrupted_book(seed, :due_dates), today: march(1) }
     store_book(tab, book)
     tab.click("Planning on 1 Mar 2027")
     tab.type("Planning date", "2027-03-{15 + seed % 15}")

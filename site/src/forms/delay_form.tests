@@ -1,6 +1,7 @@
 import test_tabs { css, role }
 import ../helpers { chips_and_tea, enter_delay, in_lane, open_book, raises }
 import ../rules/fixtures { feeder_late_by, set_limit }
+import ../rules/generators { Extras, disrupted_book }
 
 with test_tabs
 
@@ -62,8 +63,8 @@ test "a preview doesn't say that the limits hold without saying what it leaves o
 test "a preview gives the raises and the warnings that the plan then does" {
   set_time_limit(120s)
   is_all_counted = each(false, true)
-  extras = fixtures.Extras { origins: is_all_counted, ships_alongside: is_all_counted }
-  tab = open_book(fixtures.disrupted_book(each(0..8), :due_dates, extras: extras))
+  extras = Extras { origins: is_all_counted, ships_alongside: is_all_counted }
+  tab = open_book(disrupted_book(each(0..8), :due_dates, extras: extras))
   tab.click("Add a delay")
   tab.type("Days late", "9")
   lines = tab.texts(css(".preview p")).filter(line => not line.ends_with("won't be on time"))

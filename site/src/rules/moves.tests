@@ -1,4 +1,5 @@
-import ./fixtures { disrupted_book, march }
+import ./fixtures { march }
+import ./generators { disrupted_book }
 import ./proposing
 
 test "the moves are the bookings whose legs or delivery differ, and each reads differently" (

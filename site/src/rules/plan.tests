@@ -1,15 +1,14 @@
 import ./book { Port, Priority, Shipment }
-import ./checks
 import ./days { Day }
 import ./findings
 import ./fixtures {
-  Extras, book_with, cargo, disrupted_book, feeder_late_by, march, million, on_early, on_feeder,
-  on_late, routes, set_limit, two_large,
+  book_with, cargo, feeder_late_by, march, million, on_early, on_feeder, on_late, routes, two_large,
 }
+import ./generators { Extras, disrupted_book, fresh_book, pinned_book }
 import ./model
 import ./proposal { Outlook }
 import ./proposing
-import ./route { ConnectionDays, Leg, Sailing }
+import ./route { ConnectionDays, Sailing }
 
 fn outlooks(book: Book) -> List<Outlook> { Plan.of(book).proposals.map(it => it.outlook()) }
 
@@ -47,16 +46,6 @@ test "an empty book has an empty plan" {
   expect plan.proposals.is_empty() and plan.exposures.is_empty() and plan.is_best
 }
 
-fn small_book(seed: Int, priority: Priority, extras: Extras = Extras {}) -> Book {
-  book = Book {
-    ..fixtures.with_extras(fixtures.random_book(seed, 4, 6, 5), seed, extras),
-    priority,
-  }
-
-  checks.check(book)
-  book
-}
-
 // Where the cargo is, found by walking its route and with no use of stays.
 fn whereabouts(booking: Booking, day: Day) -> List<Scope> {
   latest = booking.route.sailings.last_where(it => it.departs <= day) else return []
@@ -66,7 +55,7 @@ fn whereabouts(booking: Booking, day: Day) -> List<Scope> {
 }
 
 test "each day, the exposures have each shipment just where it is" (seed: u8, priority: Priority) {
-  plan = Plan.of(small_book(seed, priority))
+  plan = Plan.of(fresh_book(seed, priority))
   for it in plan.proposals {
     for day in march(0)..march(60) {
       holders = plan.exposures.filter(place => {
@@ -90,7 +79,7 @@ fn earliest_landing(book: Book, sailings: [Sailing], from: Id, day: Int, destina
 }
 
 test "open cargo is booked if it can be, and is no later than it has to be" (seed: u8) {
-  book = small_book(seed, :due_dates)
+  book = fresh_book(seed, :due_dates)
   for it in Plan.of(book).proposals {
     shipment = it.shipment
     expect it.booking.route.legs().starts_with(shipment.pins)
@@ -102,64 +91,6 @@ test "open cargo is booked if it can be, and is no later than it has to be" (see
     expect it.booking.delivery().map(day => max(0, day - shipment.due))
       == landing.map(day => max(0, day + clearance - shipment.due))
   }
-}
-
-test "disrupted books have every kind of trouble, so the tests that draw them meet it" {
-  plans = List.filled_by(100, seed => Plan.of(disrupted_book(seed, :due_dates)))
-  expect plans.count(it => it.is_best) >= 90
-  breaches = plans.flat_map(plan => findings.broken_ahead(plan).flat_map(it => it.breaches))
-  expect breaches.count(it => it.is_pinned) >= 10 and breaches.count(it => not it.is_pinned) >= 10
-  proposals = plans.flat_map(it => it.proposals)
-  missed = proposals.filter(it => it.missed is not none)
-  expect missed.count(it => it.outlook() == :stranded) >= 10
-  expect missed.count(it => it.outlook() != :stranded) >= 10
-  expect proposals.count(it => has_tight_connection(it.booking.route.sailings)) >= 10
-  expect proposals.count(it => it.booking.pinned >= 2) >= 10
-  expect proposals.count(it => it.booking.route.sailings.size >= it.booking.pinned + 2) >= 10
-  expect proposals.count(it => it.outlook() == :unbooked) >= 10
-  passed = plans.flat_map(it => findings.broken_earlier(it))
-  expect passed.count(it => it.raise() == 0) >= 10
-  expect passed.count(it => it.raise() > 0 and it.peak_ahead < it.peak) >= 10
-}
-
-test "those that count origins have every kind of wait there" {
-  extras = Extras { origins: true }
-  plans = List.filled_by(100, seed => Plan.of(disrupted_book(seed, :due_dates, extras: extras)))
-  expect plans.count(it => it.is_best) >= 90
-  bookings = plans.flat_map(plan => plan.proposals.map(it => it.booking))
-  waits = bookings.filter_map(it => it.at_origin())
-  expect bookings.size - waits.size >= 10 and waits.count(it => it.is_pinned) >= 10
-  expect waits.count(it => it.span.until == days.forever) >= 10
-  expect waits.count(it => not it.is_pinned and it.span.until < days.forever) >= 10
-}
-
-test "those with second limits have every kind of breach of them" {
-  extras = Extras { ships_alongside: true }
-  plans = List.filled_by(100, seed => Plan.of(disrupted_book(seed, :due_dates, extras: extras)))
-  expect plans.count(it => it.is_best) >= 90
-  second = plans.flat_map(plan => plan.exposures.filter(it => it.limit.scope is :with_ships(_, _)))
-  breaches = second.flat_map(it => it.breaches)
-  expect breaches.count(it => it.is_pinned) >= 10 and breaches.count(it => not it.is_pinned) >= 10
-  expect breaches.count(it => Set.of(it.period.cargo.map(stay => stay.place)).size >= 3) >= 10
-}
-
-test "those with raises have breaches of earlier figures, and breaches that a raise splits" {
-  extras = Extras { origins: true, ships_alongside: true, raises: true }
-  plans = List.filled_by(100, seed => Plan.of(disrupted_book(seed, :due_dates, extras: extras)))
-  exposures = plans.flat_map(it => it.exposures)
-  expect exposures.count(it => it.breaches.any(one => one.period.value <= it.limit.history.latest))
-    >= 10
-  expect exposures.count(it => it.breaches.any(one => it.breaches.any(next => {
-    one.period.span.until == next.period.span.from and one.period.cargo == next.period.cargo
-  }))) >= 10
-}
-
-fn has_tight_connection(route: [Sailing]) -> Bool {
-  for i in 1..route.size {
-    if route[i].departs - route[i - 1].arrives < route[i - 1].connection_days { return true }
-  }
-
-  false
 }
 
 test "each booking is its pins, and then a way onward that the cargo could take" (
@@ -207,7 +138,7 @@ test "cargo is only stranded, unbooked or late if it has to be" (
 }
 
 test "the same is true when there are too many routes to list" {
-  books = List.filled_by(30, seed => fixtures.random_book(seed, 4, 20, 3))
+  books = List.filled_by(30, seed => fresh_book(seed, :due_dates, vessels: 20, shipments: 3))
   for book in books { expect_no_needless_trouble(book) }
   are_cut_short = books.map(book => book.shipments.any(it => {
     not routing.options(it, timetable.sailings(book), book.today, book.counts_at_origin).is_complete
@@ -379,7 +310,7 @@ test "making the raises that are asked for leaves no limit broken" (
   priority: Priority,
   extras: Extras,
 ) {
-  var book = small_book(seed, priority, extras: extras)
+  var book = fresh_book(seed, priority, extras: extras)
   for it in findings.broken_ahead(Plan.of(book)) {
     it.limit.raise_in(edit book, it.limit.history.latest + it.raise())
   }
@@ -402,7 +333,7 @@ test "the raises are enough even when a book is too large to search in full" {
   set_time_limit(120s)
   (seed, is_all_counted) = (each(1, 2, 3), each(false, true))
   extras = Extras { origins: is_all_counted, ships_alongside: is_all_counted }
-  var book = fixtures.with_extras(fixtures.random_book(seed, 8, 30, 80), seed, extras)
+  var book = fresh_book(seed, :due_dates, extras: extras, ports: 8, vessels: 30, shipments: 80)
   plan = Plan.of(book)
   expect not plan.is_best
   proposing.remember(edit book, plan)
@@ -461,8 +392,7 @@ test "no connection time changes what has sailed, or the limits that it breaks a
   seed: u16,
   needed: ConnectionDays,
 ) {
-  book = fixtures.random_pinned_book(seed)
-  checks.check(book)
+  book = pinned_book(seed)
   plan = Plan.of(book)
   for port in book.ports {
     var changed = copy book

@@ -2,6 +2,7 @@ import ./checks
 import ./fixtures {
   book_with, cargo, feeder_late_by, march, million, on_early, on_feeder, on_late, routes, two_large,
 }
+import ./generators { pinned_book }
 import ./route { Sailing }
 
 test "pinning what has sailed keeps the plan as the date moves on" {
@@ -34,7 +35,7 @@ test "moving the date on only puts cargo aboard ships that it was shown as catch
   seed: u16,
   pins_sailed: Bool,
 ) {
-  var book = fixtures.random_pinned_book(seed)
+  var book = pinned_book(seed)
   book.today = march(0)
   while book.today < march(40) {
     shown = Plan.of(book)

@@ -1,4 +1,5 @@
 import ./fixtures { book_with, early, feeder, feeder_late_by, march }
+import ./generators { disrupted_book }
 import ./model
 
 fn dates_of_early(book: Book) -> List<(Int, Int)> {
@@ -37,7 +38,7 @@ test "editing or removing a vessel leaves the delays at every call that's still 
 }
 
 test "the sailings are those of a plain model, whatever the delays" (seed: u16) {
-  book = fixtures.random_delayed_book(seed)
+  book = disrupted_book(seed, :due_dates)
   expect sailings(book).sorted_by(it => (it.leg.load, it.leg.discharge)) == model.sailings(book)
 }
 

@@ -1,4 +1,5 @@
-import ./fixtures { Extras, disrupted_book, march }
+import ./fixtures { march }
+import ./generators { Extras, disrupted_book }
 import ./model
 import ./plan { Plan }
 

@@ -2,7 +2,8 @@ import test_tabs { BrowserTab, css }
 import ../helpers { chips_and_tea, open_book }
 import ../rules/book { Book }
 import ../rules/days { Span, forever }
-import ../rules/fixtures { Extras, feeder_late_by, march, million, on_feeder, set_limit }
+import ../rules/fixtures { feeder_late_by, march, million, on_feeder, set_limit }
+import ../rules/generators { Extras, disrupted_book }
 import ../rules/model { Cap, Position }
 import ../rules/plan { Plan }
 
@@ -100,7 +101,7 @@ test "a disrupted book shows each breach that the model finds, and no others" {
   set_time_limit(120s)
   (is_all_counted, raises) = each((false, false), (true, false), (true, true))
   extras = Extras { origins: is_all_counted, ships_alongside: is_all_counted, raises }
-  book = fixtures.disrupted_book(each(0..12), :due_dates, extras: extras)
+  book = disrupted_book(each(0..12), :due_dates, extras: extras)
   (plan, tab) = (Plan.of(book), open_book(book))
   var cards = 0, earlier_cards = 0
   for cap in model.limits(book) {
