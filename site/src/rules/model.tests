@@ -2,7 +2,9 @@
 // reads only what was entered in the book, and has to call none of the code that it checks.
 import ./book { Book, Call, Shipment, Vessel }
 import ./booking { Place }
+import ./fixtures { march }
 import ./history { EarlierLimit }
+import ./plan { Plan }
 import ./route { Id, Leg, Sailing }
 
 // Takes one delay at a time, and moves every date from there to the end of the voyage.
@@ -89,7 +91,7 @@ fn earliest_from(all: [Sailing], port: Id, day: Int, shipment: Shipment) -> Int?
 pub data Position { shipment: Shipment, place: Place, is_pinned: Bool }
 
 // Follows the cargo along these legs, on the model's own dates.
-pub fn position(book: Book, shipment: Shipment, legs: [Leg], day: Int) -> Position? {
+fn position(book: Book, shipment: Shipment, legs: [Leg], day: Int) -> Position? {
   (all, (pinned, _)) = (sailings(book), pinned_sailings(book, shipment))
   var found: Position? = none
   if book.counts_at_origin and day >= shipment.ready {
@@ -108,6 +110,20 @@ pub fn position(book: Book, shipment: Shipment, legs: [Leg], day: Int) -> Positi
   }
 
   found
+}
+
+// Every voyage in a generated book is over before this many days have passed, counting from 28
+// February. Only cargo with no way onward is left.
+pub const day_count = 100
+
+// Where the shipments are on each of those days. All that it takes from the plan is which legs were
+// chosen.
+pub fn daily_positions(book: Book, plan: Plan) -> List<List<Position>> {
+  List.filled_by(day_count, day => {
+    plan.proposals.filter_map(it => {
+      position(book, it.shipment, it.booking.route.sailings.map(sailing => sailing.leg), march(day))
+    })
+  })
 }
 
 // A limit on one place, or on a port with its ships alongside.
@@ -174,7 +190,7 @@ pub fn counts(book: Book, cap: Cap, place: Place, day: Int) -> Bool {
 }
 
 // Every route that the planner may choose. With no way onward, that's just the pins.
-pub fn routes(book: Book, shipment: Shipment) -> List<List<Sailing>> {
+fn routes(book: Book, shipment: Shipment) -> List<List<Sailing>> {
   (pinned, _) = pinned_sailings(book, shipment)
   open = sailings(book).filter(it => it.departs >= book.today)
   start = pinned.last()?.to else shipment.origin
@@ -209,4 +225,48 @@ fn routes_from(
 fn days_late(route: [Sailing], shipment: Shipment) -> Int {
   last = route[route.size - 1]
   max(0, last.arrives + last.clearance_days - shipment.due)
+}
+
+// The limits and days ahead that a shipment counts against on one of its routes. A limit is given
+// by its position among `limits`.
+pub type Footprint { value: Int, filled: List<(Int, Int)> }
+
+pub fn footprints(book: Book, shipment: Shipment) -> List<Footprint> {
+  caps = limits(book)
+  routes(book, shipment).map(route => {
+    legs = route.map(it => it.leg)
+    var filled = List<(Int, Int)>()
+    for day in book.today..march(day_count) {
+      found = position(book, shipment, legs, day) else continue
+      for i, cap in caps {
+        if counts(book, cap, found.place, day) { filled.push((i, day)) }
+      }
+    }
+
+    Footprint { value: shipment.value, filled }
+  })
+}
+
+// Tries every way of booking the `rest`, on top of the cargo that's `held`. Returns the least sum
+// of raises, and the least value over a limit that goes with it.
+pub fn least_raises(book: Book, held: Map<(Int, Int), Int>, rest: [List<Footprint>]) -> (Int, Int) {
+  ways = rest.first() else {
+    caps = limits(book)
+    var needed = List.filled(caps.size, 0), excess = 0
+    for at, value in held {
+      over = max(0, value - caps[at.0].amount)
+      needed[at.0] = max(needed[at.0], over)
+      excess += over
+    }
+
+    return (needed.sum(), excess)
+  }
+
+  totals = ways.map(way => {
+    var more = copy held
+    for at in way.filled { more.get_or_insert(at, 0) += way.value }
+    least_raises(book, more, rest[1..])
+  })
+
+  totals.min() else panic("there's always a route, if only an empty one")
 }

@@ -42,7 +42,7 @@ test "a pinned connection that's missed is rebooked, or else the cargo is strand
   expect routes_in(book) == [[on_feeder]]
 }
 
-test "it's said when routes are left out" {
+test "a shipment's options say when routes were left out" {
   var book = book_with([cargo("Tea", 5)])
   for i in 0..=routes_per_port {
     expect options_in(book).is_complete

@@ -49,13 +49,11 @@ test "stranded cargo breaks a limit with no end, and cargo with no route is owne
 type Run { span: Span, cargo: List<Position>, limit: Int }
 
 // The runs of days on which the model has the same cargo against the same figure for this limit.
-// Every voyage is over within 100 days, so the last run has no end.
-fn runs_at(book: Book, plan: Plan, cap: Cap) -> List<Run> {
+// The last run has no end.
+fn runs_at(book: Book, positions: [List<Position>], cap: Cap) -> List<Run> {
   var runs = List<Run>()
-  for day in march(0)..march(100) {
-    all = plan.proposals.filter_map(
-      it => model.position(book, it.shipment, it.booking.route.legs(), day)
-    )
+  for i, all in positions {
+    day = march(i)
     here = all.filter(it => model.counts(book, cap, it.place, day))
     limit = model.limit_on(book, cap, day)
     if runs.last() is some(last) and last.cargo == here and last.limit == limit { continue }
@@ -102,10 +100,10 @@ test "a disrupted book shows each breach that the model finds, and no others" {
   (is_all_counted, raises) = each((false, false), (true, false), (true, true))
   extras = Extras { origins: is_all_counted, ships_alongside: is_all_counted, raises }
   book = disrupted_book(each(0..12), :due_dates, extras: extras)
-  (plan, tab) = (Plan.of(book), open_book(book))
+  (positions, tab) = (model.daily_positions(book, Plan.of(book)), open_book(book))
   var cards = 0, earlier_cards = 0
   for cap in model.limits(book) {
-    over = runs_at(book, plan, cap).filter(it => total_of(it.cargo) > it.limit)
+    over = runs_at(book, positions, cap).filter(it => total_of(it.cargo) > it.limit)
     earlier = over.filter(it => it.span.until <= book.today)
     expect_card(tab, "[aria-label='{cap.name} on earlier days']", book, cap, earlier)
     if not earlier.is_empty() { earlier_cards += 1 }
