@@ -53,14 +53,14 @@ fn Meanwhile.applied_to(self, take book: Book) -> Book {
     :edits_port => book.ports[4].limit = 5
     :limits_ships => book.ports[4].limit_with_ships = 5
     :removes_port => book.remove(book.ports[4].id)
-    :edits_vessel => book.vessels[2].calls[1].departs = march(29)
+    :edits_vessel => book.vessels[2].calls[1].departs = march(31)
     :removes_vessel => book.remove(fixtures.late)
     :edits_shipment => book.shipments[1].value = 5
     :removes_shipment => book.remove(book.shipments[1].id)
     :pins_shipment => book.shipments[1].pins = [on_feeder]
     :edits_delay => book.delays[0].days = 2
     :removes_delay => book.delays.clear()
-    :moves_date => book.today = march(2)
+    :moves_date => book.today = march(4)
     :changes_currency => book.currency = :usd
     :counts_origins => book.counts_at_origin = true
   }

@@ -9,7 +9,7 @@ import ./rules/fixtures {
 
 // Chips take Early to be on time, so Tea has to wait at Singapore for Late. No limit is broken.
 pub fn chips_and_tea() -> Book {
-  var book = book_with([cargo("Chips", 7 * million, due: 22), cargo("Tea", 5 * million)])
+  var book = book_with([cargo("Chips", 7 * million, due: 24), cargo("Tea", 5 * million)])
   set_limit(edit book, fixtures.feeder, 15 * million)
   set_limit(edit book, fixtures.singapore, 12 * million)
   book
@@ -18,7 +18,7 @@ pub fn chips_and_tea() -> Book {
 // Both shipments have to take Early to be on time, which puts £12m on it and then in Felixstowe.
 pub fn both_in_a_hurry() -> Book {
   var book = chips_and_tea()
-  book.shipments[1].due = march(25)
+  book.shipments[1].due = march(27)
   set_limit(edit book, fixtures.felixstowe, 11 * million)
   book
 }
@@ -115,7 +115,7 @@ pub fn enter_silk(tab: BrowserTab) {
   tab.type("Insured value", "250k")
   tab.type("Origin", "Singapore")
   tab.type("Destination", "Colombo")
-  tab.type("Deliver by", "2027-03-12")
+  tab.type("Deliver by", "2027-03-14")
 }
 
 // The form stays open if the rows are refused.

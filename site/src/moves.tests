@@ -132,34 +132,34 @@ test "after any steps, undone or redone, the list has just what moved within one
 test "keeping to limits makes a shipment late, and the page says what moved" {
   tab = open_book(both_in_a_hurry())
   tab.click("Keep to limits")
-  expect raises(tab).is_empty() and tab.is_visible("Due 25 Mar, and 3 days late.")
+  expect raises(tab).is_empty() and tab.is_visible("Due 27 Mar, and 3 days late.")
   expect moved(tab) == [
     "Tea",
-    "Now: Feeder to Singapore (2–6 Mar), then Late (16–27 Mar), delivered 28 Mar.",
-    "Was: Feeder to Singapore (2–6 Mar), then Early (9–20 Mar), delivered 21 Mar.",
+    "Now: Feeder to Singapore (4–8 Mar), then Late (18–29 Mar), delivered 30 Mar.",
+    "Was: Feeder to Singapore (4–8 Mar), then Early (11–22 Mar), delivered 23 Mar.",
   ]
 }
 
 test "cargo that moves to a later voyage of the same ship is listed as moved" {
   var book = fixtures.book_with([fixtures.cargo("Tea", million)])
   book.remove(fixtures.early)
-  again = [fixtures.call(fixtures.busan, 8, 9), fixtures.call(fixtures.singapore, 13, 13)]
+  again = [fixtures.call(fixtures.busan, 10, 11), fixtures.call(fixtures.singapore, 15, 15)]
   book.put_vessel(Vessel { ..book.vessels[0], calls: book.vessels[0].calls + again })
   tab = open_book(book)
   tab.click("Planning on 1 Mar 2027")
-  tab.type("Planning date", "2027-03-05")
+  tab.type("Planning date", "2027-03-07")
   tab.click("Pin the cargo that has sailed as proposed")
   tab.click("Replan")
   expect moved(tab) == [
     "Tea",
-    "Now: Feeder to Singapore (9–13 Mar), then Late (16–27 Mar), delivered 28 Mar.",
-    "Was: Feeder to Singapore (2–6 Mar), then Late (16–27 Mar), delivered 28 Mar.",
+    "Now: Feeder to Singapore (11–15 Mar), then Late (18–29 Mar), delivered 30 Mar.",
+    "Was: Feeder to Singapore (4–8 Mar), then Late (18–29 Mar), delivered 30 Mar.",
   ]
 }
 
 test "a booking doesn't move back for a plan that's no better" {
   var book = chips_and_tea()
-  calls = [fixtures.call(fixtures.singapore, 15, 16), fixtures.call(fixtures.felixstowe, 27, 27)]
+  calls = [fixtures.call(fixtures.singapore, 17, 18), fixtures.call(fixtures.felixstowe, 29, 29)]
   book.put_vessel(fixtures.vessel("Twin", calls))
   book.put_delay(Delay { call: fixtures.on_late.load, stage: :departure, days: 1 })
   tab = open_book(book)

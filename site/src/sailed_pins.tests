@@ -13,19 +13,19 @@ import ./rules/route { ConnectionDays }
 
 with test_tabs
 
-const early = "Early, Singapore 9 Mar → Felixstowe 20 Mar"
+const early = "Early, Singapore 11 Mar → Felixstowe 22 Mar"
 
 const three_of_four =
   "Had 3 days at Singapore where 4 are needed. Unpin it from Early if it missed the ship."
 
-// On 12 March, Chips and Tea are pinned aboard Early, which they had three days to catch. Here she
+// On 14 March, Chips and Tea are pinned aboard Early, which they had three days to catch. Here she
 // doesn't call at Colombo, and hers is the only limit that's too low for both.
 fn both_on_early() -> Book {
   var book = book_with([
     cargo("Chips", 7 * million, pins: [on_feeder, on_early]),
     cargo("Tea", 5 * million, pins: [on_feeder, on_early]),
   ])
-  book.today = march(12)
+  book.today = march(14)
   book.vessels[1].calls.retain(it => it.port != fixtures.colombo)
   for edit port in book.ports { port.limit = 20 * million }
   for id in [fixtures.feeder, fixtures.late] { set_limit(edit book, id, 20 * million) }
@@ -50,7 +50,7 @@ fn expect_both_on_early(tab: BrowserTab) {
   expect ships(tab) == [["Feeder", "Early"], ["Feeder", "Early"]]
   expect raises(tab) == ["Early", "+£2,000,000"]
   expect breach_lines(tab, "Early")
-    == ["9–19 Mar", "£12,000,000", "Chips", "£7,000,000", "Tea", "£5,000,000", pinned_alone]
+    == ["11–21 Mar", "£12,000,000", "Chips", "£7,000,000", "Tea", "£5,000,000", pinned_alone]
   expect watched(tab) == ["Chips", three_of_four, "Tea", three_of_four]
 }
 
@@ -91,17 +91,17 @@ test "a ship that's still to leave is neither proposed nor offered without the p
   tab = open_book(chips_on_feeder_only(11))
   expect ships(tab) == [["Feeder"], ["Feeder", "Early"]]
   expect tab.texts(css(".journey .badge")) == ["Stranded", "On time"]
-  expect tab.count(css("[aria-label=Singapore] [data-tip='Chips, £7,000,000, 6 Mar onward']")) == 1
+  expect tab.count(css("[aria-label=Singapore] [data-tip='Chips, £7,000,000, 8 Mar onward']")) == 1
   open_booking(tab, "Chips")
   expect tab.texts(css("dialog ul strong")) == ["Early"]
 }
 
 test "a pinned ship that leaves on the planning date needs the port's full time" {
-  tab = open_book(Book { ..both_on_early(), today: march(9) })
+  tab = open_book(Book { ..both_on_early(), today: march(11) })
   set_connection(tab, "Singapore", 4)
   expect tab.texts(css(".changes .now")) == List.filled(
     2,
-    "Now: Feeder to Singapore (2–6 Mar), then Late (16–27 Mar), delivered 28 Mar.",
+    "Now: Feeder to Singapore (4–8 Mar), then Late (18–29 Mar), delivered 30 Mar.",
   )
   expect tab.is_visible("Every limit holds")
 }
@@ -111,7 +111,7 @@ test "a day in port is enough for a ship that has left, and none isn't" {
   book.put_delay(feeder_late_by(2))
   tab = open_book(book)
   expect ships(tab) == [["Feeder", "Early"], ["Feeder", "Early"]]
-  expect tab.count(css("[aria-label=Singapore] path[data-tip$=', 8 Mar']")) == 2
+  expect tab.count(css("[aria-label=Singapore] path[data-tip$=', 10 Mar']")) == 2
   tight = "Had 1 day at Singapore where 2 are needed. Unpin it from Early if it missed the ship."
   expect watched(tab) == ["Chips", tight, "Tea", tight]
 
@@ -135,20 +135,20 @@ test "a booking warns of a tight connection, and unpinning it rebooks the cargo"
 
 test "each of a shipment's tight connections is given with its own port's days" {
   pins = [on_feeder, fixtures.to_colombo, fixtures.from_colombo]
-  var book = Book { ..book_with([cargo("Tea", million, pins: pins)]), today: march(15) }
+  var book = Book { ..book_with([cargo("Tea", million, pins: pins)]), today: march(17) }
   (book.ports[1].connection_days, book.ports[2].connection_days) = (4, 5)
   second = "Had 1 day at Colombo where 5 are needed. Unpin it from Early if it missed the ship."
   expect watched(open_book(book)) == ["Tea", "{three_of_four} {second}"]
 }
 
 test "moving the date past a missed ship doesn't put the cargo aboard" {
-  var book = Book { ..both_on_early(), today: march(4) }
+  var book = Book { ..both_on_early(), today: march(6) }
   book.put_delay(feeder_late_by(2))
   tab = open_book(book)
   expect ships(tab) == [["Feeder", "Late"], ["Feeder", "Late"]]
-  move_date(tab, "2027-03-12")
+  move_date(tab, "2027-03-14")
   if each(false, true) { tab.reload() }
-  expect tab.texts(css(".cursor-date")) == ["12 Mar 2027"]
+  expect tab.texts(css(".cursor-date")) == ["14 Mar 2027"]
   expect ships(tab) == [["Feeder", "Late"], ["Feeder", "Late"]]
   expect in_lane(tab, "Singapore", ".figure") == ["£12,000,000"]
   expect in_lane(tab, "Early", ".figure").is_empty()

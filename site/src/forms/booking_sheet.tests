@@ -5,8 +5,8 @@ import ../rules/fixtures { feeder_late_by, march, on_early, on_feeder }
 
 with test_tabs
 
-const feeder = "Feeder, Busan 2 Mar → Singapore 6 Mar"
-const early = "Early, Singapore 9 Mar → Felixstowe 20 Mar"
+const feeder = "Feeder, Busan 4 Mar → Singapore 8 Mar"
+const early = "Early, Singapore 11 Mar → Felixstowe 22 Mar"
 
 test "a pin is kept even though it breaks a limit, and unpinning mends that" {
   var book = chips_and_tea()
@@ -16,14 +16,14 @@ test "a pin is kept even though it breaks a limit, and unpinning mends that" {
   expect tab.is_visible("£5,000,000 from Busan to Felixstowe. Ready 1 Mar, due 31 Mar.")
   expect tab.texts(css(".wait")) == [
     "Waits 10 days at Singapore, where a connection needs 2.",
-    "Delivered from Felixstowe on 28 Mar.",
+    "Delivered from Felixstowe on 30 Mar.",
   ]
 
   tab.click("Pin {feeder}")
   tab.click("Pin {early}")
   tab.click("Close")
   expect raises(tab) == ["Early", "+£2,000,000", "Felixstowe", "+£2,000,000"]
-  expect tab.texts(css(".breach:has(.badge) .total dt")) == ["9–19 Mar", "20–21 Mar"]
+  expect tab.texts(css(".breach:has(.badge) .total dt")) == ["11–21 Mar", "22–23 Mar"]
 
   open_booking(tab, "Tea")
   tab.click("Unpin {early}")
@@ -33,7 +33,7 @@ test "a pin is kept even though it breaks a limit, and unpinning mends that" {
 }
 
 test "cargo that's already afloat is pinned to a ship that has left" {
-  tab = open_book(Book { ..chips_and_tea(), today: march(4) })
+  tab = open_book(Book { ..chips_and_tea(), today: march(6) })
   open_booking(tab, "Chips")
   tab.click("Pin {feeder}")
   tab.click("Close")
@@ -51,13 +51,13 @@ test "a pinned connection that a delay has broken isn't used" {
   expect tab.is_visible(missed)
   open_booking(tab, "Tea")
   tab.click("Unpin the missed sailing")
-  expect tab.is_visible("Unpin Feeder, Busan 2 Mar → Singapore 8 Mar")
+  expect tab.is_visible("Unpin Feeder, Busan 4 Mar → Singapore 10 Mar")
   expect not tab.is_visible(missed)
 }
 
 test "a pin on a ship that leaves too early is kept, with a warning" {
   var book = chips_and_tea()
-  book.shipments[0].ready = march(3)
+  book.shipments[0].ready = march(5)
   tab = open_book(book)
   open_booking(tab, "Chips")
   tab.click("Pin {feeder}")

@@ -10,7 +10,7 @@ test "cargo that has sailed is pinned, unless she says otherwise" {
   pins = each(true, false)
   tab = open_book(chips_and_tea())
   tab.click("Planning on 1 Mar 2027")
-  tab.type("Planning date", "2027-03-10")
+  tab.type("Planning date", "2027-03-12")
   expect tab.texts(css(".preview")) == ["Chips, Tea"]
   if not pins { tab.click("Pin the cargo that has sailed as proposed") }
   tab.click("Replan")
@@ -46,15 +46,15 @@ test "a planning date that has passed is pointed out until it's moved" {
 
 test "looking at an earlier date and coming back doesn't unpin cargo without a warning" {
   var book = chips_and_tea()
-  (book.today, book.ports[1].connection_days) = (march(12), 4)
+  (book.today, book.ports[1].connection_days) = (march(14), 4)
   book.shipments[0].pins = [on_feeder, on_early]
   tab = open_book(book)
-  tab.click("Planning on 12 Mar 2027")
-  tab.type("Planning date", "2027-03-08")
+  tab.click("Planning on 14 Mar 2027")
+  tab.type("Planning date", "2027-03-10")
   expect tab.count(css("dialog .warning")) == 0
   tab.click("Replan")
-  tab.click("Planning on 8 Mar 2027")
-  tab.type("Planning date", "2027-03-12")
+  tab.click("Planning on 10 Mar 2027")
+  tab.type("Planning date", "2027-03-14")
   expect tab.texts(css("dialog .warning li")) == ["Chips, from Early at Singapore"]
 }
 

@@ -7,7 +7,7 @@ with test_tabs
 
 test "a delay is previewed, replans around the missed connection, and can be removed" {
   tab = open_book(chips_and_tea())
-  enter_delay(tab, "Feeder", "Arrival at Singapore, 6 Mar", 1)
+  enter_delay(tab, "Feeder", "Arrival at Singapore, 8 Mar", 1)
   expect tab.texts(css(".preview > *")) == ["With this delay: every limit holds"]
   tab.type("Days late", "2")
   expect tab.texts(css(".preview p"))
@@ -52,7 +52,7 @@ test "a preview doesn't say that the limits hold without saying what it leaves o
   var book = chips_and_tea()
   set_limit(edit book, fixtures.feeder, 5)
   tab = open_book(book)
-  enter_delay(tab, "Feeder", "Arrival at Singapore, 6 Mar", 12)
+  enter_delay(tab, "Feeder", "Arrival at Singapore, 8 Mar", 12)
   expect tab.texts(css(".preview > *")) == [
     "With this delay: every limit holds",
     "That leaves out 2 shipments with no route.",

@@ -15,7 +15,7 @@ test "a new shipment is booked and listed, and a double click removes only one" 
     "From: Singapore",
     "To: Colombo",
     "Proposed booking: Early",
-    "Due: 12 Mar",
+    "Due: 14 Mar",
     "Outlook: 2 days late",
   ]
 
@@ -33,7 +33,7 @@ test "editing a shipment keeps its pin, and leaves nothing behind in the next fo
   tab.type("Deliver by", "2027-02-01")
   tab.click("Save")
   expect tab.has_text(role(:dialog), "Chips can't be due before it's ready.")
-  tab.type("Deliver by", "2027-03-23")
+  tab.type("Deliver by", "2027-03-25")
   tab.click("Save")
   expect column(tab, "Shipment") == ["Chips", "Tea"] and cell(tab, "Chips", "Value") == "£7,000,000"
   expect tab.count(css("[aria-label=Pinned]")) == 1

@@ -16,11 +16,11 @@ test "a new vessel is used at once" {
   tab.type("Name", "Express")
   tab.type("Most value aboard", "6m")
   tab.type("Port of call 1", "Busan")
-  tab.type("Departure 1", "2027-03-03")
+  tab.type("Departure 1", "2027-03-05")
   tab.click("Save")
   expect tab.has_text(role(:dialog), "Choose a port for every call.")
   tab.type("Port of call 2", "Felixstowe")
-  tab.type("Arrival 2", "2027-03-15")
+  tab.type("Arrival 2", "2027-03-17")
   tab.click("Save")
   expect column(tab, "Ship") == ["Feeder", "Early", "Late", "Express"]
   expect column(tab, "Planned peak") == ["£7,000,000", "£7,000,000", "£0", "£5,000,000"]
@@ -39,9 +39,9 @@ test "pins and delays stay with their calls as a voyage is edited" {
   tab.click("Edit Feeder")
   tab.click("Add a call after call 1")
   tab.type("Port of call 2", "Colombo")
-  tab.type("Arrival 2", "2027-03-04")
+  tab.type("Arrival 2", "2027-03-06")
   tab.click("Save")
-  expect call_dates(tab, "Feeder") == ["1–2 Mar", "4 Mar", "7 Mar, 1 day late"]
+  expect call_dates(tab, "Feeder") == ["3–4 Mar", "6 Mar", "9 Mar, 1 day late"]
 
   tab.click("Edit Feeder")
   tab.click("Remove call 3")
@@ -57,6 +57,6 @@ test "removing a call doesn't quietly put a late ship back on time" {
   tab.click("Edit Early")
   tab.click("Remove call 2")
   tab.click("Save")
-  expect call_dates(tab, "Early") == ["8–9 Mar", "18–19 Mar, 5 days late", "25 Mar, 5 days late"]
+  expect call_dates(tab, "Early") == ["10–11 Mar", "20–21 Mar, 5 days late", "27 Mar, 5 days late"]
   expect tab.has_text(role(:dialog), "A call that has a delay can't be removed.")
 }

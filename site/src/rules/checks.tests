@@ -17,9 +17,9 @@ test "names are needed, and differ by more than their case" {
 }
 
 test "a voyage runs forward in time" {
-  expect refusal(it => it.vessels[0].calls[0].arrives = march(3))
+  expect refusal(it => it.vessels[0].calls[0].arrives = march(5))
     == "Feeder can't leave Busan before arriving there."
-  expect refusal(it => it.vessels[0].calls[1].arrives = march(2))
+  expect refusal(it => it.vessels[0].calls[1].arrives = march(4))
     == "Feeder has to reach Singapore at least a day after leaving Busan."
   expect refusal(it => for _ in 0..2 { it.put_delay(feeder_late_by(183)) })
     == "Feeder can't be more than a year late in all."
@@ -83,7 +83,7 @@ test "a file with any one number changed is refused, or can be planned and added
   var book = book_with([cargo("Tea", 500, pins: [on_feeder, on_early]), cargo("Chips", 700)])
   book.put_delay(feeder_late_by(1))
   number =
-    each(-1, 0, 1, 3, 7, 10, 90, 365, 10_957, march(9), 47_481, 1_000_000_000, 10_000_000_000)
+    each(-1, 0, 1, 3, 7, 10, 90, 365, 10_957, march(11), 47_481, 1_000_000_000, 10_000_000_000)
   for text in damaged_copies(json.encode(book), number) {
     var opened = read_book(text) else continue
     expect Plan.of(opened).proposals.size == 2

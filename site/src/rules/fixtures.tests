@@ -1,10 +1,10 @@
-// A book that's small enough to work out by hand. Its dates are all in March 2027.
+// The timetable for every test that's worked out by hand. Its dates are all in March 2027.
 //
-//   Feeder   Busan 2 → Singapore 6
-//   Early    Singapore 9 → Colombo 13–14 → Felixstowe 20
-//   Late     Singapore 16 → Felixstowe 27
+//   Feeder   Busan 3–4 → Singapore 8
+//   Early    Singapore 10–11 → Colombo 15–16 → Felixstowe 22
+//   Late     Singapore 17–18 → Felixstowe 29
 //
-// Each port needs two days for a connection and one for delivery. Every limit is £10m.
+// Each port needs two days for a connection and one for delivery.
 import ./book { Book, Call, Delay, DelayDays, Port, Shipment, Vessel }
 import ./days { EnteredDay }
 import ./money { Amount }
@@ -46,26 +46,27 @@ pub fn feeder_late_by(days: DelayDays) -> Delay {
   Delay { call: on_feeder.discharge, stage: :arrival, days }
 }
 
+// It's 1 March, every limit is £10m, and cargo isn't counted at its origin.
 pub fn book_with(shipments: [Shipment]) -> Book {
   var book = Book { client: "Test client", today: march(1) }
   for name in ["Busan", "Singapore", "Colombo", "Felixstowe"] {
     book.put_port(Port { name, limit: 10 * million, connection_days: 2, clearance_days: 1 })
   }
 
-  book.put_vessel(vessel("Feeder", [call(busan, 1, 2), call(singapore, 6, 6)]))
+  book.put_vessel(vessel("Feeder", [call(busan, 3, 4), call(singapore, 8, 8)]))
   book.put_vessel(vessel("Early", [
-    call(singapore, 8, 9),
-    call(colombo, 13, 14),
-    call(felixstowe, 20, 20),
+    call(singapore, 10, 11),
+    call(colombo, 15, 16),
+    call(felixstowe, 22, 22),
   ]))
-  book.put_vessel(vessel("Late", [call(singapore, 15, 16), call(felixstowe, 27, 27)]))
+  book.put_vessel(vessel("Late", [call(singapore, 17, 18), call(felixstowe, 29, 29)]))
   for shipment in shipments { book.put_shipment(shipment) }
   book
 }
 
 // The feeder and Singapore have room for both of these, but neither ship from there has.
 pub fn two_large(due: Int = 31) -> Book {
-  var book = book_with([cargo("Chips", 7 * million, due: 22), cargo("Tea", 6 * million, due: due)])
+  var book = book_with([cargo("Chips", 7 * million, due: 24), cargo("Tea", 6 * million, due: due)])
   for id in [feeder, singapore] { set_limit(edit book, id, 13 * million) }
   book
 }
@@ -84,30 +85,13 @@ pub fn set_limit_with_ships(edit book: Book, id: Id, limit: Amount) {
 
 fn port_of(book: Book, id: Id) -> Port { book.port(id) else panic("the book has this port") }
 
-// The same voyages on other dates, in a book that counts cargo at its origin.
-//
-//   Feeder   Busan 3–4 → Singapore 8
-//   Early    Singapore 10–11 → Colombo 15–16 → Felixstowe 22
-//   Late     Singapore 17–18 → Felixstowe 29
-//
-// Each vessel's limit is £25m, Felixstowe's is £40m, and the other ports' are £20m.
+// The same book with higher limits, which counts cargo at its origin. Each vessel's limit is £25m,
+// Felixstowe's is £40m, and the other ports' are £20m.
 pub fn roomy_book(shipments: [Shipment]) -> Book {
   var book = Book { ..book_with(shipments), counts_at_origin: true }
   for edit port in book.ports { port.limit = 20 * million }
   set_limit(edit book, felixstowe, 40 * million)
-  dates: List<List<(Int, Int)>> = [
-    [(3, 4), (8, 8)],
-    [(10, 11), (15, 16), (22, 22)],
-    [(17, 18), (29, 29)],
-  ]
-  for i, voyage in dates {
-    edit ship = book.vessels[i]
-    ship.limit = 25 * million
-    for j, stop in voyage {
-      (ship.calls[j].arrives, ship.calls[j].departs) = (march(stop.0), march(stop.1))
-    }
-  }
-
+  for edit ship in book.vessels { ship.limit = 25 * million }
   book
 }
 

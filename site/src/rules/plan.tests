@@ -18,7 +18,7 @@ test "cargo that has time waits for a later ship" {
 }
 
 test "the priority decides between a raise and a late delivery" {
-  var book = two_large(due: 25)
+  var book = two_large(due: 27)
   expect raises(book) == ["Early 3", "Felixstowe 3"] and outlooks(book) == [:on_time, :on_time]
   book.priority = :limits
   expect raises(book).is_empty() and outlooks(book) == [:on_time, :late(3)]

@@ -10,11 +10,11 @@ test "pinning what has sailed keeps the plan as the date moves on" {
   day = march(each(1..=31))
   move_to(edit book, Plan.of(two_large()), day, pins_sailed: true)
   expect routes(book) == routes(two_large())
-  if day == march(16) { expect book.shipments.map(it => it.pins.size) == [2, 1] }
+  if day == march(18) { expect book.shipments.map(it => it.pins.size) == [2, 1] }
 }
 
 test "a missed pin is kept while its ship is still to leave, or if it left by the landing day" {
-  (late_by, day, is_kept) = each((2, 9, true), (2, 10, false), (3, 10, true))
+  (late_by, day, is_kept) = each((2, 11, true), (2, 12, false), (3, 12, true))
   var book = book_with([cargo("Tea", million, pins: [on_feeder, on_early])])
   book.put_delay(feeder_late_by(late_by))
   shown = Plan.of(book)

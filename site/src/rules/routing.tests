@@ -22,14 +22,14 @@ test "a connection is offered with exactly the days needed, and not with one les
 }
 
 test "nothing is booked before the cargo is ready, or on a ship that has left" {
-  book = book_with([Shipment { ..cargo("Tea", 5), ready: march(2) }])
-  expect routes_in(Book { ..book, today: march(2) }).size == 2
-  expect routes_in(Book { ..book, today: march(3) }) == [[]]
-  expect routes_in(book_with([Shipment { ..cargo("Tea", 5), ready: march(3) }])) == [[]]
+  book = book_with([Shipment { ..cargo("Tea", 5), ready: march(4) }])
+  expect routes_in(Book { ..book, today: march(4) }).size == 2
+  expect routes_in(Book { ..book, today: march(5) }) == [[]]
+  expect routes_in(book_with([Shipment { ..cargo("Tea", 5), ready: march(5) }])) == [[]]
 }
 
 test "pinned cargo stays on a ship that has left, and is booked onward" {
-  book = Book { ..book_with([cargo("Tea", 5, pins: [on_feeder])]), today: march(10) }
+  book = Book { ..book_with([cargo("Tea", 5, pins: [on_feeder])]), today: march(12) }
   expect routes_in(book) == [[on_feeder, on_late]]
 }
 
@@ -62,8 +62,8 @@ test "only a sailing that connects can be pinned next" {
 test "a ship that has left can be pinned if it left at least a day after the cargo landed" {
   var book = book_with([cargo("Tea", 5, pins: [on_feeder])])
   book.put_delay(feeder_late_by(2))
-  expect pinnable_in(Book { ..book, today: march(9) }) == [on_late]
-  book.today = march(10)
+  expect pinnable_in(Book { ..book, today: march(11) }) == [on_late]
+  book.today = march(12)
   expect pinnable_in(book) == [fixtures.to_colombo, on_early, on_late]
   book.put_delay(feeder_late_by(1))
   expect pinnable_in(book) == [on_late]
@@ -71,8 +71,8 @@ test "a ship that has left can be pinned if it left at least a day after the car
 
 test "the ship that landed the cargo needs the port's time too, until it has left" {
   book = book_with([cargo("Tea", 5, pins: [on_feeder, fixtures.to_colombo])])
-  expect pinnable_in(Book { ..book, today: march(14) }).is_empty()
-  expect pinnable_in(Book { ..book, today: march(15) }) == [fixtures.from_colombo]
+  expect pinnable_in(Book { ..book, today: march(16) }).is_empty()
+  expect pinnable_in(Book { ..book, today: march(17) }) == [fixtures.from_colombo]
 }
 
 test "the ship that landed the cargo can be pinned again if it allows the port's time" {

@@ -42,13 +42,13 @@ test "a blank line counts as a line but not as a row, and lone ditto marks aren'
 test "the export marks every pinned sailing, and gives a shipment's value once" {
   var book = book_with([cargo("Tea", 500, pins: [on_feeder, to_colombo])])
   book.put_vessel(fixtures.vessel("Relay", [
-    fixtures.call(fixtures.colombo, 15, 15),
-    fixtures.call(fixtures.felixstowe, 22, 22),
+    fixtures.call(fixtures.colombo, 17, 17),
+    fixtures.call(fixtures.felixstowe, 24, 24),
   ]))
   expect bookings(book, Plan.of(book)).lines()[1..] == [
-    "Tea,500,On time,Feeder,Busan,2027-03-02,Singapore,2027-03-06,Yes",
-    "Tea,,On time,Early,Singapore,2027-03-09,Colombo,2027-03-13,Yes",
-    "Tea,,On time,Relay,Colombo,2027-03-15,Felixstowe,2027-03-22,No",
+    "Tea,500,On time,Feeder,Busan,2027-03-04,Singapore,2027-03-08,Yes",
+    "Tea,,On time,Early,Singapore,2027-03-11,Colombo,2027-03-15,Yes",
+    "Tea,,On time,Relay,Colombo,2027-03-17,Felixstowe,2027-03-24,No",
   ]
 }
 

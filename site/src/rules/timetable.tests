@@ -10,21 +10,21 @@ fn dates_of_early(book: Book) -> List<(Int, Int)> {
 const colombo_call = 10
 
 test "there's a sailing from each call to each later one" {
-  expect dates_of_early(book_with([])) == [(9, 13), (9, 20), (14, 20)]
+  expect dates_of_early(book_with([])) == [(11, 15), (11, 22), (16, 22)]
 }
 
 test "delays add up along a voyage, and leave its earlier dates alone" {
   var book = book_with([])
   book.put_delay(Delay { call: colombo_call, stage: :departure, days: 3 })
-  expect dates_of_early(book) == [(9, 13), (9, 23), (17, 23)]
+  expect dates_of_early(book) == [(11, 15), (11, 25), (19, 25)]
   book.put_delay(Delay { call: colombo_call, stage: :arrival, days: 2 })
-  expect dates_of_early(book) == [(9, 15), (9, 25), (19, 25)]
+  expect dates_of_early(book) == [(11, 17), (11, 27), (21, 27)]
 }
 
 test "a delay belongs to its own vessel, and goes when that does" {
   var book = book_with([])
   book.put_delay(feeder_late_by(5))
-  expect dates_of_early(book) == [(9, 13), (9, 20), (14, 20)]
+  expect dates_of_early(book) == [(11, 15), (11, 22), (16, 22)]
   book.remove(feeder)
   expect book.delays.is_empty()
 }
@@ -34,7 +34,7 @@ test "editing or removing a vessel leaves the delays at every call that's still 
   for stage in Stage.all { book.put_delay(Delay { call: colombo_call, stage, days: 2 }) }
   book.put_vessel(Vessel { ..book.vessels[1], name: "Renamed" })
   book.remove(feeder)
-  expect dates_of_early(book) == [(9, 15), (9, 24), (18, 24)]
+  expect dates_of_early(book) == [(11, 17), (11, 26), (20, 26)]
 }
 
 test "the sailings are those of a plain model, whatever the delays" (seed: u16) {

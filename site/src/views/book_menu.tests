@@ -26,10 +26,10 @@ test "the export has each sailing, and each value once" {
   tab = open_book(book)
   choose_from_menu(tab, "Export bookings as CSV")
   expect tab.downloads()[0].body.utf8_lossy().lines()[1..] == [
-    "Chips,7000000,On time,Feeder,Busan,2027-03-02,Singapore,2027-03-06,Yes",
-    "Chips,,On time,Early,Singapore,2027-03-09,Felixstowe,2027-03-20,No",
-    "Tea,5000000,On time,Feeder,Busan,2027-03-02,Singapore,2027-03-06,No",
-    "Tea,,On time,Late,Singapore,2027-03-16,Felixstowe,2027-03-27,No",
+    "Chips,7000000,On time,Feeder,Busan,2027-03-04,Singapore,2027-03-08,Yes",
+    "Chips,,On time,Early,Singapore,2027-03-11,Felixstowe,2027-03-22,No",
+    "Tea,5000000,On time,Feeder,Busan,2027-03-04,Singapore,2027-03-08,No",
+    "Tea,,On time,Late,Singapore,2027-03-18,Felixstowe,2027-03-29,No",
   ]
 }
 

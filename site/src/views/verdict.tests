@@ -28,8 +28,8 @@ test "a limit that pinned cargo breaks comes first, with its dates and its shipm
   expect tab.texts(css(".breach dt:has([aria-label=Pinned])")) == ["Chips"]
   expect tab.has_text(css(".verdict"), "By £12,500,000 in all.")
   expect tab.texts(css(".breach dt, .breach dd, .breach .badge")) == [
-    "6–8 Mar", "£12,000,000", "Chips", "£7,000,000", "Tea", "£5,000,000",
-    "Broken by pinned cargo alone", "9–19 Mar", "£7,000,000", "Chips", "£7,000,000",
+    "8–10 Mar", "£12,000,000", "Chips", "£7,000,000", "Tea", "£5,000,000",
+    "Broken by pinned cargo alone", "11–21 Mar", "£7,000,000", "Chips", "£7,000,000",
   ]
 }
 
@@ -39,7 +39,7 @@ test "stranded cargo breaks a limit with no end, and cargo with no route is owne
   set_limit(edit book, fixtures.singapore, 6 * million)
   book.put_delay(feeder_late_by(9))
   tab = open_book(book)
-  expect tab.texts(css(".breach dt")) == ["15 Mar onward", "Chips"]
+  expect tab.texts(css(".breach dt")) == ["17 Mar onward", "Chips"]
   expect tab.is_visible("That leaves out 1 shipment with no route.")
   expect tab.has_text(css(".troubles"), "to Felixstowe, so it goes on counting at Singapore.")
   expect tab.has_text(css(".troubles"), "from Busan to Felixstowe, so it isn't counted.")
@@ -132,5 +132,5 @@ test "a breach in another year doesn't pass for one in this" {
   }
 
   tab = open_book(book)
-  expect tab.texts(css(".breach .total dt")) == ["16–26 Mar 2028"]
+  expect tab.texts(css(".breach .total dt")) == ["18–28 Mar 2028"]
 }
