@@ -6,7 +6,7 @@ import ./helpers {
 }
 import ./rules/book { Book, Vessel }
 import ./rules/fixtures {
-  busan, cargo_from, colombo, from_colombo, million, on_early, on_feeder, roomy_book, set_limit,
+  busan, cargo, colombo, from_colombo, million, on_early, on_feeder, roomy_book, set_limit,
   set_limit_with_ships, singapore,
 }
 
@@ -18,8 +18,8 @@ const at_singapore = "Singapore with ships alongside"
 // Chips pass through Colombo aboard Early, and Tea joins them there.
 fn meeting_at_colombo() -> Book {
   var book = roomy_book([
-    cargo_from(singapore, "Chips", 12, 1, pins: [on_early]),
-    cargo_from(colombo, "Tea", 7, 12, pins: [from_colombo]),
+    cargo("Chips", 12 * million, from: singapore, pins: [on_early]),
+    cargo("Tea", 7 * million, from: colombo, ready: 12, pins: [from_colombo]),
   ])
   set_limit_with_ships(edit book, colombo, 15 * million)
   book
@@ -96,7 +96,7 @@ test "a port's two limits are raised apart, and both raises go into the sum" {
 }
 
 test "cargo that changes ships in a port is counted there once, and 0 is a limit" {
-  var book = roomy_book([cargo_from(busan, "Chips", 12, 1, pins: [on_feeder, on_early])])
+  var book = roomy_book([cargo("Chips", 12 * million, pins: [on_feeder, on_early])])
   set_limit_with_ships(edit book, singapore, 12 * million)
   tab = open_book(book)
   expect tab.is_visible("Every limit holds")
@@ -111,7 +111,7 @@ test "cargo that changes ships in a port is counted there once, and 0 is a limit
 }
 
 test "a ship's cargo counts at each of her calls at a port, and not between them" {
-  var book = roomy_book([cargo_from(busan, "Chips", 12, 1)])
+  var book = roomy_book([cargo("Chips", 12 * million)])
   ports = [busan, colombo, singapore, colombo, fixtures.felixstowe]
   calls = List.filled_by(ports.size, i => fixtures.call(ports[i], 2 + 3 * i, 3 + 3 * i))
   book.vessels.clear()

@@ -4,9 +4,9 @@ import ./helpers {
   after_the_peak, breach_lines, earlier_lines, enter_delay, in_lane, move_date, open_book,
   pinned_alone, raises, row, ships, summary, with_silk,
 }
-import ./rules/book { Book, Shipment }
+import ./rules/book { Book }
 import ./rules/fixtures {
-  busan, cargo_from, colombo, early, march, million, on_early, set_limit, set_limit_with_ships,
+  busan, cargo, colombo, early, march, million, on_early, set_limit, set_limit_with_ships,
   singapore,
 }
 
@@ -96,7 +96,7 @@ test "a delay's preview only asks for a raise if the peak would reach the planni
 }
 
 test "a breach with no end always needs its raise, and keeps the day that it began" {
-  wool = Shipment { ..cargo_from(colombo, "Wool", 21, 5), destination: busan }
+  wool = cargo("Wool", 21 * million, from: colombo, to: busan, ready: 5)
   tab = open_book(after_the_peak(more: [wool]))
   if each(false, true) { move_date(tab, "2027-12-31") }
   expect summary(tab)

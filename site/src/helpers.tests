@@ -3,9 +3,7 @@ import json
 import test_tabs { BrowserTab, css, open_tab }
 import ./rules/book { Book, Shipment }
 import ./rules/checks
-import ./rules/fixtures {
-  book_with, cargo, cargo_from, march, million, roomy_book, set_limit, singapore,
-}
+import ./rules/fixtures { book_with, cargo, march, million, roomy_book, set_limit, singapore }
 
 // Chips take Early to be on time, so Tea has to wait at Singapore for Late. No limit is broken.
 pub fn chips_and_tea() -> Book {
@@ -26,7 +24,10 @@ pub fn both_in_a_hurry() -> Book {
 // It's 11 March. Singapore held both Chips and Tea from the 5th to the 10th, and Early leaves
 // today.
 pub fn after_the_peak(more: List<Shipment> = []) -> Book {
-  both = [cargo_from(singapore, "Chips", 9, 1), cargo_from(singapore, "Tea", 19, 5)]
+  both = [
+    cargo("Chips", 9 * million, from: singapore),
+    cargo("Tea", 19 * million, from: singapore, ready: 5),
+  ]
   var book = Book { ..roomy_book(both + more), today: march(11) }
   book.remove(fixtures.feeder)
   set_limit(edit book, fixtures.early, 18 * million)
@@ -34,7 +35,9 @@ pub fn after_the_peak(more: List<Shipment> = []) -> Book {
 }
 
 // With Silk to come as well, Chips and Tea swap ships, and Early is £1m short.
-pub fn with_silk() -> Book { after_the_peak(more: [cargo_from(singapore, "Silk", 4, 13)]) }
+pub fn with_silk() -> Book {
+  after_the_peak(more: [cargo("Silk", 4 * million, from: singapore, ready: 13)])
+}
 
 pub fn open_book(book: Book) -> BrowserTab {
   tab = open_tab("/")

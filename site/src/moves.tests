@@ -7,14 +7,16 @@ import ./helpers {
   open_book, open_file, raises, stored_book, toggle_origins, with_silk,
 }
 import ./rules/book { Book, Delay, Vessel }
-import ./rules/fixtures { cargo_from, colombo, million }
+import ./rules/fixtures { cargo, colombo, million }
 import ./rules/plan { Plan }
 import ./rules/proposing
 
 with test_tabs
 
 // Wool has the id that Silk has in the other book.
-fn with_wool() -> Book { after_the_peak(more: [cargo_from(colombo, "Wool", 4, 12)]) }
+fn with_wool() -> Book {
+  after_the_peak(more: [cargo("Wool", 4 * million, from: colombo, ready: 12)])
+}
 
 fn open_as_file(tab: BrowserTab, book: Book) { open_file(tab, json.encode(book).bytes) }
 

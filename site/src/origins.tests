@@ -4,9 +4,9 @@ import ./helpers {
   breach_lines, choose_from_menu, enter_delay, enter_new_client, in_lane, open_book, open_booking,
   open_elsewhere, open_file, pinned_alone, raises, ships, toggle_origins,
 }
-import ./rules/book { Book, Shipment }
+import ./rules/book { Book }
 import ./rules/checks
-import ./rules/fixtures { cargo_from, million, on_early, on_late, roomy_book, set_limit, singapore }
+import ./rules/fixtures { cargo, million, on_early, on_late, roomy_book, set_limit, singapore }
 
 with test_tabs
 
@@ -14,11 +14,17 @@ with test_tabs
 const old_book: [u8] = embed "old_book.json"
 
 fn crowded_origin() -> Book {
-  roomy_book([cargo_from(singapore, "Chips", 9, 1), cargo_from(singapore, "Tea", 19, 5)])
+  roomy_book([
+    cargo("Chips", 9 * million, from: singapore),
+    cargo("Tea", 19 * million, from: singapore, ready: 5),
+  ])
 }
 
 fn chips_and_silk() -> Book {
-  roomy_book([cargo_from(singapore, "Chips", 12, 1), cargo_from(singapore, "Silk", 10, 13)])
+  roomy_book([
+    cargo("Chips", 12 * million, from: singapore),
+    cargo("Silk", 10 * million, from: singapore, ready: 13),
+  ])
 }
 
 fn is_ticked(tab: BrowserTab) -> Bool {
@@ -100,7 +106,7 @@ test "a late departure lengthens the wait at the origin, which is pinned if the 
 }
 
 test "cargo with no route counts at its origin with no end, and nothing says that it doesn't" {
-  wool = Shipment { ..cargo_from(fixtures.colombo, "Wool", 21, 5), destination: fixtures.busan }
+  wool = cargo("Wool", 21 * million, from: fixtures.colombo, to: fixtures.busan, ready: 5)
   tab = open_book(roomy_book([wool]))
   expect raises(tab) == ["Colombo", "+£1,000,000"]
   expect breach_lines(tab, "Colombo") == ["5 Mar onward", "£21,000,000", "Wool", "£21,000,000"]
@@ -124,7 +130,7 @@ test "cargo with no route counts at its origin with no end, and nothing says tha
 }
 
 test "the wait at the origin shows in the port's chart, on the shipment's bar and in its booking" {
-  tab = open_book(roomy_book([cargo_from(singapore, "Chips", 12, 1)]))
+  tab = open_book(roomy_book([cargo("Chips", 12 * million, from: singapore)]))
   expect tab.count(css("[aria-label=Singapore] [data-tip='Chips, £12,000,000, 1–10 Mar']")) == 1
   expect tab.texts(css(".cursor-totals")) == ["£0 afloat, £12m in port"]
   expect in_lane(tab, "Chips", ".stay") == ["Singapore", "Early", "Felixstowe"]
@@ -135,7 +141,9 @@ test "the wait at the origin shows in the port's chart, on the shipment's bar an
 }
 
 test "there's no wait at the origin if the ship leaves on or before the ready date" {
-  tab = open_book(roomy_book([cargo_from(singapore, "Chips", 12, each(11, 12), pins: [on_early])]))
+  tab = open_book(roomy_book([
+    cargo("Chips", 12 * million, from: singapore, ready: each(11, 12), pins: [on_early]),
+  ]))
   expect tab.texts(css(".place strong")) == ["Felixstowe", "Early"]
   expect in_lane(tab, "Chips", "[data-tip='Early, 11–21 Mar']") == ["Early"]
   open_booking(tab, "Chips")

@@ -7,7 +7,7 @@ import ./helpers {
 }
 import ./rules/book { Book }
 import ./rules/fixtures {
-  cargo_from, early, late, march, million, on_early, set_limit, set_limit_with_ships, singapore,
+  cargo, early, late, march, million, on_early, set_limit, set_limit_with_ships, singapore,
 }
 import ./rules/model
 
@@ -16,7 +16,7 @@ with test_tabs
 // It's 12 March. Chips and Tea have left on Early, and Gold is ready at Singapore tomorrow.
 fn with_gold() -> Book {
   var book = Book {
-    ..after_the_peak(more: [cargo_from(singapore, "Gold", 29, 13)]),
+    ..after_the_peak(more: [cargo("Gold", 29 * million, from: singapore, ready: 13)]),
     today: march(12),
   }
 

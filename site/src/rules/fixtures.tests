@@ -31,15 +31,33 @@ pub const from_colombo = Leg { load: 10, discharge: 11 }
 
 pub fn march(day: Int) -> EnteredDay { 20_877 + day }
 
+expect days.long(march(1)) == "1 Mar 2027"
+
 pub fn call(port: Id, arrives: Int, departs: Int) -> Call {
   Call { port, arrives: march(arrives), departs: march(departs) }
 }
 
 pub fn vessel(name: Str, calls: [Call]) -> Vessel { Vessel { name, limit: 10 * million, calls } }
 
-pub fn cargo(name: Str, value: Amount, due: Int = 31, pins: List<Leg> = []) -> Shipment {
-  (origin, destination) = (busan, felixstowe)
-  Shipment { name, value, origin, destination, ready: march(1), due: march(due), pins }
+// `ready` and `due` are days of March.
+pub fn cargo(
+  name: Str,
+  value: Amount,
+  from: Id = busan,
+  to: Id = felixstowe,
+  ready: Int = 1,
+  due: Int = 31,
+  pins: List<Leg> = [],
+) -> Shipment {
+  Shipment {
+    name,
+    value,
+    origin: from,
+    destination: to,
+    ready: march(ready),
+    due: march(due),
+    pins,
+  }
 }
 
 pub fn feeder_late_by(days: DelayDays) -> Delay {
@@ -64,6 +82,16 @@ pub fn book_with(shipments: [Shipment]) -> Book {
   book
 }
 
+// The same book with higher limits, which counts cargo at its origin. Each vessel's limit is £25m,
+// Felixstowe's is £40m, and the other ports' are £20m.
+pub fn roomy_book(shipments: [Shipment]) -> Book {
+  var book = Book { ..book_with(shipments), counts_at_origin: true }
+  for edit port in book.ports { port.limit = 20 * million }
+  set_limit(edit book, felixstowe, 40 * million)
+  for edit ship in book.vessels { ship.limit = 25 * million }
+  book
+}
+
 // The feeder and Singapore have room for both of these, but neither ship from there has.
 pub fn two_large(due: Int = 31) -> Book {
   var book = book_with([cargo("Chips", 7 * million, due: 24), cargo("Tea", 6 * million, due: due)])
@@ -84,28 +112,6 @@ pub fn set_limit_with_ships(edit book: Book, id: Id, limit: Amount) {
 }
 
 fn port_of(book: Book, id: Id) -> Port { book.port(id) else panic("the book has this port") }
-
-// The same book with higher limits, which counts cargo at its origin. Each vessel's limit is £25m,
-// Felixstowe's is £40m, and the other ports' are £20m.
-pub fn roomy_book(shipments: [Shipment]) -> Book {
-  var book = Book { ..book_with(shipments), counts_at_origin: true }
-  for edit port in book.ports { port.limit = 20 * million }
-  set_limit(edit book, felixstowe, 40 * million)
-  for edit ship in book.vessels { ship.limit = 25 * million }
-  book
-}
-
-pub fn cargo_from(
-  origin: Id,
-  name: Str,
-  millions: Int,
-  ready: Int,
-  pins: List<Leg> = [],
-) -> Shipment {
-  Shipment { ..cargo(name, millions * million, pins: pins), origin, ready: march(ready) }
-}
-
-expect days.long(march(1)) == "1 Mar 2027"
 
 // The legs that each shipment is booked on.
 pub fn routes(book: Book) -> List<List<Leg>> {

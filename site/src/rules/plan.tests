@@ -1,5 +1,4 @@
 // Cases that were worked out by hand. against_model.tests has the generated ones.
-import ./book
 import ./findings
 import ./fixtures {
   book_with, cargo, feeder_late_by, march, million, on_early, on_feeder, on_late, routes, two_large,

@@ -22,10 +22,10 @@ test "a connection is offered with exactly the days needed, and not with one les
 }
 
 test "nothing is booked before the cargo is ready, or on a ship that has left" {
-  book = book_with([Shipment { ..cargo("Tea", 5), ready: march(4) }])
+  book = book_with([cargo("Tea", 5, ready: 4)])
   expect routes_in(Book { ..book, today: march(4) }).size == 2
   expect routes_in(Book { ..book, today: march(5) }) == [[]]
-  expect routes_in(book_with([Shipment { ..cargo("Tea", 5), ready: march(5) }])) == [[]]
+  expect routes_in(book_with([cargo("Tea", 5, ready: 5)])) == [[]]
 }
 
 test "pinned cargo stays on a ship that has left, and is booked onward" {
