@@ -1,4 +1,4 @@
-// The timetable for every test that's worked out by hand. Its dates are all in March 2027.
+// The one timetable that the worked cases share. Its dates are all in March 2027.
 //
 //   Feeder   Busan 3–4 → Singapore 8
 //   Early    Singapore 10–11 → Colombo 15–16 → Felixstowe 22
